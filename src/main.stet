@@ -1,0 +1,46 @@
+// shelf-labels --staff HOST:PORT [--data DIR]
+//
+// Pushes scheduled prices to a store's shelf labels. README.md has the protocols.
+import cli
+import net
+import system
+import tasks
+import server/listener
+import server/state_machine
+import ./shop { Engine, Shop }
+import ./staff
+
+data Options is cli.Cli {
+  staff: net.Address,  // where staff connect
+  data: cli.File?,     // the folder for the saved data (data by default)
+}
+
+fn serve(options: Options) {
+  has_listened = listener.serve(
+    options.staff.host,
+    options.staff.port,
+    staff.options,
+    port => Console.line("staff on {options.staff.line_with_port(port)}"),
+    connection => staff.handle_connection(edit connection),
+    staff.send_goodbye,
+  )
+  if not has_listened { tasks.quit(1) }
+}
+
+// The exit code is 2 for a bad setting, 3 if the data is in use, 4 if it's damaged, and 1 for any
+// other failure.
+fn main() {
+  system.private_file_modes()
+  options = cli.read<Options>("shelf-labels")
+  folder: Path = options.data?.path() else "data"
+  with Engine = state_machine.new() {
+    state_machine.run(
+      Engine,
+      folder,
+      Shop.new,
+      execute: (state, command) => state.execute(command),
+      look_up: (state, query) => state.look_up(query),
+      serve: () => serve(options),
+    )
+  }
+}

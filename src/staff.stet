@@ -1,0 +1,98 @@
+// Handles one staff connection: it reads each line, runs it and sends the reply.
+import error
+import net
+import server/listener
+import server/state_machine
+import ./schedule { Price, Window }
+import ./shop { Command, Engine, Finding, Query, Refusal }
+import ./words { BadWord }
+
+const max_line_size = 1024
+
+pub const options: listener.Options = listener.Options {
+  max_connections: 100,
+  files_per_connection: 0,
+  idle_timeout: 10m,
+  shutdown_timeout: 4s,
+}
+
+type Request = change(Command) | ask(Query)
+
+// Returns none if the line isn't a command.
+fn parse(line: [u8], now: Moment) -> Request? fails BadWord {
+  match (try line.utf8()).words().list() {
+    ["SET", product, amount, from, until] => {
+      price = Price { amount: words.read_amount(amount), window: read_window(from, until, now) }
+      :change(:set_price(words.read_name(product), price, now))
+    }
+    ["SCHEDULE", product] => :ask(:schedule(words.read_name(product)))
+    else => none
+  }
+}
+
+fn read_window(from: Str, until: Str, now: Moment) -> Window fails BadWord {
+  start = if from == "now" { now.round_down(1s) } else { words.read_time(from) }
+  Window { from: start, until: words.read_end(until) }
+}
+
+pub fn handle_connection(edit connection: listener.Connection) {
+  loop {
+    connection.mark_idle()
+    line = connection.read_line(max_line_size)
+    parsed = parse(line, Clock.now()) catch e {
+      connection.send("ERR {e.name}\n")
+      continue
+    }
+
+    // This closes the connection, since the client may be speaking some other protocol.
+    request = parsed else return connection.send("ERR bad_command\n")
+    connection.send(reply_to(request))
+  }
+}
+
+fn reply_to(request: Request) -> Text {
+  run(request) catch e {
+    match e {
+      Refusal(:bad_edit(reason)) => "ERR {reason.name}\n"
+      error.Error(failure) => {
+        if failure.had_no_effect() { "ERR unavailable\n" } else { "ERR outcome_unknown\n" }
+      }
+    }
+  }
+}
+
+fn run(request: Request) -> Text {
+  match request {
+    :change(command) => {
+      _ = state_machine.execute(Engine, command)
+      "OK\n"
+    }
+    :ask(query) => finding_text(state_machine.look_up(Engine, query))
+  }
+}
+
+fn finding_text(finding: Finding) -> Text {
+  match finding {
+    :prices(prices) => listing(prices.sorted_by(price => price.window.from).map(price_text))
+  }
+}
+
+fn price_text(price: Price) -> Text {
+  "{price.amount} {words.time_text(price.window.from)} {words.end_text(price.window.until)}"
+}
+
+fn listing(rows: [Text]) -> Text {
+  var text = "OK {rows.size}\n"
+  for row in rows { text.add("{row}\n") }
+
+  text
+}
+
+// The listener calls this whenever a connection ends, unless handle_connection returned normally.
+pub fn send_goodbye(socket: net.Conn, reason: listener.EndReason) {
+  match reason {
+    :full => _ = Net.write(socket, "ERR busy\n")
+    :too_long => _ = Net.write(socket, "ERR too_long\n")
+    :draining | :idle | :stopped(_) | :closed | :aborted => {}
+  }
+}
