@@ -28,6 +28,22 @@ test "a schedule is listed by start, and a price replaces one with the same wind
   })
 }
 
+test "a discount interrupts the regular price, until it's canceled" {
+  with_server(() => {
+    expect send("ann", "PRICE milk now") == "OK blank"
+    expect send("ann", "SET milk 1.99 now never") == "OK"
+    expect send("ann", "SET milk 1.49 {weekend}") == "OK"
+    expect send("ann", "PRICE milk now") == "OK 1.99 2027-03-06T00:00:00Z"
+    expect send("ann", "PRICE milk 2027-03-06T00:00:00Z") == "OK 1.49 2027-03-08T00:00:00Z"
+    expect send("ann", "PRICE milk 2027-03-08T00:00:00Z") == "OK 1.99 never"
+
+    expect send("ann", "CANCEL milk {weekend}") == "OK"
+    expect send("ann", "CANCEL milk {weekend}") == "ERR no_such_price"
+    expect send("ann", "CANCEL eggs {weekend}") == "ERR no_such_price"
+    expect send("ann", "PRICE milk 2027-03-06T00:00:00Z") == "OK 1.99 never"
+  })
+}
+
 test "a bad edit is told why, and changes nothing" {
   with_server(() => {
     for (line, reason) in [

@@ -11,9 +11,34 @@ pub data Window { from: Moment, until: Moment? }
 
 pub fn Window.has_ended(self, now: Moment) -> Bool { @until is some(end) and end <= now }
 
+fn Window.contains(self, now: Moment) -> Bool { @from <= now and not @has_ended(now) }
+
+// Decides between two windows that overlap. One that ends beats one that doesn't, so that a new
+// regular price can't cut a discount short. Then the later start wins, and then the sooner end.
+fn Window.outranks(self, other: Window) -> Bool {
+  match (@until, other.until) {
+    (some(end), some(other_end)) => @from > other.from or (@from == other.from and end < other_end)
+    (some(_), none) => true
+    (none, some(_)) => false
+    (none, none) => @from > other.from
+  }
+}
+
 pub data Price { amount: Amount, window: Window }
 
+// The claims' own statement of when a price is effective, which shares no code with Window's.
+pub spec fn is_effective(price: Price, at: Moment) -> Bool {
+  price.window.from <= at and if price.window.until is some(end) { at < end } else { true }
+}
+
 pub type Schedule { pub readonly prices: List<Price> = [] }
+  claim every price in @prices { is_effective(price, price.window.from) }
+
+  // No two prices have the same window, so there's never a tie.
+  // allow(slow-guard): a schedule has at most `max_prices`, and is only read from our own disk.
+  claim every a in @prices {
+    every b in @prices { a.window != b.window or a == b }
+  }
 
 pub Schedule is Bytes
 
@@ -48,4 +73,76 @@ pub fn Schedule.set(edit self, price: Price, now: Moment) fails EditError {
   if prices.size >= max_prices { fail EditError.schedule_full }
   prices.push(price)
   @prices = prices
+}
+
+// Removes the price with this window, and returns whether there was one.
+pub fn Schedule.cancel(edit self, window: Window) -> Bool {
+  claim result == (old @prices).any(price => price.window == window)
+  claim @prices == (old @prices).filter(price => price.window != window)
+
+  was_scheduled = @prices.any(price => price.window == window)
+  @prices.retain(price => price.window != window)
+  was_scheduled
+}
+
+// Chooses the price that applies at an instant.
+pub fn Schedule.price_at(self, now: Moment) -> Price? {
+  claim if result is some(chosen) { @prices.has(chosen) and is_effective(chosen, now) }
+  claim (result is none) == every price in @prices { not is_effective(price, now) }
+  claim if result is some(chosen) {
+    every rival in @prices {
+      not (is_effective(rival, now) and rival.window.outranks(chosen.window))
+    }
+  }
+
+  var best: Price? = none
+  for price in @prices {
+    if not price.window.contains(now) { continue }
+    if best is some(leader) and not price.window.outranks(leader.window) { continue }
+    best = price
+  }
+
+  best
+}
+
+// What a label shows. A price stops applying at `until`, when the label has to blank itself.
+pub type Display = blank | price(amount: Amount, until: Moment?)
+
+// Returns what a label should show. The price stops applying when its window ends, or sooner if
+// another price takes over.
+pub fn Schedule.display_at(self, now: Moment) -> Display {
+  claim match result {
+    :blank => @price_at(now) is none
+    :price(amount, _) => @price_at(now) is some(chosen) and chosen.amount == amount
+  }
+
+  // The price applies for all the time that the label may show it, and no longer.
+  claim if result is :price(_, until) {
+    every later: Moment {
+      if now <= later and is_before(later, until) { @price_at(later) == @price_at(now) }
+    }
+  }
+
+  claim if result is :price(_, some(end)) { now < end and @price_at(end) != @price_at(now) }
+
+  chosen = @price_at(now) else return :blank
+  var until = chosen.window.until
+  for index, rival in @prices {
+    invariant if chosen.window.until is some(last) { until is some(end) and end <= last }
+    invariant every seen in @prices[..index] {
+      if now < seen.window.from and seen.window.outranks(chosen.window) {
+        not is_before(seen.window.from, until)
+      }
+    }
+
+    start = rival.window.from
+    takes_over = now < start and rival.window.outranks(chosen.window)
+    if takes_over and is_before(start, until) { until = start }
+  }
+
+  :price(chosen.amount, until)
+}
+
+fn is_before(moment: Moment, until: Moment?) -> Bool {
+  if until is some(end) { moment < end } else { true }
 }

@@ -2,7 +2,7 @@
 // clock, since a restart runs the logged commands again.
 import bytes { Bytes }
 import server/state_machine
-import ./schedule { Price, Schedule }
+import ./schedule { Display, Price, Schedule, Window }
 
 pub shared port Engine = state_machine.Machine<Shop, Command, Query, Answer, Refusal, Finding>
 
@@ -12,19 +12,22 @@ pub Shop is Bytes
 
 pub fn Shop.new() -> Shop { Shop {} }
 
-pub type Command = set_price(product: Text, price: Price, now: Moment)
+pub type Command =
+  | set_price(product: Text, price: Price, now: Moment)
+  | cancel_price(product: Text, window: Window)
 
 pub Command is Bytes
 
 pub type Answer = done
-pub type Refusal = bad_edit(schedule.EditError)
+pub type Refusal = bad_edit(schedule.EditError) | no_such_price
 
-pub type Query = schedule(product: Text)
-pub type Finding = prices(List<Price>)
+pub type Query = schedule(product: Text) | price(product: Text, at: Moment)
+pub type Finding = prices(List<Price>) | display(Display)
 
 pub fn Shop.execute(edit self, command: Command) -> Answer fails Refusal {
   match command {
     :set_price(product, price, now) => @set_price(product, price, now)
+    :cancel_price(product, window) => @cancel_price(product, window)
   }
 
   :done
@@ -33,6 +36,7 @@ pub fn Shop.execute(edit self, command: Command) -> Answer fails Refusal {
 pub fn Shop.look_up(self, query: Query) -> Finding {
   match query {
     :schedule(product) => :prices(copy @schedules.get(product)?.prices else [])
+    :price(product, at) => :display(@display_for(product, at))
   }
 }
 
@@ -40,4 +44,14 @@ fn Shop.set_price(edit self, product: Str, price: Price, now: Moment) fails Refu
   var edited = copy @schedules.get(product) else Schedule.new()
   edited.set(price, now) catch e { fail Refusal.bad_edit(e) }
   @schedules[product] = edited
+}
+
+fn Shop.cancel_price(edit self, product: Str, window: Window) fails Refusal {
+  edit edited = @schedules.get(product) else fail Refusal.no_such_price
+  if not edited.cancel(window) { fail Refusal.no_such_price }
+  if edited.prices.is_empty() { @schedules.swap_remove(product) }
+}
+
+fn Shop.display_for(self, product: Str, now: Moment) -> Display {
+  if @schedules.get(product) is some(prices) { prices.display_at(now) } else { :blank }
 }

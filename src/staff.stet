@@ -25,14 +25,21 @@ fn parse(line: [u8], now: Moment) -> Request? fails BadWord {
       price = Price { amount: words.read_amount(amount), window: read_window(from, until, now) }
       :change(:set_price(words.read_name(product), price, now))
     }
+    ["CANCEL", product, from, until] => {
+      :change(:cancel_price(words.read_name(product), read_window(from, until, now)))
+    }
+    ["PRICE", product, at] => :ask(:price(words.read_name(product), read_start(at, now)))
     ["SCHEDULE", product] => :ask(:schedule(words.read_name(product)))
     else => none
   }
 }
 
 fn read_window(from: Str, until: Str, now: Moment) -> Window fails BadWord {
-  start = if from == "now" { now.round_down(1s) } else { words.read_time(from) }
-  Window { from: start, until: words.read_end(until) }
+  Window { from: read_start(from, now), until: words.read_end(until) }
+}
+
+fn read_start(word: Str, now: Moment) -> Moment fails BadWord {
+  if word == "now" { now.round_down(1s) } else { words.read_time(word) }
 }
 
 pub fn handle_connection(edit connection: listener.Connection) {
@@ -54,6 +61,7 @@ fn reply_to(request: Request) -> Text {
   run(request) catch e {
     match e {
       Refusal(:bad_edit(reason)) => "ERR {reason.name}\n"
+      Refusal(:no_such_price) => "ERR no_such_price\n"
       error.Error(failure) => {
         if failure.had_no_effect() { "ERR unavailable\n" } else { "ERR outcome_unknown\n" }
       }
@@ -74,6 +82,7 @@ fn run(request: Request) -> Text {
 fn finding_text(finding: Finding) -> Text {
   match finding {
     :prices(prices) => listing(prices.sorted_by(price => price.window.from).map(price_text))
+    :display(display) => "OK {words.display_text(display)}\n"
   }
 }
 

@@ -1,6 +1,6 @@
 // How names, amounts and times are written, for both staff and labels.
 import time
-import ./schedule { Amount, Money }
+import ./schedule { Amount, Display, Money }
 
 const max_name_size = 64
 
@@ -38,4 +38,11 @@ pub fn time_text(moment: Moment) -> Text { "{time.Timestamp.of(moment)}" }
 
 pub fn end_text(until: Moment?) -> Text {
   if until is some(end) { time_text(end) } else { "never" }
+}
+
+pub fn display_text(display: Display) -> Text {
+  match display {
+    :blank => "blank"
+    :price(amount, until) => "{amount} {end_text(until)}"
+  }
 }
