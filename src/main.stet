@@ -5,6 +5,7 @@ import cli
 import net
 import system
 import tasks
+import server/config
 import server/listener
 import server/state_machine
 import ./shop { Engine, Shop }
@@ -15,13 +16,13 @@ data Options is cli.Cli {
   data: cli.File?,     // the folder for the saved data (data by default)
 }
 
-fn serve(options: Options) {
+fn serve(options: Options, staff_tokens: config.Tokens) {
   has_listened = listener.serve(
     options.staff.host,
     options.staff.port,
     staff.options,
     port => Console.line("staff on {options.staff.line_with_port(port)}"),
-    connection => staff.handle_connection(edit connection),
+    connection => staff.handle_connection(edit connection, staff_tokens),
     staff.send_goodbye,
   )
   if not has_listened { tasks.quit(1) }
@@ -32,6 +33,7 @@ fn serve(options: Options) {
 fn main() {
   system.private_file_modes()
   options = cli.read<Options>("shelf-labels")
+  staff_tokens = config.tokens_from_env("STAFF_TOKENS")
   folder: Path = options.data?.path() else "data"
   with Engine = state_machine.new() {
     state_machine.run(
@@ -40,7 +42,7 @@ fn main() {
       Shop.new,
       execute: (state, command) => state.execute(command),
       look_up: (state, query) => state.look_up(query),
-      serve: () => serve(options),
+      serve: () => serve(options, staff_tokens),
     )
   }
 }

@@ -1,6 +1,8 @@
 // Handles one staff connection: it reads each line, runs it and sends the reply.
 import error
 import net
+import server/auth_throttle
+import server/config
 import server/listener
 import server/state_machine
 import ./schedule { Price, Window }
@@ -12,7 +14,8 @@ const max_line_size = 1024
 pub const options: listener.Options = listener.Options {
   max_connections: 100,
   files_per_connection: 0,
-  idle_timeout: 10m,
+  idle_timeout: 10s,  // This is raised once the client has signed in.
+  request_read_timeout: 1m,
   shutdown_timeout: 4s,
 }
 
@@ -42,7 +45,20 @@ fn read_start(word: Str, now: Moment) -> Moment fails BadWord {
   if word == "now" { now.round_down(1s) } else { words.read_time(word) }
 }
 
-pub fn handle_connection(edit connection: listener.Connection) {
+pub fn handle_connection(edit connection: listener.Connection, tokens: config.Tokens) {
+  // Nothing is read or changed for a client without a staff token.
+  claim before reply_to(_) { auth_throttle.verify_token_text returned :valid(_) }
+
+  connection.mark_idle()
+  greeting = connection.read_line(max_line_size).utf8_lossy()
+  ["AUTH", token] = greeting.words().list() else return connection.send("ERR denied\n")
+  match auth_throttle.verify_token_text(connection.socket, token, tokens) {
+    :valid(_) => connection.send("OK\n")
+    :invalid => return connection.send("ERR denied\n")
+    :try_later => return connection.send("ERR busy\n")
+  }
+
+  connection.idle_timeout = 10m
   loop {
     connection.mark_idle()
     line = connection.read_line(max_line_size)
