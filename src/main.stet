@@ -40,6 +40,7 @@ fn main() {
       Engine,
       folder,
       Shop.new,
+      state_machine.Config<shop.Command> { may_grow: shop.may_grow },
       execute: (state, command) => state.execute(command),
       look_up: (state, query) => state.look_up(query),
       serve: () => serve(options, staff_tokens),

@@ -146,3 +146,17 @@ test "edits that are made at once to one product are all kept" {
     expect staff("SCHEDULE milk").starts_with("OK 3\n")
   })
 }
+
+test "a label that has never connected is listed as out of date" {
+  with_server(() => {
+    for line in [
+      "ASSIGN b2 eggs", "ASSIGN a1 tea", "ASSIGN a1 milk", "ASSIGN c3 tea", "REMOVE c3",
+    ] {
+      expect staff(line) == "OK"
+    }
+
+    expect staff("REMOVE c3") == "ERR no_such_label"
+    expect staff(each("LABELS", "BEHIND"))
+      == "OK 2\na1 milk out_of_date unknown\nb2 eggs out_of_date unknown"
+  })
+}

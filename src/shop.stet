@@ -2,42 +2,65 @@
 // clock, since a restart runs the logged commands again.
 import bytes { Bytes }
 import server/state_machine
+import ./label { Label, Push, Status }
 import ./schedule { Display, Price, Schedule, Window }
 
 pub shared port Engine = state_machine.Machine<Shop, Command, Query, Answer, Refusal, Finding>
 
-pub type Shop { schedules: Map<Text, Schedule> = Map() }
+pub type Shop {
+  schedules: Map<Text, Schedule> = Map(),  // By product.
+  labels: Map<Text, Label> = Map(),
+  // All labels share one count, so a number isn't reused even if a label is removed and put back.
+  last_push_number: Int = 0,
+}
+  claim @last_push_number >= 0
+  claim every _, known in @labels {
+    if known.awaited is some(push) { 1 <= push.number <= @last_push_number }
+  }
+  claim every method { @last_push_number >= old @last_push_number }
 
 pub Shop is Bytes
 
 pub fn Shop.new() -> Shop { Shop {} }
 
+// ## Commands
+
 pub type Command =
   | set_price(product: Text, price: Price, now: Moment)
   | cancel_price(product: Text, window: Window)
+  | assign(label: Text, product: Text)
+  | remove(label: Text)
+  | reconnect(label: Text, shown: Display?, now: Moment)
+  | push(label: Text, now: Moment)
+  | acknowledge(label: Text, number: Int)
 
 pub Command is Bytes
 
-pub type Answer = done
-pub type Refusal = bad_edit(schedule.EditError) | no_such_price
+pub type Answer = done | pushed(Push)
+pub type Refusal = bad_edit(schedule.EditError) | no_such_price | no_such_label
 
-pub type Query = schedule(product: Text) | price(product: Text, at: Moment)
-pub type Finding = prices(List<Price>) | display(Display)
+// When memory is short only these are refused, so the labels are still kept up to date.
+pub fn may_grow(command: Command) -> Bool { command is :set_price(_, _, _) | :assign(_, _) }
 
 pub fn Shop.execute(edit self, command: Command) -> Answer fails Refusal {
   match command {
     :set_price(product, price, now) => @set_price(product, price, now)
     :cancel_price(product, window) => @cancel_price(product, window)
+    :assign(name, product) => @labels.get_or_insert(name, Label.new(product)).product = product
+    :remove(name) => if @labels.swap_remove(name) is none { fail Refusal.no_such_label }
+    :reconnect(name, shown, now) => {
+      edit known = @labels.get(name) else fail Refusal.no_such_label
+      known.report(shown)
+      return :pushed(@push(name, now))
+    }
+    :push(name, now) => return :pushed(@push(name, now))
+    :acknowledge(name, number) => {
+      edit known = @labels.get(name) else fail Refusal.no_such_label
+      known.acknowledge(number)
+    }
   }
 
   :done
-}
-
-pub fn Shop.look_up(self, query: Query) -> Finding {
-  match query {
-    :schedule(product) => :prices(copy @schedules.get(product)?.prices else [])
-    :price(product, at) => :display(@display_for(product, at))
-  }
 }
 
 fn Shop.set_price(edit self, product: Str, price: Price, now: Moment) fails Refusal {
@@ -52,6 +75,52 @@ fn Shop.cancel_price(edit self, product: Str, window: Window) fails Refusal {
   if edited.prices.is_empty() { @schedules.swap_remove(product) }
 }
 
+fn Shop.push(edit self, name: Str, now: Moment) -> Push fails Refusal {
+  claim succeeds == (old @labels).has(name)
+
+  // The number is higher than that of any earlier push.
+  claim if succeeds { old @last_push_number < result.number == @last_push_number }
+  claim if succeeds {
+    @labels.get(name) is some(known)
+      and known.awaited == result
+      and result.display == @display_for(known.product, now)
+  }
+
+  product = @labels.get(name)?.product else fail Refusal.no_such_label
+  push = Push { number: @last_push_number + 1, display: @display_for(product, now) }
+  @last_push_number = push.number
+  @labels[name].await_acknowledgment(push)
+  push
+}
+
+// ## Queries
+
+pub type Query =
+  | schedule(product: Text)
+  | price(product: Text, at: Moment)
+  | all_labels(now: Moment)
+  | labels_behind(now: Moment)
+
+pub data LabelRow { name: Text, product: Text, status: Status, shown: Display? }
+
+pub type Finding = prices(List<Price>) | display(Display) | rows(List<LabelRow>)
+
+pub fn Shop.look_up(self, query: Query) -> Finding {
+  match query {
+    :schedule(product) => :prices(copy @schedules.get(product)?.prices else [])
+    :price(product, at) => :display(@display_for(product, at))
+    :all_labels(now) => :rows(@rows(now))
+    :labels_behind(now) => :rows(@rows(now).filter(row => row.status is not :current))
+  }
+}
+
 fn Shop.display_for(self, product: Str, now: Moment) -> Display {
   if @schedules.get(product) is some(prices) { prices.display_at(now) } else { :blank }
+}
+
+fn Shop.rows(self, now: Moment) -> List<LabelRow> {
+  @labels.map((name, known) => {
+    status = known.status(@display_for(known.product, now))
+    LabelRow { name, product: known.product, status, shown: known.shown }
+  })
 }

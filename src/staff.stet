@@ -6,7 +6,7 @@ import server/config
 import server/listener
 import server/state_machine
 import ./schedule { Price, Window }
-import ./shop { Command, Engine, Finding, Query, Refusal }
+import ./shop { Command, Engine, Finding, LabelRow, Query, Refusal }
 import ./words { BadWord }
 
 const max_line_size = 1024
@@ -33,6 +33,10 @@ fn parse(line: [u8], now: Moment) -> Request? fails BadWord {
     }
     ["PRICE", product, at] => :ask(:price(words.read_name(product), read_start(at, now)))
     ["SCHEDULE", product] => :ask(:schedule(words.read_name(product)))
+    ["ASSIGN", label, product] => :change(:assign(words.read_name(label), words.read_name(product)))
+    ["REMOVE", label] => :change(:remove(words.read_name(label)))
+    ["LABELS"] => :ask(:all_labels(now))
+    ["BEHIND"] => :ask(:labels_behind(now))
     else => none
   }
 }
@@ -78,6 +82,7 @@ fn reply_to(request: Request) -> Text {
     match e {
       Refusal(:bad_edit(reason)) => "ERR {reason.name}\n"
       Refusal(:no_such_price) => "ERR no_such_price\n"
+      Refusal(:no_such_label) => "ERR no_such_label\n"
       error.Error(failure) => {
         if failure.had_no_effect() { "ERR unavailable\n" } else { "ERR outcome_unknown\n" }
       }
@@ -99,11 +104,17 @@ fn finding_text(finding: Finding) -> Text {
   match finding {
     :prices(prices) => listing(prices.sorted_by(price => price.window.from).map(price_text))
     :display(display) => "OK {words.display_text(display)}\n"
+    :rows(rows) => listing(rows.sorted_by(row => row.name[..]).map(row_text))
   }
 }
 
 fn price_text(price: Price) -> Text {
   "{price.amount} {words.time_text(price.window.from)} {words.end_text(price.window.until)}"
+}
+
+fn row_text(row: LabelRow) -> Text {
+  shown: Text = if row.shown is some(display) { words.display_text(display) } else { "unknown" }
+  "{row.name} {row.product} {row.status.word} {shown}"
 }
 
 fn listing(rows: [Text]) -> Text {

@@ -1,0 +1,57 @@
+// What the server knows about one shelf label.
+import bytes { Bytes }
+import ./schedule { Display }
+
+pub data Push { number: Int, display: Display }
+
+pub type Label {
+  pub product: Text,
+  // What it last reported or acknowledged, or none if that isn't known.
+  pub readonly shown: Display? = none,
+  // The latest push, until it's acknowledged. It replaces any earlier one.
+  pub readonly awaited: Push? = none,
+}
+
+pub Label is Bytes
+
+pub fn Label.new(product: Str) -> Label { Label { product } }
+
+// A report doesn't confirm a push, since only an acknowledgment can.
+pub fn Label.report(edit self, shown: Display?) { @shown = shown }
+
+pub fn Label.await_acknowledgment(edit self, push: Push) { @awaited = push }
+
+pub fn Label.acknowledge(edit self, number: Int) {
+  claim if old @awaited is some(push) and push.number == number {
+    @awaited is none and @shown == push.display and @product == old @product
+  } else {
+    self == old self
+  }
+
+  if @awaited is some(push) and push.number == number {
+    @shown = push.display
+    @awaited = none
+  }
+}
+
+// Returns whether the label would be wrong even after it took its latest push.
+pub fn Label.needs_push(self, wanted: Display) -> Bool {
+  if @awaited is some(push) { push.display != wanted } else { @shown != wanted }
+}
+
+pub table Status | word: Str {
+  current        | "current"
+  unacknowledged | "unacknowledged"
+  out_of_date    | "out_of_date"
+  both           | "unacknowledged,out_of_date"
+}
+
+pub fn Label.status(self, wanted: Display) -> Status {
+  claim (result is :current) == (@awaited is none and @shown == wanted)
+
+  if @awaited is none {
+    if @shown == wanted { :current } else { :out_of_date }
+  } else {
+    if @shown == wanted { :unacknowledged } else { :both }
+  }
+}

@@ -1,0 +1,119 @@
+import ./schedule { Amount }
+
+fn at(second: Int) -> Moment { Moment.from_seconds(second) }
+
+fn Shop.set(edit self, product: Str, amount: Amount, from: Int, until: Int?) {
+  price = Price { amount, window: Window { from: at(from), until: until.map(at) } }
+  _ = @execute(:set_price(product, price, at(0)))
+}
+
+fn Shop.push_from(edit self, command: Command) -> Push {
+  :pushed(push) = @execute(command) else panic("nothing was pushed")
+  push
+}
+
+fn Shop.status_at(self, second: Int) -> Status { @rows(at(second))[0].status }
+
+// Milk is 1.99, apart from a discount from second 10 to 20, and has one label.
+fn shop_with_milk() -> Shop {
+  var shop = Shop.new()
+  shop.set("milk", 1.99, 0, none)
+  shop.set("milk", 1.49, 10, 20)
+  _ = shop.execute(:assign("a1", "milk"))
+  shop
+}
+
+test "only the latest push's number confirms it" {
+  var shop = shop_with_milk()
+  first = shop.push_from(:reconnect("a1", :blank, at(9)))
+  second = shop.push_from(:push("a1", at(10)))
+  for wrong in [first.number, 0, second.number + 1] {
+    _ = shop.execute(:acknowledge("a1", wrong))
+    expect shop.status_at(10) == :both
+  }
+
+  _ = shop.execute(:acknowledge("a1", second.number))
+  expect shop.status_at(10) == :current
+  expect shop.status_at(20) == :out_of_date
+}
+
+test "a number from before a label was removed confirms nothing afterward" {
+  var shop = shop_with_milk()
+  first = shop.push_from(:reconnect("a1", :blank, at(9)))
+  _ = shop.execute(:remove("a1"))
+  _ = shop.execute(:assign("a1", "milk"))
+  _ = shop.push_from(:reconnect("a1", :blank, at(10)))
+  _ = shop.execute(:acknowledge("a1", first.number))
+  expect shop.status_at(10) == :both
+}
+
+test "a report of the right price doesn't confirm a push" {
+  var shop = shop_with_milk()
+  _ = shop.push_from(:reconnect("a1", :price(1.49, at(20)), at(10)))
+  expect shop.status_at(10) == :unacknowledged
+}
+
+test "a label with the right amount is out of date if it has the wrong end" {
+  var shop = shop_with_milk()
+  push = shop.push_from(:reconnect("a1", none, at(1)))
+  _ = shop.execute(:acknowledge("a1", push.number))
+  shop.set("milk", 0.99, 5, 6)
+  expect shop.status_at(1) == :out_of_date
+}
+
+type Step =
+  | set(amount: Amount, starts_in: u8, lasts: u8)
+  | cancel_first
+  | reassign(is_milk: Bool)
+  | replace_record
+  | pass_time(seconds: u8)
+  | reconnect
+  | push
+  | deliver_push
+  | deliver_acknowledgment(which: u8)
+
+// This plays a real label, whose pushes may be lost, and whose acknowledgments may come late, twice
+// or out of order.
+test "a label that's listed as current really shows what it should" (steps: List<Step>) {
+  var shop = shop_with_milk(), now = 0, product: Text = "milk"
+  var screen = Display.blank, in_flight = Deque<Push>(), acknowledged = List<Int>()
+  for step in steps {
+    match step {
+      :set(amount, starts_in, lasts) => {
+        shop.set(product, amount, now + starts_in, now + starts_in + lasts + 1)
+      }
+      :cancel_first => {
+        if shop.schedules.get(product) is some(prices) {
+          _ = shop.execute(:cancel_price(product, prices.prices[0].window))
+        }
+      }
+      :reassign(is_milk) => {
+        product = if is_milk { "milk" } else { "eggs" }
+        _ = shop.execute(:assign("a1", product))
+      }
+      :replace_record => {
+        _ = shop.execute(:remove("a1"))
+        _ = shop.execute(:assign("a1", product))
+      }
+      :pass_time(seconds) => now += seconds
+      :reconnect => {
+        in_flight.clear()
+        in_flight.push_back(shop.push_from(:reconnect("a1", screen, at(now))))
+      }
+      :push => in_flight.push_back(shop.push_from(:push("a1", at(now))))
+      :deliver_push => {
+        push = in_flight.pop_front() else continue
+        screen = push.display
+        acknowledged.push(push.number)
+      }
+      :deliver_acknowledgment(which) => {
+        if acknowledged.is_empty() { continue }
+        _ = shop.execute(:acknowledge("a1", acknowledged.reversed()[which % acknowledged.size]))
+      }
+    }
+
+    if shop.status_at(now) is :current {
+      expect screen == shop.display_for(product, at(now)) and in_flight.is_empty()
+    }
+  }
+}
