@@ -1,0 +1,96 @@
+// The protocol on one label's connection: what its lines mean, and what it may be sent.
+import ./label { Push }
+import ./schedule { Display }
+import ./words
+
+// A label that gets this far ahead of the server, in one line or in many, is disconnected.
+const max_unread_bytes = 4096
+
+// The number on a push that isn't on record, and that no acknowledgment can confirm.
+pub const unrecorded = 0
+
+pub type Heard = hello(label: Text, token: Text, shown: Display?) | acknowledge(number: Int) | ping
+pub type BadInput = too_much_input | bad_line
+
+pub type Message = show(Push) | pong
+
+pub type Link {
+  unread: List<u8> = [],
+  pub readonly last_sent: Display? = none,
+  sent: ProofOnly<List<Message>> = proof_only([]),
+}
+  // A connection's first message says what to show.
+  claim if @sent.first() is some(first) { first is :show(_) }
+  claim (@last_sent is none) == @sent.is_empty()
+
+pub fn Link.new() -> Link { Link {} }
+
+// Returns the lines that these bytes complete.
+pub fn Link.receive(edit self, bytes: [u8]) -> List<Heard> fails BadInput {
+  if @unread.size + bytes.size > max_unread_bytes { fail BadInput.too_much_input }
+  @unread.extend(bytes)
+  end = @unread.find_last('\n') else return []
+
+  var heard = List<Heard>()
+  for line in @unread[..end].split('\n') { heard.push(parse(line) else fail BadInput.bad_line) }
+
+  @unread.remove_range(0, end + 1)
+  heard
+}
+
+fn parse(line: [u8]) -> Heard? {
+  parts = line.utf8_lossy().words().map(word => Text(word))
+  match parts {
+    ["HELLO", name, token, ..] => :hello(name, token, parse_report(parts[3..]))
+    ["ACK", number] => :acknowledge(try number.parse_digits(10))
+    ["PING"] => :ping
+    else => none
+  }
+}
+
+// A report that can't be read isn't an error, since a confused label needs correcting most of all.
+fn parse_report(parts: [Text]) -> Display? {
+  match parts {
+    ["blank"] => :blank
+    [amount, until] => {
+      (Display.price(words.read_amount(amount), words.read_end(until))) catch _ { return none }
+    }
+    else => none
+  }
+}
+
+// Returns the message for a push that was worked out at `as_of`. Saving a push takes time, so if
+// its price doesn't apply any more, the label is blanked instead.
+pub fn Link.show(edit self, push: Push, as_of: Moment, now: Moment) -> Message {
+  spec holds_now = match push.display {
+    :blank => true
+    :price(_, until) => as_of <= now and if until is some(end) { now < end } else { true }
+  }
+
+  claim result == :show(if holds_now { push } else { Push { number: unrecorded, display: :blank } })
+  claim @sent == old @sent + [result]
+
+  has_lapsed =
+    push.display is :price(_, until) and (now < as_of or (until is some(end) and end <= now))
+  safe = if has_lapsed { Push { number: unrecorded, display: :blank } } else { push }
+  @last_sent = safe.display
+  @sent = proof_only(@sent + [:show(safe)])
+  :show(safe)
+}
+
+// Returns the answer to a ping, or none if the label has yet to be corrected.
+pub fn Link.pong(edit self) -> Message? {
+  claim @sent == if result is some(message) { old @sent + [message] } else { old @sent }
+  claim (result is none) == (old @sent).is_empty()
+
+  if @last_sent is none { return none }
+  @sent = proof_only(@sent + [:pong])
+  :pong
+}
+
+pub fn Message.line(self) -> Text {
+  match self {
+    :show(push) => "SHOW {push.number} {words.display_text(push.display)}\n"
+    :pong => "PONG\n"
+  }
+}

@@ -1,0 +1,55 @@
+fn at(second: Int) -> Moment { Moment.from_seconds(second) }
+
+fn heard_from(input: Str) -> List<Heard> {
+  var link = Link.new()
+  link.receive(input)
+}
+
+test "lines mean the same however they're split" {
+  input = "HELLO a1 secret 1.49 1970-01-01T00:00:20Z\r\nACK 7\nPING\nAC"
+  cut = each(0..input.size)
+  var link = Link.new()
+  expect link.receive(input[..cut]) + link.receive(input[cut..])
+    == [:hello("a1", "secret", :price(1.49, at(20))), :acknowledge(7), :ping]
+}
+
+expect heard_from("HELLO a1 secret blank\n") == [:hello("a1", "secret", :blank)]
+expect heard_from("HELLO a1 secret 1.99 never\n") == [:hello("a1", "secret", :price(1.99, none))]
+
+test "a label with a garbled report is still heard" {
+  report = each("", "1.99", "1.9 never", "1.99 soon", "blank blank blank")
+  expect heard_from("HELLO a1 secret {report}\n") == [:hello("a1", "secret", none)]
+}
+
+test "anything else is refused" {
+  line = each("", "HELLO a1", "ACK", "ACK -1", "ACK 99999999999999999999", "GET / HTTP/1.1")
+  expect heard_from("{line}\n") fails :bad_line
+}
+
+test "a line can't grow without limit" {
+  var link = Link.new()
+  expect link.receive("x".repeat(4096)) == []
+  expect link.receive("x") fails :too_much_input
+}
+
+test "no input causes a panic" (chunks: List<List<u8>>) {
+  var link = Link.new()
+  for chunk in chunks {
+    _ = link.receive(chunk) catch _ { return }
+  }
+}
+
+test "a price is only sent while it applies" {
+  var link = Link.new()
+  push = Push { number: 7, display: :price(1.49, at(20)) }
+  expect link.show(push, at(10), at(20) - 1us).line() == "SHOW 7 1.49 1970-01-01T00:00:20Z\n"
+  expect link.show(push, at(10), at(20)).line() == "SHOW 0 blank\n"
+  expect link.show(push, at(10), at(9)).line() == "SHOW 0 blank\n"  // The clock was set back.
+}
+
+test "a ping isn't answered before the label is corrected" {
+  var link = Link.new()
+  expect link.pong() is none
+  _ = link.show(Push { number: 1, display: :blank }, at(0), at(0))
+  expect link.pong() == :pong
+}
