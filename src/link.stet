@@ -8,6 +8,7 @@ const max_unread_bytes = 4096
 
 // The number on a push that isn't on record, and that no acknowledgment can confirm.
 pub const unrecorded = 0
+pub const unrecorded_blank: Push = Push { number: unrecorded, display: :blank }
 
 pub type Heard = hello(label: Text, token: Text, shown: Display?) | acknowledge(number: Int) | ping
 pub type BadInput = too_much_input | bad_line
@@ -72,7 +73,7 @@ pub fn Link.show(edit self, push: Push, as_of: Moment, now: Moment) -> Message {
 
   has_lapsed =
     push.display is :price(_, until) and (now < as_of or (until is some(end) and end <= now))
-  safe = if has_lapsed { Push { number: unrecorded, display: :blank } } else { push }
+  safe = if has_lapsed { unrecorded_blank } else { push }
   @last_sent = safe.display
   @sent = proof_only(@sent + [:show(safe)])
   :show(safe)

@@ -1,4 +1,4 @@
-// shelf-labels --staff HOST:PORT [--data DIR]
+// shelf-labels --staff HOST:PORT --labels HOST:PORT [--data DIR]
 //
 // Pushes scheduled prices to a store's shelf labels. README.md has the protocols.
 import cli
@@ -8,22 +8,28 @@ import tasks
 import server/config
 import server/listener
 import server/state_machine
+import ./hub
 import ./shop { Engine, Shop }
 import ./staff
 
 data Options is cli.Cli {
-  staff: net.Address,  // where staff connect
-  data: cli.File?,     // the folder for the saved data (data by default)
+  staff: net.Address,   // where staff connect
+  labels: net.Address,  // where labels connect
+  data: cli.File?,      // the folder for the saved data (data by default)
 }
 
-fn serve(options: Options, staff_tokens: config.Tokens) {
+fn serve(options: Options, staff_tokens: config.Tokens, label_tokens: config.Tokens) {
+  label_door = net.listen(options.labels.host, options.labels.port)
   has_listened = listener.serve(
     options.staff.host,
     options.staff.port,
     staff.options,
-    port => Console.line("staff on {options.staff.line_with_port(port)}"),
+    port => Console.line(
+      "staff on {options.staff.line_with_port(port)}, labels on {options.labels}"
+    ),
     connection => staff.handle_connection(edit connection, staff_tokens),
     staff.send_goodbye,
+    background: () => hub.run(label_door.id(), label_tokens),
   )
   if not has_listened { tasks.quit(1) }
 }
@@ -34,6 +40,13 @@ fn main() {
   system.private_file_modes()
   options = cli.read<Options>("shelf-labels")
   staff_tokens = config.tokens_from_env("STAFF_TOKENS")
+  label_tokens = config.tokens_from_env("LABEL_TOKENS")
+
+  // Anyone can take a label off a shelf and read its token.
+  if label_tokens.overlaps(staff_tokens) {
+    fail config.invalid("LABEL_TOKENS", "can't share a token with STAFF_TOKENS")
+  }
+
   folder: Path = options.data?.path() else "data"
   with Engine = state_machine.new() {
     state_machine.run(
@@ -43,7 +56,7 @@ fn main() {
       state_machine.Config<shop.Command> { may_grow: shop.may_grow },
       execute: (state, command) => state.execute(command),
       look_up: (state, query) => state.look_up(query),
-      serve: () => serve(options, staff_tokens),
+      serve: () => serve(options, staff_tokens, label_tokens),
     )
   }
 }

@@ -1,7 +1,9 @@
 // These tests run the real main on a simulated network, disk and clock. A scene begins just after
 // 2027-03-01T09:00:00Z, which is a Monday.
 import tasks
-import server/scenarios { close, power_loss, send_sigterm, set_disk_fault, start, write_bytes }
+import server/scenarios {
+  checkpoint, close, connect_to, power_loss, send_sigterm, set_disk_fault, start, write_bytes,
+}
 
 with scenarios
 
@@ -9,11 +11,19 @@ const weekend = "2027-03-06T00:00:00Z 2027-03-08T00:00:00Z"
 const always = "2027-01-01T00:00:00Z never"
 
 const staff_token = "staff-token-for-tests"
+const label_token = "label-token-for-tests"
 
 fn with_server(scene: fn()) {
   scenarios.run(
     main,
-    settings: ["--staff", "127.0.0.1:8090", "STAFF_TOKENS=pricing:{staff_token}"],
+    settings: [
+      "--staff",
+      "127.0.0.1:8090",
+      "--labels",
+      "127.0.0.1:7001",
+      "STAFF_TOKENS=pricing:{staff_token}",
+      "LABEL_TOKENS=shelves:{label_token}",
+    ],
     scene,
   )
 }
@@ -32,9 +42,35 @@ fn staff(line: Str, connection: Str = "staff") -> Text {
   reply
 }
 
+// Connects a label, and returns what it's sent. An earlier connection stays open if it has another
+// name.
+fn hello(connection: Str, label: Str, report: Str) -> Text {
+  connect_to(connection, 7001)
+  send(connection, "HELLO {label} {label_token} {report}")
+}
+
+// Sends a line that gets no reply.
+fn tell(connection: Str, line: Str) {
+  expect write_bytes(connection, "{line}\n", 100ms).bytes() == ""
+}
+
+fn stock_milk() {
+  expect staff("SET milk 1.99 {always}") == "OK"
+  expect staff("ASSIGN a1 milk") == "OK"
+}
+
+// ## Staff
+
 test "a client without a staff token can't do anything" {
   with_server(() => {
-    for index, greeting in ["AUTH guess", "AUTH", "", "SET milk 0.01 {always}", "SCHEDULE milk"] {
+    for index, greeting in [
+      "AUTH guess",
+      "AUTH {label_token}",
+      "AUTH",
+      "",
+      "SET milk 0.01 {always}",
+      "SCHEDULE milk",
+    ] {
       reply = write_bytes("stranger-{index}", "{greeting}\nSET milk 0.01 {always}\n", 1s)
       expect reply.bytes() == "ERR denied\n" and reply.is_closed()
     }
@@ -158,5 +194,89 @@ test "a label that has never connected is listed as out of date" {
     expect staff("REMOVE c3") == "ERR no_such_label"
     expect staff(each("LABELS", "BEHIND"))
       == "OK 2\na1 milk out_of_date unknown\nb2 eggs out_of_date unknown"
+  })
+}
+
+// ## Labels
+
+test "a label with an expired price is corrected first, and is listed until it acknowledges" {
+  with_server(() => {
+    stock_milk()
+    expect hello("a1", "a1", "0.99 2027-02-28T00:00:00Z\nPING") == "SHOW 1 1.99 never\nPONG"
+    expect staff("BEHIND") == "OK 1\na1 milk unacknowledged,out_of_date 0.99 2027-02-28T00:00:00Z"
+    tell("a1", "ACK 1")
+    expect staff("BEHIND") == "OK 0"
+    expect staff("LABELS") == "OK 1\na1 milk current 1.99 never"
+  })
+}
+
+test "a new connection replaces the old one, and the old push's number doesn't confirm the new" {
+  with_server(() => {
+    stock_milk()
+    expect hello("old", "a1", "blank") == "SHOW 1 1.99 never"
+    expect hello("new", "a1", "1.99 never") == "SHOW 2 1.99 never"
+    expect write_bytes("old", "", 1s).is_closed()
+    tell("new", "ACK 1")
+    expect staff("BEHIND") == "OK 1\na1 milk unacknowledged 1.99 never"
+    tell("new", "ACK 2")
+    expect staff("BEHIND") == "OK 0"
+  })
+}
+
+test "a label that isn't assigned is blanked and disconnected" {
+  with_server(() => {
+    connect_to("a1", 7001)
+    reply = write_bytes("a1", "HELLO a1 {label_token} 1.99 never\nPING\n", 1s)
+    expect reply.bytes() == "SHOW 0 blank\n" and reply.is_closed()
+  })
+}
+
+test "a stranger is sent nothing, and can't disturb a label" {
+  with_server(() => {
+    stock_milk()
+    expect hello("a1", "a1", "blank") == "SHOW 1 1.99 never"
+    since = checkpoint()
+    for line in ["HELLO a1 guess blank", "HELLO a1 {staff_token} blank", "ACK 1", "PING", "GET /"] {
+      connect_to("stranger", 7001)
+      reply = write_bytes("stranger", "{line}\nACK 1\n", 1s)
+      expect reply.bytes() == "" and reply.is_closed()
+    }
+
+    connect_to("silent", 7001)
+    expect write_bytes("silent", "HEL", 12s).is_closed()
+    expect since.was_logged("a label was turned away") and not since.was_logged(staff_token)
+    expect send("a1", "PING") == "PONG"
+    expect staff("BEHIND") == "OK 1\na1 milk unacknowledged,out_of_date blank"
+  })
+}
+
+test "the server won't start if a label's token would let it change prices" {
+  with_server(() => {
+    send_sigterm()
+    since = checkpoint()
+    start(["LABEL_TOKENS=shelves:{staff_token}"])
+    expect since.exit_codes() == [2]
+  })
+}
+
+test "whatever fails, a push's number is never used again" {
+  with_server(() => {
+    stock_milk()
+    first = simulate(() => hello("before", "a1", "blank"))
+    power_loss()
+    start([])
+    second = hello("after", "a1", "blank")
+    expect second == "SHOW 2 1.99 never" or (second == "SHOW 1 1.99 never" and first == "")
+  })
+}
+
+test "labels that connect at once each get a number of their own" {
+  with_server(() => {
+    stock_milk()
+    for label in ["a2", "a3"] { expect staff("ASSIGN {label} milk") == "OK" }
+
+    pushes =
+      simulate(only: [], () => tasks.map(["a1", "a2", "a3"], name => hello(name, name, "blank")))
+    expect pushes.sorted() == ["SHOW 1 1.99 never", "SHOW 2 1.99 never", "SHOW 3 1.99 never"]
   })
 }

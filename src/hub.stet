@@ -1,0 +1,175 @@
+// The one loop that holds every label's connection. Each round reads what has arrived, saves it all
+// with one wait for the disk, and then sends the pushes.
+import conns { Conns }
+import net
+import tasks
+import server/auth_throttle
+import server/config
+import server/listener
+import server/state_machine
+import ./label { Push }
+import ./link { Link }
+import ./shop { Command, Engine }
+
+const hello_timeout = 10s
+
+type SessionId = distinct Int
+
+type Session {
+  socket: net.ConnId,
+  opened: MonotonicTime,
+  link: Link = Link.new(),
+  label: Text? = none,  // This is none until its HELLO has been accepted.
+}
+
+// The work that one round has collected, in the order in which it's done.
+type Round {
+  now: Moment,
+  commands: List<(SessionId, Command)> = [],
+  pings: List<SessionId> = [],
+  endings: List<SessionId> = [],
+}
+
+type Hub {
+  connections: Conns<SessionId>,
+  sessions: Map<SessionId, Session> = Map(),
+  online: Map<Text, SessionId> = Map(),  // By label.
+  session_count: Int = 0,
+  last_tick: Moment? = none,
+  // Labels aren't told why they're turned away, so the latest reason is logged at each tick.
+  last_rejection: LogLine? = none,
+}
+
+fn limits() -> conns.Limits {
+  // A listener's share of the file descriptors leaves some for staff and for the saved data.
+  room = listener.Options { files_per_connection: 0 }.effective_max_connections()
+  conns.Limits {
+    max_connections: Size(room),
+    max_unsent_bytes: 4096,
+    idle_timeout: 10m,
+    write_timeout: 1m,
+  }
+}
+
+// Serves labels until the task is canceled.
+pub fn run(door: net.ConnId, tokens: config.Tokens) {
+  var hub = Hub { connections: Conns<SessionId>.new(limits()) }
+  while not tasks.is_canceled() {
+    now = Clock.now()
+    next_second = now.round_down(1s) + 1s
+    if hub.last_tick == now.round_down(1s) {
+      tasks.limit_waits(next_second - now, () => hub.connections.wait_and_accept([door]))
+    }
+
+    var round = Round { now: Clock.now() }
+    if hub.last_tick != round.now.round_down(1s) { hub.tick(edit round) }
+    while hub.connections.next() is some(event) { hub.handle(take event, tokens, edit round) }
+
+    hub.finish(round)
+  }
+}
+
+// This runs at the start of each second.
+fn Hub.tick(edit self, edit round: Round) {
+  @last_tick = round.now.round_down(1s)
+  if @last_rejection.take() is some(reason) { Log.line("a label was turned away: {reason}") }
+
+  cutoff = Clock.monotonic() - hello_timeout
+  for id, session in @sessions {
+    if session.label is none and session.opened <= cutoff { round.endings.push(id) }
+  }
+}
+
+// ## Reading
+
+fn Hub.handle(
+  edit self,
+  take event: conns.Event<SessionId>,
+  tokens: config.Tokens,
+  edit round: Round,
+) {
+  match take event {
+    :accepted(socket, _) => {
+      @session_count += 1
+      id = SessionId(@session_count)
+      session = Session { socket: socket.id(), opened: Clock.monotonic() }
+      if @connections.add(id, take socket) { @sessions[id] = session }
+    }
+    :data(id, bytes) => @read(id, bytes, tokens, edit round) catch reason {
+      @last_rejection = "{reason}"
+      round.endings.push(id)
+    }
+    :read_closed(id) | :closed(id, _) => round.endings.push(id)
+    :writable(_) => {}  // A connection whose buffer fills is aborted.
+  }
+}
+
+type Rejection = bad_token | out_of_turn
+
+fn Hub.read(edit self, id: SessionId, bytes: [u8], tokens: config.Tokens, edit round: Round) {
+  edit session = @sessions.get(id) else return
+  for heard in session.link.receive(bytes) {
+    match (heard, session.label) {
+      (:hello(name, token, shown), none) => {
+        :valid(_) = auth_throttle.verify_token_text(session.socket, token, tokens)
+          else fail Rejection.bad_token
+        session.label = name
+
+        // A label's old connection may look open long after the label has dropped it.
+        if @online.get(name) is some(old_id) { round.endings.push(old_id) }
+        @online[name] = id
+        round.commands.push((id, :reconnect(name, shown, round.now)))
+      }
+      (:acknowledge(number), some(name)) => round.commands.push((id, :acknowledge(name, number)))
+      (:ping, some(_)) => round.pings.push(id)
+      (:hello(_, _, _), some(_)) | (:acknowledge(_) | :ping, none) => fail Rejection.out_of_turn
+    }
+  }
+}
+
+// ## Saving and sending
+
+fn Hub.finish(edit self, round: Round) {
+  calls =
+    round.commands.map(((_, command)) => state_machine.Call<Command, shop.Query>.execute(command))
+  replies = if calls.is_empty() { [] } else { state_machine.call_all(Engine, calls) }
+  for index, reply in replies {
+    id = round.commands[index].0
+    match reply {
+      :answered(:pushed(push)) => @show(id, push, round.now)
+      :answered(:done) => {}
+      :refused(_) => {
+        @last_rejection = "it isn't assigned to a product"
+        @show(id, link.unrecorded_blank, round.now)
+        @end(id)
+      }
+      :failed(_) => @end(id)
+      :looked_up(_) => panic("no query was made")
+    }
+  }
+
+  for id in round.pings { @pong(id) }
+  for id in round.endings { @end(id) }
+}
+
+fn Hub.show(edit self, id: SessionId, push: Push, as_of: Moment) {
+  edit session = @sessions.get(id) else return
+  @send(id, session.link.show(push, as_of, Clock.now()))
+}
+
+fn Hub.pong(edit self, id: SessionId) {
+  edit session = @sessions.get(id) else return
+  if session.link.pong() is some(message) { @send(id, message) }
+}
+
+fn Hub.send(edit self, id: SessionId, message: link.Message) {
+  // A label that misses a message has to reconnect, which corrects it.
+  if @connections.send(id, message.line()) is :full { @connections.abort(id) }
+}
+
+// Closes a connection once its messages have been sent. It may have ended already.
+fn Hub.end(edit self, id: SessionId) {
+  session = @sessions.swap_remove(id) else return
+  if session.label is some(name) and @online.get(name) == id { @online.swap_remove(name) }
+  @connections.close(id)
+}
