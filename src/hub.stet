@@ -19,7 +19,8 @@ type Session {
   socket: net.ConnId,
   opened: MonotonicTime,
   link: Link = Link.new(),
-  label: Text? = none,  // This is none until its HELLO has been accepted.
+  label: Text? = none,         // This is none until its HELLO has been accepted.
+  is_push_owed: Bool = false,  // Its latest push was recorded, but lapsed before it could be sent.
 }
 
 // The work that one round has collected, in the order in which it's done.
@@ -55,21 +56,25 @@ fn limits() -> conns.Limits {
 pub fn run(door: net.ConnId, tokens: config.Tokens) {
   var hub = Hub { connections: Conns<SessionId>.new(limits()) }
   while not tasks.is_canceled() {
-    now = Clock.now()
-    next_second = now.round_down(1s) + 1s
-    if hub.last_tick == now.round_down(1s) {
-      tasks.limit_waits(next_second - now, () => hub.connections.wait_and_accept([door]))
-    }
+    // This call is what writes the last round's pushes, so it's made even if a tick is due. They
+    // could otherwise lapse in their buffers during another wait for the disk.
+    patience = hub.time_to_tick(Clock.now())
+    tasks.limit_waits(patience, () => hub.connections.wait_and_accept([door]))
 
     var round = Round { now: Clock.now() }
-    if hub.last_tick != round.now.round_down(1s) { hub.tick(edit round) }
+    if hub.time_to_tick(round.now) == 0s { hub.tick(edit round) }
     while hub.connections.next() is some(event) { hub.handle(take event, tokens, edit round) }
 
     hub.finish(round)
   }
 }
 
-// This runs at the start of each second.
+fn Hub.time_to_tick(self, now: Moment) -> Duration {
+  this_second = now.round_down(1s)
+  if @last_tick == this_second { this_second + 1s - now } else { 0s }
+}
+
+// This runs at the start of each second, which is when prices change.
 fn Hub.tick(edit self, edit round: Round) {
   @last_tick = round.now.round_down(1s)
   if @last_rejection.take() is some(reason) { Log.line("a label was turned away: {reason}") }
@@ -77,6 +82,25 @@ fn Hub.tick(edit self, edit round: Round) {
   cutoff = Clock.monotonic() - hello_timeout
   for id, session in @sessions {
     if session.label is none and session.opened <= cutoff { round.endings.push(id) }
+  }
+
+  @queue_pushes(edit round)
+}
+
+// Comparing every connected label with its schedule takes the place of timers and of notices from
+// staff, so there's nothing to miss when the clock jumps or an edit's connection dies.
+fn Hub.queue_pushes(edit self, edit round: Round) {
+  if @online.is_empty() { return }
+
+  // The engine logs its own failures, and the next tick asks again.
+  finding = state_machine.look_up(Engine, :due(@online.keys(), round.now)) catch _ { return }
+  :names(due) = finding else panic("that query finds names")
+  for name in due { @sessions[@online[name]].is_push_owed = true }
+
+  for name, id in @online {
+    if replace(edit @sessions[id].is_push_owed, false) {
+      round.commands.push((id, :push(name, round.now)))
+    }
   }
 }
 
@@ -100,7 +124,7 @@ fn Hub.handle(
       round.endings.push(id)
     }
     :read_closed(id) | :closed(id, _) => round.endings.push(id)
-    :writable(_) => {}  // A connection whose buffer fills is aborted.
+    :writable(_) => {}  // A connection whose buffer fills is ended.
   }
 }
 
@@ -154,7 +178,9 @@ fn Hub.finish(edit self, round: Round) {
 
 fn Hub.show(edit self, id: SessionId, push: Push, as_of: Moment) {
   edit session = @sessions.get(id) else return
-  @send(id, session.link.show(push, as_of, Clock.now()))
+  message = session.link.show(push, as_of, Clock.now())
+  if message != :show(push) { session.is_push_owed = true }
+  @send(id, message)
 }
 
 fn Hub.pong(edit self, id: SessionId) {
@@ -164,7 +190,7 @@ fn Hub.pong(edit self, id: SessionId) {
 
 fn Hub.send(edit self, id: SessionId, message: link.Message) {
   // A label that misses a message has to reconnect, which corrects it.
-  if @connections.send(id, message.line()) is :full { @connections.abort(id) }
+  if @connections.send(id, message.line()) is :full { @end(id) }
 }
 
 // Closes a connection once its messages have been sent. It may have ended already.

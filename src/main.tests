@@ -2,7 +2,8 @@
 // 2027-03-01T09:00:00Z, which is a Monday.
 import tasks
 import server/scenarios {
-  checkpoint, close, connect_to, power_loss, send_sigterm, set_disk_fault, start, write_bytes,
+  checkpoint, close, connect_to, day, move_clock, power_loss, send_sigterm, set_disk_fault, start,
+  wait, write_bytes,
 }
 
 with scenarios
@@ -52,6 +53,11 @@ fn hello(connection: Str, label: Str, report: Str) -> Text {
 // Sends a line that gets no reply.
 fn tell(connection: Str, line: Str) {
   expect write_bytes(connection, "{line}\n", 100ms).bytes() == ""
+}
+
+// Returns the next thing that a connection is sent, or nothing if it's silent for that long.
+fn receive(connection: Str, timeout: Duration = 2s) -> Text {
+  write_bytes(connection, "", timeout).bytes().utf8_lossy().trim_end()
 }
 
 fn stock_milk() {
@@ -278,5 +284,110 @@ test "labels that connect at once each get a number of their own" {
     pushes =
       simulate(only: [], () => tasks.map(["a1", "a2", "a3"], name => hello(name, name, "blank")))
     expect pushes.sorted() == ["SHOW 1 1.99 never", "SHOW 2 1.99 never", "SHOW 3 1.99 never"]
+  })
+}
+
+// ## Pushing
+
+test "a discount is pushed as it starts and as it ends, and nothing is pushed in between" {
+  with_server(() => {
+    stock_milk()
+    expect staff("SET milk 1.49 2027-03-01T09:00:20Z 2027-03-01T09:00:40Z") == "OK"
+    expect hello("a1", "a1", "blank") == "SHOW 1 1.99 2027-03-01T09:00:20Z"
+    tell("a1", "ACK 1")
+    expect receive("a1", 30s) == "SHOW 2 1.49 2027-03-01T09:00:40Z"
+    expect "{Moment.from_ms(checkpoint().at)}".starts_with("2027-03-01T09:00:20.1")
+    expect receive("a1", 30s) == "SHOW 3 1.99 never"
+
+    tell("a1", "ACK 2")
+    expect staff("BEHIND") == "OK 1\na1 milk unacknowledged,out_of_date 1.99 2027-03-01T09:00:20Z"
+    tell("a1", "ACK 3")
+    expect staff("BEHIND") == "OK 0"
+  })
+}
+
+test "each kind of edit reaches the labels that it affects, and no others" {
+  with_server(() => {
+    stock_milk()
+    expect staff("ASSIGN b2 eggs") == "OK"
+    expect hello("a1", "a1", "blank") == "SHOW 1 1.99 never"
+    expect hello("b2", "b2", "blank") == "SHOW 2 blank"
+    for (edit_line, push) in [
+      ("SET milk 1.49 {weekend}", "SHOW 3 1.99 2027-03-06T00:00:00Z"),
+      ("CANCEL milk {weekend}", "SHOW 4 1.99 never"),
+      ("SET milk 2.09 {always}", "SHOW 5 2.09 never"),
+      ("SET milk 2.09 {always}", ""),
+      ("ASSIGN a1 tea", "SHOW 6 blank"),
+      ("ASSIGN a1 milk", "SHOW 7 2.09 never"),
+      ("REMOVE a1", "SHOW 0 blank"),
+    ] {
+      expect staff(edit_line) == "OK"
+      expect receive("a1") == push
+    }
+
+    expect receive("b2") == ""
+  })
+}
+
+test "labels follow the clock when it jumps, either way" {
+  with_server(() => {
+    stock_milk()
+    expect staff("SET milk 1.49 {weekend}") == "OK"
+    expect hello("a1", "a1", "blank") == "SHOW 1 1.99 2027-03-06T00:00:00Z"
+    move_clock(day * 5)
+    expect receive("a1") == "SHOW 2 1.49 2027-03-08T00:00:00Z"
+    move_clock(-day)
+    expect receive("a1") == "SHOW 3 1.99 2027-03-06T00:00:00Z"
+  })
+}
+
+test "a price that ends while its push is being saved is never sent" {
+  with_server(() => {
+    stock_milk()
+    expect staff("SET milk 0.50 now 2027-03-01T09:00:04Z") == "OK"
+    set_disk_fault(:slow(4s))
+    expect hello("a1", "a1", "0.50 2027-03-01T09:00:04Z\nPING") == "SHOW 0 blank\nPONG"
+    expect receive("a1", 10s) == "SHOW 2 1.99 never"
+  })
+}
+
+test "what labels have and haven't acknowledged survives a power failure" {
+  with_server(() => {
+    stock_milk()
+    expect staff("ASSIGN a2 milk") == "OK"
+    expect hello("a1", "a1", "blank") == "SHOW 1 1.99 never"
+    expect hello("a2", "a2", "blank") == "SHOW 2 1.99 never"
+    tell("a2", "ACK 2")
+    power_loss()
+    start([])
+    expect staff("LABELS")
+      == "OK 2\na1 milk unacknowledged,out_of_date blank\na2 milk current 1.99 never"
+  })
+}
+
+test "a label that connects during edits ends up with the price that won" {
+  with_server(() => {
+    stock_milk()
+    sent = simulate(only: [], () => {
+      (first, _) = tasks.all(
+        () => hello("a1", "a1", "blank"),
+        () => tasks.map_index(2, i => staff("SET milk 2.0{i} {always}", "clerk-{i}")),
+      )
+      wait(2s)
+      "{first} {receive("a1")}"
+    })
+
+    expect sent.trim_end().ends_with(staff("PRICE milk now").trim_prefix("OK"))
+  })
+}
+
+test "a shutdown doesn't wait for idle clients" {
+  with_server(() => {
+    stock_milk()
+    expect hello("a1", "a1", "blank") == "SHOW 1 1.99 never"
+    expect send("ann", "AUTH {staff_token}") == "OK"
+    since = checkpoint()
+    send_sigterm()
+    expect since.exit_codes() == [0] and checkpoint().at - since.at < 1000
   })
 }

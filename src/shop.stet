@@ -100,10 +100,11 @@ pub type Query =
   | price(product: Text, at: Moment)
   | all_labels(now: Moment)
   | labels_behind(now: Moment)
+  | due(labels: List<Text>, now: Moment)
 
 pub data LabelRow { name: Text, product: Text, status: Status, shown: Display? }
 
-pub type Finding = prices(List<Price>) | display(Display) | rows(List<LabelRow>)
+pub type Finding = prices(List<Price>) | display(Display) | rows(List<LabelRow>) | names(List<Text>)
 
 pub fn Shop.look_up(self, query: Query) -> Finding {
   match query {
@@ -111,11 +112,19 @@ pub fn Shop.look_up(self, query: Query) -> Finding {
     :price(product, at) => :display(@display_for(product, at))
     :all_labels(now) => :rows(@rows(now))
     :labels_behind(now) => :rows(@rows(now).filter(row => row.status is not :current))
+    :due(names, now) => :names(names.filter(name => @is_due(name, now)))
   }
 }
 
 fn Shop.display_for(self, product: Str, now: Moment) -> Display {
   if @schedules.get(product) is some(prices) { prices.display_at(now) } else { :blank }
+}
+
+// Returns whether a connected label has to be sent something. One that was removed has to be
+// blanked.
+fn Shop.is_due(self, name: Str, now: Moment) -> Bool {
+  known = @labels.get(name) else return true
+  known.needs_push(@display_for(known.product, now))
 }
 
 fn Shop.rows(self, now: Moment) -> List<LabelRow> {
