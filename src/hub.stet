@@ -9,6 +9,7 @@ import server/listener
 import server/state_machine
 import ./label { Push }
 import ./link { Link }
+import ./schedule { Display }
 import ./shop { Command, Engine }
 
 const hello_timeout = 10s
@@ -20,7 +21,7 @@ type Session {
   opened: MonotonicTime,
   link: Link = Link.new(),
   label: Text? = none,         // This is none until its HELLO has been accepted.
-  is_push_owed: Bool = false,  // Its latest push was recorded, but lapsed before it could be sent.
+  is_push_owed: Bool = false,  // What it was last sent, or what it last said, isn't on record.
 }
 
 // The work that one round has collected, in the order in which it's done.
@@ -157,6 +158,7 @@ fn Hub.finish(edit self, round: Round) {
   calls =
     round.commands.map(((_, command)) => state_machine.Call<Command, shop.Query>.execute(command))
   replies = if calls.is_empty() { [] } else { state_machine.call_all(Engine, calls) }
+  var unsaved = List<SessionId>()
   for index, reply in replies {
     id = round.commands[index].0
     match reply {
@@ -167,13 +169,46 @@ fn Hub.finish(edit self, round: Round) {
         @show(id, link.unrecorded_blank, round.now)
         @end(id)
       }
-      :failed(_) => @end(id)
+      :failed(_) => unsaved.push(id)
       :looked_up(_) => panic("no query was made")
     }
   }
 
+  @show_unrecorded(unsaved)
   for id in round.pings { @pong(id) }
   for id in round.endings { @end(id) }
+}
+
+// Keeps the shelves right while nothing can be saved, as when the disk is full. These labels are
+// sent their prices with no number, and are owed a recorded push.
+fn Hub.show_unrecorded(edit self, ids: [SessionId]) {
+  connected = ids.filter(id => @sessions.has(id))
+  if connected.is_empty() { return }
+
+  names = connected.map(id => @sessions[id].label else panic("only a label makes commands"))
+  now = Clock.now()
+  displays = look_up_displays(names, now)
+
+  // A shutdown cancels the query, and that's no reason to blank a label.
+  if tasks.is_canceled() { return }
+
+  for index, id in connected {
+    edit session = @sessions.get(id) else continue
+    session.is_push_owed = true
+
+    // If the schedules can't be read either, a label keeps what this connection last gave it, until
+    // that runs out. One that has just connected could be showing anything, so it's blanked.
+    display = displays?.get(index) else session.link.last_sent else Display.blank
+    if session.link.last_sent != display {
+      @show(id, Push { number: link.unrecorded, display }, now)
+    }
+  }
+}
+
+fn look_up_displays(labels: [Text], now: Moment) -> List<Display>? {
+  finding = state_machine.look_up(Engine, :displays(labels, now)) catch _ { return none }
+  :displays(displays) = finding else panic("that query finds displays")
+  displays
 }
 
 fn Hub.show(edit self, id: SessionId, push: Push, as_of: Moment) {

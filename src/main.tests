@@ -60,6 +60,10 @@ fn receive(connection: Str, timeout: Duration = 2s) -> Text {
   write_bytes(connection, "", timeout).bytes().utf8_lossy().trim_end()
 }
 
+fn push_numbers(pushes: Str) -> List<Int> {
+  pushes.lines().map(line => line.words().get(1)?.to_int() else panic("that isn't a push"))
+}
+
 fn stock_milk() {
   expect staff("SET milk 1.99 {always}") == "OK"
   expect staff("ASSIGN a1 milk") == "OK"
@@ -272,7 +276,8 @@ test "whatever fails, a push's number is never used again" {
     power_loss()
     start([])
     second = hello("after", "a1", "blank")
-    expect second == "SHOW 2 1.99 never" or (second == "SHOW 1 1.99 never" and first == "")
+    expect push_numbers(second).size == 1 and second.ends_with(" 1.99 never")
+    expect push_numbers(first).all(number => number < push_numbers(second)[0])
   })
 }
 
@@ -389,5 +394,53 @@ test "a shutdown doesn't wait for idle clients" {
     since = checkpoint()
     send_sigterm()
     expect since.exit_codes() == [0] and checkpoint().at - since.at < 1000
+  })
+}
+
+// ## A failing disk
+
+test "while the disk is full, labels still get the right prices, and stay on the list" {
+  with_server(() => {
+    stock_milk()
+    expect staff("SET milk 1.49 2027-03-01T09:00:20Z 2027-03-08T00:00:00Z") == "OK"
+    set_disk_fault(:full)
+    expect hello("a1", "a1", "0.99 2027-02-28T00:00:00Z\nPING")
+      == "SHOW 0 1.99 2027-03-01T09:00:20Z\nPONG"
+    tell("a1", "ACK 0")
+    expect receive("a1", 30s) == "SHOW 0 1.49 2027-03-08T00:00:00Z"
+    expect staff("BEHIND") == "OK 1\na1 milk out_of_date unknown"
+
+    set_disk_fault(:ok)
+    expect receive("a1", 1m) == "SHOW 1 1.49 2027-03-08T00:00:00Z"
+    tell("a1", "ACK 1")
+    expect staff("BEHIND") == "OK 0"
+  })
+}
+
+test "an acknowledgment that couldn't be saved is asked for again" {
+  with_server(() => {
+    stock_milk()
+    expect hello("a1", "a1", "blank") == "SHOW 1 1.99 never"
+    set_disk_fault(:full)
+    tell("a1", "ACK 1")
+    expect receive("a1", 5s) == ""
+    set_disk_fault(:ok)
+    expect receive("a1", 1m) == "SHOW 2 1.99 never"
+  })
+}
+
+test "while the schedules can't be read, only a label that has just connected is blanked" {
+  with_server(() => {
+    stock_milk()
+    expect staff("ASSIGN a2 milk") == "OK"
+    expect hello("a2", "a2", "blank") == "SHOW 1 1.99 never"
+    set_disk_fault(:error)
+    tell("a2", "ACK 1")
+    expect hello("a1", "a1", "0.99 2027-02-28T00:00:00Z") == "SHOW 0 blank"
+    expect receive("a2", 5s) == ""
+
+    set_disk_fault(:ok)
+    push = receive("a1", 1m)
+    expect push.ends_with(" 1.99 never") and push_numbers(push)[0] > 1
   })
 }

@@ -101,10 +101,16 @@ pub type Query =
   | all_labels(now: Moment)
   | labels_behind(now: Moment)
   | due(labels: List<Text>, now: Moment)
+  | displays(labels: List<Text>, now: Moment)
 
 pub data LabelRow { name: Text, product: Text, status: Status, shown: Display? }
 
-pub type Finding = prices(List<Price>) | display(Display) | rows(List<LabelRow>) | names(List<Text>)
+pub type Finding =
+  | prices(List<Price>)
+  | display(Display)
+  | rows(List<LabelRow>)
+  | names(List<Text>)
+  | displays(List<Display>)
 
 pub fn Shop.look_up(self, query: Query) -> Finding {
   match query {
@@ -113,11 +119,16 @@ pub fn Shop.look_up(self, query: Query) -> Finding {
     :all_labels(now) => :rows(@rows(now))
     :labels_behind(now) => :rows(@rows(now).filter(row => row.status is not :current))
     :due(names, now) => :names(names.filter(name => @is_due(name, now)))
+    :displays(names, now) => :displays(names.map(name => @display_on(name, now)))
   }
 }
 
 fn Shop.display_for(self, product: Str, now: Moment) -> Display {
   if @schedules.get(product) is some(prices) { prices.display_at(now) } else { :blank }
+}
+
+fn Shop.display_on(self, name: Str, now: Moment) -> Display {
+  if @labels.get(name) is some(known) { @display_for(known.product, now) } else { :blank }
 }
 
 // Returns whether a connected label has to be sent something. One that was removed has to be

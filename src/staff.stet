@@ -105,7 +105,7 @@ fn finding_text(finding: Finding) -> Text {
     :prices(prices) => listing(prices.sorted_by(price => price.window.from).map(price_text))
     :display(display) => "OK {words.display_text(display)}\n"
     :rows(rows) => listing(rows.sorted_by(row => row.name[..]).map(row_text))
-    :names(_) => panic("only the hub asks which labels are due")
+    :names(_) | :displays(_) => panic("only the hub makes those queries")
   }
 }
 
