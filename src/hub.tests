@@ -1,0 +1,182 @@
+// These tests run the hub against scripted labels, which control exactly when they drop.
+import fake_net
+import sim
+import system { FakeDisk, FakeEnv }
+import test_peers { Client, PeerEvent, Step, with_peers }
+import time
+import ./schedule { Amount, Price, Window }
+import ./shop { Shop }
+
+const token = "label-token-for-tests"
+const door_port = 7001
+
+fn label_environment() -> FakeEnv {
+  var environment = FakeEnv {}
+  environment.vars["LABEL_TOKENS"] = "shelves:{token}"
+  environment
+}
+
+with fake_net, Fs, Disk, FileInfo, FileControl = FakeDisk.new(), Env = label_environment()
+
+// Milk is 1.99, apart from a clearance at 0.50 from second 5 to second 10 of the test.
+fn serve_milk(start: Moment, labels: [Str]) {
+  tokens = config.tokens_from_env("LABEL_TOKENS")
+  door = net.listen("127.0.0.1", door_port)
+  regular = Price { amount: 1.99, window: Window { from: start, until: none } }
+  clearance = Price { amount: 0.50, window: Window { from: start + 5s, until: start + 10s } }
+  with Engine = state_machine.new() {
+    state_machine.run(
+      Engine,
+      "data",
+      Shop.new,
+      execute: (state, command) => state.execute(command),
+      look_up: (state, query) => state.look_up(query),
+      serve: () => {
+        for price in [regular, clearance] { must(:set_price("milk", price, start)) }
+        for name in labels { must(:assign(name, "milk")) }
+
+        run(door.id(), tokens)
+      },
+    )
+  }
+}
+
+fn must(command: Command) {
+  _ = state_machine.execute(Engine, command) catch shop.Refusal(_) { panic("it was refused") }
+}
+
+fn next_whole_second() -> Moment {
+  start = Clock.now().round_up(1s)
+  _ = tasks.sleep(start - Clock.now())
+  start
+}
+
+fn stamp(moment: Moment) -> Text { "{time.Timestamp.of(moment)}" }
+
+fn step(after_ms: Int, action: test_peers.Action) -> Step { Step { after_ms, action } }
+
+fn say(after_ms: Int, line: Str) -> Step { test_peers.send(after_ms, "{line}\n") }
+
+// Runs one label's script for 20 seconds, and returns the lines that it received.
+fn play(start: Moment, steps: List<Step>) -> List<Text> {
+  var lines = List<Text>()
+  outcome = with_peers(
+    20s,
+    [],
+    [Client { name: "a1", steps }],
+    (_, received) => {
+      while test_peers.read_line(edit received) is some(line) { lines.push(line.utf8_lossy()) }
+
+      []
+    },
+    () => serve_milk(start, ["a1"]) catch e { panic("the server failed: {e}") },
+  )
+  expect outcome.unfinished_steps.is_empty()
+  lines
+}
+
+test "a label that drops during the push that ends a clearance is corrected when it's back" {
+  start = next_whole_second()
+  lines = play(start, [
+    step(6000, :dial(door_port)),
+    say(0, "HELLO a1 {token} blank"),
+    say(500, "ACK 1"),
+    step(500, :limit_reads(0, 1000)),  // It stops reading at second 7, and so misses push 2.
+    step(3500, each(:reset, :close)),
+    step(2000, :dial(door_port)),
+    step(0, :limit_reads(1000, 1)),
+    say(0, "HELLO a1 {token} 0.50 {stamp(start + 10s)}\nPING"),
+  ])
+  expect lines == ["SHOW 1 0.50 {stamp(start + 10s)}", "SHOW 3 1.99 never", "PONG"]
+}
+
+test "a label that stops sending after its HELLO still gets its price" {
+  start = next_whole_second()
+  lines = play(start, [
+    step(11_000, :dial(door_port)),
+    say(0, "HELLO a1 {token} 0.50 {stamp(start + 10s)}"),
+    step(0, :shutdown),
+  ])
+  expect lines == ["SHOW 1 1.99 never"]
+}
+
+// What a label has to be sent at each time, worked out by hand from `serve_milk`.
+fn right_display(start: Moment, at_ms: Int) -> Text {
+  match at_ms / 1000 {
+    0..=4 => "1.99 {stamp(start + 5s)}"
+    5..=9 => "0.50 {stamp(start + 10s)}"
+    else => "1.99 never"
+  }
+}
+
+type Drop { after_ms: Int where 0 <= it <= 2000, is_reset: Bool }
+type Drops = List<Drop> where it.size <= 6
+
+type FakeLabel { screen: Text = "blank", is_corrected: Bool = false, last_number: Int = 0 }
+
+// A push that's sent just before a change may arrive this long after it.
+const max_network_delay_ms = 10
+
+test "labels that drop at any time are corrected first, and only sent what applies" (
+  first: Drops,
+  second: Drops,
+) {
+  start = next_whole_second()
+  var clients = List<Client>(), labels = Map<Text, FakeLabel>()
+  for (name, drops) in [("a1", first), ("a2", second)] {
+    var steps: List<Step> = [step(1000, :dial(door_port))]
+    for drop in drops {
+      steps.push(step(drop.after_ms + 1, if drop.is_reset { :reset } else { :close }))
+      steps.push(step(drop.after_ms / 2, :dial(door_port)))
+    }
+
+    clients.push(Client { name, steps })
+    labels[name] = FakeLabel {}
+  }
+
+  _ = with_peers(
+    25s,
+    [],
+    clients,
+    (event, received) => labels[event.peer].react(start, event, edit received),
+    () => serve_milk(start, ["a1", "a2"]) catch e { panic("the server failed: {e}") },
+  )
+  expect labels.all((_, label) => label.screen == "1.99 never")
+}
+
+fn FakeLabel.react(
+  edit self,
+  start: Moment,
+  event: PeerEvent,
+  edit received: List<u8>,
+) -> List<Step> {
+  if event.kind is :opened {
+    @is_corrected = false
+    return [say(0, "HELLO {event.peer} {token} {@screen}\nPING")]
+  }
+
+  var replies = List<Step>()
+  while test_peers.read_line(edit received) is some(bytes) {
+    line = bytes.utf8_lossy()
+    if line == "PONG" {
+      expect @is_corrected
+      continue
+    }
+
+    (digits, display) = (line.strip_prefix("SHOW ") else panic("that isn't a push")).cut(' ')
+    number = digits.to_int() else panic("that isn't a number")
+    @screen = display else panic("there's nothing to show")
+    @is_corrected = true
+
+    // Near a change, a push may be overtaken on its way, or lapse before it's sent.
+    before = right_display(start, event.at_ms - max_network_delay_ms)
+    now = right_display(start, event.at_ms)
+    if line == "SHOW 0 blank" and before != now { continue }
+    expect @screen == now or @screen == before
+    expect number > @last_number
+    @last_number = number
+    replies.push(say(0, "ACK {number}"))
+  }
+
+  replies
+}
