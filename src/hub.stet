@@ -13,6 +13,7 @@ import ./schedule { Display }
 import ./shop { Command, Engine }
 
 const hello_timeout = 10s
+const max_accepts_per_round = 256
 
 type SessionId = distinct Int
 
@@ -34,6 +35,7 @@ type Round {
 
 type Hub {
   connections: Conns<SessionId>,
+  max_sessions: Size,
   sessions: Map<SessionId, Session> = Map(),
   online: Map<Text, SessionId> = Map(),  // By label.
   session_count: Int = 0,
@@ -42,20 +44,22 @@ type Hub {
   last_rejection: LogLine? = none,
 }
 
-fn limits() -> conns.Limits {
+fn Hub.new() -> Hub {
   // A listener's share of the file descriptors leaves some for staff and for the saved data.
-  room = listener.Options { files_per_connection: 0 }.effective_max_connections()
-  conns.Limits {
-    max_connections: Size(room),
+  max_sessions = Size(listener.Options { files_per_connection: 0 }.effective_max_connections())
+  limits = conns.Limits {
+    max_connections: max_sessions,
     max_unsent_bytes: 4096,
     idle_timeout: 10m,
     write_timeout: 1m,
   }
+
+  Hub { connections: Conns<SessionId>.new(limits), max_sessions }
 }
 
 // Serves labels until the task is canceled.
 pub fn run(door: net.ConnId, tokens: config.Tokens) {
-  var hub = Hub { connections: Conns<SessionId>.new(limits()) }
+  var hub = Hub.new()
   while not tasks.is_canceled() {
     // This call is what writes the last round's pushes, so it's made even if a tick is due. They
     // could otherwise lapse in their buffers during another wait for the disk.
@@ -114,11 +118,9 @@ fn Hub.handle(
   edit round: Round,
 ) {
   match take event {
-    :accepted(socket, _) => {
-      @session_count += 1
-      id = SessionId(@session_count)
-      session = Session { socket: socket.id(), opened: Clock.monotonic() }
-      if @connections.add(id, take socket) { @sessions[id] = session }
+    :accepted(socket, door) => {
+      @open(take socket)
+      @accept_waiting(door)
     }
     :data(id, bytes) => @read(id, bytes, tokens, edit round) catch reason {
       @last_rejection = "{reason}"
@@ -127,6 +129,24 @@ fn Hub.handle(
     :read_closed(id) | :closed(id, _) => round.endings.push(id)
     :writable(_) => {}  // A connection whose buffer fills is ended.
   }
+}
+
+fn Hub.open(edit self, take socket: net.Conn) {
+  @session_count += 1
+  id = SessionId(@session_count)
+  session = Session { socket: socket.id(), opened: Clock.monotonic() }
+  if @connections.add(id, take socket) { @sessions[id] = session }
+}
+
+// Each wait visits every connection but accepts only one, which is too slow when all the labels
+// come back after a restart.
+fn Hub.accept_waiting(edit self, door: net.ConnId) {
+  tasks.limit_waits(1ms, () => {
+    for _ in 0..min(max_accepts_per_round, @max_sessions - @sessions.size) {
+      :ok(socket) = Net.accept(door) else return
+      @open(take socket)
+    }
+  })
 }
 
 type Rejection = bad_token | out_of_turn
