@@ -10,7 +10,7 @@ import server/state_machine
 import ./label { Push }
 import ./link { Link }
 import ./schedule { Display }
-import ./shop { Command, Engine }
+import ./shop { Command, Engine, Query }
 
 const hello_timeout = 10s
 const max_accepts_per_round = 256
@@ -21,14 +21,16 @@ type Session {
   socket: net.ConnId,
   opened: MonotonicTime,
   link: Link = Link.new(),
-  label: Text? = none,         // This is none until its HELLO has been accepted.
-  is_push_owed: Bool = false,  // What it was last sent, or what it last said, isn't on record.
+  label: Text? = none,  // This is none until its HELLO has been accepted.
 }
+
+// A command about a label, and the connection that gets its answer.
+type Order { label: Text, session: SessionId?, command: Command }
 
 // The work that one round has collected, in the order in which it's done.
 type Round {
   now: Moment,
-  commands: List<(SessionId, Command)> = [],
+  orders: List<Order> = [],
   pings: List<SessionId> = [],
   endings: List<SessionId> = [],
 }
@@ -38,6 +40,9 @@ type Hub {
   max_sessions: Size,
   sessions: Map<SessionId, Session> = Map(),
   online: Map<Text, SessionId> = Map(),  // By label.
+  // The labels whose records may not match what they were last sent. Each is owed a recorded push,
+  // even if it has gone offline, since that puts it on the staff's list.
+  owed: Set<Text> = Set(),
   session_count: Int = 0,
   last_tick: Moment? = none,
   // Labels aren't told why they're turned away, so the latest reason is logged at each tick.
@@ -95,17 +100,18 @@ fn Hub.tick(edit self, edit round: Round) {
 // Comparing every connected label with its schedule takes the place of timers and of notices from
 // staff, so there's nothing to miss when the clock jumps or an edit's connection dies.
 fn Hub.queue_pushes(edit self, edit round: Round) {
-  if @online.is_empty() { return }
+  if @online.is_empty() and @owed.is_empty() { return }
 
   // The engine logs its own failures, and the next tick asks again.
   finding = state_machine.look_up(Engine, :due(@online.keys(), round.now)) catch _ { return }
   :names(due) = finding else panic("that query finds names")
-  for name in due { @sessions[@online[name]].is_push_owed = true }
-
-  for name, id in @online {
-    if replace(edit @sessions[id].is_push_owed, false) {
-      round.commands.push((id, :push(name, round.now)))
-    }
+  @owed.extend(due)
+  for label in @owed {
+    round.orders.push(Order {
+      label,
+      session: @online.get(label),
+      command: :push(label, round.now),
+    })
   }
 }
 
@@ -163,9 +169,12 @@ fn Hub.read(edit self, id: SessionId, bytes: [u8], tokens: config.Tokens, edit r
         // A label's old connection may look open long after the label has dropped it.
         if @online.get(name) is some(old_id) { round.endings.push(old_id) }
         @online[name] = id
-        round.commands.push((id, :reconnect(name, shown, round.now)))
+        command = Command.reconnect(name, shown, round.now)
+        round.orders.push(Order { label: name, session: id, command })
       }
-      (:acknowledge(number), some(name)) => round.commands.push((id, :acknowledge(name, number)))
+      (:acknowledge(number), some(name)) => {
+        round.orders.push(Order { label: name, session: id, command: :acknowledge(name, number) })
+      }
       (:ping, some(_)) => round.pings.push(id)
       (:hello(_, _, _), some(_)) | (:acknowledge(_) | :ping, none) => fail Rejection.out_of_turn
     }
@@ -175,21 +184,22 @@ fn Hub.read(edit self, id: SessionId, bytes: [u8], tokens: config.Tokens, edit r
 // ## Saving and sending
 
 fn Hub.finish(edit self, round: Round) {
-  calls =
-    round.commands.map(((_, command)) => state_machine.Call<Command, shop.Query>.execute(command))
+  calls = round.orders.map(order => state_machine.Call<Command, Query>.execute(order.command))
   replies = if calls.is_empty() { [] } else { state_machine.call_all(Engine, calls) }
-  var unsaved = List<SessionId>()
+  var unsaved = List<Order>()
   for index, reply in replies {
-    id = round.commands[index].0
+    order = round.orders[index]
     match reply {
-      :answered(:pushed(push)) => @show(id, push, round.now)
-      :answered(:done) => {}
-      :refused(_) => {
-        @last_rejection = "it isn't assigned to a product"
-        @show(id, link.unrecorded_blank, round.now)
-        @end(id)
+      :answered(:pushed(push)) => {
+        @owed.swap_remove(order.label)
+        @show(order, push, round.now)
       }
-      :failed(_) => unsaved.push(id)
+      :answered(:done) => {}
+      :refused(_) => @dismiss(order, round.now)
+      :failed(_) => {
+        @owed.add(order.label)
+        if order.session is not none { unsaved.push(order) }
+      }
       :looked_up(_) => panic("no query was made")
     }
   }
@@ -199,29 +209,33 @@ fn Hub.finish(edit self, round: Round) {
   for id in round.endings { @end(id) }
 }
 
-// Keeps the shelves right while nothing can be saved, as when the disk is full. These labels are
-// sent their prices with no number, and are owed a recorded push.
-fn Hub.show_unrecorded(edit self, ids: [SessionId]) {
-  connected = ids.filter(id => @sessions.has(id))
-  if connected.is_empty() { return }
+// Blanks and disconnects a label that the shop doesn't have.
+fn Hub.dismiss(edit self, order: Order, now: Moment) {
+  @owed.swap_remove(order.label)
+  id = order.session else return
+  @last_rejection = "it isn't assigned to a product"
+  @show(order, link.unrecorded_blank, now)
+  @end(id)
+}
 
-  names = connected.map(id => @sessions[id].label else panic("only a label makes commands"))
+// Keeps the shelves right while nothing can be saved, as when the disk is full, by sending these
+// labels their prices with no number.
+fn Hub.show_unrecorded(edit self, orders: [Order]) {
+  if orders.is_empty() { return }
   now = Clock.now()
-  displays = look_up_displays(names, now)
+  displays = look_up_displays(orders.map(order => order.label), now)
 
   // A shutdown cancels the query, and that's no reason to blank a label.
   if tasks.is_canceled() { return }
 
-  for index, id in connected {
-    edit session = @sessions.get(id) else continue
-    session.is_push_owed = true
+  for index, order in orders {
+    id = order.session else continue
+    last_sent = (@sessions.get(id) else continue).link.last_sent
 
     // If the schedules can't be read either, a label keeps what this connection last gave it, until
     // that runs out. One that has just connected could be showing anything, so it's blanked.
-    display = displays?.get(index) else session.link.last_sent else Display.blank
-    if session.link.last_sent != display {
-      @show(id, Push { number: link.unrecorded, display }, now)
-    }
+    display = displays?.get(index) else last_sent else Display.blank
+    if display != last_sent { @show(order, Push { number: link.unrecorded, display }, now) }
   }
 }
 
@@ -231,10 +245,11 @@ fn look_up_displays(labels: [Text], now: Moment) -> List<Display>? {
   displays
 }
 
-fn Hub.show(edit self, id: SessionId, push: Push, as_of: Moment) {
+fn Hub.show(edit self, order: Order, push: Push, as_of: Moment) {
+  id = order.session else return
   edit session = @sessions.get(id) else return
   message = session.link.show(push, as_of, Clock.now())
-  if message != :show(push) { session.is_push_owed = true }
+  if message != :show(push) { @owed.add(order.label) }
   @send(id, message)
 }
 

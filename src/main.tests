@@ -444,3 +444,18 @@ test "while the schedules can't be read, only a label that has just connected is
     expect push.ends_with(" 1.99 never") and push_numbers(push)[0] > 1
   })
 }
+
+test "a label that's blanked while nothing can be saved is listed later, even if it has dropped" {
+  with_server(() => {
+    stock_milk()
+    expect hello("a1", "a1", "blank") == "SHOW 1 1.99 never"
+    tell("a1", "ACK 1")
+    set_disk_fault(:error)
+    expect hello("a1", "a1", "1.99 never") == "SHOW 0 blank"
+    close("a1")
+    wait(2s)
+    set_disk_fault(:ok)
+    wait(1m)
+    expect staff("BEHIND") == "OK 1\na1 milk unacknowledged 1.99 never"
+  })
+}
