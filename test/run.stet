@@ -1,0 +1,118 @@
+// Runs the built server at the size of a large store, on real sockets and a real disk and clock.
+import exec
+import net
+import settings
+import tasks
+import time
+import unix
+import server/listener
+
+const product_count = 20_000
+const connected_count = 500  // This fits in the smallest usual limit on open files.
+const staff_token = "staff-token-for-tests"
+const label_token = "label-token-for-tests"
+
+fn check(got: Str, wanted: Str) {
+  if got != wanted { panic("expected {wanted}, but got {got}") }
+}
+
+fn next_line(edit connection: listener.Connection) -> Text {
+  connection.read_line(256).utf8_lossy()
+}
+
+fn stamp(moment: Moment) -> Text { "{time.Timestamp.of(moment)}" }
+
+fn start_server(port: Int) -> exec.Child {
+  program = Env.get("PROGRAM") else panic("PROGRAM isn't set")
+  command =
+    exec.any_program(program, ["--staff", "127.0.0.1:{port}", "--labels", "127.0.0.1:{port + 1}"])
+  start = exec.Start {
+    output: :pipe,
+    error: :inherit,
+    env: [
+      exec.Variable { name: "STAFF_TOKENS", value: "pricing:{staff_token}" },
+      exec.Variable { name: "LABEL_TOKENS", value: "shelves:{label_token}" },
+    ],
+  }
+
+  :started(server) = exec.start(command, start) else panic("the server didn't start")
+  if Exec.stream(server, :output)?.next() is none { panic("the server didn't start") }
+  server
+}
+
+fn as_staff(port: net.Port, work: fn(edit listener.Connection) fails listener.EndReason) {
+  socket = net.connect("127.0.0.1", port)
+  var connection = listener.wrap_outgoing(socket.id(), 1m)
+  connection.send("AUTH {staff_token}\n")
+  check(next_line(edit connection), "OK")
+  work(edit connection)
+}
+
+// Many clients share each wait for the disk.
+fn make_edits(port: net.Port, lines: [Text]) {
+  _ = tasks.map(lines.chunks(lines.size.ceil_div(50)).list(), share => as_staff(port, staff => {
+    for line in share {
+      staff.send("{line}\n")
+      check(next_line(edit staff), "OK")
+    }
+  }))
+}
+
+fn check_count(port: net.Port, query: Str, count: Int) {
+  as_staff(port, staff => {
+    staff.send("{query}\n")
+    check(next_line(edit staff), "OK {count}")
+    for _ in 0..count { _ = next_line(edit staff) }
+  })
+}
+
+// Connects a label that shows an expired price, and follows it until it's told `last`.
+fn play_label(port: net.Port, name: Str, last: Str) {
+  socket = net.connect("127.0.0.1", port)
+  var label = listener.wrap_outgoing(socket.id(), 1m)
+  label.send("HELLO {name} {label_token} 0.10 2020-01-01T00:00:00Z\n")
+  loop {
+    line = next_line(edit label)
+    number = line.words().get(1) else panic("that isn't a push")
+    label.send("ACK {number}\n")
+    if line == "SHOW {number} {last}" { break }
+  }
+
+  // The answer to this comes once the acknowledgment is saved.
+  label.send("PING\n")
+  check(next_line(edit label), "PONG")
+}
+
+fn main() {
+  staff_port = settings.port("PORT") else panic("PORT isn't set")
+  label_port = net.Port.of(staff_port.number() + 1) else panic("PORT is too high")
+  server = start_server(staff_port.number())
+
+  // The labels that connect are all for p0, whose schedule ends up as full as it can be.
+  next_year = Clock.now().round_down(1s) + 24h * 365
+  make_edits(staff_port, List.filled_by(product_count, i => "SET p{i} 1.99 now never"))
+  make_edits(staff_port, List.filled_by(998, i => "SET p0 2.09 {stamp(next_year + 1s * i)} never"))
+  make_edits(staff_port, List.filled_by(product_count, i => {
+    "ASSIGN l{i} p{if i < connected_count { 0 } else { i }}"
+  }))
+
+  check_count(staff_port, "BEHIND", product_count)
+
+  sale_start = Clock.now().round_down(1s) + 3s
+  sale_end = stamp(sale_start + 24h)
+  make_edits(staff_port, ["SET p0 1.49 {stamp(sale_start)} {sale_end}"])
+  _ = tasks.map_index(connected_count, i => play_label(label_port, "l{i}", "1.49 {sale_end}"))
+  if Clock.now() < sale_start { panic("the sale was pushed early") }
+
+  _ = exec.stop(server, :kill, 10s)
+  restarted = start_server(staff_port.number())
+  check_count(staff_port, "SCHEDULE p0", 1000)
+  check_count(staff_port, "LABELS", product_count)
+  check_count(staff_port, "BEHIND", product_count - connected_count)
+
+  // On Windows, :term is a kill.
+  stopped = exec.stop(restarted, :term, 10s)
+  if stopped is not :exited(0) and Process.system() is not :windows {
+    panic("the server didn't stop cleanly")
+  }
+}
