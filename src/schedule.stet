@@ -54,7 +54,9 @@ pub fn Schedule.set(edit self, price: Price, now: Moment) fails EditError {
 
   // No other price that's still to come is lost, and none appears from nowhere.
   claim every other in old @prices {
-    @prices.has(other) or other.window == price.window or other.window.has_ended(now)
+    @prices.has(other)
+      or other.window == price.window
+      or (other.window.until is some(end) and end <= now)
   }
 
   claim if succeeds {
@@ -119,7 +121,9 @@ pub fn Schedule.display_at(self, now: Moment) -> Display {
   // The price applies for all the time that the label may show it, and no longer.
   claim if result is :price(_, until) {
     every later: Moment {
-      if now <= later and is_before(later, until) { @price_at(later) == @price_at(now) }
+      if now <= later and not (until is some(end) and end <= later) {
+        @price_at(later) == @price_at(now)
+      }
     }
   }
 

@@ -43,6 +43,14 @@ pub type Refusal = bad_edit(schedule.EditError) | no_such_price | no_such_label
 pub fn may_grow(command: Command) -> Bool { command is :set_price(_, _, _) | :assign(_, _) }
 
 pub fn Shop.execute(edit self, command: Command) -> Answer fails Refusal {
+  // An acknowledgment changes no label but its own, and that one only if it has the right number.
+  claim if command is :acknowledge(sender, number) {
+    every name, before in old @labels {
+      @labels.get(name) == before
+        or (name == sender and before.awaited is some(push) and push.number == number)
+    }
+  }
+
   match command {
     :set_price(product, price, now) => @set_price(product, price, now)
     :cancel_price(product, window) => @cancel_price(product, window)
