@@ -18,3 +18,25 @@
 5. A label that may be showing the wrong thing is on the staff's list.
 6. A schedule edit that was answered with OK survives a restart, a crash or a power failure.
 7. Only staff can change a price.
+
+## Other rules
+- A label gets a new push each time that it connects, even if it reports the right price. A report
+  that can't be read counts as `unknown`.
+- An edit reaches connected labels at the start of the next second.
+- A label is out of date if its amount is right but its end isn't.
+- A push isn't repeated on the same connection, and waits for its acknowledgment until a newer one
+  replaces it. An acknowledgment of the replaced one is ignored.
+- A label's new connection closes its old one.
+- A label that isn't assigned is blanked and disconnected. One that's removed while it's offline
+  keeps its display until that ends, or until it connects.
+- A wrong token or a bad line closes a label's connection with no reply, and the server logs why.
+  So does sending over 4 KB that the server has yet to read.
+- A connection is closed if it doesn't sign in within 10 seconds, or is silent for 10 minutes. Up to
+  100 staff connections can be open.
+- Any label token works for any label, and any staff token for any command.
+- If a price ends while its push is being saved, the label is blanked, and then gets the next price.
+- While the disk is full, labels get their prices with the number 0. If the schedules can't be read
+  either, a label that connects is blanked. Each gets a recorded push once the disk works again.
+  Until then, or if the server restarts first, the listings may miss such a label.
+- Setting a price forgets that product's prices that have ended, so `PRICE` is no record of the past.
+- A regular price that a later one has replaced stays in the schedule until it's canceled.
