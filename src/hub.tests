@@ -1,10 +1,9 @@
 // These tests run the hub against scripted labels, which control exactly when they drop.
 import fake_net
-import sim
 import system { FakeDisk, FakeEnv }
 import test_peers { Client, PeerEvent, Step, with_peers }
 import time
-import ./schedule { Amount, Price, Window }
+import ./schedule { Price, Window }
 import ./shop { Shop }
 
 const token = "label-token-for-tests"

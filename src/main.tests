@@ -37,7 +37,10 @@ fn send(connection: Str, line: Str) -> Text {
 
 // Signs in on a new connection, and returns the reply to one command.
 fn staff(line: Str, connection: Str = "staff") -> Text {
-  is_signed_in = send(connection, "AUTH {staff_token}") == "OK"
+  greeting = write_bytes(connection, "AUTH {staff_token}\n", 10s)
+
+  // If the server has crashed since, another write would open a connection that isn't signed in.
+  is_signed_in = greeting.bytes() == "OK\n" and not greeting.is_closed()
   reply: Text = if is_signed_in { send(connection, line) } else { "" }
   close(connection)
   reply
