@@ -31,6 +31,17 @@ pub spec fn is_effective(price: Price, at: Moment) -> Bool {
   price.window.from <= at and if price.window.until is some(end) { at < end } else { true }
 }
 
+// Whether a price has to outlast an edit that sets `added`: it isn't replaced, and hasn't ended.
+pub spec fn outlasts(price: Price, added: Price, now: Moment) -> Bool {
+  price.window != added.window and if price.window.until is some(end) { now < end } else { true }
+}
+
+// Whether a schedule has to accept a price: it will be effective at some time, and there's room.
+pub spec fn can_add(prices: [Price], added: Price, now: Moment) -> Bool {
+  is_effective(added, max(added.window.from, now))
+    and prices.count(price => outlasts(price, added, now)) < 1_000
+}
+
 pub type Schedule { pub readonly prices: List<Price> = [] }
   claim every price in @prices { is_effective(price, price.window.from) }
 
@@ -49,6 +60,7 @@ pub fn Schedule.new() -> Schedule { Schedule {} }
 // Adds a price, in place of any with the same window, so an edit is safe to repeat. It also forgets
 // the prices that have ended.
 pub fn Schedule.set(edit self, price: Price, now: Moment) fails EditError {
+  claim succeeds == can_add(old @prices, price, now)
   claim if fails { @prices == old @prices }
   claim if succeeds { @prices.has(price) }
 
@@ -62,6 +74,13 @@ pub fn Schedule.set(edit self, price: Price, now: Moment) fails EditError {
   claim if succeeds {
     every kept in @prices {
       kept == price or ((old @prices).has(kept) and kept.window != price.window)
+    }
+  }
+
+  // Outside the new price's window, shoppers go on paying what they would have.
+  claim every later: Moment {
+    if now <= later and not is_effective(price, later) {
+      @price_at(later) == (old self).price_at(later)
     }
   }
 

@@ -23,6 +23,12 @@ pub Shop is Bytes
 
 pub fn Shop.new() -> Shop { Shop {} }
 
+// ## Terms for the claims
+
+spec fn Shop.prices_of(self, product: Str) -> [Price] {
+  if @schedules.get(product) is some(found) { found.prices } else { [] }
+}
+
 // ## Commands
 
 pub type Command =
@@ -43,6 +49,29 @@ pub type Refusal = bad_edit(schedule.EditError) | no_such_price | no_such_label
 pub fn may_grow(command: Command) -> Bool { command is :set_price(_, _, _) | :assign(_, _) }
 
 pub fn Shop.execute(edit self, command: Command) -> Answer fails Refusal {
+  claim if fails { identical(self, old self) }
+
+  // A schedule is only changed by an edit that names its product, and so never by a label.
+  claim every product: Text {
+    @prices_of(product) == (old self).prices_of(product)
+      or (command is :set_price(named, _, _) | :cancel_price(named, _) and named == product)
+  }
+
+  claim if command is :set_price(product, price, now) {
+    before = (old self).prices_of(product)
+    succeeds == schedule.can_add(before, price, now)
+      and if succeeds {
+        @prices_of(product)
+          == before.filter(other => schedule.outlasts(other, price, now)) + [price]
+      }
+  }
+
+  claim if command is :cancel_price(product, window) {
+    before = (old self).prices_of(product)
+    succeeds == before.any(price => price.window == window)
+      and @prices_of(product) == before.filter(price => price.window != window)
+  }
+
   // An acknowledgment changes no label but its own, and that one only if it has the right number.
   claim if command is :acknowledge(sender, number) {
     every name, before in old @labels {

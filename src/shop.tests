@@ -61,6 +61,15 @@ test "a label with the right amount is out of date if it has the wrong end" {
   expect shop.status_at(1) == :out_of_date
 }
 
+test "canceling a price leaves the product's other price, and other products" {
+  var shop = shop_with_milk()
+  shop.set("eggs", 3.00, 0, none)
+  _ = shop.execute(:cancel_price("milk", Window { from: at(0), until: none }))
+  expect shop.look_up(:price("milk", at(0))) == :display(:blank)
+  expect shop.look_up(:price("milk", at(10))) == :display(:price(1.49, at(20)))
+  expect shop.look_up(:price("eggs", at(0))) == :display(:price(3.00, none))
+}
+
 type Step =
   | set(amount: Amount, starts_in: u8, lasts: u8)
   | cancel_first
