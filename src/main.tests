@@ -236,6 +236,28 @@ test "a new connection replaces the old one, and the old push's number doesn't c
   })
 }
 
+test "a report that can't be read replaces what a label was known to show" {
+  with_server(() => {
+    stock_milk()
+    expect hello("old", "a1", "blank") == "SHOW 1 1.99 never"
+    tell("old", "ACK 1")
+    expect hello("new", "a1", "1.9? nev") == "SHOW 2 1.99 never"
+    expect staff("BEHIND") == "OK 1\na1 milk unacknowledged,out_of_date unknown"
+  })
+}
+
+test "a label can't confirm another label's push" {
+  with_server(() => {
+    stock_milk()
+    expect staff("ASSIGN a2 milk") == "OK"
+    expect hello("a1", "a1", "1.99 never") == "SHOW 1 1.99 never"
+    expect hello("a2", "a2", "1.99 never") == "SHOW 2 1.99 never"
+    tell("a1", "ACK 2")
+    expect staff("BEHIND")
+      == "OK 2\na1 milk unacknowledged 1.99 never\na2 milk unacknowledged 1.99 never"
+  })
+}
+
 test "a label that isn't assigned is blanked and disconnected" {
   with_server(() => {
     connect_to("a1", 7001)

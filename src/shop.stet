@@ -29,6 +29,22 @@ spec fn Shop.prices_of(self, product: Str) -> [Price] {
   if @schedules.get(product) is some(found) { found.prices } else { [] }
 }
 
+spec fn Command.is_about(self, label: Str) -> Bool {
+  match self {
+    :set_price(_, _, _) | :cancel_price(_, _) => false
+    :assign(name, _) | :remove(name) => name == label
+    :reconnect(name, _, _) | :push(name, _) | :acknowledge(name, _) => name == label
+  }
+}
+
+// Whether the label is on record with exactly these facts.
+spec fn Shop.records(self, name: Str, product: Str, shown: Display?, awaited: Push?) -> Bool {
+  @labels.get(name) is some(known)
+    and known.product == product
+    and known.shown == shown
+    and known.awaited == awaited
+}
+
 // ## Commands
 
 pub type Command =
@@ -72,12 +88,53 @@ pub fn Shop.execute(edit self, command: Command) -> Answer fails Refusal {
       and @prices_of(product) == before.filter(price => price.window != window)
   }
 
-  // An acknowledgment changes no label but its own, and that one only if it has the right number.
-  claim if command is :acknowledge(sender, number) {
-    every name, before in old @labels {
-      @labels.get(name) == before
-        or (name == sender and before.awaited is some(push) and push.number == number)
+  // A label's record is only changed by a command that names it.
+  claim every name: Text {
+    @labels.get(name) == (old @labels).get(name) or command.is_about(name)
+  }
+
+  // Moving a label to another product confirms nothing, and nothing is known of a new label.
+  claim if command is :assign(name, product) {
+    before = (old @labels).get(name)
+    succeeds and @records(name, product, before?.shown, before?.awaited)
+  }
+
+  claim if command is :remove(name) {
+    succeeds == (old @labels).has(name) and not @labels.has(name)
+  }
+
+  // A report is taken as it is, even if it's unknown, and the label gets a new push to acknowledge.
+  claim if command is :reconnect(name, shown, _) {
+    match (old @labels).get(name) {
+      some(before) =>
+        succeeds and result is :pushed(push) and @records(name, before.product, shown, push)
+      none => fails
     }
+  }
+
+  claim if command is :push(name, _) {
+    match (old @labels).get(name) {
+      some(before) =>
+        succeeds and result is :pushed(push) and @records(name, before.product, before.shown, push)
+      none => fails
+    }
+  }
+
+  // An acknowledgment confirms the latest push if it has that push's number, and otherwise nothing.
+  claim if command is :acknowledge(name, number) {
+    if (old @labels).get(name) is some(before)
+        and before.awaited is some(push)
+        and push.number == number {
+      succeeds and @records(name, before.product, push.display, none)
+    } else {
+      succeeds == (old @labels).has(name) and @labels.get(name) == (old @labels).get(name)
+    }
+  }
+
+  // Each push has a higher number than all before it.
+  claim if succeeds and result is :pushed(push) {
+    command is :reconnect(_, _, _) | :push(_, _)
+      and old @last_push_number < push.number == @last_push_number
   }
 
   match command {
