@@ -442,6 +442,20 @@ test "while the disk is full, labels still get the right prices, and stay on the
   })
 }
 
+test "while the disk is full, each label gets its own product's price" {
+  with_server(() => {
+    stock_milk()
+    for line in ["SET eggs 3.00 {always}", "ASSIGN b2 eggs"] { expect staff(line) == "OK" }
+
+    set_disk_fault(:full)
+    pushes = simulate(
+      only: [],
+      () => tasks.map(["a1", "b2", "c3"], name => hello(name, name, "0.99 never")),
+    )
+    expect pushes == ["SHOW 0 1.99 never", "SHOW 0 3.00 never", "SHOW 0 blank"]
+  })
+}
+
 test "an acknowledgment that couldn't be saved is asked for again" {
   with_server(() => {
     stock_milk()

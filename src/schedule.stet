@@ -129,9 +129,23 @@ pub fn Schedule.price_at(self, now: Moment) -> Price? {
 // What a label shows. A price stops applying at `until`, when the label has to blank itself.
 pub type Display = blank | price(amount: Amount, until: Moment?)
 
+// Whether a shopper can trust a display: it's one of these prices, that price is effective now, and
+// the display runs out no later than the price does. A blank is only right if there's no price.
+pub spec fn is_honest(display: Display, prices: [Price], now: Moment) -> Bool {
+  match display {
+    :blank => every price in prices { not is_effective(price, now) }
+    :price(amount, until) => any price in prices {
+      price.amount == amount
+        and is_effective(price, now)
+        and if price.window.until is some(last) { until is some(end) and end <= last }
+    }
+  }
+}
+
 // Returns what a label should show. The price stops applying when its window ends, or sooner if
 // another price takes over.
 pub fn Schedule.display_at(self, now: Moment) -> Display {
+  claim is_honest(result, @prices, now)
   claim match result {
     :blank => @price_at(now) is none
     :price(amount, _) => @price_at(now) is some(chosen) and chosen.amount == amount

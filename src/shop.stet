@@ -29,6 +29,11 @@ spec fn Shop.prices_of(self, product: Str) -> [Price] {
   if @schedules.get(product) is some(found) { found.prices } else { [] }
 }
 
+// What a product's labels should show. This is kept apart from `display_for`, which it checks.
+spec fn Shop.right_display(self, product: Str, now: Moment) -> Display {
+  if @schedules.has(product) { @schedules[product].display_at(now) } else { :blank }
+}
+
 spec fn Command.is_about(self, label: Str) -> Bool {
   match self {
     :set_price(_, _, _) | :cancel_price(_, _) => false
@@ -131,6 +136,14 @@ pub fn Shop.execute(edit self, command: Command) -> Answer fails Refusal {
     }
   }
 
+  // A push is worked out from the schedule of the label's own product, for the command's moment.
+  claim if succeeds and command is :reconnect(name, _, now) | :push(name, now) {
+    @labels.get(name) is some(known)
+      and result is :pushed(push)
+      and push.display == @right_display(known.product, now)
+      and schedule.is_honest(push.display, @prices_of(known.product), now)
+  }
+
   // Each push has a higher number than all before it.
   claim if succeeds and result is :pushed(push) {
     command is :reconnect(_, _, _) | :push(_, _)
@@ -177,7 +190,7 @@ fn Shop.push(edit self, name: Str, now: Moment) -> Push fails Refusal {
   claim if succeeds {
     @labels.get(name) is some(known)
       and known.awaited == result
-      and result.display == @display_for(known.product, now)
+      and result.display == @right_display(known.product, now)
   }
 
   product = @labels.get(name)?.product else fail Refusal.no_such_label
@@ -207,6 +220,24 @@ pub type Finding =
   | displays(List<Display>)
 
 pub fn Shop.look_up(self, query: Query) -> Finding {
+  claim if query is :schedule(product) {
+    result is :prices(prices) and prices == @prices_of(product)
+  }
+
+  claim if query is :price(product, at) { result == :display(@right_display(product, at)) }
+
+  // What labels are sent while nothing can be saved is just what a recorded push would have had.
+  claim if query is :displays(names, now) {
+    result is :displays(displays) and displays.size == names.size and every index, name in names {
+      displays[index]
+        == if @labels.get(name) is some(known) {
+          @right_display(known.product, now)
+        } else {
+          Display.blank
+        }
+    }
+  }
+
   match query {
     :schedule(product) => :prices(copy @schedules.get(product)?.prices else [])
     :price(product, at) => :display(@display_for(product, at))
