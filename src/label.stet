@@ -47,7 +47,8 @@ pub table Status | word: Str {
 }
 
 pub fn Label.status(self, wanted: Display) -> Status {
-  claim (result is :current) == (@awaited is none and @shown == wanted)
+  claim (result is :unacknowledged | :both) == (@awaited is not none)
+  claim (result is :out_of_date | :both) == (@shown != wanted)
 
   if @awaited is none {
     if @shown == wanted { :current } else { :out_of_date }

@@ -34,6 +34,26 @@ spec fn Shop.right_display(self, product: Str, now: Moment) -> Display {
   if @schedules.has(product) { @schedules[product].display_at(now) } else { :blank }
 }
 
+// Whether a label is on record, and may be showing the wrong thing.
+spec fn Shop.is_behind(self, name: Str, now: Moment) -> Bool {
+  @labels.get(name) is some(known)
+    and (known.awaited is not none or known.shown != @right_display(known.product, now))
+}
+
+// Whether a label is on record, and the last thing that it was sent or reported is right.
+spec fn Shop.was_told(self, name: Str, now: Moment) -> Bool {
+  known = @labels.get(name) else return false
+  latest = known.awaited?.display else known.shown
+  latest == @right_display(known.product, now)
+}
+
+spec fn Shop.is_true_row(self, row: LabelRow, now: Moment) -> Bool {
+  @labels.get(row.name) is some(known)
+    and row.product == known.product
+    and row.shown == known.shown
+    and row.status == known.status(@right_display(known.product, now))
+}
+
 spec fn Command.is_about(self, label: Str) -> Bool {
   match self {
     :set_price(_, _, _) | :cancel_price(_, _) => false
@@ -225,6 +245,26 @@ pub fn Shop.look_up(self, query: Query) -> Finding {
   }
 
   claim if query is :price(product, at) { result == :display(@right_display(product, at)) }
+
+  // LABELS lists each label once, and BEHIND lists exactly those that are behind.
+  claim if query is :all_labels(now) {
+    result is :rows(rows)
+      and rows.map(row => row.name) == @labels.keys()
+      and every row in rows { @is_true_row(row, now) }
+  }
+
+  claim if query is :labels_behind(now) {
+    result is :rows(rows)
+      and every name, _ in @labels {
+        if @is_behind(name, now) { rows.any(row => row.name == name) }
+      }
+      and every row in rows { @is_behind(row.name, now) and @is_true_row(row, now) }
+  }
+
+  // A label is found due if its display has changed or it has been removed, and not otherwise.
+  claim if query is :due(names, now) {
+    result is :names(due) and due == names.filter(name => not @was_told(name, now))
+  }
 
   // What labels are sent while nothing can be saved is just what a recorded push would have had.
   claim if query is :displays(names, now) {

@@ -61,6 +61,15 @@ test "a label with the right amount is out of date if it has the wrong end" {
   expect shop.status_at(1) == :out_of_date
 }
 
+test "a label is due if the display goes back to what it shows while a push is on its way" {
+  var shop = shop_with_milk()
+  first = shop.push_from(:reconnect("a1", :blank, at(1)))
+  _ = shop.execute(:acknowledge("a1", first.number))
+  _ = shop.push_from(:push("a1", at(10)))
+  expect shop.look_up(:due(["a1"], at(10))) == :names([])
+  expect shop.look_up(:due(["a1"], at(1))) == :names(["a1"])
+}
+
 test "canceling a price leaves the product's other price, and other products" {
   var shop = shop_with_milk()
   shop.set("eggs", 3.00, 0, none)
