@@ -10,11 +10,13 @@ import server/state_machine
 import ./label { Push }
 import ./link { Link }
 import ./schedule { Display }
-import ./shop { Command, Engine, Query }
+import ./shop { Answer, Command, Engine, Finding, Query, Refusal, Shop }
 
 const hello_timeout = 10s
 const max_accepts_per_round = 256
 
+type Call = state_machine.Call<Command, Query>
+type Reply = state_machine.Reply<Answer, Refusal, Finding>
 type SessionId = distinct Int
 
 type Session {
@@ -26,6 +28,8 @@ type Session {
 
 // A command about a label, and the connection that gets its answer.
 type Order { label: Text, session: SessionId?, command: Command }
+  claim @command is :reconnect(name, _, _) | :push(name, _) | :acknowledge(name, _)
+    and name == @label
 
 // The work that one round has collected, in the order in which it's done.
 type Round {
@@ -184,8 +188,7 @@ fn Hub.read(edit self, id: SessionId, bytes: [u8], tokens: config.Tokens, edit r
 // ## Saving and sending
 
 fn Hub.finish(edit self, round: Round) {
-  calls = round.orders.map(order => state_machine.Call<Command, Query>.execute(order.command))
-  replies = if calls.is_empty() { [] } else { state_machine.call_all(Engine, calls) }
+  replies = save(round.orders)
   var unsaved = List<Order>()
   for index, reply in replies {
     order = round.orders[index]
@@ -207,6 +210,18 @@ fn Hub.finish(edit self, round: Round) {
   @show_unrecorded(unsaved)
   for id in round.pings { @pong(id) }
   for id in round.endings { @end(id) }
+}
+
+fn save(orders: [Order]) -> List<Reply> {
+  // Nothing that a label sends can edit a schedule, or assign or remove a label.
+  claim before state_machine.call_all<Shop, Command, Query>(_, calls) {
+    every call in calls {
+      call is :execute(:reconnect(_, _, _) | :push(_, _) | :acknowledge(_, _))
+    }
+  }
+
+  if orders.is_empty() { return [] }
+  state_machine.call_all(Engine, orders.map(order => Call.execute(order.command)))
 }
 
 // Blanks and disconnects a label that the shop doesn't have.

@@ -4,7 +4,6 @@ import system { FakeDisk, FakeEnv }
 import test_peers { Client, PeerEvent, Step, with_peers }
 import time
 import ./schedule { Price, Window }
-import ./shop { Shop }
 
 const token = "label-token-for-tests"
 const door_port = 7001

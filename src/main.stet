@@ -12,6 +12,15 @@ import ./hub
 import ./shop { Engine, Shop }
 import ./staff
 
+// There are only two ways to run a command, and each has claims that say who may run what.
+claim never uses state_machine.execute except [staff.handle_connection]
+
+claim never uses state_machine.call_all except [
+  state_machine.execute,
+  state_machine.look_up,
+  hub.save,
+]
+
 data Options is cli.Cli {
   staff: net.Address,   // where staff connect
   labels: net.Address,  // where labels connect

@@ -51,8 +51,13 @@ fn read_start(word: Str, now: Moment) -> Moment fails BadWord {
 
 pub fn handle_connection(edit connection: listener.Connection, tokens: config.Tokens) {
   // Nothing is read or changed for a client without a staff token.
-  claim before state_machine.execute(_, _) { auth_throttle.verify_token_text returned :valid(_) }
-  claim before state_machine.look_up(_, _) { auth_throttle.verify_token_text returned :valid(_) }
+  claim before state_machine.execute(_, _) {
+    auth_throttle.verify_token_text(tokens: tokens) returned :valid(_)
+  }
+
+  claim before state_machine.look_up(_, _) {
+    auth_throttle.verify_token_text(tokens: tokens) returned :valid(_)
+  }
 
   connection.mark_idle()
   greeting = connection.read_line(max_line_size).utf8_lossy()
