@@ -25,6 +25,7 @@ type Session {
   link: Link = Link.new(),
   label: Text? = none,  // This is none until its HELLO has been accepted.
 }
+  claim if @label is none { @link.last_sent is none }
 
 // A command about a label, and the connection that gets its answer.
 type Order { label: Text, session: SessionId?, command: Command }
@@ -52,6 +53,27 @@ type Hub {
   // Labels aren't told why they're turned away, so the latest reason is logged at each tick.
   last_rejection: LogLine? = none,
 }
+  claim every id, _ in @sessions { Int(id) <= @session_count }
+  claim every name, id in @online { @is_signed_in_as(id, name) }
+  claim every method {
+    every order: Order {
+      if (old self).is_addressed(order) { @is_addressed(order) }
+    }
+  }
+
+spec fn Hub.is_signed_in_as(self, id: SessionId, name: Str) -> Bool {
+  @sessions.get(id) is some(session) and session.label == name
+}
+
+// Whether an order's answer would go to a connection of its own label, or else nowhere.
+spec fn Hub.is_addressed(self, order: Order) -> Bool {
+  id = order.session else return true
+  Int(id) <= @session_count and (@is_signed_in_as(id, order.label) or not @sessions.has(id))
+}
+
+spec fn Hub.are_addressed(self, orders: [Order]) -> Bool {
+  every order in orders { @is_addressed(order) }
+}
 
 fn Hub.new() -> Hub {
   // A listener's share of the file descriptors leaves some for staff and for the saved data.
@@ -68,6 +90,10 @@ fn Hub.new() -> Hub {
 
 // Serves labels until the task is canceled.
 pub fn run(door: net.ConnId, tokens: config.Tokens) {
+  // Everything that's written to a label goes through its Link.
+  claim never uses Conns.send except [Hub.send]
+  claim never uses Hub.send except [Hub.show, Hub.pong]
+
   var hub = Hub.new()
   while not tasks.is_canceled() {
     // This call is what writes the last round's pushes, so it's made even if a tick is due. They
@@ -77,7 +103,11 @@ pub fn run(door: net.ConnId, tokens: config.Tokens) {
 
     var round = Round { now: Clock.now() }
     if hub.time_to_tick(round.now) == 0s { hub.tick(edit round) }
-    while hub.connections.next() is some(event) { hub.handle(take event, tokens, edit round) }
+    while hub.connections.next() is some(event) {
+      invariant hub.are_addressed(round.orders)
+
+      hub.handle(take event, tokens, edit round)
+    }
 
     hub.finish(round)
   }
@@ -104,6 +134,8 @@ fn Hub.tick(edit self, edit round: Round) {
 // Comparing every connected label with its schedule takes the place of timers and of notices from
 // staff, so there's nothing to miss when the clock jumps or an edit's connection dies.
 fn Hub.queue_pushes(edit self, edit round: Round) {
+  claim if (old self).are_addressed(old round.orders) { @are_addressed(round.orders) }
+
   if @online.is_empty() and @owed.is_empty() { return }
 
   // The engine logs its own failures, and the next tick asks again.
@@ -127,6 +159,8 @@ fn Hub.handle(
   tokens: config.Tokens,
   edit round: Round,
 ) {
+  claim if (old self).are_addressed(old round.orders) { @are_addressed(round.orders) }
+
   match take event {
     :accepted(socket, door) => {
       @open(take socket)
@@ -162,6 +196,8 @@ fn Hub.accept_waiting(edit self, door: net.ConnId) {
 type Rejection = bad_token | out_of_turn
 
 fn Hub.read(edit self, id: SessionId, bytes: [u8], tokens: config.Tokens, edit round: Round) {
+  claim if (old self).are_addressed(old round.orders) { @are_addressed(round.orders) }
+
   edit session = @sessions.get(id) else return
   for heard in session.link.receive(bytes) {
     match (heard, session.label) {
@@ -188,9 +224,13 @@ fn Hub.read(edit self, id: SessionId, bytes: [u8], tokens: config.Tokens, edit r
 // ## Saving and sending
 
 fn Hub.finish(edit self, round: Round) {
+  proved require @are_addressed(round.orders)
+
   replies = save(round.orders)
   var unsaved = List<Order>()
   for index, reply in replies {
+    invariant @are_addressed(round.orders) and @are_addressed(unsaved)
+
     order = round.orders[index]
     match reply {
       :answered(:pushed(push)) => {
@@ -226,6 +266,8 @@ fn save(orders: [Order]) -> List<Reply> {
 
 // Blanks and disconnects a label that the shop doesn't have.
 fn Hub.dismiss(edit self, order: Order, now: Moment) {
+  proved require @is_addressed(order)
+
   @owed.swap_remove(order.label)
   id = order.session else return
   @last_rejection = "it isn't assigned to a product"
@@ -236,6 +278,8 @@ fn Hub.dismiss(edit self, order: Order, now: Moment) {
 // Keeps the shelves right while nothing can be saved, as when the disk is full, by sending these
 // labels their prices with no number.
 fn Hub.show_unrecorded(edit self, orders: [Order]) {
+  proved require @are_addressed(orders)
+
   if orders.is_empty() { return }
   now = Clock.now()
   displays = look_up_displays(orders.map(order => order.label), now)
@@ -244,6 +288,8 @@ fn Hub.show_unrecorded(edit self, orders: [Order]) {
   if tasks.is_canceled() { return }
 
   for index, order in orders {
+    invariant @are_addressed(orders)
+
     id = order.session else continue
     last_sent = (@sessions.get(id) else continue).link.last_sent
 
@@ -261,6 +307,15 @@ fn look_up_displays(labels: [Text], now: Moment) -> List<Display>? {
 }
 
 fn Hub.show(edit self, order: Order, push: Push, as_of: Moment) {
+  proved require @is_addressed(order)
+
+  // The message goes to the order's own label, once it has been checked against the clock.
+  claim before Hub.send(hub, to, sent) {
+    hub.is_signed_in_as(to, order.label)
+      and last Clock.now returned now
+      and last Link.show(_, push, as_of, now) returned sent
+  }
+
   id = order.session else return
   edit session = @sessions.get(id) else return
   message = session.link.show(push, as_of, Clock.now())
@@ -269,11 +324,18 @@ fn Hub.show(edit self, order: Order, push: Push, as_of: Moment) {
 }
 
 fn Hub.pong(edit self, id: SessionId) {
+  claim before Hub.send(hub, to, sent) {
+    sent is :pong and hub.sessions.get(to)?.link.last_sent is not none
+  }
+
   edit session = @sessions.get(id) else return
   if session.link.pong() is some(message) { @send(id, message) }
 }
 
 fn Hub.send(edit self, id: SessionId, message: link.Message) {
+  proved require @sessions.get(id)?.label is not none
+  claim before Conns<SessionId>.send(_, to, bytes) { to == id and bytes == message.line().bytes }
+
   // A label that misses a message has to reconnect, which corrects it.
   if @connections.send(id, message.line()) is :full { @end(id) }
 }
