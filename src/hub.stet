@@ -3,10 +3,10 @@
 import conns { Conns }
 import net
 import tasks
-import server/auth_throttle
 import server/config
 import server/listener
 import server/state_machine
+import ./badge { Badge }
 import ./label { Push }
 import ./link { Link }
 import ./schedule { Display }
@@ -23,9 +23,9 @@ type Session {
   socket: net.ConnId,
   opened: MonotonicTime,
   link: Link = Link.new(),
-  label: Text? = none,  // This is none until its HELLO has been accepted.
+  badge: Badge? = none,  // This is none until its HELLO has been accepted.
 }
-  claim if @label is none { @link.last_sent is none }
+  claim if @badge is some(held) { held.socket == @socket } else { @link.last_sent is none }
 
 // A command about a label, and the connection that gets its answer.
 type Order { label: Text, session: SessionId?, command: Command }
@@ -62,7 +62,7 @@ type Hub {
   }
 
 spec fn Hub.is_signed_in_as(self, id: SessionId, name: Str) -> Bool {
-  @sessions.get(id) is some(session) and session.label == name
+  @sessions.get(id)?.badge is some(held) and held.label == name
 }
 
 // Whether an order's answer would go to a connection of its own label, or else nowhere.
@@ -125,7 +125,7 @@ fn Hub.tick(edit self, edit round: Round) {
 
   cutoff = Clock.monotonic() - hello_timeout
   for id, session in @sessions {
-    if session.label is none and session.opened <= cutoff { round.endings.push(id) }
+    if session.badge is none and session.opened <= cutoff { round.endings.push(id) }
   }
 
   @queue_pushes(edit round)
@@ -196,15 +196,29 @@ fn Hub.accept_waiting(edit self, door: net.ConnId) {
 type Rejection = bad_token | out_of_turn
 
 fn Hub.read(edit self, id: SessionId, bytes: [u8], tokens: config.Tokens, edit round: Round) {
+  // Until a connection's token is accepted, nothing that it sends is saved or answered, or disturbs
+  // another connection.
+  claim if @sessions.get(id)?.badge is none {
+    identical(round, old round) and identical(self, Hub { ..old self, sessions: @sessions })
+  }
+
+  claim every other: SessionId {
+    other == id or @sessions.get(other) == (old @sessions).get(other)
+  }
+
+  // After that, it can only speak for its own label.
+  claim every order in round.orders {
+    (old round.orders).has(order) or (order.session == id and @is_signed_in_as(id, order.label))
+  }
+
   claim if (old self).are_addressed(old round.orders) { @are_addressed(round.orders) }
 
   edit session = @sessions.get(id) else return
   for heard in session.link.receive(bytes) {
-    match (heard, session.label) {
+    match (heard, session.badge) {
       (:hello(name, token, shown), none) => {
-        :valid(_) = auth_throttle.verify_token_text(session.socket, token, tokens)
-          else fail Rejection.bad_token
-        session.label = name
+        issued = badge.issue(session.socket, name, token, tokens) else fail Rejection.bad_token
+        session.badge = issued
 
         // A label's old connection may look open long after the label has dropped it.
         if @online.get(name) is some(old_id) { round.endings.push(old_id) }
@@ -212,7 +226,7 @@ fn Hub.read(edit self, id: SessionId, bytes: [u8], tokens: config.Tokens, edit r
         command = Command.reconnect(name, shown, round.now)
         round.orders.push(Order { label: name, session: id, command })
       }
-      (:acknowledge(number), some(name)) => {
+      (:acknowledge(number), some(Badge { label: name, .. })) => {
         round.orders.push(Order { label: name, session: id, command: :acknowledge(name, number) })
       }
       (:ping, some(_)) => round.pings.push(id)
@@ -333,7 +347,8 @@ fn Hub.pong(edit self, id: SessionId) {
 }
 
 fn Hub.send(edit self, id: SessionId, message: link.Message) {
-  proved require @sessions.get(id)?.label is not none
+  // A connection is sent nothing until its token has been accepted.
+  proved require @sessions.get(id)?.badge is not none
   claim before Conns<SessionId>.send(_, to, bytes) { to == id and bytes == message.line().bytes }
 
   // A label that misses a message has to reconnect, which corrects it.
@@ -343,6 +358,6 @@ fn Hub.send(edit self, id: SessionId, message: link.Message) {
 // Closes a connection once its messages have been sent. It may have ended already.
 fn Hub.end(edit self, id: SessionId) {
   session = @sessions.swap_remove(id) else return
-  if session.label is some(name) and @online.get(name) == id { @online.swap_remove(name) }
+  if session.badge?.label is some(name) and @online.get(name) == id { @online.swap_remove(name) }
   @connections.close(id)
 }

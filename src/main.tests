@@ -285,6 +285,19 @@ test "a stranger is sent nothing, and can't disturb a label" {
   })
 }
 
+test "a label can't sign in again as another label" {
+  with_server(() => {
+    stock_milk()
+    expect staff("ASSIGN a2 milk") == "OK"
+    expect hello("a1", "a1", "blank") == "SHOW 1 1.99 never"
+    expect hello("a2", "a2", "blank") == "SHOW 2 1.99 never"
+    reply = write_bytes("a1", "HELLO a2 {label_token} 0.01 never\nACK 2\n", 1s)
+    expect reply.bytes() == "" and reply.is_closed()
+    expect send("a2", "PING") == "PONG"
+    expect staff("BEHIND").ends_with("a2 milk unacknowledged,out_of_date blank")
+  })
+}
+
 test "the server won't start if a label's token would let it change prices" {
   with_server(() => {
     send_sigterm()
