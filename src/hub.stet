@@ -60,6 +60,9 @@ type Hub {
       if (old self).is_addressed(order) { @is_addressed(order) }
     }
   }
+  claim every method except [finish, settle, dismiss] {
+    every name in old @owed { @owed.has(name) }
+  }
 
 spec fn Hub.is_signed_in_as(self, id: SessionId, name: Str) -> Bool {
   @sessions.get(id)?.badge is some(held) and held.label == name
@@ -71,8 +74,16 @@ spec fn Hub.is_addressed(self, order: Order) -> Bool {
   Int(id) <= @session_count and (@is_signed_in_as(id, order.label) or not @sessions.has(id))
 }
 
+spec fn Hub.is_open(self, order: Order) -> Bool { order.session is some(id) and @sessions.has(id) }
+
 spec fn Hub.are_addressed(self, orders: [Order]) -> Bool {
   every order in orders { @is_addressed(order) }
+}
+
+spec fn Hub.has_queued_push(self, round: Round, name: Str) -> Bool {
+  round.orders.any(order => {
+    order.command == :push(name, round.now) and order.session == @online.get(name)
+  })
 }
 
 fn Hub.new() -> Hub {
@@ -134,6 +145,19 @@ fn Hub.tick(edit self, edit round: Round) {
 // Comparing every connected label with its schedule takes the place of timers and of notices from
 // staff, so there's nothing to miss when the clock jumps or an edit's connection dies.
 fn Hub.queue_pushes(edit self, edit round: Round) {
+  // Every connected label is asked about, and each that's due or owed gets a push.
+  claim state_machine.look_up called or (@online.is_empty() and @owed.is_empty())
+  claim every state_machine.look_up<Shop, Command, Query>(_, query) returned _ {
+    query == :due(@online.keys(), round.now)
+  }
+
+  claim every state_machine.look_up<Shop, Command, Query, Answer, Refusal, Finding> returned finding {
+    if finding is :names(due) {
+      every name in due { @owed.has(name) }
+        and every name in @owed { @has_queued_push(round, name) }
+    }
+  }
+
   claim if (old self).are_addressed(old round.orders) { @are_addressed(round.orders) }
 
   if @online.is_empty() and @owed.is_empty() { return }
@@ -246,19 +270,8 @@ fn Hub.finish(edit self, round: Round) {
     invariant @are_addressed(round.orders) and @are_addressed(unsaved)
 
     order = round.orders[index]
-    match reply {
-      :answered(:pushed(push)) => {
-        @owed.swap_remove(order.label)
-        @show(order, push, round.now)
-      }
-      :answered(:done) => {}
-      :refused(_) => @dismiss(order, round.now)
-      :failed(_) => {
-        @owed.add(order.label)
-        if order.session is not none { unsaved.push(order) }
-      }
-      :looked_up(_) => panic("no query was made")
-    }
+    @settle(order, reply, round.now)
+    if reply is :failed(_) and order.session is not none { unsaved.push(order) }
   }
 
   @show_unrecorded(unsaved)
@@ -276,6 +289,33 @@ fn save(orders: [Order]) -> List<Reply> {
 
   if orders.is_empty() { return [] }
   state_machine.call_all(Engine, orders.map(order => Call.execute(order.command)))
+}
+
+// Acts on what became of one order.
+fn Hub.settle(edit self, order: Order, reply: Reply, as_of: Moment) {
+  proved require @is_addressed(order)
+
+  // A label is owed a push if its order wasn't saved, or if it was sent something else instead.
+  claim if reply is :failed(_) { @owed.has(order.label) }
+  claim if reply is :answered(:pushed(push)) and (old self).is_open(order) {
+    Link.show returned :show(push) or @owed.has(order.label)
+  }
+
+  // It stays owed until a push has been saved, or it turns out not to be assigned.
+  claim every name in old @owed {
+    @owed.has(name) or (name == order.label and reply is :answered(:pushed(_)) | :refused(_))
+  }
+
+  match reply {
+    :answered(:pushed(push)) => {
+      @owed.swap_remove(order.label)
+      @show(order, push, as_of)
+    }
+    :answered(:done) => {}
+    :refused(_) => @dismiss(order, as_of)
+    :failed(_) => @owed.add(order.label)
+    :looked_up(_) => panic("no query was made")
+  }
 }
 
 // Blanks and disconnects a label that the shop doesn't have.

@@ -394,6 +394,18 @@ test "a price that ends while its push is being saved is never sent" {
   })
 }
 
+test "a label that's blanked because the clock went back gets its price again" {
+  with_server(() => {
+    stock_milk()
+    set_disk_fault(:slow(4s))
+    connect_to("a1", 7001)
+    tell("a1", "HELLO a1 {label_token} 1.99 never")
+    move_clock(-1h)
+    expect receive("a1", 10s) == "SHOW 0 blank"
+    expect receive("a1", 10s) == "SHOW 2 1.99 never"
+  })
+}
+
 test "what labels have and haven't acknowledged survives a power failure" {
   with_server(() => {
     stock_milk()
