@@ -37,6 +37,7 @@
 - If a price ends while its push is being saved, the label is blanked, and then gets the next price.
 - While the disk is full, labels get their prices with the number 0. If the schedules can't be read
   either, a label that connects is blanked. Each gets a recorded push once the disk works again.
-  Until then, or if the server restarts first, the listings may miss such a label.
+  Until then it stays on the staff's list, as `unacknowledged` if its record looks right, unless
+  the server restarts.
 - Setting a price forgets that product's prices that have ended, so `PRICE` is no record of the past.
 - A regular price that a later one has replaced stays in the schedule until it's canceled.

@@ -6,6 +6,7 @@ import tasks
 import server/config
 import server/listener
 import server/state_machine
+import ./backlog { Owed }
 import ./badge { Badge }
 import ./label { Push }
 import ./link { Link }
@@ -264,6 +265,9 @@ fn Hub.read(edit self, id: SessionId, bytes: [u8], tokens: config.Tokens, edit r
 fn Hub.finish(edit self, round: Round) {
   proved require @are_addressed(round.orders)
 
+  // By the end of each round, staff can see which labels are owed a push.
+  claim last Owed.publish(names) returned _ and names == @owed.keys()
+
   replies = save(round.orders)
   var unsaved = List<Order>()
   for index, reply in replies {
@@ -277,6 +281,8 @@ fn Hub.finish(edit self, round: Round) {
   @show_unrecorded(unsaved)
   for id in round.pings { @pong(id) }
   for id in round.endings { @end(id) }
+
+  Owed.publish(@owed.keys())
 }
 
 fn save(orders: [Order]) -> List<Reply> {

@@ -46,13 +46,15 @@ pub table Status | word: Str {
   both           | "unacknowledged,out_of_date"
 }
 
-pub fn Label.status(self, wanted: Display) -> Status {
-  claim (result is :unacknowledged | :both) == (@awaited is not none)
+// A label that's owed a push may have been sent one that isn't on record, so it's never current.
+pub fn Label.status(self, wanted: Display, is_owed: Bool) -> Status {
   claim (result is :out_of_date | :both) == (@shown != wanted)
+  claim (result is :unacknowledged | :both)
+    == (@awaited is not none or (is_owed and @shown == wanted))
 
-  if @awaited is none {
-    if @shown == wanted { :current } else { :out_of_date }
+  if @shown == wanted {
+    if @awaited is none and not is_owed { :current } else { :unacknowledged }
   } else {
-    if @shown == wanted { :unacknowledged } else { :both }
+    if @awaited is none { :out_of_date } else { :both }
   }
 }

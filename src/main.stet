@@ -8,6 +8,7 @@ import tasks
 import server/config
 import server/listener
 import server/state_machine
+import ./backlog { Backlog, Owed }
 import ./hub
 import ./shop { Engine, Shop }
 import ./staff
@@ -57,7 +58,7 @@ fn main() {
   }
 
   folder: Path = options.data?.path() else "data"
-  with Engine = state_machine.new() {
+  with Engine = state_machine.new(), Owed = Backlog.new() {
     state_machine.run(
       Engine,
       folder,

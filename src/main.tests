@@ -523,3 +523,21 @@ test "a label that's blanked while nothing can be saved is listed later, even if
     expect staff("BEHIND") == "OK 1\na1 milk unacknowledged 1.99 never"
   })
 }
+
+test "a label that comes back wrong while the disk is full is listed at once" {
+  with_server(() => {
+    stock_milk()
+    expect hello("a1", "a1", "blank") == "SHOW 1 1.99 never"
+    tell("a1", "ACK 1")
+    set_disk_fault(:full)
+    expect hello("a1", "a1", "0.99 never") == "SHOW 0 1.99 never"
+    close("a1")  // It may never have read that.
+    expect staff(each("BEHIND", "LABELS")) == "OK 1\na1 milk unacknowledged 1.99 never"
+
+    set_disk_fault(:ok)
+    wait(1m)
+    expect hello("a1", "a1", "0.99 never") == "SHOW 3 1.99 never"
+    tell("a1", "ACK 3")
+    expect staff("BEHIND") == "OK 0"
+  })
+}

@@ -35,9 +35,11 @@ spec fn Shop.right_display(self, product: Str, now: Moment) -> Display {
 }
 
 // Whether a label is on record, and may be showing the wrong thing.
-spec fn Shop.is_behind(self, name: Str, now: Moment) -> Bool {
+spec fn Shop.is_behind(self, name: Str, owed: Set<Text>, now: Moment) -> Bool {
   @labels.get(name) is some(known)
-    and (known.awaited is not none or known.shown != @right_display(known.product, now))
+    and (owed.has(name)
+      or known.awaited is not none
+      or known.shown != @right_display(known.product, now))
 }
 
 // Whether a label is on record, and the last thing that it was sent or reported is right.
@@ -47,11 +49,11 @@ spec fn Shop.was_told(self, name: Str, now: Moment) -> Bool {
   latest == @right_display(known.product, now)
 }
 
-spec fn Shop.is_true_row(self, row: LabelRow, now: Moment) -> Bool {
+spec fn Shop.is_true_row(self, row: LabelRow, owed: Set<Text>, now: Moment) -> Bool {
   @labels.get(row.name) is some(known)
     and row.product == known.product
     and row.shown == known.shown
-    and row.status == known.status(@right_display(known.product, now))
+    and row.status == known.status(@right_display(known.product, now), owed.has(row.name))
 }
 
 spec fn Command.is_about(self, label: Str) -> Bool {
@@ -225,8 +227,8 @@ fn Shop.push(edit self, name: Str, now: Moment) -> Push fails Refusal {
 pub type Query =
   | schedule(product: Text)
   | price(product: Text, at: Moment)
-  | all_labels(now: Moment)
-  | labels_behind(now: Moment)
+  | all_labels(owed: Set<Text>, now: Moment)
+  | labels_behind(owed: Set<Text>, now: Moment)
   | due(labels: List<Text>, now: Moment)
   | displays(labels: List<Text>, now: Moment)
 
@@ -247,18 +249,20 @@ pub fn Shop.look_up(self, query: Query) -> Finding {
   claim if query is :price(product, at) { result == :display(@right_display(product, at)) }
 
   // LABELS lists each label once, and BEHIND lists exactly those that are behind.
-  claim if query is :all_labels(now) {
+  claim if query is :all_labels(owed, now) {
     result is :rows(rows)
       and rows.map(row => row.name) == @labels.keys()
-      and every row in rows { @is_true_row(row, now) }
+      and every row in rows { @is_true_row(row, owed, now) }
   }
 
-  claim if query is :labels_behind(now) {
+  claim if query is :labels_behind(owed, now) {
     result is :rows(rows)
       and every name, _ in @labels {
-        if @is_behind(name, now) { rows.any(row => row.name == name) }
+        if @is_behind(name, owed, now) { rows.any(row => row.name == name) }
       }
-      and every row in rows { @is_behind(row.name, now) and @is_true_row(row, now) }
+      and every row in rows {
+        @is_behind(row.name, owed, now) and @is_true_row(row, owed, now)
+      }
   }
 
   // A label is found due if its display has changed or it has been removed, and not otherwise.
@@ -281,8 +285,8 @@ pub fn Shop.look_up(self, query: Query) -> Finding {
   match query {
     :schedule(product) => :prices(copy @schedules.get(product)?.prices else [])
     :price(product, at) => :display(@display_for(product, at))
-    :all_labels(now) => :rows(@rows(now))
-    :labels_behind(now) => :rows(@rows(now).filter(row => row.status is not :current))
+    :all_labels(owed, now) => :rows(@rows(owed, now))
+    :labels_behind(owed, now) => :rows(@rows(owed, now).filter(row => row.status is not :current))
     :due(names, now) => :names(names.filter(name => @is_due(name, now)))
     :displays(names, now) => :displays(names.map(name => @display_on(name, now)))
   }
@@ -303,9 +307,9 @@ fn Shop.is_due(self, name: Str, now: Moment) -> Bool {
   known.needs_push(@display_for(known.product, now))
 }
 
-fn Shop.rows(self, now: Moment) -> List<LabelRow> {
+fn Shop.rows(self, owed: Set<Text>, now: Moment) -> List<LabelRow> {
   @labels.map((name, known) => {
-    status = known.status(@display_for(known.product, now))
+    status = known.status(@display_for(known.product, now), owed.has(name))
     LabelRow { name, product: known.product, status, shown: known.shown }
   })
 }

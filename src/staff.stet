@@ -5,6 +5,7 @@ import server/auth_throttle
 import server/config
 import server/listener
 import server/state_machine
+import ./backlog { Owed }
 import ./schedule { Price, Window }
 import ./shop { Command, Engine, Finding, LabelRow, Query, Refusal }
 import ./words { BadWord }
@@ -35,8 +36,8 @@ fn parse(line: [u8], now: Moment) -> Request? fails BadWord {
     ["SCHEDULE", product] => :ask(:schedule(words.read_name(product)))
     ["ASSIGN", label, product] => :change(:assign(words.read_name(label), words.read_name(product)))
     ["REMOVE", label] => :change(:remove(words.read_name(label)))
-    ["LABELS"] => :ask(:all_labels(now))
-    ["BEHIND"] => :ask(:labels_behind(now))
+    ["LABELS"] => :ask(:all_labels(Owed.labels(), now))
+    ["BEHIND"] => :ask(:labels_behind(Owed.labels(), now))
     else => none
   }
 }
