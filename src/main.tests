@@ -1,6 +1,7 @@
 // These tests run the real main on a simulated network, disk and clock. A scene begins just after
 // 2027-03-01T09:00:00Z, which is a Monday.
 import tasks
+import time
 import server/scenarios {
   checkpoint, close, connect_to, day, move_clock, power_loss, send_sigterm, set_disk_fault, start,
   wait, write_bytes,
@@ -540,4 +541,212 @@ test "a label that comes back wrong while the disk is full is listed at once" {
     tell("a1", "ACK 3")
     expect staff("BEHIND") == "OK 0"
   })
+}
+
+// ## The whole server against a model
+
+type Product = milk | eggs
+type Shelf = a1 | a2
+type Few = Int where 0 <= it <= 2
+
+type Edit =
+  | set(product: Product, cents: u8, starts_in: Few, extra_hours: Few?)
+  | cancel(which: u8)
+  | assign(Shelf, Product)
+  | remove(Shelf)
+
+// These can also happen while the disk is full.
+type Event =
+  | connect(Shelf)
+  | connect_wrong_and_drop(Shelf)
+  | drop(Shelf)
+  | acknowledge(Shelf, pushes_ago: Few)
+  | pass_an_hour
+
+type Action = change(Edit) | happen(Event) | happen_on_full_disk(Event) | lose_power
+type Actions = List<Action> where it.size <= 16
+
+// Times are in hours from the scene's start.
+data ModelPrice { product: Product, amount: Text, from: Int, until: Int? }
+
+type ModelLabel {
+  product: Product? = :milk,
+  is_connected: Bool = false,
+  screen: Text = "blank",
+  numbers: List<Int> = [],
+  is_confirmed: Bool = false,
+}
+
+type Model {
+  hour: Int = 0,
+  prices: List<ModelPrice> = [],
+  labels: [ModelLabel; 2] = [ModelLabel {}, ModelLabel {}],
+  is_disk_full: Bool = false,
+  highest_number: Int = 0,
+}
+
+fn hour_text(hour: Int?) -> Text {
+  hours = hour else return "never"
+  first = time.parse("2027-03-01T09:00:00Z") else panic("that's a time")
+  "{time.Timestamp.of(first + 1h * hours)}"
+}
+
+fn ModelPrice.window(self) -> Text { "{hour_text(@from)} {hour_text(@until)}" }
+
+fn Model.price_at(self, product: Product, hour: Int) -> ModelPrice? {
+  @prices
+    .filter(price => price.product == product and price.from <= hour < (price.until else 99))
+    .sorted_by(price => (price.until is not none, price.from, -(price.until else 99)))
+    .last()
+}
+
+fn Model.wanted(self, shelf: Shelf) -> Text {
+  product = @labels[Int(shelf)].product else return "blank"
+  price = @price_at(product, @hour) else return "blank"
+  for later in @hour..@hour + 6 {
+    if @price_at(product, later) != price { return "{price.amount} {hour_text(later)}" }
+  }
+
+  "{price.amount} never"
+}
+
+fn Model.change(edit self, change: Edit) {
+  match change {
+    :set(product, cents, starts_in, extra_hours) => {
+      from = @hour + starts_in
+      until = extra_hours.map(extra => from + 1 + extra)
+      price = ModelPrice { product, amount: "1.{(Int(cents) % 100).zero_pad(2)}", from, until }
+      expect staff("SET {product.name} {price.amount} {price.window()}") == "OK"
+      @prices.retain(other => other.product != product or other.window() != price.window())
+      @prices.push(price)
+    }
+    :cancel(which) => if not @prices.is_empty() {
+      price = @prices.remove(which % @prices.size)
+      expect staff("CANCEL {price.product.name} {price.window()}") == "OK"
+    }
+    :assign(shelf, product) => {
+      expect staff("ASSIGN {shelf.name} {product.name}") == "OK"
+      @labels[Int(shelf)].product = product
+    }
+    :remove(shelf) => {
+      edit label = @labels[Int(shelf)]
+      expect (staff("REMOVE {shelf.name}") == "OK") == (label.product is not none)
+      label.product = none
+      label.is_confirmed = false
+    }
+  }
+}
+
+fn Model.happen(edit self, event: Event) {
+  match event {
+    :connect(shelf) => {
+      @happen(:drop(shelf))
+      @labels[Int(shelf)].is_connected = true
+      connect_to(shelf.name, 7001)
+      line = "HELLO {shelf.name} {label_token} {@labels[Int(shelf)].screen}\n"
+      expect @exchange(shelf, line, 10s) == 1
+    }
+    :connect_wrong_and_drop(shelf) => {
+      @labels[Int(shelf)].screen = "9.99 never"
+      @happen(:connect(shelf))
+      @happen(:drop(shelf))
+      @labels[Int(shelf)].screen = "9.99 never"  // The push was lost.
+    }
+    :drop(shelf) => if replace(edit @labels[Int(shelf)].is_connected, false) { close(shelf.name) }
+    :acknowledge(shelf, pushes_ago) => {
+      edit label = @labels[Int(shelf)]
+      number = label.numbers.reversed().get(pushes_ago) else return
+      if not label.is_connected { return }
+      label.is_confirmed = not @is_disk_full and (label.is_confirmed or pushes_ago == 0)
+      _ = @exchange(shelf, "ACK {number}\n", 100ms)
+    }
+    :pass_an_hour => {
+      move_clock(1h)
+      @hour += 1
+      @prices.retain(price => @hour < (price.until else 99))
+    }
+  }
+}
+
+// Sends what a label has to say, checks and shows the pushes that come back, and counts them.
+fn Model.exchange(edit self, shelf: Shelf, line: Str, timeout: Duration) -> Int {
+  reply = write_bytes(shelf.name, line, timeout)
+  pushes = reply.bytes().utf8_lossy()
+  wanted = @wanted(shelf)
+  edit label = @labels[Int(shelf)]
+  for index, number in push_numbers(pushes) {
+    expect pushes.lines()[index] == "SHOW {number} {wanted}"
+    expect (number == 0) == (@is_disk_full or label.product is none)
+    expect number == 0 or (number > @highest_number and not label.numbers.has(number))
+    label.numbers.push(number)
+    label.screen = wanted
+    label.is_confirmed = false
+  }
+
+  expect reply.is_closed() == (label.product is none and not @is_disk_full)
+  label.is_connected = not reply.is_closed()
+  pushes.lines().size
+}
+
+fn Model.compare(edit self) {
+  wait(2s)
+  for shelf in Shelf.all {
+    if not @labels[Int(shelf)].is_connected { continue }
+    _ = @exchange(shelf, "", 10ms)
+    expect @labels[Int(shelf)].screen == @wanted(shelf)
+  }
+
+  @highest_number = @labels.flat_map(label => label.numbers).max() else 0
+  listed = staff("BEHIND").lines()[1..].map(row => Text(row.cut(' ').0))
+  behind = Shelf.all.filter(shelf => {
+    label = @labels[Int(shelf)]
+    label.product is not none and not (label.is_confirmed and label.screen == @wanted(shelf))
+  })
+
+  expect listed == behind.map(shelf => Text(shelf.name))
+}
+
+fn play(actions: [Action]) {
+  var model = Model {}
+  model.change(:set(:milk, 99, 0, none))
+  for shelf in Shelf.all {
+    model.change(:assign(shelf, :milk))
+    model.happen(:connect(shelf))
+    model.happen(:acknowledge(shelf, 0))
+  }
+
+  for action in actions {
+    match action {
+      :change(change) => model.change(change)
+      :happen(event) => model.happen(event)
+      :happen_on_full_disk(event) => {
+        set_disk_fault(:full)
+        model.is_disk_full = true
+        model.happen(event)
+        model.compare()
+        set_disk_fault(:ok)
+        model.is_disk_full = false
+        wait(10s)
+      }
+      :lose_power => {
+        for shelf in Shelf.all { model.happen(:drop(shelf)) }
+
+        power_loss()
+        start([])
+      }
+    }
+
+    model.compare()
+  }
+
+  for product in Product.all {
+    listing = staff("SCHEDULE {product.name}").lines().map(line => Text(line))
+    expect model.prices.all(price => {
+      price.product != product or listing.has("{price.amount} {price.window()}")
+    })
+  }
+}
+
+test "every push and every BEHIND agrees with a model of the store" (actions: Actions) {
+  with_server(() => play(actions))
 }
