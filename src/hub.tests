@@ -98,6 +98,31 @@ test "a label that stops sending after its HELLO still gets its price" {
   expect lines == ["SHOW 1 1.99 never"]
 }
 
+test "a label that lets its messages pile up is disconnected, rather than miss one" {
+  start = next_whole_second()
+  var steps: List<Step> = [
+    step(11_000, :dial(door_port)),
+    say(0, "HELLO a1 {token} blank"),
+    step(100, :limit_reads(0, 1000)),
+  ]
+
+  for _ in 0..40 { steps.push(test_peers.send(10, "PING\n".repeat(500))) }
+
+  steps.push(step(500, :limit_reads(100_000, 1)))
+  var has_ended = false
+  _ = with_peers(
+    20s,
+    [],
+    [Client { name: "a1", steps }],
+    (event, _) => {
+      if event.kind is :ended and event.at_ms < 15_000 { has_ended = true }
+      []
+    },
+    () => serve_milk(start, ["a1"]) catch e { panic("the server failed: {e}") },
+  )
+  expect has_ended
+}
+
 // What a label has to be sent at each time, worked out by hand from `serve_milk`.
 fn right_display(start: Moment, at_ms: Int) -> Text {
   match at_ms / 1000 {

@@ -16,6 +16,19 @@ test "lines mean the same however they're split" {
 expect heard_from("HELLO a1 secret blank\n") == [:hello("a1", "secret", :blank)]
 expect heard_from("HELLO a1 secret 1.99 never\n") == [:hello("a1", "secret", :price(1.99, none))]
 
+// These are the first and last seconds that RFC 3339 can write.
+type Second = Int where -62_167_219_200 <= it <= 253_402_300_799
+
+test "what a label is told to show reads back as the same amount and end" (
+  amount: schedule.Amount,
+  until: Second?,
+) {
+  display = Display.price(amount, until.map(at))
+  text = Message.show(Push { number: 7, display }).line().strip_prefix("SHOW 7 ")
+    else panic("that isn't the push")
+  expect heard_from("HELLO a1 secret {text}") == [:hello("a1", "secret", display)]
+}
+
 test "a label with a garbled report is still heard" {
   report = each("", "1.99", "1.9 never", "1.99 soon", "blank blank blank")
   expect heard_from("HELLO a1 secret {report}\n") == [:hello("a1", "secret", none)]

@@ -448,6 +448,40 @@ test "a shutdown doesn't wait for idle clients" {
   })
 }
 
+// ## Limits on connections
+
+test "a client has 10 seconds to sign in" {
+  with_server(() => {
+    connect_to("slow", each(8090, 7001))
+    expect not write_bytes("slow", "", 9s).is_closed()
+    expect write_bytes("slow", "", 3s).is_closed()
+  })
+}
+
+test "a connection that's silent for 10 minutes is closed" {
+  with_server(() => {
+    stock_milk()
+    if each(true, false) {
+      expect hello("quiet", "a1", "blank") == "SHOW 1 1.99 never"
+    } else {
+      expect send("quiet", "AUTH {staff_token}") == "OK"
+    }
+
+    expect not write_bytes("quiet", "", 599s).is_closed()
+    expect write_bytes("quiet", "", 3s).is_closed()
+  })
+}
+
+test "there's room for 100 staff, and labels don't depend on it" {
+  with_server(() => {
+    stock_milk()
+    for index in 0..100 { expect send("clerk-{index}", "AUTH {staff_token}") == "OK" }
+
+    expect send("late", "AUTH {staff_token}") == "ERR busy"
+    expect hello("a1", "a1", "blank") == "SHOW 1 1.99 never"
+  })
+}
+
 // ## A failing disk
 
 test "while the disk is full, labels still get the right prices, and stay on the list" {
@@ -540,6 +574,21 @@ test "a label that comes back wrong while the disk is full is listed at once" {
     expect hello("a1", "a1", "0.99 never") == "SHOW 3 1.99 never"
     tell("a1", "ACK 3")
     expect staff("BEHIND") == "OK 0"
+  })
+}
+
+test "a label that's removed while it's owed a push starts afresh when it's put back" {
+  with_server(() => {
+    stock_milk()
+    expect staff("REMOVE a1") == "OK"
+    set_disk_fault(:full)
+    expect hello("a1", "a1", "blank") == "SHOW 0 blank"
+    close("a1")
+    set_disk_fault(:ok)
+    wait(1m)
+    expect staff("ASSIGN a1 milk") == "OK"
+    wait(2s)
+    expect staff("BEHIND") == "OK 1\na1 milk out_of_date unknown"
   })
 }
 
