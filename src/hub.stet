@@ -231,9 +231,13 @@ fn Hub.read(edit self, id: SessionId, bytes: [u8], tokens: config.Tokens, edit r
     other == id or @sessions.get(other) == (old @sessions).get(other)
   }
 
-  // After that, it can only speak for its own label.
+  // After that, it can only speak for its own label, and is corrected as of this round.
   claim every order in round.orders {
-    (old round.orders).has(order) or (order.session == id and @is_signed_in_as(id, order.label))
+    (old round.orders).has(order)
+      or (order.session == id
+        and @is_signed_in_as(id, order.label)
+        and (order.command is :acknowledge(_, _)
+          or (order.command is :reconnect(_, _, now) and now == round.now)))
   }
 
   claim if (old self).are_addressed(old round.orders) { @are_addressed(round.orders) }
@@ -265,6 +269,15 @@ fn Hub.read(edit self, id: SessionId, bytes: [u8], tokens: config.Tokens, edit r
 fn Hub.finish(edit self, round: Round) {
   proved require @are_addressed(round.orders)
 
+  // Each order is settled with its own reply.
+  claim before Hub.settle(_, order, reply, as_of) {
+    as_of == round.now
+      and last save(round.orders) returned replies
+      and any index in 0..replies.size {
+        round.orders.get(index) == order and identical(replies[index], reply)
+      }
+  }
+
   // By the end of each round, staff can see which labels are owed a push.
   claim last Owed.publish(names) returned _ and names == @owed.keys()
 
@@ -292,6 +305,15 @@ fn save(orders: [Order]) -> List<Reply> {
       call is :execute(:reconnect(_, _, _) | :push(_, _) | :acknowledge(_, _))
     }
   }
+
+  // The orders are run in turn, and their replies are passed on as they are.
+  claim orders.is_empty()
+    or any state_machine.call_all<Shop, Command, Query, Answer, Refusal, Finding>(
+      _, calls,
+    ) returned replies {
+      identical(calls, orders.map(order => Call.execute(order.command)))
+        and identical(result, replies)
+    }
 
   if orders.is_empty() { return [] }
   state_machine.call_all(Engine, orders.map(order => Call.execute(order.command)))
@@ -339,6 +361,11 @@ fn Hub.dismiss(edit self, order: Order, now: Moment) {
 // labels their prices with no number.
 fn Hub.show_unrecorded(edit self, orders: [Order]) {
   proved require @are_addressed(orders)
+
+  // Such a push has no number that could be confirmed, and is checked against its own moment.
+  claim before Hub.show(_, _, push, as_of) {
+    push.number == 0 and look_up_displays(now: as_of) called
+  }
 
   if orders.is_empty() { return }
   now = Clock.now()

@@ -373,6 +373,21 @@ test "each kind of edit reaches the labels that it affects, and no others" {
   })
 }
 
+test "prices that change in the same second each go to their own label" {
+  with_server(() => {
+    stock_milk()
+    for line in ["ASSIGN b2 eggs", "SET milk 1.49 {weekend}", "SET eggs 2.50 {weekend}"] {
+      expect staff(line) == "OK"
+    }
+
+    expect hello("a1", "a1", "blank") == "SHOW 1 1.99 2027-03-06T00:00:00Z"
+    expect hello("b2", "b2", "blank") == "SHOW 2 blank"
+    move_clock(day * 5)
+    expect receive("a1") == "SHOW 3 1.49 2027-03-08T00:00:00Z"
+    expect receive("b2") == "SHOW 4 2.50 2027-03-08T00:00:00Z"
+  })
+}
+
 test "labels follow the clock when it jumps, either way" {
   with_server(() => {
     stock_milk()
