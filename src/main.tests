@@ -171,6 +171,14 @@ test "an edit that can't be saved is refused" {
   })
 }
 
+test "an edit that may have been saved isn't reported as refused" {
+  with_server(() => {
+    stock_milk()
+    set_disk_fault(:error)
+    expect staff("SET milk 1.49 {weekend}") == "ERR outcome_unknown"
+  })
+}
+
 test "whatever fails, an edit that got OK is kept, and one that was refused isn't" {
   with_server(() => {
     reply = simulate(() => staff("SET milk 1.99 {always}"))

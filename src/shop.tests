@@ -79,6 +79,12 @@ test "canceling a price leaves the product's other price, and other products" {
   expect shop.look_up(:price("eggs", at(0))) == :display(:price(3.00, none))
 }
 
+test "a shortage of memory doesn't stop labels from being corrected" {
+  expect not may_grow(
+    each(Command.reconnect("a1", none, at(0)), :push("a1", at(0)), :acknowledge("a1", 1))
+  )
+}
+
 type Step =
   | set(amount: Amount, starts_in: u8, lasts: u8)
   | cancel_first
