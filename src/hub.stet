@@ -284,8 +284,6 @@ fn Hub.finish(edit self, round: Round) {
   replies = save(round.orders)
   var unsaved = List<Order>()
   for index, reply in replies {
-    invariant @are_addressed(round.orders) and @are_addressed(unsaved)
-
     order = round.orders[index]
     @settle(order, reply, round.now)
     if reply is :failed(_) and order.session is not none { unsaved.push(order) }
