@@ -103,8 +103,10 @@ fn Hub.new() -> Hub {
 // Serves labels until the task is canceled.
 pub fn run(door: net.ConnId, tokens: config.Tokens) {
   // Everything that's written to a label goes through its Link.
+  claim never uses Net.write except [Conns.add, Conns.wait_and_accept]
   claim never uses Conns.send except [Hub.send]
   claim never uses Hub.send except [Hub.show, Hub.pong]
+  claim never uses Link.show except [Hub.show]
 
   var hub = Hub.new()
   while not tasks.is_canceled() {
@@ -401,6 +403,11 @@ fn Hub.show(edit self, order: Order, push: Push, as_of: Moment) {
       and last Link.show(_, push, as_of, now) returned sent
   }
 
+  // A Link counts the label as corrected once it has made a push, so that push can't be left
+  // unsent.
+  claim (Link.show called) == (old self).is_open(order)
+  claim (Hub.send called) == (old self).is_open(order)
+
   id = order.session else return
   edit session = @sessions.get(id) else return
   message = session.link.show(push, as_of, Clock.now())
@@ -421,6 +428,8 @@ fn Hub.send(edit self, id: SessionId, message: link.Message) {
   // A connection is sent nothing until its token has been accepted.
   proved require @sessions.get(id)?.badge is not none
   claim before Conns<SessionId>.send(_, to, bytes) { to == id and bytes == message.line().bytes }
+  claim Conns.send called
+  claim not Conns.send returned :full or not @sessions.has(id)
 
   // A label that misses a message has to reconnect, which corrects it.
   if @connections.send(id, message.line()) is :full { @end(id) }
