@@ -7,6 +7,10 @@
 - **Can a label keep time?** The server can't reach a label that's offline, so a label is assumed to
   have a clock, and to blank itself at the moment that came with its price.
 - **Who may connect?** SPEC.md doesn't say. Here staff and labels each need a token.
+- **Should a restart make every label suspect?** Rule 5 has one hole: if a label reconnects while
+  nothing can be saved, and the server restarts before the disk works again, the label is listed by
+  its old record until it next connects. Listing every label after each restart would close that,
+  but would bury the few that are really behind, so here they aren't.
 
 ## Rules that must always hold
 1. A label is only ever sent a price whose window holds that moment, and never one that has ended.

@@ -72,23 +72,50 @@ A label has to blank itself when its display's time comes, even if it's offline 
 late. A push numbered 0 isn't on record, so the label shows it but needn't acknowledge it.
 
 ## What's proved
+The proofs cover the saved state's commands and queries, and the steps of the loop that serves the
+labels. They stop at the text of each line, at the connection's buffer and at the disk.
+
+**Prices**
 - The price that's chosen for an instant is a scheduled one whose window holds that instant, so it
   has never ended. None is chosen only if there's no such price.
 - That price applies at every instant until the end that goes out with it, and no longer.
-- Setting a price loses no other that hasn't ended, apart from the one that it replaces. Canceling
-  one removes only that one.
+- Each recorded push has the display that the schedule of the label's own product gives. So do the
+  answers to `PRICE`, and the displays that are looked up while the disk is full. Handing those
+  last ones to the right labels is only tested.
+
+**Edits**
+- A price is accepted unless its window is empty or has ended, or its schedule is full. Setting it
+  loses no other that hasn't ended, apart from the one that it replaces, and from then on changes
+  nothing outside its window. Canceling one removes only that one.
+- An edit leaves other products and all labels' records alone, and a refused command changes nothing.
+- No staff command is run until a token has been accepted. A label's connection can't edit a
+  schedule, or assign or remove a label. That each port is given its own tokens is only tested.
+
+**Labels**
+- A connection is sent nothing until its token has been accepted. Until then, nothing that it sends
+  is saved or disturbs another connection. After that, it can only speak for the label that it named.
+- A recorded push is only queued on a connection of its own label, and the first message on any
+  connection says what to show. A price is checked against the clock as it's queued, and a blank
+  goes in its place if it has stopped applying. How soon that's written is only tested.
 - An acknowledgment confirms a label's latest push if it has that push's number, and otherwise
   changes nothing. Each recorded push has a higher number than all before it.
-- A label's status is `current` only if it has no unacknowledged push, and what it's last known to
-  show is what it should.
-- The first message made for a connection says what to show, and no message is made with a price
-  that has stopped applying. That the server writes those messages promptly, and to the right label,
-  is only tested.
-- No staff command is run until a token has been accepted.
+- A report replaces what the label was known to show, even if it's `unknown`, and confirms nothing.
+
+**The staff's list**
+- `BEHIND` finds exactly the labels that have an unacknowledged push, aren't known to show what they
+  should, or are owed a push. `LABELS` finds every label. Each row is true to the label's record.
+- A label is owed a push if one of its commands couldn't be saved, or if its push went out as a
+  blank. That this lasts until a push is saved, and reaches the listings, is only tested.
+- A connected label is found due just when it has been removed, or what it was last told on record
+  is no longer right, and a push is then ordered for it. That this is checked each second, for every
+  open connection, is only tested.
 
 ## What's only tested
 Everything else, including which of two overlapping prices wins, the reading and writing of lines,
-that each request reaches the right schedule and label, that changes are pushed on time, that the
-listings are complete, and that edits and push numbers survive crashes, power failures and a failing
-disk. Scripted labels drop in the middle of pushes, and test/run.stet runs the built server with
-20,000 products and labels, 500 of them connected.
+that a line becomes the right command, the limits on connections, and that edits and push numbers
+survive crashes, power failures and a failing disk. So is the step from records to shelves: that a
+label which isn't on the staff's list really shows the right thing.
+
+The whole server is compared with a model of a store, through generated edits, drops, late
+acknowledgments, power failures and a full disk. Scripted labels drop in the middle of pushes, and
+test/run.stet runs the built server with 20,000 products and labels, 500 of them connected.
