@@ -84,16 +84,17 @@ labels. They stop at the text of each line, at the connection's buffer and at th
   last ones to the right labels is only tested.
 
 **Edits**
-- A price is accepted unless its window is empty or has ended, or its schedule is full. Setting it
-  loses no other that hasn't ended, apart from the one that it replaces, and from then on changes
-  nothing outside its window. Canceling one removes only that one.
+- A schedule takes a price unless it's full, or the price's window is empty or has ended. Setting a
+  price loses no other that hasn't ended, apart from the one that it replaces, and from then on
+  changes nothing outside its window. Canceling one removes only that one.
 - An edit leaves other products and all labels' records alone, and a refused command changes nothing.
 - No staff command is run until a token has been accepted. A label's connection can't edit a
   schedule, or assign or remove a label. That each port is given its own tokens is only tested.
 
 **Labels**
 - A connection is sent nothing until its token has been accepted. Until then, nothing that it sends
-  is saved or disturbs another connection. After that, it can only speak for the label that it named.
+  is saved, and it can't take a label's place. After that, it only speaks for the label that it
+  named.
 - A recorded push is only queued on a connection of its own label, and the first message on any
   connection says what to show. A price is checked against the clock as it's queued, and a blank
   goes in its place if it has stopped applying. How soon that's written is only tested.
