@@ -43,7 +43,7 @@ type Round {
 
 type Hub {
   connections: Conns<SessionId>,
-  max_sessions: Size,
+  max_connections: Size,
   sessions: Map<SessionId, Session> = Map(),
   online: Map<Text, SessionId> = Map(),  // By label.
   // The labels whose records may not match what they were last sent. Each is owed a recorded push,
@@ -87,28 +87,31 @@ spec fn Hub.has_queued_push(self, round: Round, name: Str) -> Bool {
   })
 }
 
-fn Hub.new() -> Hub {
-  // A listener's share of the file descriptors leaves some for staff and for the saved data.
-  max_sessions = Size(listener.Options { files_per_connection: 0 }.effective_max_connections())
+// A listener's share of the file descriptors leaves some for staff and for the saved data.
+pub fn connections_that_fit() -> Size {
+  Size(listener.Options { files_per_connection: 0 }.effective_max_connections())
+}
+
+fn Hub.new(max_connections: Size) -> Hub {
   limits = conns.Limits {
-    max_connections: max_sessions,
+    max_connections,
     max_unsent_bytes: 4096,
     idle_timeout: 10m,
     write_timeout: 1m,
   }
 
-  Hub { connections: Conns<SessionId>.new(limits), max_sessions }
+  Hub { connections: Conns<SessionId>.new(limits), max_connections }
 }
 
 // Serves labels until the task is canceled.
-pub fn run(door: net.ConnId, tokens: config.Tokens) {
+pub fn run(door: net.ConnId, tokens: config.Tokens, max_connections: Size) {
   // Everything that's written to a label goes through its Link.
   claim never uses Net.write except [Conns.add, Conns.wait_and_accept]
   claim never uses Conns.send except [Hub.send]
   claim never uses Hub.send except [Hub.show, Hub.pong]
   claim never uses Link.show except [Hub.show]
 
-  var hub = Hub.new()
+  var hub = Hub.new(max_connections)
   while not tasks.is_canceled() {
     // This call is what writes the last round's pushes, so it's made even if a tick is due. They
     // could otherwise lapse in their buffers during another wait for the disk.
@@ -213,7 +216,7 @@ fn Hub.open(edit self, take socket: net.Conn) {
 // come back after a restart.
 fn Hub.accept_waiting(edit self, door: net.ConnId) {
   tasks.limit_waits(1ms, () => {
-    for _ in 0..min(max_accepts_per_round, @max_sessions - @sessions.size) {
+    for _ in 0..min(max_accepts_per_round, @max_connections - @sessions.size) {
       :ok(socket) = Net.accept(door) else return
       @open(take socket)
     }

@@ -17,7 +17,7 @@ fn label_environment() -> FakeEnv {
 with fake_net, Fs, Disk, FileInfo, FileControl = FakeDisk.new(), Env = label_environment()
 
 // Milk is 1.99, apart from a clearance at 0.50 from second 5 to second 10 of the test.
-fn serve_milk(start: Moment, labels: [Str]) {
+fn serve_milk(start: Moment, labels: [Str], max_connections: Size = 100) {
   tokens = config.tokens_from_env("LABEL_TOKENS")
   door = net.listen("127.0.0.1", door_port)
   regular = Price { amount: 1.99, window: Window { from: start, until: none } }
@@ -33,7 +33,7 @@ fn serve_milk(start: Moment, labels: [Str]) {
         for price in [regular, clearance] { must(:set_price("milk", price, start)) }
         for name in labels { must(:assign(name, "milk")) }
 
-        run(door.id(), tokens)
+        run(door.id(), tokens, max_connections)
       },
     )
   }

@@ -39,7 +39,7 @@ fn serve(options: Options, staff_tokens: config.Tokens, label_tokens: config.Tok
     ),
     connection => staff.handle_connection(edit connection, staff_tokens),
     staff.send_goodbye,
-    background: () => hub.run(label_door.id(), label_tokens),
+    background: () => hub.run(label_door.id(), label_tokens, hub.connections_that_fit()),
   )
   if not has_listened { tasks.quit(1) }
 }
