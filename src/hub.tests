@@ -203,3 +203,60 @@ fn FakeLabel.react(
 
   replies
 }
+
+// ## A store that's near its limit on connections
+
+const shelves = ["a1", "a2", "a3", "a4", "a5", "a6"]
+
+// Runs `scene` beside the hub, once the clearance is over.
+fn with_room_for(max_connections: Size, scene: fn()) {
+  start = next_whole_second()
+  tasks.cancel_when(
+    () => {
+      _ = tasks.sleep(11s)
+      scene()
+    },
+    () => serve_milk(start, shelves, max_connections) catch e { panic("the server failed: {e}") },
+  )
+}
+
+// A label that drops off the network never closes its connection, so these are kept open.
+fn dial(line: Str) -> net.Conn {
+  socket = net.connect("127.0.0.1", door_port) catch e { panic("it couldn't connect: {e}") }
+  _ = Net.write(socket, "{line}\n")
+  socket
+}
+
+fn dial_as(name: Str) -> net.Conn { dial("HELLO {name} {token} 0.50 2020-01-01T00:00:00Z") }
+
+fn is_corrected(socket: net.Conn) -> Bool {
+  var connection = listener.wrap_outgoing(socket.id(), 1m)
+  line = connection.read_line(256) catch _ { return false }
+  line.starts_with("SHOW ") and line.ends_with(" 1.99 never")
+}
+
+test "labels that come back after an outage aren't turned away" {
+  with_room_for(9, () => {
+    before = shelves.map(name => dial_as(name))
+    for socket in before { expect is_corrected(socket) }
+
+    first_back = shelves[..2].map(name => dial_as(name))
+    for socket in first_back { expect is_corrected(socket) }
+
+    last_back = shelves[2..].map(name => dial_as(name))
+    for socket in last_back { expect is_corrected(socket) }
+  })
+}
+
+test "labels that come back after an outage don't wait for their old connections" {
+  with_room_for(7, () => {
+    before = shelves.map(name => dial_as(name))
+    for socket in before { expect is_corrected(socket) }
+
+    outage_end = Clock.monotonic()
+    after = shelves.map(name => dial_as(name))
+    for socket in after { expect is_corrected(socket) }
+
+    expect Clock.monotonic() - outage_end < 1s
+  })
+}
