@@ -260,3 +260,37 @@ test "labels that come back after an outage don't wait for their old connections
     expect Clock.monotonic() - outage_end < 1s
   })
 }
+
+type Spare = Size where 1 <= it <= 6
+type Few = Size where it <= 2
+
+// Some strangers and then some labels, who all dial at once, and never hang up.
+type Wave { strangers: Few, is_back: [Bool; 6] }
+type Waves = List<Wave> where it.size <= 5
+
+// How long a connection that was turned away can keep its place.
+const close_wait = 2s
+
+test "while there's a place to spare, every label that dials is corrected, and soon" (
+  spare: Spare,
+  waves: Waves,
+) {
+  with_room_for(shelves.size + spare, () => {
+    var ghosts = List<net.Conn>(), stranger_count = 0
+    for wave in [Wave { strangers: 0, is_back: [true; 6] }] + waves {
+      for _ in 0..wave.strangers { ghosts.push(dial("GET /")) }
+
+      stranger_count += wave.strangers
+      deadline = Clock.monotonic() + 1s + close_wait * stranger_count
+      var sockets = List<net.Conn>()
+      for index, name in shelves {
+        if wave.is_back[index] { sockets.push(dial_as(name)) }
+      }
+
+      for socket in sockets { expect is_corrected(socket) }
+
+      expect Clock.monotonic() < deadline
+      ghosts.append(sockets)
+    }
+  })
+}
