@@ -30,7 +30,7 @@
 - A label is out of date if its amount is right but its end isn't.
 - A push isn't repeated on the same connection, and waits for its acknowledgment until a newer one
   replaces it. An acknowledgment of the replaced one is ignored.
-- A label's new connection closes its old one.
+- When a label signs in, any other connection that it has signed in on is reset.
 - A label that isn't assigned is blanked and disconnected. One that's removed while it's offline
   keeps its display until that ends, or until it connects.
 - A wrong token or a bad line closes a label's connection with no reply, and the server logs why.

@@ -12,7 +12,8 @@ different ones.
     tmp/main --staff 127.0.0.1:7000 --labels 127.0.0.1:7001 --data data
 
 Both ports speak lines of text over plain TCP, so keep them on the store's own network. Each label
-takes an open file, and labels may use three quarters of the process's limit on those. Stop the
+takes an open file, and labels may use three quarters of the process's limit on those, less 64. Leave
+some to spare, since a label that comes back needs a place before its old one is freed. Stop the
 server with SIGTERM before an upgrade. After a crash, start the same build once first.
 
 Here staff (port 7000) schedule a discount, and a label (port 7001) comes back with an old price:

@@ -38,12 +38,15 @@ type Round {
   now: Moment,
   orders: List<Order> = [],
   pings: List<SessionId> = [],
+  replaced: List<SessionId> = [],
   endings: List<SessionId> = [],
 }
 
 type Hub {
   connections: Conns<SessionId>,
-  max_connections: Size,
+  // How many more connections fit. One keeps its place until it has closed, which can be seconds
+  // after its session has ended.
+  free_places: Int,
   sessions: Map<SessionId, Session> = Map(),
   online: Map<Text, SessionId> = Map(),  // By label.
   // The labels whose records may not match what they were last sent. Each is owed a recorded push,
@@ -100,7 +103,7 @@ fn Hub.new(max_connections: Size) -> Hub {
     write_timeout: 1m,
   }
 
-  Hub { connections: Conns<SessionId>.new(limits), max_connections }
+  Hub { connections: Conns<SessionId>.new(limits), free_places: max_connections }
 }
 
 // Serves labels until the task is canceled.
@@ -200,7 +203,11 @@ fn Hub.handle(
       @last_rejection = "{reason}"
       round.endings.push(id)
     }
-    :read_closed(id) | :closed(id, _) => round.endings.push(id)
+    :read_closed(id) => round.endings.push(id)
+    :closed(id, _) => {
+      @free_places += 1
+      round.endings.push(id)
+    }
     :writable(_) => {}  // A connection whose buffer fills is ended.
   }
 }
@@ -209,14 +216,19 @@ fn Hub.open(edit self, take socket: net.Conn) {
   @session_count += 1
   id = SessionId(@session_count)
   session = Session { socket: socket.id(), opened: Clock.monotonic() }
-  if @connections.add(id, take socket) { @sessions[id] = session }
+  if @connections.add(id, take socket) {
+    @free_places -= 1
+    @sessions[id] = session
+  } else {
+    @last_rejection = "there was no room for it"
+  }
 }
 
 // Each wait visits every connection but accepts only one, which is too slow when all the labels
 // come back after a restart.
 fn Hub.accept_waiting(edit self, door: net.ConnId) {
   tasks.limit_waits(1ms, () => {
-    for _ in 0..min(max_accepts_per_round, @max_connections - @sessions.size) {
+    for _ in 0..min(max_accepts_per_round, @free_places) {
       :ok(socket) = Net.accept(door) else return
       @open(take socket)
     }
@@ -255,7 +267,7 @@ fn Hub.read(edit self, id: SessionId, bytes: [u8], tokens: config.Tokens, edit r
         session.badge = issued
 
         // A label's old connection may look open long after the label has dropped it.
-        if @online.get(name) is some(old_id) { round.endings.push(old_id) }
+        if @online.get(name) is some(old_id) { round.replaced.push(old_id) }
         @online[name] = id
         command = Command.reconnect(name, shown, round.now)
         round.orders.push(Order { label: name, session: id, command })
@@ -296,6 +308,7 @@ fn Hub.finish(edit self, round: Round) {
 
   @show_unrecorded(unsaved)
   for id in round.pings { @pong(id) }
+  for id in round.replaced { @abort(id) }
   for id in round.endings { @end(id) }
 
   Owed.publish(@owed.keys())
@@ -443,4 +456,10 @@ fn Hub.end(edit self, id: SessionId) {
   session = @sessions.swap_remove(id) else return
   if session.badge?.label is some(name) and @online.get(name) == id { @online.swap_remove(name) }
   @connections.close(id)
+}
+
+// Frees a connection's place at once, where `end` would wait for the label to hang up too.
+fn Hub.abort(edit self, id: SessionId) {
+  @connections.abort(id)
+  @end(id)
 }
