@@ -255,6 +255,18 @@ test "a report that can't be read replaces what a label was known to show" {
   })
 }
 
+test "a label is corrected and listed even if a bad line arrives with its HELLO" {
+  with_server(() => {
+    stock_milk()
+    expect hello("old", "a1", "blank") == "SHOW 1 1.99 never"
+    tell("old", "ACK 1")
+    connect_to("new", 7001)
+    reply = write_bytes("new", "HELLO a1 {label_token} 0.99 2027-02-28T00:00:00Z\n\n", 1s)
+    expect staff("BEHIND") == "OK 1\na1 milk unacknowledged,out_of_date 0.99 2027-02-28T00:00:00Z"
+    expect reply.bytes() == "SHOW 2 1.99 never\n" and reply.is_closed()
+  })
+}
+
 test "a label can't confirm another label's push" {
   with_server(() => {
     stock_milk()
