@@ -267,6 +267,35 @@ test "a label is corrected and listed even if a bad line arrives with its HELLO"
   })
 }
 
+type Repeats = Size where it <= 1200
+
+test "nothing that follows a line undoes it, however they're split" (
+  noise: List<u8>,
+  repeats: Repeats,
+  sent_early: u8,
+  is_acknowledged: Bool,
+) {
+  with_server(() => {
+    stock_milk()
+    connect_to("a1", 7001)
+    var line: Text = "HELLO a1 {label_token} 0.99 never\n"
+    if is_acknowledged {
+      expect write_bytes("a1", line, 1s).bytes() == "SHOW 1 1.99 never\n"
+      line = "ACK 1\n"
+    }
+
+    cut = sent_early % line.size
+    expect write_bytes("a1", line[..cut], 100ms).bytes() == ""
+    reply = write_bytes("a1", concat([line[cut..], noise, "PING\n".repeat(repeats)]), 1s)
+    if is_acknowledged {
+      expect staff("LABELS") == "OK 1\na1 milk current 1.99 never"
+    } else {
+      expect reply.bytes().starts_with("SHOW 1 1.99 never\n")
+      expect staff("LABELS") == "OK 1\na1 milk unacknowledged,out_of_date 0.99 never"
+    }
+  })
+}
+
 test "a label can't confirm another label's push" {
   with_server(() => {
     stock_milk()
