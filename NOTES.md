@@ -34,7 +34,8 @@
 - A label that isn't assigned is blanked and disconnected. One that's removed while it's offline
   keeps its display until that ends, or until it connects.
 - A wrong token or a bad line closes a label's connection with no reply, and the server logs why.
-  So does sending over 4 KB that the server has yet to read.
+  So does sending over 4 KB that the server has yet to read. The lines before that still count, so a
+  label that has signed in is still corrected.
 - A connection is closed if it doesn't sign in within 10 seconds, or is silent for 10 minutes. Up to
   100 staff connections can be open.
 - Any label token works for any label, and any staff token for any command.

@@ -277,6 +277,7 @@ fn Hub.read(edit self, id: SessionId, bytes: [u8], tokens: config.Tokens, edit r
       }
       (:ping, some(_)) => round.pings.push(id)
       (:hello(_, _, _), some(_)) | (:acknowledge(_) | :ping, none) => fail Rejection.out_of_turn
+      (:bad_input(reason), _) => fail reason
     }
   }
 }

@@ -10,7 +10,12 @@ const max_unread_bytes = 4096
 pub const unrecorded = 0
 pub const unrecorded_blank: Push = Push { number: unrecorded, display: :blank }
 
-pub type Heard = hello(label: Text, token: Text, shown: Display?) | acknowledge(number: Int) | ping
+pub type Heard =
+  | hello(label: Text, token: Text, shown: Display?)
+  | acknowledge(number: Int)
+  | ping
+  | bad_input(BadInput)
+
 pub type BadInput = too_much_input | bad_line
 
 pub type Message = show(Push) | pong
@@ -26,16 +31,20 @@ pub type Link {
 
 pub fn Link.new() -> Link { Link {} }
 
-// Returns the lines that these bytes complete.
-pub fn Link.receive(edit self, bytes: [u8]) -> List<Heard> fails BadInput {
-  if @unread.size + bytes.size > max_unread_bytes { fail BadInput.too_much_input }
-  @unread.extend(bytes)
-  end = @unread.find_last('\n') else return []
+// Returns the lines that these bytes complete. Bad input takes its turn among them, so that the
+// lines before it count, just as they would have if they'd arrived by themselves.
+pub fn Link.receive(edit self, bytes: [u8]) -> List<Heard> {
+  room = max_unread_bytes - @unread.size
+  @unread.extend(bytes.first_items(room))
 
   var heard = List<Heard>()
-  for line in @unread[..end].split('\n') { heard.push(parse(line) else fail BadInput.bad_line) }
+  if @unread.find_last('\n') is some(end) {
+    for line in @unread[..end].split('\n') { heard.push(parse(line) else :bad_input(:bad_line)) }
 
-  @unread.remove_range(0, end + 1)
+    @unread.remove_range(0, end + 1)
+  }
+
+  if bytes.size > room { heard.push(:bad_input(:too_much_input)) }
   heard
 }
 

@@ -36,20 +36,18 @@ test "a label with a garbled report is still heard" {
 
 test "anything else is refused" {
   line = each("", "HELLO a1", "ACK", "ACK -1", "ACK 99999999999999999999", "GET / HTTP/1.1")
-  expect heard_from("{line}\n") fails :bad_line
+  expect heard_from("{line}\n") == [:bad_input(:bad_line)]
 }
 
 test "a line can't grow without limit" {
   var link = Link.new()
   expect link.receive("x".repeat(4096)) == []
-  expect link.receive("x") fails :too_much_input
+  expect link.receive("x") == [:bad_input(:too_much_input)]
 }
 
 test "no input causes a panic" (chunks: List<List<u8>>) {
   var link = Link.new()
-  for chunk in chunks {
-    _ = link.receive(chunk) catch _ { return }
-  }
+  for chunk in chunks { _ = link.receive(chunk) }
 }
 
 test "a price is only sent while it applies" {
