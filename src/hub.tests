@@ -294,3 +294,18 @@ test "while there's a place to spare, every label that dials is corrected, and s
     }
   })
 }
+
+// ## What a label's connection can cost
+
+fn saved_bytes() -> Int { Fs.files.values().sum(file => file.count(byte => byte != 0)) }
+
+test "a label's connection can't make the server save much more than one command" {
+  name = each("a1", "x".repeat(64), "x".repeat(2000))
+  with_room_for(100, () => {
+    before = saved_bytes()
+    socket = dial("HELLO {name} {token} blank{"\nACK 7".repeat(300)}")
+    _ = tasks.sleep(1s)
+    expect saved_bytes() - before < 500
+    expect is_corrected(socket) == (name == "a1")
+  })
+}
