@@ -257,6 +257,10 @@ fn Hub.read(edit self, id: SessionId, bytes: [u8], tokens: config.Tokens, edit r
           or (order.command is :reconnect(_, _, now) and now == round.now)))
   }
 
+  // However much it sends at once, that costs at most one small command.
+  claim round.orders.size <= old round.orders.size + 1
+  claim every order in round.orders { (old round.orders).has(order) or order.label.size <= 64 }
+
   claim if (old self).are_addressed(old round.orders) { @are_addressed(round.orders) }
 
   edit session = @sessions.get(id) else return
