@@ -29,13 +29,14 @@
 - An edit reaches connected labels at the start of the next second.
 - A label is out of date if its amount is right but its end isn't.
 - A push isn't repeated on the same connection, and waits for its acknowledgment until a newer one
-  replaces it. An acknowledgment of the replaced one is ignored.
+  replaces it. An acknowledgment of the replaced one is ignored, and so is one that comes on another
+  connection.
 - When a label signs in, any other connection that it has signed in on is reset.
 - A label that isn't assigned is blanked and disconnected. One that's removed while it's offline
   keeps its display until that ends, or until it connects.
 - A wrong token or a bad line closes a label's connection with no reply, and the server logs why.
-  So does sending over 4 KB that the server has yet to read. The lines before that still count, so a
-  label that has signed in is still corrected.
+  So does a name that staff couldn't assign, or sending over 4 KB that the server has yet to read.
+  The lines before that still count, so a label that has signed in is still corrected.
 - A connection is closed if it doesn't sign in within 10 seconds, or is silent for 10 minutes. Up to
   100 staff connections can be open.
 - Any label token works for any label, and any staff token for any command.

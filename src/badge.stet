@@ -3,10 +3,11 @@
 import net
 import server/auth_throttle
 import server/config
+import ./words { Name }
 
-pub type Badge { pub readonly label: Text, pub readonly socket: net.ConnId }
+pub type Badge { pub readonly label: Name, pub readonly socket: net.ConnId }
 
-pub fn issue(socket: net.ConnId, label: Str, token: Str, tokens: config.Tokens) -> Badge? {
+pub fn issue(socket: net.ConnId, label: Name, token: Str, tokens: config.Tokens) -> Badge? {
   claim (result is not none)
     == (auth_throttle.verify_token_text(socket, token, tokens) returned :valid(_))
   claim if result is some(badge) { badge.label == label and badge.socket == socket }

@@ -265,6 +265,11 @@ fn Hub.read(edit self, id: SessionId, bytes: [u8], tokens: config.Tokens, edit r
 
   edit session = @sessions.get(id) else return
   for heard in session.link.receive(bytes) {
+    invariant round.orders.size == old round.orders.size
+      or (round.orders.size == old round.orders.size + 1
+        and session.badge is not none
+        and session.link.awaited is none)
+
     match (heard, session.badge) {
       (:hello(name, token, shown), none) => {
         issued = badge.issue(session.socket, name, token, tokens) else fail Rejection.bad_token
@@ -277,6 +282,7 @@ fn Hub.read(edit self, id: SessionId, bytes: [u8], tokens: config.Tokens, edit r
         round.orders.push(Order { label: name, session: id, command })
       }
       (:acknowledge(number), some(Badge { label: name, .. })) => {
+        if not session.link.acknowledge(number) { continue }
         round.orders.push(Order { label: name, session: id, command: :acknowledge(name, number) })
       }
       (:ping, some(_)) => round.pings.push(id)

@@ -11,7 +11,7 @@ pub const unrecorded = 0
 pub const unrecorded_blank: Push = Push { number: unrecorded, display: :blank }
 
 pub type Heard =
-  | hello(label: Text, token: Text, shown: Display?)
+  | hello(label: words.Name, token: Text, shown: Display?)
   | acknowledge(number: Int)
   | ping
   | bad_input(BadInput)
@@ -23,11 +23,15 @@ pub type Message = show(Push) | pong
 pub type Link {
   unread: List<u8> = [],
   pub readonly last_sent: Display? = none,
+  // The number of the last push that was sent, if it's on record and has yet to be acknowledged.
+  pub readonly awaited: Int? = none,
   sent: ProofOnly<List<Message>> = proof_only([]),
 }
   // A connection's first message says what to show.
   claim if @sent.first() is some(first) { first is :show(_) }
   claim (@last_sent is none) == @sent.is_empty()
+  claim @awaited is none or @last_sent is not none
+  claim every method except [show, acknowledge] { @awaited == old @awaited }
 
 pub fn Link.new() -> Link { Link {} }
 
@@ -51,7 +55,10 @@ pub fn Link.receive(edit self, bytes: [u8]) -> List<Heard> {
 fn parse(line: [u8]) -> Heard? {
   parts = line.utf8_lossy().words().map(word => Text(word))
   match parts {
-    ["HELLO", name, token, ..] => :hello(name, token, parse_report(parts[3..]))
+    ["HELLO", name, token, ..] => {
+      label = words.read_name(name) catch _ { return none }
+      :hello(label, token, parse_report(parts[3..]))
+    }
     ["ACK", number] => :acknowledge(try number.parse_digits(10))
     ["PING"] => :ping
     else => none
@@ -79,13 +86,25 @@ pub fn Link.show(edit self, push: Push, as_of: Moment, now: Moment) -> Message {
 
   claim result == :show(if holds_now { push } else { Push { number: unrecorded, display: :blank } })
   claim @sent == old @sent + [result]
+  claim @awaited == if holds_now and push.number != unrecorded { push.number } else { none }
 
   has_lapsed =
     push.display is :price(_, until) and (now < as_of or (until is some(end) and end <= now))
   safe = if has_lapsed { unrecorded_blank } else { push }
   @last_sent = safe.display
+  @awaited = if safe.number == unrecorded { none } else { safe.number }
   @sent = proof_only(@sent + [:show(safe)])
   :show(safe)
+}
+
+// Returns whether an acknowledgment is worth saving, which only the first for the last push is.
+pub fn Link.acknowledge(edit self, number: Int) -> Bool {
+  claim result == (old @awaited == number)
+  claim @awaited == if result { none } else { old @awaited }
+
+  if @awaited != number { return false }
+  @awaited = none
+  true
 }
 
 // Returns the answer to a ping, or none if the label has yet to be corrected.

@@ -39,6 +39,13 @@ test "anything else is refused" {
   expect heard_from("{line}\n") == [:bad_input(:bad_line)]
 }
 
+test "a label's name follows the same rules as it does for staff" {
+  expect heard_from("HELLO {each("mjölk", "x".repeat(65))} secret blank\n")
+    == [:bad_input(:bad_line)]
+  expect heard_from("HELLO {"x".repeat(64)} secret blank\n")
+    == [:hello("x".repeat(64), "secret", :blank)]
+}
+
 test "a line can't grow without limit" {
   var link = Link.new()
   expect link.receive("x".repeat(4096)) == []

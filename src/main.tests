@@ -770,7 +770,7 @@ fn Model.happen(edit self, event: Event) {
       edit label = @labels[Int(shelf)]
       number = label.numbers.reversed().get(pushes_ago) else return
       if not label.is_connected { return }
-      label.is_confirmed = not @is_disk_full and (label.is_confirmed or pushes_ago == 0)
+      if pushes_ago == 0 and not @is_disk_full { label.is_confirmed = true }
       _ = @exchange(shelf, "ACK {number}\n", 100ms)
     }
     :pass_an_hour => {

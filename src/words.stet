@@ -8,9 +8,11 @@ const name_characters = ascii_set_where(c => {
   c is 'a'..='z' | 'A'..='Z' | '0'..='9' | '-' | '_' | '.' | ':'
 })
 
+pub type Name = Text where it.size <= max_name_size
+
 pub type BadWord = bad_name | bad_amount | bad_time
 
-pub fn read_name(word: Str) -> Text fails BadWord {
+pub fn read_name(word: Str) -> Name fails BadWord {
   is_valid = 1 <= word.size <= max_name_size and word.bytes.all(byte => name_characters.has(byte))
   if not is_valid { fail BadWord.bad_name }
   word
