@@ -522,6 +522,16 @@ test "a client has 10 seconds to sign in" {
   })
 }
 
+test "sending a byte now and then doesn't give a client longer to sign in" {
+  with_server(() => {
+    connect_to("slow", each(8090, 7001))
+    for _ in 0..3 { expect not write_bytes("slow", "A", 3s).is_closed() }
+
+    reply = write_bytes("slow", "A", 3s)
+    expect reply.bytes() == "" and reply.is_closed()
+  })
+}
+
 test "a connection that's silent for 10 minutes is closed" {
   with_server(() => {
     stock_milk()
