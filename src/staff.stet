@@ -1,6 +1,7 @@
 // Handles one staff connection: it reads each line, runs it and sends the reply.
 import error
 import net
+import tasks
 import server/auth_throttle
 import server/config
 import server/listener
@@ -11,11 +12,12 @@ import ./shop { Command, Engine, Finding, LabelRow, Query, Refusal }
 import ./words { BadWord }
 
 const max_line_size = 1024
+const sign_in_timeout = 10s
 
 pub const options: listener.Options = listener.Options {
   max_connections: 100,
   files_per_connection: 0,
-  idle_timeout: 10s,  // This is raised once the client has signed in.
+  idle_timeout: 10m,
   request_read_timeout: 1m,
   shutdown_timeout: 4s,
 }
@@ -61,7 +63,8 @@ pub fn handle_connection(edit connection: listener.Connection, tokens: config.To
   }
 
   connection.mark_idle()
-  greeting = connection.read_line(max_line_size).utf8_lossy()
+  greeting =
+    tasks.limit_waits(sign_in_timeout, () => connection.read_line(max_line_size)).utf8_lossy()
   ["AUTH", token] = greeting.words().list() else return connection.send("ERR denied\n")
   match auth_throttle.verify_token_text(connection.socket, token, tokens) {
     :valid(_) => connection.send("OK\n")
@@ -69,7 +72,6 @@ pub fn handle_connection(edit connection: listener.Connection, tokens: config.To
     :try_later => return connection.send("ERR busy\n")
   }
 
-  connection.idle_timeout = 10m
   loop {
     connection.mark_idle()
     line = connection.read_line(max_line_size)
