@@ -15,10 +15,10 @@ const always = "2027-01-01T00:00:00Z never"
 const staff_token = "staff-token-for-tests"
 const label_token = "label-token-for-tests"
 
-fn with_server(scene: fn()) {
+fn with_server(scene: fn(), flags: [Str] = []) {
   scenarios.run(
     main,
-    settings: [
+    settings: flags + [
       "--staff",
       "127.0.0.1:8090",
       "--labels",
@@ -348,6 +348,19 @@ test "a label can't sign in again as another label" {
   })
 }
 
+test "with --data, each port still takes only its own tokens, and edits are still kept" {
+  with_server(flags: ["--data", "store"], scene: () => {
+    stock_milk()
+    power_loss()
+    start([])
+    expect send("stranger", "AUTH {label_token}") == "ERR denied"
+    connect_to("clerk", 7001)
+    reply = write_bytes("clerk", "HELLO a1 {staff_token} blank\n", 1s)
+    expect reply.bytes() == "" and reply.is_closed()
+    expect hello("a1", "a1", "blank") == "SHOW 1 1.99 never"
+  })
+}
+
 test "the server won't start if a label's token would let it change prices" {
   with_server(() => {
     send_sigterm()
@@ -509,6 +522,18 @@ test "a shutdown doesn't wait for idle clients" {
     since = checkpoint()
     send_sigterm()
     expect since.exit_codes() == [0] and checkpoint().at - since.at < 1000
+  })
+}
+
+test "a shutdown while a label's report is being saved doesn't blank it" {
+  with_server(() => {
+    stock_milk()
+    set_disk_fault(:slow(4s))
+    connect_to("a1", 7001)
+    tell("a1", "HELLO a1 {label_token} 1.99 never")
+    send_sigterm()
+    reply = write_bytes("a1", "", 1s)
+    expect reply.bytes() == "" and reply.is_closed()
   })
 }
 
