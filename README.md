@@ -12,9 +12,12 @@ different ones.
     tmp/main --staff 127.0.0.1:7000 --labels 127.0.0.1:7001 --data data
 
 Both ports speak lines of text over plain TCP, so keep them on the store's own network. Each label
-takes an open file, and labels may use three quarters of the process's limit on those, less 64. Leave
-some to spare, since a label that comes back needs a place before its old one is freed. Stop the
-server with SIGTERM before an upgrade. After a crash, start the same build once first.
+takes an open file, and labels may use three quarters of the process's limit on those, less 64.
+Leave some to spare, since a label that comes back needs a place before its old one is freed.
+
+Stop the server with SIGTERM before an upgrade. After a crash, start the same build once first.
+After the first start, set `DATA_THERE=1`. Without it, a wrong `--data` starts an empty store, which
+blanks every label that connects.
 
 Here staff (port 7000) schedule a discount, and a label (port 7001) comes back with an old price:
 
@@ -99,8 +102,10 @@ labels. They stop at the text of each line, at the connection's buffer and at th
 - A recorded push is only queued on a connection of its own label, and the first message on any
   connection says what to show. A price is checked against the clock as it's queued, and a blank
   goes in its place if it has stopped applying. How soon that's written is only tested.
-- An acknowledgment confirms a label's latest push if it has that push's number, and otherwise
-  changes nothing. Each recorded push has a higher number than all before it.
+- A saved acknowledgment confirms a label's latest push if it has that push's number, and otherwise
+  changes nothing. Each recorded push has a higher number than all before it. That the right
+  acknowledgment always gets saved is only tested.
+- However much a connection sends at once, at most one command is saved for it.
 - A report replaces what the label was known to show, even if it's `unknown`, and confirms nothing.
 
 **The staff's list**
@@ -120,4 +125,5 @@ label which isn't on the staff's list really shows the right thing.
 
 The whole server is compared with a model of a store, through generated edits, drops, late
 acknowledgments, power failures and a full disk. Scripted labels drop in the middle of pushes, and
-test/run.stet runs the built server with 20,000 products and labels, 500 of them connected.
+come back together to a server that's nearly full. test/run.stet runs the built server with 20,000
+products and labels, 500 of them connected.
