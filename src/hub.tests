@@ -144,6 +144,15 @@ test "labels that drop at any time are corrected first, and only sent what appli
   first: Drops,
   second: Drops,
 ) {
+  play_drops(first, second)
+}
+
+test "a label that redials twice in a moment keeps its last connection" {
+  at_once = Drop { after_ms: 0, is_reset: false }
+  play_drops([Drop { ..at_once, after_ms: 1 }, at_once], [at_once])
+}
+
+fn play_drops(first: Drops, second: Drops) {
   start = next_whole_second()
   var clients = List<Client>(), labels = Map<Text, FakeLabel>()
   for (name, drops) in [("a1", first), ("a2", second)] {

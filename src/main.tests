@@ -245,6 +245,19 @@ test "a new connection replaces the old one, and the old push's number doesn't c
   })
 }
 
+test "a late HELLO on a label's old connection doesn't disturb its new one" {
+  with_server(() => {
+    stock_milk()
+    connect_to("old", 7001)
+    expect write_bytes("old", "HEL", 100ms).bytes() == ""
+    expect hello("new", "a1", "blank") == "SHOW 1 1.99 never"
+    reply = write_bytes("old", "LO a1 {label_token} 0.99 never\n", 1s)
+    expect reply.bytes() == "" and reply.is_closed()
+    expect send("new", "ACK 1\nPING") == "PONG"
+    expect staff("LABELS") == "OK 1\na1 milk current 1.99 never"
+  })
+}
+
 test "a report that can't be read replaces what a label was known to show" {
   with_server(() => {
     stock_milk()
