@@ -257,6 +257,12 @@ fn Hub.read(edit self, id: SessionId, bytes: [u8], tokens: config.Tokens, edit r
           or (order.command is :reconnect(_, _, now) and now == round.now)))
   }
 
+  // A label's connection only gives way to one that was opened later, whichever is read first.
+  claim every other in round.replaced { (old round.replaced).has(other) or Int(other) < Int(id) }
+  claim every name, before in old @online {
+    @online.get(name) is some(current) and Int(before) <= Int(current)
+  }
+
   // However much it sends at once, that costs at most one small command.
   claim round.orders.size <= old round.orders.size + 1
   claim every order in round.orders { (old round.orders).has(order) or order.label.size <= 64 }
