@@ -44,7 +44,8 @@
 - A push isn't repeated on the same connection, and waits for its acknowledgment until a newer one
   replaces it. An acknowledgment of the replaced one is ignored, and so is one that comes on another
   connection.
-- When a label signs in, any other connection that it has signed in on is reset.
+- A label's new connection resets its old one. While the new one is open, a late `HELLO` on an older
+  one is turned away.
 - A label that isn't assigned is blanked, and is disconnected once the disk is working. One that's
   removed while it's offline keeps its display until that ends, or until it connects.
 - A wrong token or a bad line closes a label's connection with no reply, and the server logs why.

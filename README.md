@@ -105,6 +105,7 @@ labels. They stop at the text of each line, at the connection's buffer and at th
 - A saved acknowledgment confirms a label's latest push if it has that push's number, and otherwise
   changes nothing. Each recorded push has a higher number than all before it. That the right
   acknowledgment always gets saved is only tested.
+- A label's connection is only replaced by one that was opened later.
 - However much a connection sends at once, at most one command is saved for it.
 - A report replaces what the label was known to show, even if it's `unknown`, and confirms nothing.
 

@@ -235,7 +235,7 @@ fn Hub.accept_waiting(edit self, door: net.ConnId) {
   })
 }
 
-type Rejection = bad_token | out_of_turn
+type Rejection = bad_token | out_of_turn | has_newer_connection
 
 fn Hub.read(edit self, id: SessionId, bytes: [u8], tokens: config.Tokens, edit round: Round) {
   // Until a connection's token is accepted, nothing that it sends is saved or answered, or disturbs
@@ -279,10 +279,15 @@ fn Hub.read(edit self, id: SessionId, bytes: [u8], tokens: config.Tokens, edit r
     match (heard, session.badge) {
       (:hello(name, token, shown), none) => {
         issued = badge.issue(session.socket, name, token, tokens) else fail Rejection.bad_token
-        session.badge = issued
 
-        // A label's old connection may look open long after the label has dropped it.
-        if @online.get(name) is some(old_id) { round.replaced.push(old_id) }
+        // A label's old connection may look open long after the label has dropped it, and its HELLO
+        // may even be read after the new one's.
+        if @online.get(name) is some(rival) {
+          if Int(id) < Int(rival) { fail Rejection.has_newer_connection }
+          round.replaced.push(rival)
+        }
+
+        session.badge = issued
         @online[name] = id
         command = Command.reconnect(name, shown, round.now)
         round.orders.push(Order { label: name, session: id, command })
