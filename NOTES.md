@@ -7,23 +7,25 @@
 - **Can a label keep time?** The server can't reach a label that's offline, so a label is assumed to
   have a clock, and to blank itself at the moment that came with its price.
 - **Who may connect?** SPEC.md doesn't say. Here staff and labels each need a token. A stranger on
-  the network can still fill the labels' places for 10 seconds at a time, which keeps labels waiting.
-- **Should each label have a token of its own?** Here any label token works for any label. So someone
-  who reads one off a shelf can sign in as another label and acknowledge its pushes, and that label
-  is listed as current while it shows an old price. While nothing can be saved, each name that they
-  make up also takes memory. A token for each label would stop both, but each would have to be issued.
+  the network can still fill the labels' places for 10 seconds at a time, which keeps labels
+  waiting.
+- **Should each label have a token of its own?** Here any label token works for any label. So
+  someone who reads one off a shelf can sign in as another label and acknowledge its pushes, and
+  that label is listed as current while it shows an old price. While nothing can be saved, each name
+  that they make up also takes memory. A token for each label would stop both, but each would have
+  to be issued.
 - **Should a restart make every label suspect?** Rule 5 has a hole: a restart forgets whatever
-  couldn't be saved before it. That's a label's report, or a push numbered 0, from while the disk was
-  failing or from the moment of the stop. The label is then judged by its old record until it next
-  connects, and may be listed as current. Listing every label after each restart would close that,
-  but would bury the few that are really behind, so here they aren't.
+  couldn't be saved before it. That's a label's report, or a push numbered 0, from while the disk
+  was failing or from the moment of the stop. The label is then judged by its old record until it
+  next connects, and may be listed as current. Listing every label after each restart would close
+  that, but would bury the few that are really behind, so here they aren't.
 - **Should a removed label be listed until it's blank?** Here `REMOVE` forgets it at once. If it's
   offline and its price never ends, it goes on showing that price, and is on no list.
 - **Should a new regular price erase the one that it replaces?** Here the old one stays, so that
   canceling the new one brings it back. But it counts toward the 1,000, so a product whose regular
   price changes daily is refused any new price after under three years, until some are canceled.
-- **Can the server's clock be trusted?** Here it is. A `SET` while the clock is too far ahead forgets,
-  for good, that product's prices that seem to have ended.
+- **Can the server's clock be trusted?** Here it is. A `SET` while the clock is too far ahead
+  forgets, for good, that product's prices that seem to have ended.
 
 ## Rules that must always hold
 1. A label is only ever sent a price whose window holds that moment, and never one that has ended.
@@ -52,12 +54,14 @@
   So does a name that staff couldn't assign, or sending over 4 KB that the server has yet to read.
   The lines before that still count, so a label that has signed in is still corrected.
 - A connection is closed if it doesn't sign in within 10 seconds, or if neither side sends anything
-  for 10 minutes. Up to 100 staff connections can be open. A label that finds no place waits for one.
+  for 10 minutes. Up to 100 staff connections can be open. A label that finds no place waits for
+  one.
 - Any label token works for any label, and any staff token for any command.
 - If a price ends while its push is being saved, the label is blanked, and then gets the next price.
 - While the disk is full, labels get their prices with the number 0. If the schedules can't be read
   either, a label that connects is blanked. Each gets a recorded push once the disk works again.
   Until then it stays on the staff's list, as `unacknowledged` if its record looks right, unless
   the server restarts.
-- Setting a price forgets that product's prices that have ended, so `PRICE` is no record of the past.
+- Setting a price forgets that product's prices that have ended, so `PRICE` is no record of the
+  past.
 - A regular price that a later one has replaced stays in the schedule until it's canceled.

@@ -106,7 +106,7 @@ labels. They stop at the text of each line, at the connection's buffer and at th
   changes nothing. Each recorded push has a higher number than all before it. That the right
   acknowledgment always gets saved is only tested.
 - A label's connection is only replaced by one that was opened later.
-- However much a connection sends at once, at most one command is saved for it.
+- However many lines arrive from a label in one read, at most one command is saved for them.
 - A report replaces what the label was known to show, even if it's `unknown`, and confirms nothing.
 
 **The staff's list**
