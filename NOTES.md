@@ -1,19 +1,6 @@
 # Notes
 
 ## Open questions
-- **Which price applies when windows overlap?** SPEC.md doesn't say. Here a price with an end beats
-  one without, so a new regular price can't cut an advertised discount short. After that the later
-  start wins, and then the sooner end. The cheaper price gets no preference.
-- **Can a label keep time?** The server can't reach a label that's offline, so a label is assumed to
-  have a clock, and to blank itself at the moment that came with its price.
-- **Who may connect?** SPEC.md doesn't say. Here staff and labels each need a token. A stranger on
-  the network can still fill the labels' places for 10 seconds at a time, which keeps labels
-  waiting.
-- **Should each label have a token of its own?** Here any label token works for any label. So
-  someone who reads one off a shelf can sign in as another label and acknowledge its pushes, and
-  that label is listed as current while it shows an old price. While nothing can be saved, each name
-  that they make up also takes memory. A token for each label would stop both, but each would have
-  to be issued.
 - **Should a restart make every label suspect?** Rule 5 has a hole: a restart forgets whatever
   couldn't be saved before it. That's a label's report, or a push numbered 0, from while the disk
   was failing or from the moment of the stop. The label is then judged by its old record until it
@@ -24,8 +11,6 @@
 - **Should a new regular price erase the one that it replaces?** Here the old one stays, so that
   canceling the new one brings it back. But it counts toward the 1,000, so a product whose regular
   price changes daily is refused any new price after under three years, until some are canceled.
-- **Can the server's clock be trusted?** Here it is. A `SET` while the clock is too far ahead
-  forgets, for good, that product's prices that seem to have ended.
 
 ## Rules that must always hold
 1. A label is only ever sent a price whose window holds that moment, and never one that has ended.
@@ -39,6 +24,13 @@
 7. Only staff can change a price.
 
 ## Other rules
+- Where windows overlap, a price with an end beats one without, so a new regular price can't cut an
+  advertised discount short. After that the later start wins, and then the sooner end. The cheaper
+  price gets no preference.
+- Labels keep time. Each has a clock, and blanks itself at the moment that came with its price.
+- Staff and labels each need a token. Any label token works for any label, and any staff token for
+  any command.
+- The server's clock is trusted.
 - A label gets a new push each time that it connects, even if it reports the right price. A report
   that can't be read counts as `unknown`.
 - An edit reaches connected labels at the start of the next second.
@@ -56,7 +48,6 @@
 - A connection is closed if it doesn't sign in within 10 seconds, or if neither side sends anything
   for 10 minutes. Up to 100 staff connections can be open. A label that finds no place waits for
   one.
-- Any label token works for any label, and any staff token for any command.
 - If a price ends while its push is being saved, the label is blanked, and then gets the next price.
 - While the disk is full, labels get their prices with the number 0. If the schedules can't be read
   either, a label that connects is blanked. Each gets a recorded push once the disk works again.

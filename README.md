@@ -38,6 +38,21 @@ Here staff (port 7000) schedule a discount, and a label (port 7001) comes back w
     staff>  BEHIND
             OK 0
 
+### What you have to guard against
+- **Labels are trusted to keep time.** The server can't reach one that's offline, and never sees a
+  label's clock. One whose clock is slow or has stopped shows a price after it has ended. One whose
+  clock is fast goes blank early, and may still be listed as `current`.
+- **A token is all that keeps a stranger out,** and it crosses the network unencrypted. Whoever has a
+  staff token can change any price. Even without a token, strangers can fill the places for labels
+  or staff, for 10 seconds at a time and over and over, which keeps the real ones out.
+- **Any label token works for any label.** Someone who reads one off a shelf can sign in as another
+  label, cut off its connection and acknowledge its pushes. That label is then listed as `current`
+  while it shows an old price. While nothing can be saved, each name that they make up also takes
+  memory. Replace the token if a label goes missing.
+- **The server's clock is trusted,** so keep it synchronized. While it's wrong, labels get the prices
+  for the wrong time. A `SET` while it's too far ahead forgets, for good, that product's prices that
+  seem to have ended.
+
 ## The protocols
 A name has up to 64 letters, digits and `-_.:`. An amount always has two decimal places, and is at
 most 999999.99. A time is RFC 3339, in whole seconds. A window includes `from` and excludes `until`,
