@@ -3,8 +3,8 @@
 import tasks
 import time
 import server/scenarios {
-  checkpoint, close, connect_to, day, move_clock, power_loss, send_sigterm, set_disk_fault, start,
-  wait, write_bytes,
+  checkpoint, close, connect_to, day, kill, move_clock, power_loss, send_sigterm, set_disk_fault,
+  start, wait, write_bytes,
 }
 
 with scenarios
@@ -701,6 +701,67 @@ test "a label that's removed while it's owed a push starts afresh when it's put 
     expect staff("ASSIGN a1 milk") == "OK"
     wait(2s)
     expect staff("BEHIND") == "OK 1\na1 milk out_of_date unknown"
+  })
+}
+
+// ## Restarts
+
+type Stop = sigterm | kill | power_loss
+
+fn stop(how: Stop) {
+  match how {
+    :sigterm => send_sigterm()
+    :kill => kill()
+    :power_loss => power_loss()
+  }
+}
+
+// Leaves a1 and b1 offline and current, at 1.99. They've acknowledged pushes 1 and 2.
+fn confirm_two_labels() {
+  expect staff("SET milk 1.99 now never") == "OK"
+  for index, name in ["a1", "b1"] {
+    expect staff("ASSIGN {name} milk") == "OK"
+    expect hello(name, name, "blank") == "SHOW {index + 1} 1.99 never"
+    tell(name, "ACK {index + 1}")
+    close(name)
+  }
+
+  expect staff("BEHIND") == "OK 0"
+}
+
+const both_unheard = "OK 2\na1 milk unheard 1.99 never\nb1 milk unheard 1.99 never"
+
+test "after a restart, a label is unheard until it comes back and acknowledges a push" {
+  with_server(() => {
+    confirm_two_labels()
+    stop(each(Stop.all))
+    start([])
+    expect staff("BEHIND") == both_unheard and staff("LABELS") == both_unheard
+
+    expect hello("a1", "a1", "1.99 never") == "SHOW 3 1.99 never"
+    tell("a1", "ACK 1")
+    expect staff("BEHIND") == "OK 2\na1 milk unacknowledged 1.99 never\nb1 milk unheard 1.99 never"
+    tell("a1", "ACK 3")
+    expect hello("b1", "b1", "1.99 never") == "SHOW 4 1.99 never"
+    expect staff("BEHIND") == "OK 1\nb1 milk unacknowledged 1.99 never"
+    tell("b1", "ACK 4")
+    expect staff("BEHIND") == "OK 0"
+  })
+}
+
+test "a restart doesn't hide a label that came back wrong while nothing could be saved" {
+  with_server(() => {
+    confirm_two_labels()
+    set_disk_fault(:full)
+    expect hello("b1", "b1", "0.99 never") == "SHOW 0 1.99 never"
+    close("b1")  // It may never have read that.
+    stop(each(Stop.all))
+    set_disk_fault(:ok)
+    start([])
+    expect staff("BEHIND") == both_unheard
+
+    expect staff("SET milk 2.49 now never") == "OK"
+    expect staff("BEHIND") == "OK 2\na1 milk out_of_date 1.99 never\nb1 milk out_of_date 1.99 never"
   })
 }
 
