@@ -785,7 +785,13 @@ type Event =
   | acknowledge(Shelf, pushes_ago: Few)
   | pass_an_hour
 
-type Action = change(Edit) | happen(Event) | happen_on_full_disk(Event) | lose_power
+type Action =
+  | change(Edit)
+  | happen(Event)
+  | happen_on_full_disk(Event)
+  | restart(Stop)
+  | restart_on_full_disk(after: Event, how: Stop, is_mended_first: Bool)
+
 type Actions = List<Action> where it.size <= 16
 
 // Times are in hours from the scene's start.
@@ -796,7 +802,7 @@ type ModelLabel {
   is_connected: Bool = false,
   screen: Text = "blank",
   numbers: List<Int> = [],
-  is_confirmed: Bool = false,
+  is_confirmed: Bool = false,  // Whether its latest push was acknowledged since the last start.
 }
 
 type Model {
@@ -910,6 +916,21 @@ fn Model.exchange(edit self, shelf: Shelf, line: Str, timeout: Duration) -> Int 
   pushes.lines().size
 }
 
+fn Model.set_disk(edit self, is_full: Bool) {
+  set_disk_fault(if is_full { :full } else { :ok })
+  @is_disk_full = is_full
+  if not is_full { wait(10s) }
+}
+
+fn Model.stop_server(edit self, how: Stop) {
+  for shelf in Shelf.all {
+    @happen(:drop(shelf))
+    @labels[Int(shelf)].is_confirmed = false
+  }
+
+  stop(how)
+}
+
 fn Model.compare(edit self) {
   wait(2s)
   for shelf in Shelf.all {
@@ -942,19 +963,23 @@ fn play(actions: [Action]) {
       :change(change) => model.change(change)
       :happen(event) => model.happen(event)
       :happen_on_full_disk(event) => {
-        set_disk_fault(:full)
-        model.is_disk_full = true
+        model.set_disk(is_full: true)
         model.happen(event)
         model.compare()
-        set_disk_fault(:ok)
-        model.is_disk_full = false
-        wait(10s)
+        model.set_disk(is_full: false)
       }
-      :lose_power => {
-        for shelf in Shelf.all { model.happen(:drop(shelf)) }
-
-        power_loss()
+      :restart(how) => {
+        model.stop_server(how)
         start([])
+      }
+      :restart_on_full_disk(event, how, is_mended_first) => {
+        model.set_disk(is_full: true)
+        model.happen(event)
+        model.stop_server(how)
+        model.set_disk(is_full: not is_mended_first)
+        start([])
+        model.compare()
+        model.set_disk(is_full: false)
       }
     }
 
