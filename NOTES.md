@@ -1,11 +1,6 @@
 # Notes
 
 ## Open questions
-- **Should a restart make every label suspect?** Rule 5 has a hole: a restart forgets whatever
-  couldn't be saved before it. That's a label's report, or a push numbered 0, from while the disk
-  was failing or from the moment of the stop. The label is then judged by its old record until it
-  next connects, and may be listed as current. Listing every label after each restart would close
-  that, but would bury the few that are really behind, so here they aren't.
 - **Should a removed label be listed until it's blank?** Here `REMOVE` forgets it at once. If it's
   offline and its price never ends, it goes on showing that price, and is on no list.
 - **Should a new regular price erase the one that it replaces?** Here the old one stays, so that
@@ -19,7 +14,7 @@
 3. A label that reconnects is corrected before it's sent anything else.
 4. An acknowledgment confirms only the push whose number it carries. No number is used twice, so an
    old one never confirms a newer push.
-5. A label that may be showing the wrong thing is on the staff's list.
+5. A label on record that may be showing the wrong thing is in `BEHIND`, through any restart.
 6. A schedule edit that was answered with OK survives a restart, a crash or a power failure.
 7. Only staff can change a price.
 
@@ -51,8 +46,8 @@
 - If a price ends while its push is being saved, the label is blanked, and then gets the next price.
 - While the disk is full, labels get their prices with the number 0. If the schedules can't be read
   either, a label that connects is blanked. Each gets a recorded push once the disk works again.
-  Until then it stays on the staff's list, as `unacknowledged` if its record looks right, unless
-  the server restarts.
+  Until then it stays on the staff's list, as `unacknowledged` if its record looks right, or as
+  `unheard` after a restart.
 - Setting a price forgets that product's prices that have ended, so `PRICE` is no record of the
   past.
 - A regular price that a later one has replaced stays in the schedule until it's canceled.

@@ -70,7 +70,14 @@ The first line is `AUTH token`. A listing is `OK n` and then n lines. `from` and
 | `ASSIGN label product` | Adds a label, or moves it to another product |
 | `REMOVE label` | Forgets a label |
 | `LABELS` | Lists `label product status display`, with what each is last known to show, or `unknown` |
-| `BEHIND` | The same, for the labels that are `unacknowledged`, `out_of_date` or both |
+| `BEHIND` | The same, for the labels that aren't `current` |
+
+| Status | What it means |
+|-|-|
+| `current` | It has acknowledged the right display since the server last started |
+| `unheard` | Its record looks right, but it hasn't acknowledged a push since the server last started. A working label clears this by reconnecting |
+| `unacknowledged` | It has yet to acknowledge its latest push |
+| `out_of_date` | It isn't known to show what it should. It can be `unacknowledged,out_of_date` too |
 
 Where windows overlap, one that ends beats one that doesn't. Then the later start wins, and then the
 sooner end. A product can have 1,000 prices that haven't ended.
@@ -126,7 +133,10 @@ labels. They stop at the text of each line, at the connection's buffer and at th
 
 **The staff's list**
 - `BEHIND` finds exactly the labels that have an unacknowledged push, aren't known to show what they
-  should, or are owed a push. `LABELS` finds every label. Each row is true to the label's record.
+  should, are owed a push, or haven't been heard from. `LABELS` finds every label. Each row is true
+  to the label's record.
+- A label only counts as heard from once its connection acknowledges the last push that it was sent.
+  That each start clears this, and that it reaches the listings, is only tested.
 - A label is owed a push if one of its commands couldn't be saved, or if its push went out as a
   blank. That this lasts until a push is saved, and reaches the listings, is only tested.
 - A connected label is found due just when it has been removed, or what it was last told on record
@@ -140,6 +150,6 @@ survive crashes, power failures and a failing disk. So is the step from records 
 label which isn't on the staff's list really shows the right thing.
 
 The whole server is compared with a model of a store, through generated edits, drops, late
-acknowledgments, power failures and a full disk. Scripted labels drop in the middle of pushes, and
+acknowledgments, restarts and a full disk. Scripted labels drop in the middle of pushes, and
 come back together to a server that's nearly full. test/run.stet runs the built server with 20,000
 products and labels, 500 of them connected.

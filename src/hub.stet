@@ -10,6 +10,7 @@ import ./backlog { Owed }
 import ./badge { Badge }
 import ./label { Push }
 import ./link { Link }
+import ./roll_call { RollCall }
 import ./schedule { Display }
 import ./shop { Answer, Command, Engine, Finding, Query, Refusal, Shop }
 
@@ -263,6 +264,11 @@ fn Hub.read(edit self, id: SessionId, bytes: [u8], tokens: config.Tokens, edit r
     @online.get(name) is some(current) and Int(before) <= Int(current)
   }
 
+  // A label only counts as heard once it acknowledges a push that this connection was sent.
+  claim before RollCall.mark_heard(name) {
+    last Link.acknowledge returned true and (old self).is_signed_in_as(id, name)
+  }
+
   // However much it sends at once, that costs at most one small command.
   claim round.orders.size <= old round.orders.size + 1
   claim every order in round.orders { (old round.orders).has(order) or order.label.size <= 64 }
@@ -275,6 +281,7 @@ fn Hub.read(edit self, id: SessionId, bytes: [u8], tokens: config.Tokens, edit r
       or (round.orders.size == old round.orders.size + 1
         and session.badge is not none
         and session.link.awaited is none)
+    invariant session.link.awaited is none or session.badge == (old @sessions).get(id)?.badge
 
     match (heard, session.badge) {
       (:hello(name, token, shown), none) => {
@@ -294,6 +301,9 @@ fn Hub.read(edit self, id: SessionId, bytes: [u8], tokens: config.Tokens, edit r
       }
       (:acknowledge(number), some(Badge { label: name, .. })) => {
         if not session.link.acknowledge(number) { continue }
+
+        // This needn't wait for the disk, since its record awaits the push until then.
+        RollCall.mark_heard(name)
         round.orders.push(Order { label: name, session: id, command: :acknowledge(name, number) })
       }
       (:ping, some(_)) => round.pings.push(id)

@@ -41,20 +41,24 @@ pub fn Label.needs_push(self, wanted: Display) -> Bool {
 
 pub table Status | word: Str {
   current        | "current"
+  unheard        | "unheard"
   unacknowledged | "unacknowledged"
   out_of_date    | "out_of_date"
   both           | "unacknowledged,out_of_date"
 }
 
 // A label that's owed a push may have been sent one that isn't on record, so it's never current.
-pub fn Label.status(self, wanted: Display, is_owed: Bool) -> Status {
+// Nor is one that hasn't been heard from since the server started.
+pub fn Label.status(self, wanted: Display, is_owed: Bool, is_heard: Bool) -> Status {
+  claim if result is :current | :unheard { (result is :current) == is_heard }
   claim (result is :out_of_date | :both) == (@shown != wanted)
   claim (result is :unacknowledged | :both)
     == (@awaited is not none or (is_owed and @shown == wanted))
 
-  if @shown == wanted {
-    if @awaited is none and not is_owed { :current } else { :unacknowledged }
-  } else {
-    if @awaited is none { :out_of_date } else { :both }
+  if @shown != wanted {
+    return if @awaited is none { :out_of_date } else { :both }
   }
+
+  if @awaited is not none or is_owed { return :unacknowledged }
+  if is_heard { :current } else { :unheard }
 }

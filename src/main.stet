@@ -10,6 +10,7 @@ import server/listener
 import server/state_machine
 import ./backlog { Backlog, Owed }
 import ./hub
+import ./roll_call { Roll, RollCall }
 import ./shop { Engine, Shop }
 import ./staff
 
@@ -21,6 +22,9 @@ claim never uses state_machine.call_all except [
   state_machine.look_up,
   hub.save,
 ]
+
+// There's only one way to count a label as heard, and its claims say when.
+claim never uses RollCall.mark_heard except [hub.Hub.read]
 
 data Options is cli.Cli {
   staff: net.Address,   // where staff connect
@@ -58,7 +62,7 @@ fn main() {
   }
 
   folder: Path = options.data?.path() else "data"
-  with Engine = state_machine.new(), Owed = Backlog.new() {
+  with Engine = state_machine.new(), Owed = Backlog.new(), RollCall = Roll.new() {
     state_machine.run(
       Engine,
       folder,

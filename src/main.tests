@@ -507,7 +507,7 @@ test "what labels have and haven't acknowledged survives a power failure" {
     power_loss()
     start([])
     expect staff("LABELS")
-      == "OK 2\na1 milk unacknowledged,out_of_date blank\na2 milk current 1.99 never"
+      == "OK 2\na1 milk unacknowledged,out_of_date blank\na2 milk unheard 1.99 never"
   })
 }
 

@@ -35,9 +35,10 @@ spec fn Shop.right_display(self, product: Str, now: Moment) -> Display {
 }
 
 // Whether a label is on record, and may be showing the wrong thing.
-spec fn Shop.is_behind(self, name: Str, owed: Set<Text>, now: Moment) -> Bool {
+spec fn Shop.is_behind(self, name: Str, unsaved: Unsaved, now: Moment) -> Bool {
   @labels.get(name) is some(known)
-    and (owed.has(name)
+    and (unsaved.owed.has(name)
+      or not unsaved.heard.has(name)
       or known.awaited is not none
       or known.shown != @right_display(known.product, now))
 }
@@ -49,11 +50,15 @@ spec fn Shop.was_told(self, name: Str, now: Moment) -> Bool {
   latest == @right_display(known.product, now)
 }
 
-spec fn Shop.is_true_row(self, row: LabelRow, owed: Set<Text>, now: Moment) -> Bool {
+spec fn Shop.is_true_row(self, row: LabelRow, unsaved: Unsaved, now: Moment) -> Bool {
   @labels.get(row.name) is some(known)
     and row.product == known.product
     and row.shown == known.shown
-    and row.status == known.status(@right_display(known.product, now), owed.has(row.name))
+    and row.status == known.status(
+      @right_display(known.product, now),
+      unsaved.owed.has(row.name),
+      unsaved.heard.has(row.name),
+    )
 }
 
 spec fn Command.is_about(self, label: Str) -> Bool {
@@ -224,11 +229,15 @@ fn Shop.push(edit self, name: Str, now: Moment) -> Push fails Refusal {
 
 // ## Queries
 
+// What only the running server knows: which labels are owed a push, and which have acknowledged one
+// since it started.
+pub data Unsaved { owed: Set<Text>, heard: Set<Text> }
+
 pub type Query =
   | schedule(product: Text)
   | price(product: Text, at: Moment)
-  | all_labels(owed: Set<Text>, now: Moment)
-  | labels_behind(owed: Set<Text>, now: Moment)
+  | all_labels(unsaved: Unsaved, now: Moment)
+  | labels_behind(unsaved: Unsaved, now: Moment)
   | due(labels: List<Text>, now: Moment)
   | displays(labels: List<Text>, now: Moment)
 
@@ -249,19 +258,19 @@ pub fn Shop.look_up(self, query: Query) -> Finding {
   claim if query is :price(product, at) { result == :display(@right_display(product, at)) }
 
   // LABELS lists each label once, and BEHIND lists exactly those that are behind.
-  claim if query is :all_labels(owed, now) {
+  claim if query is :all_labels(unsaved, now) {
     result is :rows(rows)
       and rows.map(row => row.name) == @labels.keys()
-      and every row in rows { @is_true_row(row, owed, now) }
+      and every row in rows { @is_true_row(row, unsaved, now) }
   }
 
-  claim if query is :labels_behind(owed, now) {
+  claim if query is :labels_behind(unsaved, now) {
     result is :rows(rows)
       and every name, _ in @labels {
-        if @is_behind(name, owed, now) { rows.any(row => row.name == name) }
+        if @is_behind(name, unsaved, now) { rows.any(row => row.name == name) }
       }
       and every row in rows {
-        @is_behind(row.name, owed, now) and @is_true_row(row, owed, now)
+        @is_behind(row.name, unsaved, now) and @is_true_row(row, unsaved, now)
       }
   }
 
@@ -285,8 +294,9 @@ pub fn Shop.look_up(self, query: Query) -> Finding {
   match query {
     :schedule(product) => :prices(copy @schedules.get(product)?.prices else [])
     :price(product, at) => :display(@display_for(product, at))
-    :all_labels(owed, now) => :rows(@rows(owed, now))
-    :labels_behind(owed, now) => :rows(@rows(owed, now).filter(row => row.status is not :current))
+    :all_labels(unsaved, now) => :rows(@rows(unsaved, now))
+    :labels_behind(unsaved, now) =>
+      :rows(@rows(unsaved, now).filter(row => row.status is not :current))
     :due(names, now) => :names(names.filter(name => @is_due(name, now)))
     :displays(names, now) => :displays(names.map(name => @display_on(name, now)))
   }
@@ -307,9 +317,10 @@ fn Shop.is_due(self, name: Str, now: Moment) -> Bool {
   known.needs_push(@display_for(known.product, now))
 }
 
-fn Shop.rows(self, owed: Set<Text>, now: Moment) -> List<LabelRow> {
+fn Shop.rows(self, unsaved: Unsaved, now: Moment) -> List<LabelRow> {
   @labels.map((name, known) => {
-    status = known.status(@display_for(known.product, now), owed.has(name))
+    wanted = @display_for(known.product, now)
+    status = known.status(wanted, unsaved.owed.has(name), unsaved.heard.has(name))
     LabelRow { name, product: known.product, status, shown: known.shown }
   })
 }

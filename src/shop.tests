@@ -12,7 +12,9 @@ fn Shop.push_from(edit self, command: Command) -> Push {
   push
 }
 
-fn Shop.status_at(self, second: Int) -> Status { @rows(Set(), at(second))[0].status }
+fn Shop.status_at(self, second: Int) -> Status {
+  @rows(Unsaved { owed: Set(), heard: Set.of(["a1"]) }, at(second))[0].status
+}
 
 // Milk is 1.99, apart from a discount from second 10 to 20, and has one label.
 fn shop_with_milk() -> Shop {

@@ -7,8 +7,9 @@ import server/config
 import server/listener
 import server/state_machine
 import ./backlog { Owed }
+import ./roll_call { RollCall }
 import ./schedule { Price, Window }
-import ./shop { Command, Engine, Finding, LabelRow, Query, Refusal }
+import ./shop { Command, Engine, Finding, LabelRow, Query, Refusal, Unsaved }
 import ./words { BadWord }
 
 const max_line_size = 1024
@@ -38,11 +39,13 @@ fn parse(line: [u8], now: Moment) -> Request? fails BadWord {
     ["SCHEDULE", product] => :ask(:schedule(words.read_name(product)))
     ["ASSIGN", label, product] => :change(:assign(words.read_name(label), words.read_name(product)))
     ["REMOVE", label] => :change(:remove(words.read_name(label)))
-    ["LABELS"] => :ask(:all_labels(Owed.labels(), now))
-    ["BEHIND"] => :ask(:labels_behind(Owed.labels(), now))
+    ["LABELS"] => :ask(:all_labels(unsaved(), now))
+    ["BEHIND"] => :ask(:labels_behind(unsaved(), now))
     else => none
   }
 }
+
+fn unsaved() -> Unsaved { Unsaved { owed: Owed.labels(), heard: RollCall.heard() } }
 
 fn read_window(from: Str, until: Str, now: Moment) -> Window fails BadWord {
   Window { from: read_start(from, now), until: words.read_end(until) }

@@ -58,11 +58,12 @@ fn make_edits(port: net.Port, lines: [Text]) {
   }))
 }
 
-fn check_count(port: net.Port, query: Str, count: Int) {
+fn check_count(port: net.Port, query: Str, count: Int, unheard: Int = 0) {
   as_staff(port, staff => {
     staff.send("{query}\n")
     check(next_line(edit staff), "OK {count}")
-    for _ in 0..count { _ = next_line(edit staff) }
+    rows = List.filled_by(count, _ => next_line(edit staff))
+    check("{rows.count(row => row.contains(" unheard "))} unheard", "{unheard} unheard")
   })
 }
 
@@ -103,12 +104,13 @@ fn main() {
   make_edits(staff_port, ["SET p0 1.49 {stamp(sale_start)} {sale_end}"])
   _ = tasks.map_index(connected_count, i => play_label(label_port, "l{i}", "1.49 {sale_end}"))
   if Clock.now() < sale_start { panic("the sale was pushed early") }
+  check_count(staff_port, "BEHIND", product_count - connected_count)
 
   _ = exec.stop(server, :kill, 10s)
   restarted = start_server(staff_port.number())
   check_count(staff_port, "SCHEDULE p0", 1000)
-  check_count(staff_port, "LABELS", product_count)
-  check_count(staff_port, "BEHIND", product_count - connected_count)
+  check_count(staff_port, "LABELS", product_count, unheard: connected_count)
+  check_count(staff_port, "BEHIND", product_count, unheard: connected_count)
 
   // On Windows, :term is a kill.
   stopped = exec.stop(restarted, :term, 10s)
