@@ -1,3 +1,4 @@
+import codec
 import ./schedule { Amount }
 
 fn at(second: Int) -> Moment { Moment.from_seconds(second) }
@@ -141,5 +142,41 @@ test "a label that's listed as current really shows what it should" (steps: List
     if shop.status_at(now) is :current {
       expect screen == shop.display_for(product, at(now)) and in_flight.is_empty()
     }
+  }
+}
+
+// ## What the first layout in saved/ wrote
+
+// Milk got four regular prices, a1 and b1 were assigned to it, a1 took a push, and b1 was removed.
+const first_log: List<Text> = [
+  "c3e4e4446d696c6b82af16cc3982b815fa9b1a40420fe018c71a809698",
+  "c3e4e4446d696c6b82af16cc3982b815fa9b1a80841ee018c71a809698",
+  "c3e4e4446d696c6b82af16cc3982b815fa9b1ac0c62de018c71a809698",
+  "c3e4e4446d696c6b82af16cc3982b815fa9b1a00093de018c71a809698",
+  "c218a9426131446d696c6b",
+  "c218a9426231446d696c6b",
+  "c3ce7e426131c0ae731a809698",
+  "c2e50342613101",
+  "c16fce426231",
+]
+
+const first_snapshot: Text =
+  "838925b49350a90162446d696c6b81623ea402af16cc3982b815fa9b1a40420fe018c782b815fa9b1a80841e"
+    + "e018c782b815fa9b1ac0c62de018c782b815fa9b1a00093de018c762426131833f89c29064a4c26e4e18c7e0"
+    + "e0446d696c6b"
+
+fn from_hex(text: Str) -> List<u8> { codec.from_hex(text) else panic("that's hex") }
+
+test "an old snapshot, or an old log, gives the prices and labels that it did" {
+  snapshot = bytes.try_decode<Shop>(from_hex(first_snapshot)) else panic("it can't be read")
+  var replayed = Shop.new()
+  for record in first_log {
+    _ = replayed.execute(bytes.try_decode<Command>(from_hex(record)) else panic("it can't be read"))
+  }
+
+  for shop in [snapshot, replayed] {
+    expect shop.schedules["milk"].prices.map(price => price.window.from)
+      == [at(1), at(2), at(3), at(4)]
+    expect shop.labels.keys() == ["a1"] and shop.status_at(10) == :current
   }
 }
