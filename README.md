@@ -69,6 +69,7 @@ The first line is `AUTH token`. A listing is `OK n` and then n lines. `from` and
 | `PRICE product time` | Answers `OK display` |
 | `ASSIGN label product` | Adds a label, or moves it to another product |
 | `REMOVE label` | Forgets a label |
+| `FORGET label` | Takes a label off the record at once. It's for one that's broken or off the shelf |
 | `LABELS` | Lists `label product status display`, with what each is last known to show, or `unknown` |
 | `BEHIND` | The same, for the labels that aren't `current` |
 

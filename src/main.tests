@@ -208,12 +208,12 @@ test "edits that are made at once to one product are all kept" {
 test "a label that has never connected is listed as out of date" {
   with_server(() => {
     for line in [
-      "ASSIGN b2 eggs", "ASSIGN a1 tea", "ASSIGN a1 milk", "ASSIGN c3 tea", "REMOVE c3",
+      "ASSIGN b2 eggs", "ASSIGN a1 tea", "ASSIGN a1 milk", "ASSIGN c3 tea", "FORGET c3",
     ] {
       expect staff(line) == "OK"
     }
 
-    expect staff("REMOVE c3") == "ERR no_such_label"
+    expect staff("FORGET c3") == "ERR no_such_label"
     expect staff(each("LABELS", "BEHIND"))
       == "OK 2\na1 milk out_of_date unknown\nb2 eggs out_of_date unknown"
   })
@@ -438,7 +438,7 @@ test "each kind of edit reaches the labels that it affects, and no others" {
       ("SET milk 2.09 {always}", ""),
       ("ASSIGN a1 tea", "SHOW 6 blank"),
       ("ASSIGN a1 milk", "SHOW 7 2.09 never"),
-      ("REMOVE a1", "SHOW 0 blank"),
+      ("FORGET a1", "SHOW 0 blank"),
     ] {
       expect staff(edit_line) == "OK"
       expect receive("a1") == push
@@ -689,10 +689,10 @@ test "a label that comes back wrong while the disk is full is listed at once" {
   })
 }
 
-test "a label that's removed while it's owed a push starts afresh when it's put back" {
+test "a label that's forgotten while it's owed a push starts afresh when it's put back" {
   with_server(() => {
     stock_milk()
-    expect staff("REMOVE a1") == "OK"
+    expect staff("FORGET a1") == "OK"
     set_disk_fault(:full)
     expect hello("a1", "a1", "blank") == "SHOW 0 blank"
     close("a1")
@@ -765,6 +765,24 @@ test "a restart doesn't hide a label that came back wrong while nothing could be
   })
 }
 
+// ## Taking a label out of service
+
+test "a label that's forgotten stays off the record, and is blanked if it comes back" {
+  with_server(() => {
+    expect staff("ASSIGN c1 milk") == "OK"
+    expect staff("FORGET c1") == "OK"
+    expect staff("LABELS") == "OK 0"
+    stop(each(Stop.all))
+    start([])
+    expect staff("LABELS") == "OK 0" and staff("BEHIND") == "OK 0"
+    expect staff("FORGET c1") == "ERR no_such_label"
+
+    connect_to("c1", 7001)
+    reply = write_bytes("c1", "HELLO c1 {label_token} 1.99 never\n", 1s)
+    expect reply.bytes() == "SHOW 0 blank\n" and reply.is_closed()
+  })
+}
+
 // ## The whole server against a model
 
 type Product = milk | eggs
@@ -775,7 +793,7 @@ type Edit =
   | set(product: Product, cents: u8, starts_in: Few, extra_hours: Few?)
   | cancel(which: u8)
   | assign(Shelf, Product)
-  | remove(Shelf)
+  | forget(Shelf)
 
 // These can also happen while the disk is full.
 type Event =
@@ -856,9 +874,9 @@ fn Model.change(edit self, change: Edit) {
       expect staff("ASSIGN {shelf.name} {product.name}") == "OK"
       @labels[Int(shelf)].product = product
     }
-    :remove(shelf) => {
+    :forget(shelf) => {
       edit label = @labels[Int(shelf)]
-      expect (staff("REMOVE {shelf.name}") == "OK") == (label.product is not none)
+      expect (staff("FORGET {shelf.name}") == "OK") == (label.product is not none)
       label.product = none
       label.is_confirmed = false
     }

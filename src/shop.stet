@@ -10,7 +10,7 @@ pub shared port Engine = state_machine.Machine<Shop, Command, Query, Answer, Ref
 pub type Shop {
   schedules: Map<Text, Schedule> = Map(),  // By product.
   labels: Map<Text, Label> = Map(),
-  // All labels share one count, so a number isn't reused even if a label is removed and put back.
+  // All labels share one count, so a number isn't reused even if a label is forgotten and put back.
   last_push_number: Int = 0,
 }
   claim @last_push_number >= 0
@@ -64,7 +64,7 @@ spec fn Shop.is_true_row(self, row: LabelRow, unsaved: Unsaved, now: Moment) -> 
 spec fn Command.is_about(self, label: Str) -> Bool {
   match self {
     :set_price(_, _, _) | :cancel_price(_, _) => false
-    :assign(name, _) | :remove(name) => name == label
+    :assign(name, _) | :forget(name) => name == label
     :reconnect(name, _, _) | :push(name, _) | :acknowledge(name, _) => name == label
   }
 }
@@ -83,12 +83,13 @@ pub type Command =
   | set_price(product: Text, price: Price, now: Moment)
   | cancel_price(product: Text, window: Window)
   | assign(label: Text, product: Text)
-  | remove(label: Text)
+  | forget(label: Text)
   | reconnect(label: Text, shown: Display?, now: Moment)
   | push(label: Text, now: Moment)
   | acknowledge(label: Text, number: Int)
 
-pub Command is Bytes
+// A logged command has to mean what it did when it was written, so it keeps its name on the disk.
+pub Command is Bytes { forget as "remove" }
 
 pub type Answer = done | pushed(Push)
 pub type Refusal = bad_edit(schedule.EditError) | no_such_price | no_such_label
@@ -131,7 +132,7 @@ pub fn Shop.execute(edit self, command: Command) -> Answer fails Refusal {
     succeeds and @records(name, product, before?.shown, before?.awaited)
   }
 
-  claim if command is :remove(name) {
+  claim if command is :forget(name) {
     succeeds == (old @labels).has(name) and not @labels.has(name)
   }
 
@@ -181,7 +182,7 @@ pub fn Shop.execute(edit self, command: Command) -> Answer fails Refusal {
     :set_price(product, price, now) => @set_price(product, price, now)
     :cancel_price(product, window) => @cancel_price(product, window)
     :assign(name, product) => @labels.get_or_insert(name, Label.new(product)).product = product
-    :remove(name) => if @labels.swap_remove(name) is none { fail Refusal.no_such_label }
+    :forget(name) => if @labels.swap_remove(name) is none { fail Refusal.no_such_label }
     :reconnect(name, shown, now) => {
       edit known = @labels.get(name) else fail Refusal.no_such_label
       known.report(shown)
@@ -274,7 +275,7 @@ pub fn Shop.look_up(self, query: Query) -> Finding {
       }
   }
 
-  // A label is found due if its display has changed or it has been removed, and not otherwise.
+  // A label is found due if its display has changed or it isn't on record, and not otherwise.
   claim if query is :due(names, now) {
     result is :names(due) and due == names.filter(name => not @was_told(name, now))
   }
@@ -310,7 +311,7 @@ fn Shop.display_on(self, name: Str, now: Moment) -> Display {
   if @labels.get(name) is some(known) { @display_for(known.product, now) } else { :blank }
 }
 
-// Returns whether a connected label has to be sent something. One that was removed has to be
+// Returns whether a connected label has to be sent something. One that was forgotten has to be
 // blanked.
 fn Shop.is_due(self, name: Str, now: Moment) -> Bool {
   known = @labels.get(name) else return true

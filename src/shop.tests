@@ -40,10 +40,10 @@ test "only the latest push's number confirms it" {
   expect shop.status_at(20) == :out_of_date
 }
 
-test "a number from before a label was removed confirms nothing afterward" {
+test "a number from before a label was forgotten confirms nothing afterward" {
   var shop = shop_with_milk()
   first = shop.push_from(:reconnect("a1", :blank, at(9)))
-  _ = shop.execute(:remove("a1"))
+  _ = shop.execute(:forget("a1"))
   _ = shop.execute(:assign("a1", "milk"))
   _ = shop.push_from(:reconnect("a1", :blank, at(10)))
   _ = shop.execute(:acknowledge("a1", first.number))
@@ -119,7 +119,7 @@ test "a label that's listed as current really shows what it should" (steps: List
         _ = shop.execute(:assign("a1", product))
       }
       :replace_record => {
-        _ = shop.execute(:remove("a1"))
+        _ = shop.execute(:forget("a1"))
         _ = shop.execute(:assign("a1", product))
       }
       :pass_time(seconds) => now += seconds
