@@ -767,9 +767,104 @@ test "a restart doesn't hide a label that came back wrong while nothing could be
 
 // ## Taking a label out of service
 
+test "a label that's removed while it's offline is listed until it acknowledges a blank" {
+  with_server(() => {
+    confirm_two_labels()
+    for line in ["FORGET b1", "REMOVE a1", "REMOVE a1", "SET milk 2.49 now never"] {
+      expect staff(line) == "OK"
+    }
+
+    listing = "OK 1\na1 milk removed 1.99 never"
+    expect staff("BEHIND") == listing
+    stop(each(Stop.all))
+    start([])
+    expect staff("BEHIND") == listing and staff("LABELS") == listing
+
+    expect hello("a1", "a1", "1.99 never") == "SHOW 3 blank"
+    tell("a1", "ACK 1")
+    expect staff("BEHIND") == listing
+    reply = write_bytes("a1", "ACK 3\n", 1s)
+    expect reply.bytes() == "" and reply.is_closed()
+    expect staff("BEHIND") == "OK 0" and staff("LABELS") == "OK 0"
+    expect staff("REMOVE a1") == "ERR no_such_label"
+  })
+}
+
+test "a removed label that's put back isn't forgotten for acknowledging its blank" {
+  with_server(() => {
+    expect staff("SET milk 2.49 now never") == "OK" and staff("ASSIGN b1 milk") == "OK"
+    expect hello("b1", "b1", "blank") == "SHOW 1 2.49 never"
+    tell("b1", "ACK 1")
+    expect staff("REMOVE b1") == "OK"
+    expect receive("b1") == "SHOW 2 blank"
+    expect staff("ASSIGN b1 milk") == "OK"
+    expect receive("b1") == "SHOW 3 2.49 never"
+    tell("b1", "ACK 2")
+    expect staff("LABELS") == "OK 1\nb1 milk unacknowledged 2.49 never"
+    expect send("b1", "ACK 3\nPING") == "PONG"
+    expect staff("LABELS") == "OK 1\nb1 milk current 2.49 never"
+  })
+}
+
+test "a removed label is sent one blank, even if it's blank already or about to be" {
+  with_server(() => {
+    expect staff("ASSIGN a1 tea") == "OK"
+    expect hello("a1", "a1", "blank") == "SHOW 1 blank"
+    if each(true, false) { tell("a1", "ACK 1") }
+    expect staff("REMOVE a1") == "OK"
+    expect receive("a1") == "SHOW 2 blank"
+    expect staff("REMOVE a1") == "OK"
+    expect receive("a1", 5s) == ""
+    expect staff("BEHIND") == "OK 1\na1 tea removed blank"
+    expect write_bytes("a1", "ACK 2\n", 1s).is_closed()
+    expect staff("LABELS") == "OK 0"
+  })
+}
+
+test "a removed label is blanked while the disk is full, and stays listed until that's on record" {
+  with_server(() => {
+    stock_milk()
+    expect staff("REMOVE a1") == "OK"
+    set_disk_fault(:full)
+    expect hello("a1", "a1", "1.99 never") == "SHOW 0 blank"
+    tell("a1", "ACK 0")
+    expect staff("BEHIND") == "OK 1\na1 milk removed unknown"
+
+    set_disk_fault(:ok)
+    expect receive("a1", 1m) == "SHOW 1 blank"
+    expect write_bytes("a1", "ACK 1\n", 1s).is_closed()
+    expect staff("LABELS") == "OK 0"
+  })
+}
+
+test "a label that's put back just as it acknowledges its blank stays on record" {
+  with_server(() => {
+    stock_milk()
+    expect staff("REMOVE a1") == "OK"
+    expect hello("a1", "a1", "1.99 never") == "SHOW 1 blank"
+    (label, reply) = simulate(only: [], () => {
+      tasks.all(() => write_bytes("a1", "ACK 1\n", 3s), () => staff("ASSIGN a1 milk"))
+    })
+
+    // If the acknowledgment came first, the label was forgotten, and then assigned as a new one.
+    expect reply == "OK"
+    if label.is_closed() {
+      expect label.bytes() == "" and staff("BEHIND") == "OK 1\na1 milk out_of_date unknown"
+    } else {
+      expect label.bytes() == "SHOW 2 1.99 never\n"
+      expect staff("BEHIND").starts_with("OK 1\na1 milk unacknowledged")
+    }
+  })
+}
+
 test "a label that's forgotten stays off the record, and is blanked if it comes back" {
   with_server(() => {
     expect staff("ASSIGN c1 milk") == "OK"
+    if each(false, true) {
+      expect staff("REMOVE c1") == "OK"
+      expect staff("LABELS") == "OK 1\nc1 milk removed unknown"
+    }
+
     expect staff("FORGET c1") == "OK"
     expect staff("LABELS") == "OK 0"
     stop(each(Stop.all))
