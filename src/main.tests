@@ -888,6 +888,7 @@ type Edit =
   | set(product: Product, cents: u8, starts_in: Few, extra_hours: Few?)
   | cancel(which: u8)
   | assign(Shelf, Product)
+  | remove(Shelf)
   | forget(Shelf)
 
 // These can also happen while the disk is full.
@@ -911,7 +912,8 @@ type Actions = List<Action> where it.size <= 16
 data ModelPrice { product: Product, amount: Text, from: Int, until: Int? }
 
 type ModelLabel {
-  product: Product? = :milk,
+  product: Product? = :milk,  // This is none if it isn't on record.
+  is_removed: Bool = false,
   is_connected: Bool = false,
   screen: Text = "blank",
   numbers: List<Int> = [],
@@ -942,6 +944,7 @@ fn Model.price_at(self, product: Product, hour: Int) -> ModelPrice? {
 }
 
 fn Model.wanted(self, shelf: Shelf) -> Text {
+  if @labels[Int(shelf)].is_removed { return "blank" }
   product = @labels[Int(shelf)].product else return "blank"
   price = @price_at(product, @hour) else return "blank"
   for later in @hour..@hour + 6 {
@@ -949,6 +952,12 @@ fn Model.wanted(self, shelf: Shelf) -> Text {
   }
 
   "{price.amount} never"
+}
+
+fn ModelLabel.forget(edit self) {
+  @product = none
+  @is_removed = false
+  @is_confirmed = false
 }
 
 fn Model.change(edit self, change: Edit) {
@@ -968,12 +977,21 @@ fn Model.change(edit self, change: Edit) {
     :assign(shelf, product) => {
       expect staff("ASSIGN {shelf.name} {product.name}") == "OK"
       @labels[Int(shelf)].product = product
+      @labels[Int(shelf)].is_removed = false
+    }
+    :remove(shelf) => {
+      edit label = @labels[Int(shelf)]
+      is_on_record = label.product is not none
+      expect staff("REMOVE {shelf.name}") == if is_on_record { "OK" } else { "ERR no_such_label" }
+      was_removed = replace(edit label.is_removed, is_on_record)
+      if label.is_connected {
+        expect @exchange(shelf, "", 2s) == if was_removed { 0 } else { 1 }
+      }
     }
     :forget(shelf) => {
       edit label = @labels[Int(shelf)]
       expect (staff("FORGET {shelf.name}") == "OK") == (label.product is not none)
-      label.product = none
-      label.is_confirmed = false
+      label.forget()
     }
   }
 }
@@ -998,7 +1016,10 @@ fn Model.happen(edit self, event: Event) {
       edit label = @labels[Int(shelf)]
       number = label.numbers.reversed().get(pushes_ago) else return
       if not label.is_connected { return }
-      if pushes_ago == 0 and not @is_disk_full { label.is_confirmed = true }
+      if pushes_ago == 0 and not @is_disk_full {
+        if label.is_removed { label.forget() } else { label.is_confirmed = true }
+      }
+
       _ = @exchange(shelf, "ACK {number}\n", 100ms)
     }
     :pass_an_hour => {
@@ -1053,13 +1074,17 @@ fn Model.compare(edit self) {
   }
 
   @highest_number = @labels.flat_map(label => label.numbers).max() else 0
-  listed = staff("BEHIND").lines()[1..].map(row => Text(row.cut(' ').0))
+  listing = staff("BEHIND")
+  rows = listing.lines()[1..]
   behind = Shelf.all.filter(shelf => {
     label = @labels[Int(shelf)]
-    label.product is not none and not (label.is_confirmed and label.screen == @wanted(shelf))
+    is_right = label.is_confirmed and label.screen == @wanted(shelf)
+    label.product is not none and (label.is_removed or not is_right)
   })
 
-  expect listed == behind.map(shelf => Text(shelf.name))
+  expect rows.map(row => Text(row.cut(' ').0)) == behind.map(shelf => Text(shelf.name))
+  expect rows.map(row => row.contains(" removed "))
+    == behind.map(shelf => @labels[Int(shelf)].is_removed)
 }
 
 fn play(actions: [Action]) {
