@@ -1,8 +1,6 @@
 # Notes
 
 ## Open questions
-- **Should a removed label be listed until it's blank?** Here `REMOVE` forgets it at once. If it's
-  offline and its price never ends, it goes on showing that price, and is on no list.
 - **Should a new regular price erase the one that it replaces?** Here the old one stays, so that
   canceling the new one brings it back. But it counts toward the 1,000, so a product whose regular
   price changes daily is refused any new price after under three years, until some are canceled.
@@ -14,9 +12,11 @@
 3. A label that reconnects is corrected before it's sent anything else.
 4. An acknowledgment confirms only the push whose number it carries. No number is used twice, so an
    old one never confirms a newer push.
-5. A label on record that may be showing the wrong thing is in `BEHIND`, through any restart.
+5. A label on record that may be showing the wrong thing is in `BEHIND`, through any restart. A label
+   leaves the record only by `FORGET`, or by acknowledging a blank while it's removed.
 6. A schedule edit that was answered with OK survives a restart, a crash or a power failure.
 7. Only staff can change a price.
+8. Data that an earlier build saved still opens, with the same prices and labels.
 
 ## Other rules
 - Where windows overlap, a price with an end beats one without, so a new regular price can't cut an
@@ -35,8 +35,10 @@
   connection.
 - A label's new connection resets its old one. While the new one is open, a late `HELLO` on an older
   one is turned away.
-- A label that isn't assigned is blanked, and is disconnected once the disk is working. One that's
-  removed while it's offline keeps its display until that ends, or until it connects.
+- A label that isn't on record is blanked, and is disconnected once the disk is working. One that's
+  removed or forgotten while it's offline keeps its display until that ends, or until it connects.
+- A removed label gets a new blank even if it has yet to acknowledge an earlier one. Until that new
+  one replaces it, acknowledging the earlier one counts. Removing it again sends nothing more.
 - A wrong token or a bad line closes a label's connection with no reply, and the server logs why.
   So does a name that staff couldn't assign, or sending over 4 KB that the server has yet to read.
   The lines before that still count, so a label that has signed in is still corrected.
@@ -44,7 +46,7 @@
   for 10 minutes. Up to 100 staff connections can be open. A label that finds no place waits for
   one.
 - If a price ends while its push is being saved, the label is blanked, and then gets the next price.
-- While the disk is full, labels get their prices with the number 0. If the schedules can't be read
+- While the disk is full, labels get their displays with the number 0. If the schedules can't be read
   either, a label that connects is blanked. Each gets a recorded push once the disk works again.
   Until then it stays on the staff's list, as `unacknowledged` if its record looks right, or as
   `unheard` after a restart.

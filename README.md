@@ -47,8 +47,8 @@ Here staff (port 7000) schedule a discount, and a label (port 7001) comes back w
   or staff, for 10 seconds at a time and over and over, which keeps the real ones out.
 - **Any label token works for any label.** Someone who reads one off a shelf can sign in as another
   label, cut off its connection and acknowledge its pushes. That label is then listed as `current`
-  while it shows an old price. While nothing can be saved, each name that they make up also takes
-  memory. Replace the token if a label goes missing.
+  while it shows an old price, or isn't listed at all if it was removed. While nothing can be saved,
+  each name that they make up also takes memory. Replace the token if a label goes missing.
 - **The server's clock is trusted,** so keep it synchronized. While it's wrong, labels get the prices
   for the wrong time. A `SET` while it's too far ahead forgets, for good, that product's prices that
   seem to have ended.
@@ -67,9 +67,9 @@ The first line is `AUTH token`. A listing is `OK n` and then n lines. `from` and
 | `CANCEL product from until` | Withdraws the price with that window |
 | `SCHEDULE product` | Lists `amount from until` |
 | `PRICE product time` | Answers `OK display` |
-| `ASSIGN label product` | Adds a label, or moves it to another product |
-| `REMOVE label` | Forgets a label |
-| `FORGET label` | Takes a label off the record at once. It's for one that's broken or off the shelf |
+| `ASSIGN label product` | Adds a label, moves it to another product, or puts a removed one back with what was known of it |
+| `REMOVE label` | Takes a label out of service. It stays listed until it acknowledges a blank, and is then forgotten and disconnected |
+| `FORGET label` | Takes a label off the record at once, removed or not. It's for one that's broken or off the shelf |
 | `LABELS` | Lists `label product status display`, with what each is last known to show, or `unknown` |
 | `BEHIND` | The same, for the labels that aren't `current` |
 
@@ -79,6 +79,7 @@ The first line is `AUTH token`. A listing is `OK n` and then n lines. `from` and
 | `unheard` | Its record looks right, but it hasn't acknowledged a push since the server last started. A working label clears this by reconnecting |
 | `unacknowledged` | It has yet to acknowledge its latest push |
 | `out_of_date` | It isn't known to show what it should. It can be `unacknowledged,out_of_date` too |
+| `removed` | It's out of service, and has yet to acknowledge a blank. It's sent one at the next second, and whenever it connects |
 
 Where windows overlap, one that ends beats one that doesn't. Then the later start wins, and then the
 sooner end. A product can have 1,000 prices that haven't ended.
@@ -106,9 +107,9 @@ labels. They stop at the text of each line, at the connection's buffer and at th
 - The price that's chosen for an instant is a scheduled one whose window holds that instant, so it
   has never ended. None is chosen only if there's no such price.
 - That price applies at every instant until the end that goes out with it, and no longer.
-- Each recorded push has the display that the schedule of the label's own product gives. So do the
-  answers to `PRICE`, and the displays that are looked up while the disk is full. Handing those
-  last ones to the right labels is only tested.
+- Each recorded push has the display that the schedule of the label's own product gives, or a blank
+  if the label is removed. So do the displays that are looked up while the disk is full, though
+  handing those to the right labels is only tested. `PRICE` answers from the same schedule.
 
 **Edits**
 - A schedule takes a price unless it's full, or the price's window is empty or has ended. Setting a
@@ -131,18 +132,21 @@ labels. They stop at the text of each line, at the connection's buffer and at th
 - A label's connection is only replaced by one that was opened later.
 - However many lines arrive from a label in one read, at most one command is saved for them.
 - A report replaces what the label was known to show, even if it's `unknown`, and confirms nothing.
+- A label only leaves the record by `FORGET`, or by acknowledging its latest push while it's removed
+  and that push is a blank. That acknowledgment always takes it off, and its connection is ended.
+  Removing a label and putting it back lose nothing that was known of it.
 
 **The staff's list**
-- `BEHIND` finds exactly the labels that have an unacknowledged push, aren't known to show what they
-  should, are owed a push, or haven't been heard from. `LABELS` finds every label. Each row is true
-  to the label's record.
+- `BEHIND` finds exactly the labels that are removed, have an unacknowledged push, aren't known to
+  show what they should, are owed a push, or haven't been heard from. `LABELS` finds every label.
+  Each row is true to the label's record.
 - A label only counts as heard from once its connection acknowledges the last push that it was sent.
   That each start clears this, and that it reaches the listings, is only tested.
 - A label is owed a push if one of its commands couldn't be saved, or if its push went out as a
   blank. That this lasts until a push is saved, and reaches the listings, is only tested.
-- A connected label is found due just when it has been removed, or what it was last told on record
-  is no longer right, and a push is then ordered for it. That this is checked each second, for every
-  open connection, is only tested.
+- A connected label is found due just when it isn't on record, has had no push since it was removed,
+  or what it was last told on record is no longer right, and a push is then ordered for it. That
+  this is checked each second, for every open connection, is only tested.
 
 ## What's only tested
 Everything else, including which of two overlapping prices wins, the reading and writing of lines,

@@ -382,12 +382,15 @@ fn Hub.settle(edit self, order: Order, reply: Reply, as_of: Moment) {
     @owed.has(name) or (name == order.label and reply is :answered(:pushed(_)) | :refused(_))
   }
 
+  claim if reply is :answered(:forgotten) { not @is_open(order) }
+
   match reply {
     :answered(:pushed(push)) => {
       @owed.swap_remove(order.label)
       @show(order, push, as_of)
     }
     :answered(:done) => {}
+    :answered(:forgotten) => if order.session is some(id) { @end(id) }
     :refused(_) => @dismiss(order, as_of)
     :failed(_) => @owed.add(order.label)
     :looked_up(_) => panic("no query was made")

@@ -2,7 +2,7 @@
 // clock, since a restart runs the logged commands again.
 import bytes { Bytes }
 import server/state_machine
-import ./label { Label, Push, Status }
+import ./label { Label, Push, Service, Status }
 import ./schedule { Display, Price, Schedule, Window }
 
 pub shared port Engine = state_machine.Machine<Shop, Command, Query, Answer, Refusal, Finding>
@@ -34,20 +34,26 @@ spec fn Shop.right_display(self, product: Str, now: Moment) -> Display {
   if @schedules.has(product) { @schedules[product].display_at(now) } else { :blank }
 }
 
+spec fn Shop.right_for_label(self, known: Label, now: Moment) -> Display {
+  if known.service is :in_service { @right_display(known.product, now) } else { :blank }
+}
+
 // Whether a label is on record, and may be showing the wrong thing.
 spec fn Shop.is_behind(self, name: Str, unsaved: Unsaved, now: Moment) -> Bool {
   @labels.get(name) is some(known)
-    and (unsaved.owed.has(name)
+    and (known.service is not :in_service
+      or unsaved.owed.has(name)
       or not unsaved.heard.has(name)
       or known.awaited is not none
-      or known.shown != @right_display(known.product, now))
+      or known.shown != @right_for_label(known, now))
 }
 
-// Whether a label is on record, and the last thing that it was sent or reported is right.
+// Whether a label is on record, and the last thing that it was sent or reported is right. One
+// that's removed has to have been sent something since.
 spec fn Shop.was_told(self, name: Str, now: Moment) -> Bool {
   known = @labels.get(name) else return false
   latest = known.awaited?.display else known.shown
-  latest == @right_display(known.product, now)
+  known.service is not :blank_due and latest == @right_for_label(known, now)
 }
 
 spec fn Shop.is_true_row(self, row: LabelRow, unsaved: Unsaved, now: Moment) -> Bool {
@@ -55,7 +61,7 @@ spec fn Shop.is_true_row(self, row: LabelRow, unsaved: Unsaved, now: Moment) -> 
     and row.product == known.product
     and row.shown == known.shown
     and row.status == known.status(
-      @right_display(known.product, now),
+      @right_for_label(known, now),
       unsaved.owed.has(row.name),
       unsaved.heard.has(row.name),
     )
@@ -64,17 +70,39 @@ spec fn Shop.is_true_row(self, row: LabelRow, unsaved: Unsaved, now: Moment) -> 
 spec fn Command.is_about(self, label: Str) -> Bool {
   match self {
     :set_price(_, _, _) | :cancel_price(_, _) => false
-    :assign(name, _) | :forget(name) => name == label
+    :assign(name, _) | :mark_removed(name) | :forget(name) => name == label
     :reconnect(name, _, _) | :push(name, _) | :acknowledge(name, _) => name == label
   }
 }
 
 // Whether the label is on record with exactly these facts.
-spec fn Shop.records(self, name: Str, product: Str, shown: Display?, awaited: Push?) -> Bool {
+spec fn Shop.records(
+  self,
+  name: Str,
+  product: Str,
+  shown: Display?,
+  awaited: Push?,
+  service: Service,
+) -> Bool {
   @labels.get(name) is some(known)
     and known.product == product
     and known.shown == shown
     and known.awaited == awaited
+    and known.service == service
+}
+
+spec fn service_after_push(before: Label) -> Service {
+  if before.service is :in_service { :in_service } else { :blank_sent }
+}
+
+// Whether a command is a removed label's acknowledgment of its latest push, which is a blank.
+spec fn Shop.confirms_removal(self, command: Command) -> Bool {
+  command is :acknowledge(name, number)
+    and @labels.get(name) is some(known)
+    and known.service is not :in_service
+    and known.awaited is some(push)
+    and push.number == number
+    and push.display is :blank
 }
 
 // ## Commands
@@ -83,6 +111,7 @@ pub type Command =
   | set_price(product: Text, price: Price, now: Moment)
   | cancel_price(product: Text, window: Window)
   | assign(label: Text, product: Text)
+  | mark_removed(label: Text)
   | forget(label: Text)
   | reconnect(label: Text, shown: Display?, now: Moment)
   | push(label: Text, now: Moment)
@@ -91,7 +120,7 @@ pub type Command =
 // A logged command has to mean what it did when it was written, so it keeps its name on the disk.
 pub Command is Bytes { forget as "remove" }
 
-pub type Answer = done | pushed(Push)
+pub type Answer = done | pushed(Push) | forgotten
 pub type Refusal = bad_edit(schedule.EditError) | no_such_price | no_such_label
 
 // When memory is short only these are refused, so the labels are still kept up to date.
@@ -126,10 +155,28 @@ pub fn Shop.execute(edit self, command: Command) -> Answer fails Refusal {
     @labels.get(name) == (old @labels).get(name) or command.is_about(name)
   }
 
-  // Moving a label to another product confirms nothing, and nothing is known of a new label.
+  // A label only leaves the record if staff forget it, or it has been removed and is now blank.
+  claim every name, _ in old @labels {
+    @labels.has(name) or command == :forget(name) or (old self).confirms_removal(command)
+  }
+
+  claim (succeeds and result is :forgotten) == (old self).confirms_removal(command)
+
+  // Moving a label or putting it back confirms nothing, and nothing is known of a new label.
   claim if command is :assign(name, product) {
     before = (old @labels).get(name)
-    succeeds and @records(name, product, before?.shown, before?.awaited)
+    succeeds and @records(name, product, before?.shown, before?.awaited, :in_service)
+  }
+
+  // Removing a label loses nothing that was known of it, and doing so again changes nothing.
+  claim if command is :mark_removed(name) {
+    match (old @labels).get(name) {
+      some(before) => {
+        service = if before.service is :in_service { Service.blank_due } else { before.service }
+        succeeds and @records(name, before.product, before.shown, before.awaited, service)
+      }
+      none => fails
+    }
   }
 
   claim if command is :forget(name) {
@@ -139,37 +186,44 @@ pub fn Shop.execute(edit self, command: Command) -> Answer fails Refusal {
   // A report is taken as it is, even if it's unknown, and the label gets a new push to acknowledge.
   claim if command is :reconnect(name, shown, _) {
     match (old @labels).get(name) {
-      some(before) =>
-        succeeds and result is :pushed(push) and @records(name, before.product, shown, push)
+      some(before) => succeeds
+        and result is :pushed(push)
+        and @records(name, before.product, shown, push, service_after_push(before))
       none => fails
     }
   }
 
   claim if command is :push(name, _) {
     match (old @labels).get(name) {
-      some(before) =>
-        succeeds and result is :pushed(push) and @records(name, before.product, before.shown, push)
+      some(before) => succeeds
+        and result is :pushed(push)
+        and @records(name, before.product, before.shown, push, service_after_push(before))
       none => fails
     }
   }
 
   // An acknowledgment confirms the latest push if it has that push's number, and otherwise nothing.
   claim if command is :acknowledge(name, number) {
-    if (old @labels).get(name) is some(before)
+    if (old self).confirms_removal(command) {
+      not @labels.has(name)
+    } else if (old @labels).get(name) is some(before)
         and before.awaited is some(push)
         and push.number == number {
-      succeeds and @records(name, before.product, push.display, none)
+      succeeds and @records(name, before.product, push.display, none, before.service)
     } else {
       succeeds == (old @labels).has(name) and @labels.get(name) == (old @labels).get(name)
     }
   }
 
   // A push is worked out from the schedule of the label's own product, for the command's moment.
+  // A removed label gets a blank.
   claim if succeeds and command is :reconnect(name, _, now) | :push(name, now) {
     @labels.get(name) is some(known)
       and result is :pushed(push)
-      and push.display == @right_display(known.product, now)
-      and schedule.is_honest(push.display, @prices_of(known.product), now)
+      and push.display == @right_for_label(known, now)
+      and if known.service is :in_service {
+        schedule.is_honest(push.display, @prices_of(known.product), now)
+      }
   }
 
   // Each push has a higher number than all before it.
@@ -181,7 +235,11 @@ pub fn Shop.execute(edit self, command: Command) -> Answer fails Refusal {
   match command {
     :set_price(product, price, now) => @set_price(product, price, now)
     :cancel_price(product, window) => @cancel_price(product, window)
-    :assign(name, product) => @labels.get_or_insert(name, Label.new(product)).product = product
+    :assign(name, product) => @labels.get_or_insert(name, Label.new(product)).assign(product)
+    :mark_removed(name) => {
+      edit known = @labels.get(name) else fail Refusal.no_such_label
+      known.remove()
+    }
     :forget(name) => if @labels.swap_remove(name) is none { fail Refusal.no_such_label }
     :reconnect(name, shown, now) => {
       edit known = @labels.get(name) else fail Refusal.no_such_label
@@ -191,6 +249,11 @@ pub fn Shop.execute(edit self, command: Command) -> Answer fails Refusal {
     :push(name, now) => return :pushed(@push(name, now))
     :acknowledge(name, number) => {
       edit known = @labels.get(name) else fail Refusal.no_such_label
+      if known.is_removed() and known.awaited == (Push { number, display: :blank }) {
+        @labels.swap_remove(name)
+        return :forgotten
+      }
+
       known.acknowledge(number)
     }
   }
@@ -218,11 +281,11 @@ fn Shop.push(edit self, name: Str, now: Moment) -> Push fails Refusal {
   claim if succeeds {
     @labels.get(name) is some(known)
       and known.awaited == result
-      and result.display == @right_display(known.product, now)
+      and result.display == @right_for_label(known, now)
   }
 
-  product = @labels.get(name)?.product else fail Refusal.no_such_label
-  push = Push { number: @last_push_number + 1, display: @display_for(product, now) }
+  known = @labels.get(name) else fail Refusal.no_such_label
+  push = Push { number: @last_push_number + 1, display: @wanted_on(known, now) }
   @last_push_number = push.number
   @labels[name].await_acknowledgment(push)
   push
@@ -275,7 +338,7 @@ pub fn Shop.look_up(self, query: Query) -> Finding {
       }
   }
 
-  // A label is found due if its display has changed or it isn't on record, and not otherwise.
+  // A label is found due just if its display has changed, or it has been removed or forgotten.
   claim if query is :due(names, now) {
     result is :names(due) and due == names.filter(name => not @was_told(name, now))
   }
@@ -285,7 +348,7 @@ pub fn Shop.look_up(self, query: Query) -> Finding {
     result is :displays(displays) and displays.size == names.size and every index, name in names {
       displays[index]
         == if @labels.get(name) is some(known) {
-          @right_display(known.product, now)
+          @right_for_label(known, now)
         } else {
           Display.blank
         }
@@ -307,20 +370,24 @@ fn Shop.display_for(self, product: Str, now: Moment) -> Display {
   if @schedules.get(product) is some(prices) { prices.display_at(now) } else { :blank }
 }
 
+fn Shop.wanted_on(self, known: Label, now: Moment) -> Display {
+  if known.is_removed() { :blank } else { @display_for(known.product, now) }
+}
+
 fn Shop.display_on(self, name: Str, now: Moment) -> Display {
-  if @labels.get(name) is some(known) { @display_for(known.product, now) } else { :blank }
+  if @labels.get(name) is some(known) { @wanted_on(known, now) } else { :blank }
 }
 
 // Returns whether a connected label has to be sent something. One that was forgotten has to be
 // blanked.
 fn Shop.is_due(self, name: Str, now: Moment) -> Bool {
   known = @labels.get(name) else return true
-  known.needs_push(@display_for(known.product, now))
+  known.needs_push(@wanted_on(known, now))
 }
 
 fn Shop.rows(self, unsaved: Unsaved, now: Moment) -> List<LabelRow> {
   @labels.map((name, known) => {
-    wanted = @display_for(known.product, now)
+    wanted = @wanted_on(known, now)
     status = known.status(wanted, unsaved.owed.has(name), unsaved.heard.has(name))
     LabelRow { name, product: known.product, status, shown: known.shown }
   })

@@ -92,6 +92,7 @@ type Step =
   | set(amount: Amount, starts_in: u8, lasts: u8)
   | cancel_first
   | reassign(is_milk: Bool)
+  | remove
   | replace_record
   | pass_time(seconds: u8)
   | reconnect
@@ -118,6 +119,7 @@ test "a label that's listed as current really shows what it should" (steps: List
         product = if is_milk { "milk" } else { "eggs" }
         _ = shop.execute(:assign("a1", product))
       }
+      :remove => _ = shop.execute(:mark_removed("a1"))
       :replace_record => {
         _ = shop.execute(:forget("a1"))
         _ = shop.execute(:assign("a1", product))
@@ -137,6 +139,12 @@ test "a label that's listed as current really shows what it should" (steps: List
         if acknowledged.is_empty() { continue }
         _ = shop.execute(:acknowledge("a1", acknowledged.reversed()[which % acknowledged.size]))
       }
+    }
+
+    // A label that has left the record is blank for good, until staff put it back.
+    if not shop.labels.has("a1") {
+      expect screen == :blank and in_flight.is_empty()
+      _ = shop.execute(:assign("a1", product))
     }
 
     if shop.status_at(now) is :current {

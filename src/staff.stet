@@ -38,7 +38,8 @@ fn parse(line: [u8], now: Moment) -> Request? fails BadWord {
     ["PRICE", product, at] => :ask(:price(words.read_name(product), read_start(at, now)))
     ["SCHEDULE", product] => :ask(:schedule(words.read_name(product)))
     ["ASSIGN", label, product] => :change(:assign(words.read_name(label), words.read_name(product)))
-    ["REMOVE" | "FORGET", label] => :change(:forget(words.read_name(label)))
+    ["REMOVE", label] => :change(:mark_removed(words.read_name(label)))
+    ["FORGET", label] => :change(:forget(words.read_name(label)))
     ["LABELS"] => :ask(:all_labels(unsaved(), now))
     ["BEHIND"] => :ask(:labels_behind(unsaved(), now))
     else => none
