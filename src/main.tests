@@ -119,6 +119,30 @@ test "a discount interrupts the regular price, until it's canceled" {
   })
 }
 
+test "a SET keeps the last two regular prices that have started, and those to come" {
+  with_server(() => {
+    rows = [
+      "20.00 2090-01-01T00:00:00Z never",
+      "10.00 2020-01-01T00:00:00Z never",
+      "11.00 2020-02-01T00:00:00Z never",
+      "12.00 2020-03-01T00:00:00Z never",
+      "13.00 2020-04-01T00:00:00Z never",
+    ]
+
+    for row in rows { expect staff("SET cod {row}") == "OK" }
+
+    listing = "OK 4\n{rows[2..].join("\n")}\n{rows[0]}"
+    expect staff("SCHEDULE cod") == listing
+    expect staff("SET cod 5.00 2020-05-01T00:00:00Z 2020-05-02T00:00:00Z") == "ERR already_ended"
+    expect staff("SCHEDULE cod") == listing
+    stop(each(Stop.all))
+    start([])
+    expect staff("SCHEDULE cod") == listing
+    expect staff("CANCEL cod 2020-04-01T00:00:00Z never") == "OK"
+    expect staff("PRICE cod now") == "OK 12.00 2090-01-01T00:00:00Z"
+  })
+}
+
 test "a bad edit is told why, and changes nothing" {
   with_server(() => {
     for (line, reason) in [

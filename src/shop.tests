@@ -82,6 +82,42 @@ test "canceling a price leaves the product's other price, and other products" {
   expect shop.look_up(:price("eggs", at(0))) == :display(:price(3.00, none))
 }
 
+const day = 86_400
+
+fn regular(from: Int) -> Price {
+  Price { amount: 9.99, window: Window { from: at(from), until: none } }
+}
+
+test "years of daily regular prices leave room for another, and for a discount" {
+  var shop = Shop.new()
+  now = at(2000 * day)
+  for index in 0..=1000 {
+    _ = shop.execute(:set_price("salmon", regular(index * day), now))
+  }
+
+  last_three = [998, 999, 1000].map(index => regular(index * day))
+  expect shop.look_up(:schedule("salmon")) == :prices(last_three)
+
+  discount = Price { amount: 8.99, window: Window { from: now, until: at(9000 * day) } }
+  _ = shop.execute(:set_price("salmon", discount, now))
+  expect shop.look_up(:schedule("salmon")) == :prices(last_three[1..] + [discount])
+}
+
+test "regular prices fill a schedule only until three of them have started" {
+  var shop = Shop.new()
+  for index in 1..=1000 {
+    _ = shop.execute(:set_price("salmon", regular(index * day), at(0)))
+  }
+
+  now = at(each(0, 3 * day - 1))
+  expect shop.execute(:set_price("salmon", regular(1001 * day), now)) fails :bad_edit(
+    :schedule_full
+  )
+  _ = shop.execute(:set_price("salmon", regular(1001 * day), at(3 * day)))
+  expect shop.schedules["salmon"].prices
+    == List.filled_by(1000, index => regular((index + 2) * day))
+}
+
 test "a shortage of memory doesn't stop labels from being corrected" {
   expect not may_grow(
     each(Command.reconnect("a1", none, at(0)), :push("a1", at(0)), :acknowledge("a1", 1))
