@@ -36,6 +36,21 @@ pub spec fn outlasts(price: Price, added: Price, now: Moment) -> Bool {
   price.window != added.window and if price.window.until is some(end) { now < end } else { true }
 }
 
+// Whether this is a regular price, and two regular prices with later starts have started.
+pub spec fn is_superseded(price: Price, prices: [Price], now: Moment) -> Bool {
+  price.window.until is none and any newer in prices {
+    any newest in prices {
+      newer.window.until is none
+        and newest.window.until is none
+        and price.window.from < newer.window.from < newest.window.from <= now
+    }
+  }
+}
+
+pub spec fn without_superseded(prices: [Price], now: Moment) -> [Price] {
+  prices.filter(price => not is_superseded(price, prices, now))
+}
+
 // Whether a schedule has to accept a price: it will be effective at some time, and there's room.
 pub spec fn can_add(prices: [Price], added: Price, now: Moment) -> Bool {
   is_effective(added, max(added.window.from, now))

@@ -135,13 +135,23 @@ pub fn Shop.execute(edit self, command: Command) -> Answer fails Refusal {
       or (command is :set_price(named, _, _) | :cancel_price(named, _) and named == product)
   }
 
+  // Superseded prices take up no room, and are the only others that go before they've ended.
   claim if command is :set_price(product, price, now) {
-    before = (old self).prices_of(product)
+    before = schedule.without_superseded((old self).prices_of(product), now)
     succeeds == schedule.can_add(before, price, now)
       and if succeeds {
         @prices_of(product)
           == before.filter(other => schedule.outlasts(other, price, now)) + [price]
       }
+  }
+
+  // Whatever it forgets, shoppers go on paying what they would have outside the new price's window.
+  claim if command is :set_price(product, price, now) {
+    every later: Moment {
+      if now <= later and not schedule.is_effective(price, later) {
+        @schedules.get(product)?.price_at(later) == (old @schedules).get(product)?.price_at(later)
+      }
+    }
   }
 
   claim if command is :cancel_price(product, window) {
