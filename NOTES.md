@@ -1,9 +1,7 @@
 # Notes
 
 ## Open questions
-- **Should a new regular price erase the one that it replaces?** Here the old one stays, so that
-  canceling the new one brings it back. But it counts toward the 1,000, so a product whose regular
-  price changes daily is refused any new price after under three years, until some are canceled.
+There are none.
 
 ## Rules that must always hold
 1. A label is only ever sent a price whose window holds that moment, and never one that has ended.
@@ -16,7 +14,8 @@
    leaves the record only by `FORGET`, or by acknowledging a blank while it's removed.
 6. A schedule edit that was answered with OK survives a restart, a crash or a power failure.
 7. Only staff can change a price.
-8. Data that an earlier build saved still opens, with the same prices and labels.
+8. Forgetting old prices never changes what a product costs, now or later.
+9. Data that an earlier build saved still opens, with the same prices and labels.
 
 ## Other rules
 - Where windows overlap, a price with an end beats one without, so a new regular price can't cut an
@@ -52,4 +51,5 @@
   `unheard` after a restart.
 - Setting a price forgets that product's prices that have ended, so `PRICE` is no record of the
   past.
-- A regular price that a later one has replaced stays in the schedule until it's canceled.
+- Only a `SET` for the same product forgets old regular prices. One that replaces the amount of
+  a regular price still counts that price among the two that it keeps.

@@ -16,6 +16,7 @@ takes an open file, and labels may use three quarters of the process's limit on 
 Leave some to spare, since a label that comes back needs a place before its old one is freed.
 
 Stop the server with SIGTERM before an upgrade. After a crash, start the same build once first.
+An earlier build may not be able to read what a later one has saved.
 After the first start, set `DATA_THERE=1`. Without it, a wrong `--data` starts an empty store, which
 blanks every label that connects.
 
@@ -51,7 +52,7 @@ Here staff (port 7000) schedule a discount, and a label (port 7001) comes back w
   each name that they make up also takes memory. Replace the token if a label goes missing.
 - **The server's clock is trusted,** so keep it synchronized. While it's wrong, labels get the prices
   for the wrong time. A `SET` while it's too far ahead forgets, for good, that product's prices that
-  seem to have ended.
+  seem to have ended or been replaced.
 
 ## The protocols
 A name has up to 64 letters, digits and `-_.:`. An amount always has two decimal places, and is at
@@ -82,7 +83,11 @@ The first line is `AUTH token`. A listing is `OK n` and then n lines. `from` and
 | `removed` | It's out of service, and has yet to acknowledge a blank. It's sent one at the next second, and whenever it connects |
 
 Where windows overlap, one that ends beats one that doesn't. Then the later start wins, and then the
-sooner end. A product can have 1,000 prices that haven't ended.
+sooner end.
+
+A *regular* price is one that ends `never`. Before `SET` adds its price, it forgets the product's
+prices that have ended, and all but the last two regular prices to have started. So `CANCEL` can
+still undo a mistake. A product can have 1,000 prices after that, and a refused `SET` forgets nothing.
 
 A refusal is `ERR` and a reason: `bad_name`, `bad_amount`, `bad_time`, `empty_window`,
 `already_ended`, `schedule_full`, `no_such_price`, `no_such_label`, or `unavailable` if the disk or
@@ -113,8 +118,9 @@ labels. They stop at the text of each line, at the connection's buffer and at th
 
 **Edits**
 - A schedule takes a price unless it's full, or the price's window is empty or has ended. Setting a
-  price loses no other that hasn't ended, apart from the one that it replaces, and from then on
-  changes nothing outside its window. Canceling one removes only that one.
+  price forgets just those that have ended, the one with the same window, and each regular price
+  that two later ones have replaced, and none of those count toward the 1,000. From then on, what
+  the product costs outside the new window is unchanged. Canceling a price removes only that one.
 - An edit leaves other products and all labels' records alone, and a refused command changes nothing.
 - No staff command is run until a token has been accepted. A label's connection can't edit a
   schedule, or assign or remove a label. That each port is given its own tokens is only tested.

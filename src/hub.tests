@@ -30,7 +30,7 @@ fn serve_milk(start: Moment, labels: [Str], max_connections: Size = 100) {
       execute: (state, command) => state.execute(command),
       look_up: (state, query) => state.look_up(query),
       serve: () => {
-        for price in [regular, clearance] { must(:set_price("milk", price, start)) }
+        for price in [regular, clearance] { must(:add_price("milk", price, start)) }
         for name in labels { must(:assign(name, "milk")) }
 
         run(door.id(), tokens, max_connections)

@@ -991,6 +991,10 @@ fn Model.change(edit self, change: Edit) {
       until = extra_hours.map(extra => from + 1 + extra)
       price = ModelPrice { product, amount: "1.{(Int(cents) % 100).zero_pad(2)}", from, until }
       expect staff("SET {product.name} {price.amount} {price.window()}") == "OK"
+      started = @prices
+        .filter(other => other.product == product and other.until is none and other.from <= @hour)
+        .sorted_by(other => other.from)
+      @prices.retain(other => not started.has(other) or started.last_items(2).has(other))
       @prices.retain(other => other.product != product or other.window() != price.window())
       @prices.push(price)
     }

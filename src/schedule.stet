@@ -111,6 +111,35 @@ pub fn Schedule.set(edit self, price: Price, now: Moment) fails EditError {
   @prices = prices
 }
 
+// Of the regular prices that have started, keeps the latest, and the one that canceling it would
+// bring back.
+pub fn Schedule.forget_superseded(edit self, now: Moment) {
+  claim @prices == without_superseded(old @prices, now)
+  claim every later: Moment {
+    if now <= later { @price_at(later) == (old self).price_at(later) }
+  }
+
+  starts = @prices
+    .filter(price => price.window.until is none and price.window.from <= now)
+    .map(price => price.window.from)
+  prove every price in @prices {
+    if price.window.until is none and price.window.from <= now { starts.has(price.window.from) }
+  }
+
+  latest = starts.max() else return
+  previous = starts.filter(start => start < latest).max() else return
+  prove any newest in @prices { newest.window == Window { from: latest, until: none } }
+  prove any newer in @prices { newer.window == Window { from: previous, until: none } }
+  prove previous < latest <= now
+  prove every start in starts { start == latest or start <= previous }
+  prove every price in @prices {
+    is_superseded(price, @prices, now)
+      == (price.window.until is none and price.window.from < previous)
+  }
+
+  @prices.retain(price => price.window.until is not none or previous <= price.window.from)
+}
+
 // Removes the price with this window, and returns whether there was one.
 pub fn Schedule.cancel(edit self, window: Window) -> Bool {
   claim result == (old @prices).any(price => price.window == window)

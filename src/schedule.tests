@@ -56,6 +56,30 @@ fn model_choice(entries: [Entry], second: Int) -> Int? {
   ranked.sorted().last().map(rank => rank.3)
 }
 
+test "forgetting changes no later display, even once the latest regular price is canceled" (
+  entries: List<Entry>,
+  now: Second,
+) {
+  var whole = Schedule.new()
+  for entry in entries {
+    whole.set(price(entry.amount, entry.from, entry.until), at(0)) catch :empty_window {}
+  }
+
+  var trimmed = copy whole
+  trimmed.forget_superseded(at(now))
+  started = whole.prices.filter(each => each.window.until is none and each.window.from <= at(now))
+  expect trimmed.prices.size == whole.prices.size - max(started.size - 2, 0)
+  for second in now..8 {
+    expect trimmed.display_at(at(second)) == whole.display_at(at(second))
+  }
+
+  mistake = started.max_by(each => each.window.from) else return
+  expect whole.cancel(mistake.window) and trimmed.cancel(mistake.window)
+  for second in now..8 {
+    expect trimmed.display_at(at(second)) == whole.display_at(at(second))
+  }
+}
+
 test "what's displayed agrees with a model that tries each second" (entries: List<Entry>) {
   var schedule = Schedule.new()
   for entry in entries {

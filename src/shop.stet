@@ -69,7 +69,7 @@ spec fn Shop.is_true_row(self, row: LabelRow, unsaved: Unsaved, now: Moment) -> 
 
 spec fn Command.is_about(self, label: Str) -> Bool {
   match self {
-    :set_price(_, _, _) | :cancel_price(_, _) => false
+    :add_price(_, _, _) | :add_price_v1(_, _, _) | :cancel_price(_, _) => false
     :assign(name, _) | :mark_removed(name) | :forget(name) => name == label
     :reconnect(name, _, _) | :push(name, _) | :acknowledge(name, _) => name == label
   }
@@ -108,7 +108,7 @@ spec fn Shop.confirms_removal(self, command: Command) -> Bool {
 // ## Commands
 
 pub type Command =
-  | set_price(product: Text, price: Price, now: Moment)
+  | add_price(product: Text, price: Price, now: Moment)
   | cancel_price(product: Text, window: Window)
   | assign(label: Text, product: Text)
   | mark_removed(label: Text)
@@ -116,15 +116,20 @@ pub type Command =
   | reconnect(label: Text, shown: Display?, now: Moment)
   | push(label: Text, now: Moment)
   | acknowledge(label: Text, number: Int)
+  // This is only found in the logs of earlier builds, whose SET kept superseded prices.
+  | add_price_v1(product: Text, price: Price, now: Moment)
 
 // A logged command has to mean what it did when it was written, so it keeps its name on the disk.
-pub Command is Bytes { forget as "remove" }
+pub Command is Bytes {
+  forget as "remove"
+  add_price_v1 as "set_price"
+}
 
 pub type Answer = done | pushed(Push) | forgotten
 pub type Refusal = bad_edit(schedule.EditError) | no_such_price | no_such_label
 
 // When memory is short only these are refused, so the labels are still kept up to date.
-pub fn may_grow(command: Command) -> Bool { command is :set_price(_, _, _) | :assign(_, _) }
+pub fn may_grow(command: Command) -> Bool { command is :add_price(_, _, _) | :assign(_, _) }
 
 pub fn Shop.execute(edit self, command: Command) -> Answer fails Refusal {
   claim if fails { identical(self, old self) }
@@ -132,11 +137,12 @@ pub fn Shop.execute(edit self, command: Command) -> Answer fails Refusal {
   // A schedule is only changed by an edit that names its product, and so never by a label.
   claim every product: Text {
     @prices_of(product) == (old self).prices_of(product)
-      or (command is :set_price(named, _, _) | :cancel_price(named, _) and named == product)
+      or (command is :add_price(named, _, _) | :add_price_v1(named, _, _) | :cancel_price(named, _)
+        and named == product)
   }
 
   // Superseded prices take up no room, and are the only others that go before they've ended.
-  claim if command is :set_price(product, price, now) {
+  claim if command is :add_price(product, price, now) {
     before = schedule.without_superseded((old self).prices_of(product), now)
     succeeds == schedule.can_add(before, price, now)
       and if succeeds {
@@ -145,8 +151,17 @@ pub fn Shop.execute(edit self, command: Command) -> Answer fails Refusal {
       }
   }
 
+  claim if command is :add_price_v1(product, price, now) {
+    before = (old self).prices_of(product)
+    succeeds == schedule.can_add(before, price, now)
+      and if succeeds {
+        @prices_of(product)
+          == before.filter(other => schedule.outlasts(other, price, now)) + [price]
+      }
+  }
+
   // Whatever it forgets, shoppers go on paying what they would have outside the new price's window.
-  claim if command is :set_price(product, price, now) {
+  claim if command is :add_price(product, price, now) {
     every later: Moment {
       if now <= later and not schedule.is_effective(price, later) {
         @schedules.get(product)?.price_at(later) == (old @schedules).get(product)?.price_at(later)
@@ -243,7 +258,8 @@ pub fn Shop.execute(edit self, command: Command) -> Answer fails Refusal {
   }
 
   match command {
-    :set_price(product, price, now) => @set_price(product, price, now)
+    :add_price(product, price, now) => @add_price(product, price, now, keeps_superseded: false)
+    :add_price_v1(product, price, now) => @add_price(product, price, now, keeps_superseded: true)
     :cancel_price(product, window) => @cancel_price(product, window)
     :assign(name, product) => @labels.get_or_insert(name, Label.new(product)).assign(product)
     :mark_removed(name) => {
@@ -271,8 +287,11 @@ pub fn Shop.execute(edit self, command: Command) -> Answer fails Refusal {
   :done
 }
 
-fn Shop.set_price(edit self, product: Str, price: Price, now: Moment) fails Refusal {
+// This edits a copy, so that nothing is forgotten if the price is refused.
+fn Shop.add_price(edit self, product: Str, price: Price, now: Moment, keeps_superseded: Bool)
+    fails Refusal {
   var edited = copy @schedules.get(product) else Schedule.new()
+  if not keeps_superseded { edited.forget_superseded(now) }
   edited.set(price, now) catch e { fail Refusal.bad_edit(e) }
   @schedules[product] = edited
 }

@@ -5,7 +5,7 @@ fn at(second: Int) -> Moment { Moment.from_seconds(second) }
 
 fn Shop.set(edit self, product: Str, amount: Amount, from: Int, until: Int?) {
   price = Price { amount, window: Window { from: at(from), until: until.map(at) } }
-  _ = @execute(:set_price(product, price, at(0)))
+  _ = @execute(:add_price(product, price, at(0)))
 }
 
 fn Shop.push_from(edit self, command: Command) -> Push {
@@ -92,30 +92,40 @@ test "years of daily regular prices leave room for another, and for a discount" 
   var shop = Shop.new()
   now = at(2000 * day)
   for index in 0..=1000 {
-    _ = shop.execute(:set_price("salmon", regular(index * day), now))
+    _ = shop.execute(:add_price("salmon", regular(index * day), now))
   }
 
   last_three = [998, 999, 1000].map(index => regular(index * day))
   expect shop.look_up(:schedule("salmon")) == :prices(last_three)
 
   discount = Price { amount: 8.99, window: Window { from: now, until: at(9000 * day) } }
-  _ = shop.execute(:set_price("salmon", discount, now))
+  _ = shop.execute(:add_price("salmon", discount, now))
   expect shop.look_up(:schedule("salmon")) == :prices(last_three[1..] + [discount])
 }
 
 test "regular prices fill a schedule only until three of them have started" {
   var shop = Shop.new()
   for index in 1..=1000 {
-    _ = shop.execute(:set_price("salmon", regular(index * day), at(0)))
+    _ = shop.execute(:add_price("salmon", regular(index * day), at(0)))
   }
 
   now = at(each(0, 3 * day - 1))
-  expect shop.execute(:set_price("salmon", regular(1001 * day), now)) fails :bad_edit(
+  expect shop.execute(:add_price("salmon", regular(1001 * day), now)) fails :bad_edit(
     :schedule_full
   )
-  _ = shop.execute(:set_price("salmon", regular(1001 * day), at(3 * day)))
+  _ = shop.execute(:add_price("salmon", regular(1001 * day), at(3 * day)))
   expect shop.schedules["salmon"].prices
     == List.filled_by(1000, index => regular((index + 2) * day))
+}
+
+test "a refused price forgets nothing, even in a schedule that has superseded prices" {
+  var shop = Shop.new()
+  for from in 1..=5 { shop.set("cod", 9.99, from, none) }
+
+  before = copy shop.schedules["cod"].prices
+  window = Window { from: at(6), until: at(each(6, 7)) }
+  expect shop.execute(:add_price("cod", Price { amount: 5.00, window }, at(8))) fails :bad_edit(_)
+  expect shop.schedules["cod"].prices == before
 }
 
 test "a shortage of memory doesn't stop labels from being corrected" {

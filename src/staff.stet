@@ -30,7 +30,7 @@ fn parse(line: [u8], now: Moment) -> Request? fails BadWord {
   match (try line.utf8()).words().list() {
     ["SET", product, amount, from, until] => {
       price = Price { amount: words.read_amount(amount), window: read_window(from, until, now) }
-      :change(:set_price(words.read_name(product), price, now))
+      :change(:add_price(words.read_name(product), price, now))
     }
     ["CANCEL", product, from, until] => {
       :change(:cancel_price(words.read_name(product), read_window(from, until, now)))
