@@ -16,6 +16,8 @@ There are none.
 7. Only staff can change a price.
 8. Forgetting old prices never changes what a product costs, now or later.
 9. Data that an earlier build saved still opens, with the same prices and labels.
+10. Labels that come back together are corrected promptly, however many connections the server has
+    had before.
 
 ## Other rules
 - Where windows overlap, a price with an end beats one without, so a new regular price can't cut an

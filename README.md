@@ -160,7 +160,8 @@ that a line becomes the right command, the limits on connections, and that edits
 survive crashes, power failures and a failing disk. So is the step from records to shelves: that a
 label which isn't on the staff's list really shows the right thing.
 
-The whole server is compared with a model of a store, through generated edits, drops, late
-acknowledgments, restarts and a full disk. Scripted labels drop in the middle of pushes, and
-come back together to a server that's nearly full. test/run.stet runs the built server with 20,000
-products and labels, 500 of them connected.
+The whole server is compared with a model of a store, through generated edits, removals, drops, late
+acknowledgments, restarts and a full disk. Scripted labels drop in the middle of pushes, and come
+back together to a server that's nearly full, or whose earlier connections ended in all sorts of
+ways. An earlier build's snapshot and log are read back. test/run.stet runs the built server with
+20,000 products and labels, 500 of them connected.

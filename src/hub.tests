@@ -304,6 +304,64 @@ test "while there's a place to spare, every label that dials is corrected, and s
   })
 }
 
+// ## A server that has had many connections
+
+// Has every label dial at once, and then hang up. Work takes no time in a test, so this counts the
+// waits for the disk. Labels that are accepted one at a time take one each.
+fn disk_waits_for_a_wave() -> Int {
+  fake_net.Network.set_faults(fake_net.no_faults)
+  before = Disk.sync_yielding.calls.size
+  sockets = shelves.map(name => dial_as(name))
+  for socket in sockets { expect is_corrected(socket) }
+
+  Disk.sync_yielding.calls.size - before
+}
+
+test "labels that hang up and come back together are corrected as fast as the first time" {
+  with_room_for(7, () => {
+    expect disk_waits_for_a_wave() == 1
+    _ = tasks.sleep(3s)
+    expect disk_waits_for_a_wave() == 1
+  })
+}
+
+type Fate = hangs_up | resets | is_replaced | is_turned_away | never_signs_in | falls_silent
+type Fates = List<Fate> where it.size <= 4
+
+// Opens a connection for each label, and returns once the server has had time to close them all.
+fn live_through(fate: Fate) {
+  var ghosts = List<net.Conn>()
+  for name in shelves {
+    socket = match fate {
+      :is_turned_away => dial("GET /")
+      :never_signs_in => net.connect("127.0.0.1", door_port) catch e {
+        panic("it couldn't connect: {e}")
+      }
+      else => dial_as(name)
+    }
+
+    if fate is not :is_turned_away | :never_signs_in { expect is_corrected(socket) }
+    if fate is :is_replaced { expect is_corrected(dial_as(name)) }
+    match fate {
+      :hangs_up => {}
+      :resets => net.reset(socket)
+      else => ghosts.push(socket)
+    }
+  }
+
+  _ = tasks.sleep(if fate is :falls_silent { 601s } else { 15s })
+}
+
+test "however earlier connections ended, labels that come back together share one wait" (
+  fates: Fates,
+) {
+  with_room_for(7, () => {
+    for fate in fates { live_through(fate) }
+
+    expect disk_waits_for_a_wave() == 1
+  })
+}
+
 // ## What a label's connection can cost
 
 fn saved_bytes() -> Int { Fs.files.values().sum(file => file.count(byte => byte != 0)) }
