@@ -10,8 +10,8 @@ There are none.
 3. A label that reconnects is corrected before it's sent anything else.
 4. An acknowledgment confirms only the push whose number it carries. No number is used twice, so an
    old one never confirms a newer push.
-5. A label on record that may be showing the wrong thing is in `BEHIND`, through any restart. A label
-   leaves the record only by `FORGET`, or by acknowledging a blank while it's removed.
+5. A label on record that may be showing the wrong thing is in `BEHIND`, through any restart. A
+   label leaves the record only by `FORGET`, or by acknowledging a blank while it's removed.
 6. A schedule edit that was answered with OK survives a restart, a crash or a power failure.
 7. Only staff can change a price.
 8. Forgetting old prices never changes what a product costs, now or later.
@@ -47,11 +47,10 @@ There are none.
   for 10 minutes. Up to 100 staff connections can be open. A label that finds no place waits for
   one.
 - If a price ends while its push is being saved, the label is blanked, and then gets the next price.
-- While the disk is full, labels get their displays with the number 0. If the schedules can't be read
-  either, a label that connects is blanked. Each gets a recorded push once the disk works again.
-  Until then it stays on the staff's list, as `unacknowledged` if its record looks right, or as
-  `unheard` after a restart.
+- While the disk is full, labels get their displays with the number 0. If the schedules can't be
+  read either, a label that connects is blanked. Each gets a recorded push once the disk works
+  again. Until then it stays on the staff's list, as `unacknowledged` if its record looks right, or
+  as `unheard` after a restart.
 - Setting a price forgets that product's prices that have ended, so `PRICE` is no record of the
   past.
-- Only a `SET` for the same product forgets old regular prices. One that replaces the amount of
-  a regular price still counts that price among the two that it keeps.
+- A `SET` that corrects a regular price's amount counts that price among the two that it keeps.

@@ -43,16 +43,16 @@ Here staff (port 7000) schedule a discount, and a label (port 7001) comes back w
 - **Labels are trusted to keep time.** The server can't reach one that's offline, and never sees a
   label's clock. One whose clock is slow or has stopped shows a price after it has ended. One whose
   clock is fast goes blank early, and may still be listed as `current`.
-- **A token is all that keeps a stranger out,** and it crosses the network unencrypted. Whoever has a
-  staff token can change any price. Even without a token, strangers can fill the places for labels
+- **A token is all that keeps a stranger out,** and it crosses the network unencrypted. Whoever has
+  a staff token can change any price. Even without a token, strangers can fill the places for labels
   or staff, for 10 seconds at a time and over and over, which keeps the real ones out.
 - **Any label token works for any label.** Someone who reads one off a shelf can sign in as another
   label, cut off its connection and acknowledge its pushes. That label is then listed as `current`
   while it shows an old price, or isn't listed at all if it was removed. While nothing can be saved,
   each name that they make up also takes memory. Replace the token if a label goes missing.
-- **The server's clock is trusted,** so keep it synchronized. While it's wrong, labels get the prices
-  for the wrong time. A `SET` while it's too far ahead forgets, for good, that product's prices that
-  seem to have ended or been replaced.
+- **The server's clock is trusted,** so keep it synchronized. While it's wrong, labels get the
+  prices for the wrong time. A `SET` while it's too far ahead forgets, for good, that product's
+  prices that seem to have ended or been replaced, which may include the one that applies today.
 
 ## The protocols
 A name has up to 64 letters, digits and `-_.:`. An amount always has two decimal places, and is at
@@ -85,9 +85,10 @@ The first line is `AUTH token`. A listing is `OK n` and then n lines. `from` and
 Where windows overlap, one that ends beats one that doesn't. Then the later start wins, and then the
 sooner end.
 
-A *regular* price is one that ends `never`. Before `SET` adds its price, it forgets the product's
-prices that have ended, and all but the last two regular prices to have started. So `CANCEL` can
-still undo a mistake. A product can have 1,000 prices after that, and a refused `SET` forgets nothing.
+A *regular* price is one that ends `never`. `SET` first forgets the product's prices that have
+ended. Of its regular prices that have started, it keeps the two with the latest starts, so that
+`CANCEL` can still undo a mistake, and forgets the rest. It then adds its own price, up to 1,000 in
+all. A refused `SET` forgets nothing.
 
 A refusal is `ERR` and a reason: `bad_name`, `bad_amount`, `bad_time`, `empty_window`,
 `already_ended`, `schedule_full`, `no_such_price`, `no_such_label`, or `unavailable` if the disk or
@@ -119,11 +120,12 @@ labels. They stop at the text of each line, at the connection's buffer and at th
 **Edits**
 - A schedule takes a price unless it's full, or the price's window is empty or has ended. Setting a
   price forgets just those that have ended, the one with the same window, and each regular price
-  that two later ones have replaced, and none of those count toward the 1,000. From then on, what
+  after which two more have started, and none of those count toward the 1,000. From then on, what
   the product costs outside the new window is unchanged. Canceling a price removes only that one.
 - An edit leaves other products and all labels' records alone, and a refused command changes nothing.
 - No staff command is run until a token has been accepted. A label's connection can't edit a
-  schedule, or assign or remove a label. That each port is given its own tokens is only tested.
+  schedule, or run `ASSIGN`, `REMOVE` or `FORGET`. That each port is given its own tokens is only
+  tested.
 
 **Labels**
 - A connection is sent nothing until its token has been accepted. Until then, nothing that it sends

@@ -382,6 +382,7 @@ fn Hub.settle(edit self, order: Order, reply: Reply, as_of: Moment) {
     @owed.has(name) or (name == order.label and reply is :answered(:pushed(_)) | :refused(_))
   }
 
+  // A removed label is disconnected once it has acknowledged its blank.
   claim if reply is :answered(:forgotten) { not @is_open(order) }
 
   match reply {
