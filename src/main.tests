@@ -866,8 +866,9 @@ test "a label that's put back just as it acknowledges its blank stays on record"
     stock_milk()
     expect staff("REMOVE a1") == "OK"
     expect hello("a1", "a1", "1.99 never") == "SHOW 1 blank"
+    expect send("ann", "AUTH {staff_token}") == "OK"
     (label, reply) = simulate(only: [], () => {
-      tasks.all(() => write_bytes("a1", "ACK 1\n", 3s), () => staff("ASSIGN a1 milk"))
+      tasks.all(() => write_bytes("a1", "ACK 1\n", 3s), () => send("ann", "ASSIGN a1 milk"))
     })
 
     // If the acknowledgment came first, the label was forgotten, and then assigned as a new one.
