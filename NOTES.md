@@ -18,11 +18,19 @@ There are none.
 9. Data that an earlier build saved still opens, with the same prices and labels.
 10. Labels that come back together are corrected promptly, however many connections the server has
     had before.
+11. A promotion is loaded, replaced or withdrawn whole or not at all, through any dropped
+    connection, crash or full disk. No label or listing sees it partly done, and one that was
+    answered with OK survives.
+12. Loading a promotion under a new name and then withdrawing it leaves every product costing what
+    it would have, now and later.
+13. `SET` never replaces a promotion's price, and `CANCEL` never finds one. Loading never replaces a
+    price from `SET` or from another promotion.
+14. Ended promotions don't pile up in the saved data.
 
 ## Other rules
 - Where windows overlap, a price with an end beats one without, so a new regular price can't cut an
   advertised discount short. After that the later start wins, and then the sooner end. The cheaper
-  price gets no preference.
+  price only gets a preference between promotions with the same window.
 - Labels keep time. Each has a clock, and blanks itself at the moment that came with its price.
 - Staff and labels each need a token. Any label token works for any label, and any staff token for
   any command.
@@ -51,6 +59,13 @@ There are none.
   read either, a label that connects is blanked. Each gets a recorded push once the disk works
   again. Until then it stays on the staff's list, as `unacknowledged` if its record looks right, or
   as `unheard` after a restart.
-- Setting a price forgets that product's prices that have ended, so `PRICE` is no record of the
-  past.
+- Setting a price forgets that product's prices from `SET` that have ended, so `PRICE` is no record
+  of the past. Loading or withdrawing a promotion forgets every promotion that has ended, whole, and
+  forgets no price from `SET`. So `SCHEDULE` can list over 1,000 prices, if some no longer count.
 - A `SET` that corrects a regular price's amount counts that price among the two that it keeps.
+- In `PROMOTE`, a `from` of `now` is when its first line was read. Whether its window has ended is
+  judged after its last line. Each line has as long to arrive as any command does.
+- As with `SET`, a `PROMOTE` whose name and time are both bad gets `bad_time`. A product line with
+  several faults gets the first of `bad_name`, `bad_amount` and `duplicate`.
+- `SCHEDULE` lists prices with the same start in the order in which they were set or loaded, which
+  needn't be their rank.
