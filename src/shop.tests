@@ -234,3 +234,31 @@ test "an old snapshot, or an old log, gives the prices and labels that it did" {
     expect shop.labels.keys() == ["a1"] and shop.status_at(10) == :current
   }
 }
+
+// ## What the last layout before promotions wrote
+
+// Milk got a regular price and a discount, and a1 was assigned to it and then removed.
+const fourth_log: List<Text> = [
+  "c32de3446d696c6b82af16cc3982b815fa9b1a40420fe019e7031a404b4c",
+  "c32de3446d696c6b82af16cc3982b815fa9b1a8096981b002d310118951a404b4c",
+  "c218a9426131446d696c6b",
+  "c1a975426131",
+]
+
+const fourth_snapshot: Text =
+  "838925b49350a90062446d696c6b81623ea202af16cc3982b815fa9b1a40420fe019e70382b815fa9b1a8096"
+    + "981b002d310118956242613184bb883f89c29064a4c05300e0e0446d696c6b"
+
+test "a snapshot or a log from before promotions gives the prices and labels that it did" {
+  snapshot = bytes.try_decode<Shop>(from_hex(fourth_snapshot)) else panic("it can't be read")
+  var replayed = Shop.new()
+  for record in fourth_log {
+    _ = replayed.execute(bytes.try_decode<Command>(from_hex(record)) else panic("it can't be read"))
+  }
+
+  discount = Price { amount: 1.49, window: Window { from: at(10), until: at(20) } }
+  for shop in [snapshot, replayed] {
+    expect shop.schedules["milk"].prices == [regular(1), discount]
+    expect shop.labels.keys() == ["a1"] and shop.status_at(10) == :removed
+  }
+}
