@@ -24,7 +24,21 @@ fn Window.outranks(self, other: Window) -> Bool {
   }
 }
 
-pub data Price { amount: Amount, window: Window }
+// A price is from SET, unless it names the promotion that it belongs to.
+pub data Price { amount: Amount, window: Window, promotion: Text? = none }
+
+pub type PriceFromSet = Price where it.promotion is none
+
+// Where the windows are the same, the price from SET wins, so that staff can override one line of a
+// flyer. Then the lowest amount wins, and then the first promotion by name.
+pub fn Price.outranks(self, other: Price) -> Bool {
+  if @window != other.window { return @window.outranks(other.window) }
+  other_name = other.promotion else return false
+  name = @promotion else return true
+  @amount < other.amount or (@amount == other.amount and name < other_name)
+}
+
+fn Price.was_set_for(self, window: Window) -> Bool { @promotion is none and @window == window }
 
 // The claims' own statement of when a price is effective, which shares no code with Window's.
 pub spec fn is_effective(price: Price, at: Moment) -> Bool {
@@ -33,7 +47,13 @@ pub spec fn is_effective(price: Price, at: Moment) -> Bool {
 
 // Whether a price has to outlast an edit that sets `added`: it isn't replaced, and hasn't ended.
 pub spec fn outlasts(price: Price, added: Price, now: Moment) -> Bool {
-  price.window != added.window and if price.window.until is some(end) { now < end } else { true }
+  (price.promotion is not none or price.window != added.window)
+    and if price.window.until is some(end) { now < end } else { true }
+}
+
+// The prices after a SET that wasn't refused. A promotion's prices stay, even if they've ended.
+pub spec fn after_set(prices: [Price], added: Price, now: Moment) -> [Price] {
+  prices.filter(price => price.promotion is not none or outlasts(price, added, now)) + [added]
 }
 
 // Whether this is a regular price, and two regular prices with later starts have started.
@@ -60,10 +80,11 @@ pub spec fn can_add(prices: [Price], added: Price, now: Moment) -> Bool {
 pub type Schedule { pub readonly prices: List<Price> = [] }
   claim every price in @prices { is_effective(price, price.window.from) }
 
-  // No two prices have the same window, so there's never a tie.
-  // allow(slow-guard): a schedule has at most `max_prices`, and is only read from our own disk.
+  // No two prices from SET have the same window, so there's never a tie.
+  // allow(slow-guard): a schedule has at most `max_prices` of those, and is only read from our disk.
   claim every a in @prices {
-    every b in @prices { a.window != b.window or a == b }
+    a.promotion is not none
+      or every b in @prices { b.promotion is not none or a.window != b.window or a == b }
   }
 
 pub Schedule is Bytes
@@ -72,23 +93,31 @@ pub type EditError = empty_window | already_ended | schedule_full
 
 pub fn Schedule.new() -> Schedule { Schedule {} }
 
-// Adds a price, in place of any with the same window, so an edit is safe to repeat. It also forgets
-// the prices that have ended.
-pub fn Schedule.set(edit self, price: Price, now: Moment) fails EditError {
+pub fn Window.check(self, now: Moment) fails EditError {
+  if @has_ended(@from) { fail EditError.empty_window }
+  if @has_ended(now) { fail EditError.already_ended }
+}
+
+// Adds a price, in place of any from SET with the same window, so an edit is safe to repeat. It
+// also forgets the prices from SET that have ended. A promotion's are left, since they all go
+// together.
+pub fn Schedule.set(edit self, price: PriceFromSet, now: Moment) fails EditError {
   claim succeeds == can_add(old @prices, price, now)
   claim if fails { @prices == old @prices }
+  claim if succeeds { @prices == after_set(old @prices, price, now) }
   claim if succeeds { @prices.has(price) }
 
   // No other price that's still to come is lost, and none appears from nowhere.
   claim every other in old @prices {
     @prices.has(other)
-      or other.window == price.window
-      or (other.window.until is some(end) and end <= now)
+      or (other.promotion is none and other.window == price.window)
+      or (other.promotion is none and other.window.until is some(end) and end <= now)
   }
 
   claim if succeeds {
     every kept in @prices {
-      kept == price or ((old @prices).has(kept) and kept.window != price.window)
+      kept == price
+        or ((old @prices).has(kept) and (kept.promotion is not none or kept.window != price.window))
     }
   }
 
@@ -99,16 +128,17 @@ pub fn Schedule.set(edit self, price: Price, now: Moment) fails EditError {
     }
   }
 
-  if price.window.has_ended(price.window.from) { fail EditError.empty_window }
-  if price.window.has_ended(now) { fail EditError.already_ended }
+  price.window.check(now)
+  taken =
+    @prices.count(other => not other.was_set_for(price.window) and not other.window.has_ended(now))
+  if taken >= max_prices { fail EditError.schedule_full }
 
-  var prices = @prices.filter(other => {
-    other.window != price.window and not other.window.has_ended(now)
+  @prices.retain(other => {
+    other.promotion is not none
+      or (other.window != price.window and not other.window.has_ended(now))
   })
 
-  if prices.size >= max_prices { fail EditError.schedule_full }
-  prices.push(price)
-  @prices = prices
+  @prices.push(price)
 }
 
 // Of the regular prices that have started, keeps the latest, and the one that canceling it would
@@ -140,30 +170,29 @@ pub fn Schedule.forget_superseded(edit self, now: Moment) {
   @prices.retain(price => price.window.until is not none or previous <= price.window.from)
 }
 
-// Removes the price with this window, and returns whether there was one.
+// Removes the price from SET with this window, and returns whether there was one.
 pub fn Schedule.cancel(edit self, window: Window) -> Bool {
-  claim result == (old @prices).any(price => price.window == window)
-  claim @prices == (old @prices).filter(price => price.window != window)
+  claim result == (old @prices).any(price => price.promotion is none and price.window == window)
+  claim @prices
+    == (old @prices).filter(price => price.promotion is not none or price.window != window)
 
-  was_scheduled = @prices.any(price => price.window == window)
-  @prices.retain(price => price.window != window)
+  was_scheduled = @prices.any(price => price.was_set_for(window))
+  @prices.retain(price => not price.was_set_for(window))
   was_scheduled
 }
 
 // Chooses the price that applies at an instant.
-pub fn Schedule.price_at(self, now: Moment) -> Price? {
+pub fn Schedule.price_at(self, now: Moment) -> read Price? {
   claim if result is some(chosen) { @prices.has(chosen) and is_effective(chosen, now) }
   claim (result is none) == every price in @prices { not is_effective(price, now) }
   claim if result is some(chosen) {
-    every rival in @prices {
-      not (is_effective(rival, now) and rival.window.outranks(chosen.window))
-    }
+    every rival in @prices { not (is_effective(rival, now) and rival.outranks(chosen)) }
   }
 
-  var best: Price? = none
+  var best: read Price? = none
   for price in @prices {
     if not price.window.contains(now) { continue }
-    if best is some(leader) and not price.window.outranks(leader.window) { continue }
+    if best is some(leader) and not price.outranks(leader) { continue }
     best = price
   }
 

@@ -4,9 +4,15 @@ fn price(amount: Amount, from: Int, until: Int?) -> Price {
   Price { amount, window: Window { from: at(from), until: until.map(at) } }
 }
 
+fn promoted(name: Str, amount: Amount, from: Int, until: Int) -> Price {
+  Price { ..price(amount, from, until), promotion: name }
+}
+
 fn schedule_of(prices: [Price]) -> Schedule {
   var schedule = Schedule.new()
-  for each in prices { schedule.set(each, at(0)) }
+  for each in prices {
+    if each.promotion is none { schedule.set(each, at(0)) } else { schedule.prices.push(each) }
+  }
 
   schedule
 }
@@ -39,6 +45,46 @@ test "a full schedule takes a replacement, and has room again once a price has e
   schedule.set(price(2.00, 5, 6), at(0))
   schedule.set(price(2.00, 0, none), at(1))
   expect schedule.prices.size == max_prices
+}
+
+test "in one window, SET's price wins, then the lowest amount, and then the first name by bytes" {
+  ranked = [
+    price(3.00, 10, 20),
+    promoted("z", 1.00, 10, 20),
+    promoted("B", 2.00, 10, 20),
+    promoted("a", 2.00, 10, 20),
+    promoted("ab", 2.00, 10, 20),
+  ]
+
+  best = each(0..5)
+  schedule =
+    schedule_of(if each(true, false) { copy ranked[best..] } else { ranked[best..].reversed() })
+  expect schedule.price_at(at(10)) == ranked[best]
+  expect schedule.display_at(at(10)) == :price(ranked[best].amount, at(20))
+}
+
+test "a promotion's price is ranked by its window first" {
+  schedule =
+    schedule_of([price(1.00, 10, 40), promoted("b", 3.00, 20, 30), promoted("a", 2.00, 20, 35)])
+  expect schedule.display_at(at(10)) == :price(1.00, at(20))
+  expect schedule.display_at(at(20)) == :price(3.00, at(30))
+  expect schedule.display_at(at(30)) == :price(2.00, at(35))
+}
+
+test "SET and CANCEL leave a promotion's price, even one that has ended" {
+  offers = [promoted("week", 2.50, 10, 20), promoted("past", 2.00, 0, 5)]
+  var schedule = schedule_of(offers)
+  expect not schedule.cancel(offers[0].window)
+  schedule.set(price(2.75, 10, 20), at(5))
+  expect schedule.prices == offers[..] + [price(2.75, 10, 20)]
+  expect schedule.cancel(offers[0].window) and schedule.prices == offers
+}
+
+test "promotions' prices take room from SET until they end" {
+  var schedule = schedule_of(List.filled_by(max_prices, i => promoted("p{i}", 1.00, 0, i + 1)))
+  expect schedule.set(price(2.00, 0, 5), at(0)) fails :schedule_full
+  schedule.set(price(2.00, 0, 5), at(1))
+  expect schedule.set(price(2.00, 0, 6), at(1)) fails :schedule_full
 }
 
 // With so few times, windows often overlap and share an edge.

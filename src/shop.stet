@@ -3,7 +3,7 @@
 import bytes { Bytes }
 import server/state_machine
 import ./label { Label, Push, Service, Status }
-import ./schedule { Display, Price, Schedule, Window }
+import ./schedule { Display, Price, PriceFromSet, Schedule, Window }
 
 pub shared port Engine = state_machine.Machine<Shop, Command, Query, Answer, Refusal, Finding>
 
@@ -108,7 +108,7 @@ spec fn Shop.confirms_removal(self, command: Command) -> Bool {
 // ## Commands
 
 pub type Command =
-  | add_price(product: Text, price: Price, now: Moment)
+  | add_price(product: Text, price: PriceFromSet, now: Moment)
   | cancel_price(product: Text, window: Window)
   | assign(label: Text, product: Text)
   | mark_removed(label: Text)
@@ -117,7 +117,7 @@ pub type Command =
   | push(label: Text, now: Moment)
   | acknowledge(label: Text, number: Int)
   // This is only found in the logs of earlier builds, whose SET kept superseded prices.
-  | add_price_v1(product: Text, price: Price, now: Moment)
+  | add_price_v1(product: Text, price: PriceFromSet, now: Moment)
 
 // A logged command has to mean what it did when it was written, so it keeps its name on the disk.
 pub Command is Bytes {
@@ -146,8 +146,7 @@ pub fn Shop.execute(edit self, command: Command) -> Answer fails Refusal {
     before = schedule.without_superseded((old self).prices_of(product), now)
     succeeds == schedule.can_add(before, price, now)
       and if succeeds {
-        @prices_of(product)
-          == before.filter(other => schedule.outlasts(other, price, now)) + [price]
+        @prices_of(product) == schedule.after_set(before, price, now)
       }
   }
 
@@ -155,8 +154,7 @@ pub fn Shop.execute(edit self, command: Command) -> Answer fails Refusal {
     before = (old self).prices_of(product)
     succeeds == schedule.can_add(before, price, now)
       and if succeeds {
-        @prices_of(product)
-          == before.filter(other => schedule.outlasts(other, price, now)) + [price]
+        @prices_of(product) == schedule.after_set(before, price, now)
       }
   }
 
@@ -171,8 +169,9 @@ pub fn Shop.execute(edit self, command: Command) -> Answer fails Refusal {
 
   claim if command is :cancel_price(product, window) {
     before = (old self).prices_of(product)
-    succeeds == before.any(price => price.window == window)
-      and @prices_of(product) == before.filter(price => price.window != window)
+    succeeds == before.any(price => price.promotion is none and price.window == window)
+      and @prices_of(product)
+        == before.filter(price => price.promotion is not none or price.window != window)
   }
 
   // A label's record is only changed by a command that names it.
@@ -288,7 +287,7 @@ pub fn Shop.execute(edit self, command: Command) -> Answer fails Refusal {
 }
 
 // This edits a copy, so that nothing is forgotten if the price is refused.
-fn Shop.add_price(edit self, product: Str, price: Price, now: Moment, keeps_superseded: Bool)
+fn Shop.add_price(edit self, product: Str, price: PriceFromSet, now: Moment, keeps_superseded: Bool)
     fails Refusal {
   var edited = copy @schedules.get(product) else Schedule.new()
   if not keeps_superseded { edited.forget_superseded(now) }
