@@ -40,6 +40,10 @@ pub fn Price.outranks(self, other: Price) -> Bool {
 
 fn Price.was_set_for(self, window: Window) -> Bool { @promotion is none and @window == window }
 
+pub fn Price.is_from_ended_promotion(self, now: Moment) -> Bool {
+  @promotion is not none and @window.has_ended(now)
+}
+
 // The claims' own statement of when a price is effective, which shares no code with Window's.
 pub spec fn is_effective(price: Price, at: Moment) -> Bool {
   price.window.from <= at and if price.window.until is some(end) { at < end } else { true }
@@ -149,6 +153,18 @@ pub fn Schedule.forget_superseded(edit self, now: Moment) {
     if now <= later { @price_at(later) == (old self).price_at(later) }
   }
 
+  oldest = @oldest_start_to_keep(now) else return
+  @prices.retain(price => price.window.until is not none or oldest <= price.window.from)
+}
+
+// Returns the moment before which a regular price's start means that it's superseded, or none if
+// fewer than two have started.
+fn Schedule.oldest_start_to_keep(self, now: Moment) -> Moment? {
+  claim every price in @prices {
+    is_superseded(price, @prices, now)
+      == (price.window.until is none and result is some(oldest) and price.window.from < oldest)
+  }
+
   starts = @prices
     .filter(price => price.window.until is none and price.window.from <= now)
     .map(price => price.window.from)
@@ -156,18 +172,38 @@ pub fn Schedule.forget_superseded(edit self, now: Moment) {
     if price.window.until is none and price.window.from <= now { starts.has(price.window.from) }
   }
 
-  latest = starts.max() else return
-  previous = starts.filter(start => start < latest).max() else return
+  latest = try starts.max()
+  previous = try starts.filter(start => start < latest).max()
   prove any newest in @prices { newest.window == Window { from: latest, until: none } }
   prove any newer in @prices { newer.window == Window { from: previous, until: none } }
   prove previous < latest <= now
   prove every start in starts { start == latest or start <= previous }
-  prove every price in @prices {
-    is_superseded(price, @prices, now)
-      == (price.window.until is none and price.window.from < previous)
-  }
+  previous
+}
 
-  @prices.retain(price => price.window.until is not none or previous <= price.window.from)
+// Returns whether there's room for a promotion's price, in place of any that it has here already.
+pub fn Schedule.has_room_for(self, promotion: Str, now: Moment) -> Bool {
+  if @prices.size < max_prices { return true }
+
+  oldest = @oldest_start_to_keep(now)
+  taken = @prices.count(price => {
+    is_old = price.window.until is none and oldest is some(start) and price.window.from < start
+    not (is_old or price.window.has_ended(now) or price.promotion == promotion)
+  })
+
+  taken < max_prices
+}
+
+// It's for the caller to see that there's room, since a promotion needs it for all of its products.
+pub fn Schedule.add_promoted(edit self, take price: Price) {
+  proved require price.promotion is not none and is_effective(price, price.window.from)
+
+  @prices.push(price)
+}
+
+// Removes a promotion's price, and those of any promotions that have ended.
+pub fn Schedule.drop_promotion(edit self, promotion: Str, now: Moment) {
+  @prices.retain(price => price.promotion != promotion and not price.is_from_ended_promotion(now))
 }
 
 // Removes the price from SET with this window, and returns whether there was one.

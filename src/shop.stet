@@ -3,6 +3,7 @@
 import bytes { Bytes }
 import server/state_machine
 import ./label { Label, Push, Service, Status }
+import ./promotion { Promotion }
 import ./schedule { Display, Price, PriceFromSet, Schedule, Window }
 
 pub shared port Engine = state_machine.Machine<Shop, Command, Query, Answer, Refusal, Finding>
@@ -12,6 +13,8 @@ pub type Shop {
   labels: Map<Text, Label> = Map(),
   // All labels share one count, so a number isn't reused even if a label is forgotten and put back.
   last_push_number: Int = 0,
+  // By name. Their prices are in the schedules too, so a label's price takes just one lookup.
+  promotions: Map<Text, Promotion> = Map(),
 }
   claim @last_push_number >= 0
   claim every _, known in @labels {
@@ -24,6 +27,8 @@ pub Shop is Bytes
 pub fn Shop.new() -> Shop { Shop {} }
 
 // ## Terms for the claims
+
+spec fn is_over(window: Window, now: Moment) -> Bool { window.until is some(end) and end <= now }
 
 spec fn Shop.prices_of(self, product: Str) -> [Price] {
   if @schedules.get(product) is some(found) { found.prices } else { [] }
@@ -70,6 +75,7 @@ spec fn Shop.is_true_row(self, row: LabelRow, unsaved: Unsaved, now: Moment) -> 
 spec fn Command.is_about(self, label: Str) -> Bool {
   match self {
     :add_price(_, _, _) | :add_price_v1(_, _, _) | :cancel_price(_, _) => false
+    :promote(_, _, _) => false
     :assign(name, _) | :mark_removed(name) | :forget(name) => name == label
     :reconnect(name, _, _) | :push(name, _) | :acknowledge(name, _) => name == label
   }
@@ -110,6 +116,7 @@ spec fn Shop.confirms_removal(self, command: Command) -> Bool {
 pub type Command =
   | add_price(product: Text, price: PriceFromSet, now: Moment)
   | cancel_price(product: Text, window: Window)
+  | promote(name: Text, promotion: Promotion, now: Moment)
   | assign(label: Text, product: Text)
   | mark_removed(label: Text)
   | forget(label: Text)
@@ -126,10 +133,17 @@ pub Command is Bytes {
 }
 
 pub type Answer = done | pushed(Push) | forgotten
-pub type Refusal = bad_edit(schedule.EditError) | no_such_price | no_such_label
+
+pub type Refusal =
+  | bad_edit(schedule.EditError)
+  | no_room(line: Int)  // A promotion's lines count from 1.
+  | no_such_price
+  | no_such_label
 
 // When memory is short only these are refused, so the labels are still kept up to date.
-pub fn may_grow(command: Command) -> Bool { command is :add_price(_, _, _) | :assign(_, _) }
+pub fn may_grow(command: Command) -> Bool {
+  command is :add_price(_, _, _) | :promote(_, _, _) | :assign(_, _)
+}
 
 pub fn Shop.execute(edit self, command: Command) -> Answer fails Refusal {
   claim if fails { identical(self, old self) }
@@ -260,6 +274,7 @@ pub fn Shop.execute(edit self, command: Command) -> Answer fails Refusal {
     :add_price(product, price, now) => @add_price(product, price, now, keeps_superseded: false)
     :add_price_v1(product, price, now) => @add_price(product, price, now, keeps_superseded: true)
     :cancel_price(product, window) => @cancel_price(product, window)
+    :promote(name, promotion, now) => @promote(name, promotion, now)
     :assign(name, product) => @labels.get_or_insert(name, Label.new(product)).assign(product)
     :mark_removed(name) => {
       edit known = @labels.get(name) else fail Refusal.no_such_label
@@ -301,6 +316,43 @@ fn Shop.cancel_price(edit self, product: Str, window: Window) fails Refusal {
   if edited.prices.is_empty() { @schedules.swap_remove(product) }
 }
 
+// Nothing is changed until every product is known to have room.
+fn Shop.promote(edit self, name: Str, promotion: Promotion, now: Moment) fails Refusal {
+  promotion.window.check(now) catch e { fail Refusal.bad_edit(e) }
+  if promotion.amounts.keys().find_where(product => not @has_room(product, name, now))
+      is some(index) {
+    fail Refusal.no_room(index + 1)
+  }
+
+  @drop_promotion(name, now)
+  @promotions[name] = promotion
+  for product, amount in promotion.amounts {
+    @schedules.get_or_insert(product, Schedule.new()).add_promoted(promotion.price(name, amount))
+  }
+}
+
+fn Shop.has_room(self, product: Str, promotion: Str, now: Moment) -> Bool {
+  if @schedules.get(product) is some(prices) { prices.has_room_for(promotion, now) } else { true }
+}
+
+// Takes away any promotion with this name. Those that have ended go too, so they can't pile up.
+fn Shop.drop_promotion(edit self, name: Str, now: Moment) {
+  var products = Set<Text>()
+  for other, promotion in @promotions {
+    if other == name or promotion.window.has_ended(now) {
+      products.extend(promotion.amounts.keys())
+    }
+  }
+
+  for product in products {
+    edit edited = @schedules.get(product) else panic("a promotion's products have its prices")
+    edited.drop_promotion(name, now)
+    if edited.prices.is_empty() { @schedules.swap_remove(product) }
+  }
+
+  @promotions.retain((other, promotion) => other != name and not promotion.window.has_ended(now))
+}
+
 fn Shop.push(edit self, name: Str, now: Moment) -> Push fails Refusal {
   claim succeeds == (old @labels).has(name)
 
@@ -326,25 +378,30 @@ fn Shop.push(edit self, name: Str, now: Moment) -> Push fails Refusal {
 pub data Unsaved { owed: Set<Text>, heard: Set<Text> }
 
 pub type Query =
-  | schedule(product: Text)
+  | schedule(product: Text, now: Moment)
   | price(product: Text, at: Moment)
+  | promotions(now: Moment)
   | all_labels(unsaved: Unsaved, now: Moment)
   | labels_behind(unsaved: Unsaved, now: Moment)
   | due(labels: List<Text>, now: Moment)
   | displays(labels: List<Text>, now: Moment)
 
 pub data LabelRow { name: Text, product: Text, status: Status, shown: Display? }
+pub data PromotionRow { name: Text, window: Window, count: Int }
 
 pub type Finding =
   | prices(List<Price>)
   | display(Display)
+  | promotions(List<PromotionRow>)
   | rows(List<LabelRow>)
   | names(List<Text>)
   | displays(List<Display>)
 
 pub fn Shop.look_up(self, query: Query) -> Finding {
-  claim if query is :schedule(product) {
-    result is :prices(prices) and prices == @prices_of(product)
+  claim if query is :schedule(product, now) {
+    result is :prices(prices)
+      and prices == @prices_of(product)
+        .filter(price => price.promotion is none or not is_over(price.window, now))
   }
 
   claim if query is :price(product, at) { result == :display(@right_display(product, at)) }
@@ -384,14 +441,30 @@ pub fn Shop.look_up(self, query: Query) -> Finding {
   }
 
   match query {
-    :schedule(product) => :prices(copy @schedules.get(product)?.prices else [])
+    :schedule(product, now) => :prices(@listed_prices(product, now))
     :price(product, at) => :display(@display_for(product, at))
+    :promotions(now) => :promotions(@promotion_rows(now))
     :all_labels(unsaved, now) => :rows(@rows(unsaved, now))
     :labels_behind(unsaved, now) =>
       :rows(@rows(unsaved, now).filter(row => row.status is not :current))
     :due(names, now) => :names(names.filter(name => @is_due(name, now)))
     :displays(names, now) => :displays(names.map(name => @display_on(name, now)))
   }
+}
+
+fn Shop.listed_prices(self, product: Str, now: Moment) -> List<Price> {
+  found = @schedules.get(product) else return []
+  found.prices.filter(price => not price.is_from_ended_promotion(now))
+}
+
+fn Shop.promotion_rows(self, now: Moment) -> List<PromotionRow> {
+  @promotions
+    .map((name, promotion) => PromotionRow {
+      name,
+      window: promotion.window,
+      count: promotion.amounts.size,
+    })
+    .filter(row => not row.window.has_ended(now))
 }
 
 fn Shop.display_for(self, product: Str, now: Moment) -> Display {

@@ -96,11 +96,11 @@ test "years of daily regular prices leave room for another, and for a discount" 
   }
 
   last_three = [998, 999, 1000].map(index => regular(index * day))
-  expect shop.look_up(:schedule("salmon")) == :prices(last_three)
+  expect shop.look_up(:schedule("salmon", now)) == :prices(last_three)
 
   discount = Price { amount: 8.99, window: Window { from: now, until: at(9000 * day) } }
   _ = shop.execute(:add_price("salmon", discount, now))
-  expect shop.look_up(:schedule("salmon")) == :prices(last_three[1..] + [discount])
+  expect shop.look_up(:schedule("salmon", now)) == :prices(last_three[1..] + [discount])
 }
 
 test "regular prices fill a schedule only until three of them have started" {
@@ -197,6 +197,85 @@ test "a label that's listed as current really shows what it should" (steps: List
       expect screen == shop.display_for(product, at(now)) and in_flight.is_empty()
     }
   }
+}
+
+// ## Promotions
+
+fn promote(name: Str, from: Int, until: Int, lines: [(Text, Amount)], now: Int = 0) -> Command {
+  window = Window { from: at(from), until: at(until) }
+  :promote(name, Promotion { window, amounts: Map.of_pairs(copy lines) }, at(now))
+}
+
+fn Shop.promotions_on(self, product: Str) -> List<Text> {
+  found = @schedules.get(product) else return []
+  found.prices.filter_map(price => price.promotion)
+}
+
+test "loading a name again replaces its window, products and amounts, and no other price" {
+  var shop = shop_with_milk()
+  _ = shop.execute(promote("other", 10, 20, [("milk", 1.30)]))
+  _ = shop.execute(promote("week", 10, 20, [("milk", 1.20), ("egs", 2.00)]))
+  _ = shop.execute(promote("week", 30, 40, [("eggs", 2.00), ("milk", 1.10)]))
+  expect shop.schedules["milk"].prices.map(price => price.amount) == [1.99, 1.49, 1.30, 1.10]
+  expect shop.display_for("milk", at(30)) == :price(1.10, at(40))
+  expect shop.schedules.keys().sorted() == ["eggs", "milk"]
+}
+
+test "a load that finds no room names the first such line, and changes nothing" {
+  var shop = shop_with_milk()
+  _ = shop.execute(promote("week", 10, 20, [("milk", 1.20)]))
+  _ = shop.execute(promote("past", 0, 1, [("milk", 1.20)]))
+  for index in 0..1000 {
+    _ = shop.execute(promote("p{index}", 0, 50, [("oat", 1.00), ("rye", 1.00)]))
+  }
+
+  before = bytes.encode(shop)
+  load = promote("week", 10, 20, [("milk", 1.00), ("rye", 1.00), ("oat", 1.00)], now: 5)
+  expect shop.execute(load) fails :no_room(2)
+  expect bytes.encode(shop) == before
+
+  // The price that it replaces leaves room.
+  _ = shop.execute(promote("p7", 10, 20, [("rye", 2.00)]))
+  expect shop.schedules["rye"].prices.size == 1000
+}
+
+test "prices that SET would forget leave room for a promotion, which doesn't forget them" {
+  var shop = Shop.new()
+  for from in 1..=999 { shop.set("rye", 9.99, from * 10, none) }
+
+  shop.set("rye", 5.00, 0, 5)
+  expect shop.execute(promote("a", 0, 99, [("rye", 1.00)], now: 4)) fails :no_room(1)
+  _ = shop.execute(promote("a", 0, 99, [("rye", 1.00)], now: 5))
+  expect shop.execute(promote("b", 0, 99, [("rye", 1.00)], now: 29)) fails :no_room(1)
+  _ = shop.execute(promote("b", 0, 99, [("rye", 1.00)], now: 30))
+  expect shop.schedules["rye"].prices.size == 1002
+}
+
+test "ended promotions don't pile up, even on products that are never edited again" {
+  var shop = Shop.new()
+  for week in 0..50 {
+    _ = shop.execute(
+      promote("w{week}", week, week + 2, [("milk", 1.00), ("p{week}", 1.00)], now: week)
+    )
+  }
+
+  expect shop.promotions.keys() == ["w48", "w49"] and shop.promotions_on("milk") == ["w48", "w49"]
+  expect shop.schedules.keys().sorted() == ["milk", "p48", "p49"]
+}
+
+test "an ended promotion isn't listed, and is still whole if the clock goes back after a SET" {
+  var shop = Shop.new()
+  _ = shop.execute(promote("week", 10, 20, [("milk", 1.20), ("eggs", 2.00)]))
+  _ = shop.execute(:add_price("milk", regular(0), at(20)))
+  expect shop.look_up(:promotions(at(20))) == :promotions([])
+  expect shop.look_up(:schedule("milk", at(20))) == :prices([regular(0)])
+  expect shop.look_up(:schedule("eggs", at(20))) == :prices([])
+  expect shop.display_for("milk", at(19)) == :price(1.20, at(20))
+  expect shop.display_for("eggs", at(19)) == :price(2.00, at(20))
+}
+
+test "a load is refused when memory is short" {
+  expect may_grow(promote("week", 10, 20, [("milk", 1.20)]))
 }
 
 // ## What the first layout in saved/ wrote

@@ -9,7 +9,7 @@ import server/state_machine
 import ./backlog { Owed }
 import ./roll_call { RollCall }
 import ./schedule { Price, Window }
-import ./shop { Command, Engine, Finding, LabelRow, Query, Refusal, Unsaved }
+import ./shop { Command, Engine, Finding, LabelRow, PromotionRow, Query, Refusal, Unsaved }
 import ./words { BadWord }
 
 const max_line_size = 1024
@@ -36,7 +36,8 @@ fn parse(line: [u8], now: Moment) -> Request? fails BadWord {
       :change(:cancel_price(words.read_name(product), read_window(from, until, now)))
     }
     ["PRICE", product, at] => :ask(:price(words.read_name(product), read_start(at, now)))
-    ["SCHEDULE", product] => :ask(:schedule(words.read_name(product)))
+    ["SCHEDULE", product] => :ask(:schedule(words.read_name(product), now))
+    ["PROMOTIONS"] => :ask(:promotions(now))
     ["ASSIGN", label, product] => :change(:assign(words.read_name(label), words.read_name(product)))
     ["REMOVE", label] => :change(:mark_removed(words.read_name(label)))
     ["FORGET", label] => :change(:forget(words.read_name(label)))
@@ -94,6 +95,7 @@ fn reply_to(request: Request) -> Text {
   run(request) catch e {
     match e {
       Refusal(:bad_edit(reason)) => "ERR {reason.name}\n"
+      Refusal(:no_room(line)) => "ERR schedule_full {line}\n"
       Refusal(:no_such_price) => "ERR no_such_price\n"
       Refusal(:no_such_label) => "ERR no_such_label\n"
       error.Error(failure) => {
@@ -117,13 +119,21 @@ fn finding_text(finding: Finding) -> Text {
   match finding {
     :prices(prices) => listing(prices.sorted_by(price => price.window.from).map(price_text))
     :display(display) => "OK {words.display_text(display)}\n"
+    :promotions(rows) => listing(rows.sorted_by(row => row.name[..]).map(promotion_text))
     :rows(rows) => listing(rows.sorted_by(row => row.name[..]).map(row_text))
     :names(_) | :displays(_) => panic("only the hub makes those queries")
   }
 }
 
 fn price_text(price: Price) -> Text {
-  "{price.amount} {words.time_text(price.window.from)} {words.end_text(price.window.until)}"
+  text = "{price.amount} {window_text(price.window)}"
+  if price.promotion is some(name) { "{text} {name}" } else { text }
+}
+
+fn promotion_text(row: PromotionRow) -> Text { "{row.name} {window_text(row.window)} {row.count}" }
+
+fn window_text(window: Window) -> Text {
+  "{words.time_text(window.from)} {words.end_text(window.until)}"
 }
 
 fn row_text(row: LabelRow) -> Text {
