@@ -903,6 +903,143 @@ test "a label that's forgotten stays off the record, and is blanked if it comes 
   })
 }
 
+// ## Promotions
+
+// Writes out J1 to J9, which stand for those days of June 2090.
+fn dated(text: Str) -> Text {
+  var written: Text = text
+  for n in 1..=9 { written = written.replace("J{n}", "2090-06-0{n}T00:00:00Z") }
+
+  written
+}
+
+// Checks staff's reply to a command, where either may have those short dates.
+fn check(command: Str, reply: Str) { expect staff(dated(command)) == dated(reply) }
+
+fn stock_pantry() {
+  for (product, amount, label) in [
+    ("tea", "3.00", "t1"),
+    ("jam", "2.00", "j1"),
+    ("ham", "5.00", "h1"),
+  ] {
+    check("SET {product} {amount} {always}", "OK")
+    check("ASSIGN {label} {product}", "OK")
+  }
+}
+
+const load_week = "PROMOTE week J2 J9 2\ntea 2.50\nham 4.00"
+
+fn check_week_is_unchanged() {
+  check("PROMOTIONS", "OK 1\nweek J2 J9 2")
+  check("SCHEDULE tea", "OK 2\n3.00 {always}\n2.50 J2 J9 week")
+  check("SCHEDULE ham", "OK 2\n5.00 {always}\n4.00 J2 J9 week")
+}
+
+test "a promotion is loaded with one reply, and loading it again replaces it whole" {
+  with_server(() => {
+    stock_pantry()
+    check("PROMOTIONS", "OK 0")
+    check("PROMOTE week J2 J9 3\ntea 2.50\njam 2.00\nhma 4.00", "OK")
+    check("PROMOTIONS", "OK 1\nweek J2 J9 3")
+    check("PRICE tea now", "OK 3.00 J2")
+    check("PRICE tea J2", "OK 2.50 J9")
+
+    check(load_week, "OK")
+    check("SCHEDULE hma", "OK 0")
+    check("PRICE jam J2", "OK 2.00 never")
+    check_week_is_unchanged()
+  })
+}
+
+test "a refused load gets its first reason after its last line, and changes nothing" {
+  with_server(() => {
+    stock_pantry()
+    check(load_week, "OK")
+    expect send("ann", "AUTH {staff_token}") == "OK"
+    for (load, reason) in [
+      ("week J2 J9 3\ntea 1.00\nham 4\ntea 1.10", "bad_amount 2"),
+      ("week J2 J9 3\ntea 1.00\nham 4.00\ntea 1.10", "duplicate 3"),
+      ("week J2 never 1\ntea 1.00", "bad_time"),
+      ("week J9 J2 1\ntea 1", "empty_window"),
+      ("week 2027-02-01T00:00:00Z 2027-03-01T09:00:00Z 1\ntea 1", "already_ended"),
+      ("week J2 now 1\ntea 1.00", "bad_time"),
+      ("w/k J9 J2 1\ntea 1", "bad_name"),
+      ("w/k soon J2 1\ntea 1", "bad_time"),
+      ("week J2 J9 2\ntea 1.00\nthé 1", "bad_name 2"),
+      ("week J2 J9 2\ntea 1.00\ntea 1", "bad_amount 2"),
+      ("week J2 J9 3\ntea 1.00\ntea 1.00\nFORGET t1", "duplicate 2"),
+    ] {
+      (first_lines, last_line) = load.cut_last('\n')
+      tell("ann", dated("PROMOTE {first_lines}"))
+      expect send("ann", last_line else "") == "ERR {reason}"
+    }
+
+    reply = write_bytes("ann", concat([dated("PROMOTE week J2 J9 1\nt"), [0xff], " 1.00\n"]), 1s)
+    expect reply.bytes() == "ERR bad_name 1\n" and not reply.is_closed()
+    check_week_is_unchanged()
+  })
+}
+
+test "a bad count, or a line without two words, closes the connection at once" {
+  with_server(() => {
+    stock_pantry()
+    check(load_week, "OK")
+    for load in [
+      "week J2 J9 0",
+      "week J2 J9 10001",
+      "week J2 J9 -1",
+      "week J2 J9 99999999999999999999",
+      "w/k J2 never two",
+      "week J2 J9",
+      "week J2 J9 3\ntea 1.00\nham",
+      "week J2 J9 3\ntea 1.00\n",
+      "week J2 never 3\ntea 1\nham 4.00 each",
+    ] {
+      expect send("ann", "AUTH {staff_token}") == "OK"
+      reply = write_bytes("ann", dated("PROMOTE {load}\n"), 1s)
+      expect reply.bytes() == "ERR bad_command\n" and reply.is_closed()
+      close("ann")
+    }
+
+    check_week_is_unchanged()
+  })
+}
+
+test "a load that's cut off changes nothing, even partway through its last line" {
+  with_server(() => {
+    stock_pantry()
+    check(load_week, "OK")
+    expect send("ann", "AUTH {staff_token}") == "OK"
+    sent = dated("PROMOTE week J2 J9 3\ntea 1.00\nham 1.00\n{each("", "jam 1.00")}")
+    expect write_bytes("ann", sent, 1s).bytes() == ""
+    check_week_is_unchanged()
+    if each(true, false) {
+      close("ann")
+    } else {
+      send_sigterm()
+      start([])
+    }
+
+    check_week_is_unchanged()
+  })
+}
+
+test "a load may take minutes to arrive, and its window is judged once it has" {
+  with_server(() => {
+    expect send("ann", "AUTH {staff_token}") == "OK"
+    has_time = each(true, false)
+    until = if has_time { "2027-03-01T09:03:00Z" } else { "2027-03-01T09:02:00Z" }
+    tell("ann", "PROMOTE slow now {until} 4")
+    for product in ["tea", "jam", "ham"] {
+      wait(45s)
+      tell("ann", "{product} 1.00")
+    }
+
+    expect send("ann", "rye 1.00") == if has_time { "OK" } else { "ERR already_ended" }
+    check("PROMOTIONS", if has_time { "OK 1\nslow 2027-03-01T09:00:00Z {until} 4" } else { "OK 0" })
+  })
+}
+
 // ## The whole server against a model
 
 type Product = milk | eggs

@@ -7,8 +7,10 @@ import server/config
 import server/listener
 import server/state_machine
 import ./backlog { Owed }
+import ./flyer { BadLine }
+import ./promotion { Promotion }
 import ./roll_call { RollCall }
-import ./schedule { Price, Window }
+import ./schedule { EditError, Price, Window }
 import ./shop { Command, Engine, Finding, LabelRow, PromotionRow, Query, Refusal, Unsaved }
 import ./words { BadWord }
 
@@ -25,8 +27,10 @@ pub const options: listener.Options = listener.Options {
 
 type Request = change(Command) | ask(Query)
 
-// Returns none if the line isn't a command.
-fn parse(line: [u8], now: Moment) -> Request? fails BadWord {
+// Returns none if what's read isn't a command.
+fn read_request(edit connection: listener.Connection) -> Request? {
+  line = connection.read_line(max_line_size)
+  now = Clock.now()
   match (try line.utf8()).words().list() {
     ["SET", product, amount, from, until] => {
       price = Price { amount: words.read_amount(amount), window: read_window(from, until, now) }
@@ -37,6 +41,11 @@ fn parse(line: [u8], now: Moment) -> Request? fails BadWord {
     }
     ["PRICE", product, at] => :ask(:price(words.read_name(product), read_start(at, now)))
     ["SCHEDULE", product] => :ask(:schedule(words.read_name(product), now))
+    ["PROMOTE", name, from, until, count] => {
+      lines = try flyer.read(edit connection, count, max_line_size)
+      window = Window { from: read_start(from, now), until: words.read_time(until) }
+      :change(load_command(words.read_name(name), window, lines, Clock.now()))
+    }
     ["PROMOTIONS"] => :ask(:promotions(now))
     ["ASSIGN", label, product] => :change(:assign(words.read_name(label), words.read_name(product)))
     ["REMOVE", label] => :change(:mark_removed(words.read_name(label)))
@@ -45,6 +54,13 @@ fn parse(line: [u8], now: Moment) -> Request? fails BadWord {
     ["BEHIND"] => :ask(:labels_behind(unsaved(), now))
     else => none
   }
+}
+
+// A bad window is reported ahead of a bad line, which the shop never sees.
+fn load_command(name: Str, window: Window, take lines: flyer.Flyer, now: Moment) -> Command {
+  window.check(now)
+  if lines.first_bad is some(bad) { fail bad }
+  :promote(name, Promotion { window, amounts: lines.amounts }, now)
 }
 
 fn unsaved() -> Unsaved { Unsaved { owed: Owed.labels(), heard: RollCall.heard() } }
@@ -79,9 +95,14 @@ pub fn handle_connection(edit connection: listener.Connection, tokens: config.To
 
   loop {
     connection.mark_idle()
-    line = connection.read_line(max_line_size)
-    parsed = parse(line, Clock.now()) catch e {
-      connection.send("ERR {e.name}\n")
+    parsed = read_request(edit connection) catch e {
+      match e {
+        BadWord(reason) => connection.send("ERR {reason.name}\n")
+        EditError(reason) => connection.send("ERR {reason.name}\n")
+        BadLine(bad) => connection.send("ERR {bad.fault.name} {bad.number}\n")
+        listener.EndReason(reason) => fail reason
+      }
+
       continue
     }
 
