@@ -4,7 +4,7 @@ import tasks
 import time
 import server/scenarios {
   checkpoint, close, connect_to, day, kill, move_clock, power_loss, send_sigterm, set_disk_fault,
-  start, wait, write_bytes,
+  start, wait, write_bytes, write_bytes_until,
 }
 
 with scenarios
@@ -1037,6 +1037,81 @@ test "a load may take minutes to arrive, and its window is judged once it has" {
 
     expect send("ann", "rye 1.00") == if has_time { "OK" } else { "ERR already_ended" }
     check("PROMOTIONS", if has_time { "OK 1\nslow 2027-03-01T09:00:00Z {until} 4" } else { "OK 0" })
+  })
+}
+
+test "prices with one window stand side by side, and taking one away brings back the next" {
+  with_server(() => {
+    stock_pantry()
+    check(load_week, "OK")
+    check("PROMOTE brew J2 J9 1\ntea 2.25", "OK")
+    check("PRICE tea J2", "OK 2.25 J9")
+    check("SET tea 2.75 J2 J9", "OK")
+    check("PRICE tea J2", "OK 2.75 J9")
+    check("SCHEDULE tea", "OK 4\n3.00 {always}\n2.50 J2 J9 week\n2.25 J2 J9 brew\n2.75 J2 J9")
+    check("CANCEL tea J2 J9", "OK")
+    check("PRICE tea J2", "OK 2.25 J9")
+    check("CANCEL tea J2 J9", "ERR no_such_price")
+    check("WITHDRAW brew", "OK")
+    check("PRICE tea J2", "OK 2.50 J9")
+    check("WITHDRAW brew", "ERR no_such_promotion")
+    check("WITHDRAW w/k", "ERR bad_name")
+    check_week_is_unchanged()
+  })
+}
+
+test "loading, replacing and withdrawing reach labels like any edit, and survive a restart" {
+  with_server(() => {
+    stock_pantry()
+    check(load_week, "OK")
+    expect hello("t1", "t1", "blank") == dated("SHOW 1 3.00 J2")
+    tell("t1", "ACK 1")
+    expect hello("j1", "j1", "blank") == "SHOW 2 2.00 never"
+    tell("j1", "ACK 2")
+
+    check("PROMOTE flash now J1 2\ntea 1.00\njam 1.50", "OK")
+    expect receive("t1") == dated("SHOW 3 1.00 J1") and receive("j1") == dated("SHOW 4 1.50 J1")
+    tell("t1", "ACK 3")
+    tell("j1", "ACK 4")
+    close("j1")
+
+    check("PROMOTE flash now J1 1\ntea 1.25", "OK")
+    expect receive("t1") == dated("SHOW 5 1.25 J1")
+    expect staff("BEHIND").contains(dated("\nj1 jam out_of_date 1.50 J1\n"))
+
+    stop(each(Stop.all))
+    start([])
+    ["OK 2", flash, week] = staff("PROMOTIONS").lines() else panic("there should be two")
+    expect flash.starts_with("flash 2027-03-01T09:00:0") and flash.ends_with(dated(" J1 1"))
+    expect week == dated("week J2 J9 2")
+    check("WITHDRAW flash", "OK")
+    expect hello("back", "t1", dated("1.25 J1")) == dated("SHOW 6 3.00 J2")
+  })
+}
+
+test "a promotion needs room on every product, and takes it until it ends" {
+  with_server(() => {
+    stock_pantry()
+    check(load_week, "OK")
+    lines = List.filled_by(1000, index => "SET rye 2.00 {hour_text(index + 1)} never\n")
+    replies = "OK\n".repeat(1001)
+    sent = "AUTH {staff_token}\n{lines.join("")}"
+    reply = write_bytes_until("ann", sent, 1m, so_far => so_far.bytes().size >= replies.size)
+    expect reply.bytes() == replies
+
+    load = "PROMOTE short now 2027-03-01T09:02:00Z 2\njam 1.00\nrye 1.00"
+    check(load, "ERR schedule_full 2")
+    check("PRICE jam now", "OK 2.00 never")
+    check("CANCEL rye {hour_text(1)} never", "OK")
+    check(load, "OK")
+    check(load, "OK")
+    check(lines[0].trim_end(), "ERR schedule_full")
+
+    move_clock(2m)
+    check("PROMOTIONS", "OK 1\nweek J2 J9 2")
+    check("SCHEDULE jam", "OK 1\n2.00 {always}")
+    check("WITHDRAW short", "ERR no_such_promotion")
+    check(lines[0].trim_end(), "OK")
   })
 }
 

@@ -75,7 +75,7 @@ spec fn Shop.is_true_row(self, row: LabelRow, unsaved: Unsaved, now: Moment) -> 
 spec fn Command.is_about(self, label: Str) -> Bool {
   match self {
     :add_price(_, _, _) | :add_price_v1(_, _, _) | :cancel_price(_, _) => false
-    :promote(_, _, _) => false
+    :promote(_, _, _) | :withdraw(_, _) => false
     :assign(name, _) | :mark_removed(name) | :forget(name) => name == label
     :reconnect(name, _, _) | :push(name, _) | :acknowledge(name, _) => name == label
   }
@@ -117,6 +117,7 @@ pub type Command =
   | add_price(product: Text, price: PriceFromSet, now: Moment)
   | cancel_price(product: Text, window: Window)
   | promote(name: Text, promotion: Promotion, now: Moment)
+  | withdraw(name: Text, now: Moment)
   | assign(label: Text, product: Text)
   | mark_removed(label: Text)
   | forget(label: Text)
@@ -138,6 +139,7 @@ pub type Refusal =
   | bad_edit(schedule.EditError)
   | no_room(line: Int)  // A promotion's lines count from 1.
   | no_such_price
+  | no_such_promotion
   | no_such_label
 
 // When memory is short only these are refused, so the labels are still kept up to date.
@@ -275,6 +277,10 @@ pub fn Shop.execute(edit self, command: Command) -> Answer fails Refusal {
     :add_price_v1(product, price, now) => @add_price(product, price, now, keeps_superseded: true)
     :cancel_price(product, window) => @cancel_price(product, window)
     :promote(name, promotion, now) => @promote(name, promotion, now)
+    :withdraw(name, now) => {
+      if @find_promotion(name, now) is none { fail Refusal.no_such_promotion }
+      @drop_promotion(name, now)
+    }
     :assign(name, product) => @labels.get_or_insert(name, Label.new(product)).assign(product)
     :mark_removed(name) => {
       edit known = @labels.get(name) else fail Refusal.no_such_label
@@ -333,6 +339,12 @@ fn Shop.promote(edit self, name: Str, promotion: Promotion, now: Moment) fails R
 
 fn Shop.has_room(self, product: Str, promotion: Str, now: Moment) -> Bool {
   if @schedules.get(product) is some(prices) { prices.has_room_for(promotion, now) } else { true }
+}
+
+// One that has ended isn't found, though it's kept until the next load or withdrawal.
+fn Shop.find_promotion(self, name: Str, now: Moment) -> read Promotion? {
+  promotion = try @promotions.get(name)
+  if promotion.window.has_ended(now) { none } else { promotion }
 }
 
 // Takes away any promotion with this name. Those that have ended go too, so they can't pile up.

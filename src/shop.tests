@@ -274,8 +274,30 @@ test "an ended promotion isn't listed, and is still whole if the clock goes back
   expect shop.display_for("eggs", at(19)) == :price(2.00, at(20))
 }
 
-test "a load is refused when memory is short" {
+test "loading a promotion and withdrawing it leaves the shop as it was, old prices and all" {
+  var shop = shop_with_milk()
+  for from in 1..=4 { shop.set("milk", 9.99, from, none) }
+
+  _ = shop.execute(promote("other", 10, 20, [("milk", 1.30)]))
+  before = bytes.encode(shop)
+  _ = shop.execute(promote("week", 10, 20, [("milk", 1.20), ("egs", 2.00)], now: 9))
+  _ = shop.execute(:withdraw("week", at(each(9, 10, 19))))
+  expect bytes.encode(shop) == before
+}
+
+test "a withdrawal forgets the promotions that have ended, unless it's refused" {
+  var shop = Shop.new()
+  _ = shop.execute(promote("past", 0, 5, [("eggs", 1.00)]))
+  _ = shop.execute(promote("week", 0, 9, [("milk", 1.00)]))
+  expect shop.execute(:withdraw("past", at(5))) fails :no_such_promotion
+  expect shop.promotions.size == 2
+  _ = shop.execute(:withdraw("week", at(5)))
+  expect shop.promotions.is_empty() and shop.schedules.is_empty()
+}
+
+test "when memory is short, a promotion can be withdrawn but not loaded" {
   expect may_grow(promote("week", 10, 20, [("milk", 1.20)]))
+  expect not may_grow(:withdraw("week", at(0)))
 }
 
 // ## What the first layout in saved/ wrote

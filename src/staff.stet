@@ -46,6 +46,7 @@ fn read_request(edit connection: listener.Connection) -> Request? {
       window = Window { from: read_start(from, now), until: words.read_time(until) }
       :change(load_command(words.read_name(name), window, lines, Clock.now()))
     }
+    ["WITHDRAW", name] => :change(:withdraw(words.read_name(name), now))
     ["PROMOTIONS"] => :ask(:promotions(now))
     ["ASSIGN", label, product] => :change(:assign(words.read_name(label), words.read_name(product)))
     ["REMOVE", label] => :change(:mark_removed(words.read_name(label)))
@@ -118,6 +119,7 @@ fn reply_to(request: Request) -> Text {
       Refusal(:bad_edit(reason)) => "ERR {reason.name}\n"
       Refusal(:no_room(line)) => "ERR schedule_full {line}\n"
       Refusal(:no_such_price) => "ERR no_such_price\n"
+      Refusal(:no_such_promotion) => "ERR no_such_promotion\n"
       Refusal(:no_such_label) => "ERR no_such_label\n"
       error.Error(failure) => {
         if failure.had_no_effect() { "ERR unavailable\n" } else { "ERR outcome_unknown\n" }
