@@ -931,6 +931,7 @@ const load_week = "PROMOTE week J2 J9 2\ntea 2.50\nham 4.00"
 
 fn check_week_is_unchanged() {
   check("PROMOTIONS", "OK 1\nweek J2 J9 2")
+  check("PROMOTION week", "OK 2\nham 4.00 ok\ntea 2.50 ok")
   check("SCHEDULE tea", "OK 2\n3.00 {always}\n2.50 J2 J9 week")
   check("SCHEDULE ham", "OK 2\n5.00 {always}\n4.00 J2 J9 week")
 }
@@ -941,6 +942,7 @@ test "a promotion is loaded with one reply, and loading it again replaces it who
     check("PROMOTIONS", "OK 0")
     check("PROMOTE week J2 J9 3\ntea 2.50\njam 2.00\nhma 4.00", "OK")
     check("PROMOTIONS", "OK 1\nweek J2 J9 3")
+    check("PROMOTION week", "OK 3\nhma 4.00 no_label\njam 2.00 not_cheaper\ntea 2.50 ok")
     check("PRICE tea now", "OK 3.00 J2")
     check("PRICE tea J2", "OK 2.50 J9")
 
@@ -1046,6 +1048,7 @@ test "prices with one window stand side by side, and taking one away brings back
     check(load_week, "OK")
     check("PROMOTE brew J2 J9 1\ntea 2.25", "OK")
     check("PRICE tea J2", "OK 2.25 J9")
+    check("PROMOTION week", "OK 2\nham 4.00 ok\ntea 2.50 outranked")
     check("SET tea 2.75 J2 J9", "OK")
     check("PRICE tea J2", "OK 2.75 J9")
     check("SCHEDULE tea", "OK 4\n3.00 {always}\n2.50 J2 J9 week\n2.25 J2 J9 brew\n2.75 J2 J9")
@@ -1055,8 +1058,31 @@ test "prices with one window stand side by side, and taking one away brings back
     check("WITHDRAW brew", "OK")
     check("PRICE tea J2", "OK 2.50 J9")
     check("WITHDRAW brew", "ERR no_such_promotion")
+    check("PROMOTION brew", "ERR no_such_promotion")
     check("WITHDRAW w/k", "ERR bad_name")
+    check("PROMOTION w/k", "ERR bad_name")
     check_week_is_unchanged()
+  })
+}
+
+test "a promotion's notes follow later edits, and only cover what's left of its window" {
+  with_server(() => {
+    stock_pantry()
+    check(load_week, "OK")
+    check("SET ham 0.50 J1 J3", "OK")
+    check("PRICE ham J1", "OK 0.50 J2")
+    check("PROMOTION week", "OK 2\nham 4.00 not_cheaper\ntea 2.50 ok")
+    check("SET ham 3.00 J5 J6", "OK")
+    check("REMOVE h1", "OK")
+    check("PROMOTION week", "OK 2\nham 4.00 no_label,outranked,not_cheaper\ntea 2.50 ok")
+    check("PRICE ham J2", "OK 4.00 J5")
+
+    check("ASSIGN h2 ham", "OK")
+    later = time.parse(dated("J4")) else panic("that's a time")
+    move_clock(later - Moment.from_ms(checkpoint().at))
+    check("PROMOTION week", "OK 2\nham 4.00 outranked\ntea 2.50 ok")
+    move_clock(day * 2)
+    check("PROMOTION week", "OK 2\nham 4.00 ok\ntea 2.50 ok")
   })
 }
 
@@ -1110,6 +1136,7 @@ test "a promotion needs room on every product, and takes it until it ends" {
     move_clock(2m)
     check("PROMOTIONS", "OK 1\nweek J2 J9 2")
     check("SCHEDULE jam", "OK 1\n2.00 {always}")
+    check("PROMOTION short", "ERR no_such_promotion")
     check("WITHDRAW short", "ERR no_such_promotion")
     check(lines[0].trim_end(), "OK")
   })

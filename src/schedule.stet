@@ -292,3 +292,41 @@ pub fn Schedule.display_at(self, now: Moment) -> Display {
 fn is_before(moment: Moment, until: Moment?) -> Bool {
   if until is some(end) { moment < end } else { true }
 }
+
+// How a promotion's price fares in what's left of its window. Both can be true, at different times.
+pub data Standing { is_outranked: Bool = false, is_not_cheaper: Bool = false }
+
+// This steps through the moments when the best of the other prices may change. Calling `price_at`
+// at each would hold up the labels for a minute, for a long flyer whose schedules are full.
+pub fn Schedule.standing_of(self, own: Price, now: Moment) -> Standing {
+  var to_come = List.filled_by(@prices.size, index => index).filter(index => @prices[index] != own)
+  to_come.sort_with((a, b) => @prices[a].window.from > @prices[b].window.from)
+
+  var standing = Standing {}, started = Heap<Int>(), at = max(own.window.from, now)
+  while not own.window.has_ended(at) {
+    while to_come.last() is some(index) and @prices[index].window.from <= at {
+      started.push(index, (a, b) => @prices[a].outranks(@prices[b]))
+      to_come.pop()
+    }
+
+    while started.peek() is some(index) and @prices[index].window.has_ended(at) {
+      started.pop((a, b) => @prices[a].outranks(@prices[b]))
+    }
+
+    var next_change = to_come.last().map(index => @prices[index].window.from)
+    if started.peek() is some(index) {
+      rival = @prices[index]
+      if rival.outranks(own) {
+        standing.is_outranked = true
+      } else if rival.amount <= own.amount {
+        standing.is_not_cheaper = true
+      }
+
+      if rival.window.until is some(end) and is_before(end, next_change) { next_change = end }
+    }
+
+    at = next_change else break
+  }
+
+  standing
+}

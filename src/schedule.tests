@@ -143,3 +143,80 @@ test "what's displayed agrees with a model that tries each second" (entries: Lis
     expect schedule.display_at(at(second)) == expected
   }
 }
+
+// ## How a promotion's price fares
+
+type Source = set | a | b | c
+type Cents = Int where 0 <= it <= 2
+type Offer { source: Source, cents: Cents, from: Second, until: Second? }
+
+// Like a shop, this keeps one price for each promotion, and one from SET for each window.
+fn prices_from(offers: [Offer]) -> List<Price> {
+  amounts: [Amount; 3] = [1.00, 1.01, 1.02]
+  var prices = List<Price>()
+  for offer in offers {
+    amount = amounts[offer.cents]
+    added = if offer.source is :set {
+      price(amount, offer.from, offer.until)
+    } else {
+      promoted(offer.source.name, amount, offer.from, offer.until else 7)
+    }
+
+    if added.window.has_ended(added.window.from) { continue }
+    prices.retain(other => {
+      other.promotion != added.promotion or (offer.source is :set and other.window != added.window)
+    })
+
+    prices.push(added)
+  }
+
+  prices
+}
+
+// A slow model, which sorts the prices that are effective so that the winner comes first.
+fn model_winner(prices: [Price], second: Int) -> Price? {
+  prices
+    .filter(each => each.window.from <= at(second) < (each.window.until else at(99)))
+    .sorted_by(each => {
+      rank = (each.window.until is none, -each.window.from.seconds(), each.window.until else at(99))
+      (rank, each.promotion is not none, each.amount, Text(each.promotion else ""))
+    })
+    .first()
+}
+
+test "the winner and each promotion's standing agree with a model that tries each second" (
+  offers: List<Offer>,
+  now: Second,
+  is_late_in_second: Bool,
+) {
+  prices = prices_from(offers)
+  schedule = schedule_of(prices)
+  for second in 0..8 {
+    expect schedule.price_at(at(second)) == model_winner(prices, second)
+  }
+
+  for own in prices.filter(each => each.promotion is not none) {
+    var expected = Standing {}
+    for second in now..8 {
+      if not (own.window.from <= at(second) < (own.window.until else at(99))) { continue }
+      if model_winner(prices, second) != own {
+        expected.is_outranked = true
+      } else if model_winner(prices.filter(each => each != own), second) is some(without) {
+        if without.amount <= own.amount { expected.is_not_cheaper = true }
+      }
+    }
+
+    moment = at(now) + if is_late_in_second { 999ms } else { 0s }
+    expect schedule.standing_of(own, moment) == expected
+  }
+}
+
+test "a cheaper price only counts while the promotion's wins, and it would be the next best" {
+  own = promoted("week", 2.00, 10, 20)
+  cheaper = price(1.00, 0, 15)
+  expect schedule_of([own, cheaper]).standing_of(own, at(14)) == Standing { is_not_cheaper: true }
+  expect schedule_of([own, cheaper]).standing_of(own, at(15)) == Standing {}
+  expect schedule_of([own, cheaper, price(3.00, 5, 15)]).standing_of(own, at(0)) == Standing {}
+  expect schedule_of([own, cheaper, price(3.00, 10, 15)]).standing_of(own, at(0))
+    == Standing { is_outranked: true }
+}

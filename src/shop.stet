@@ -4,7 +4,7 @@ import bytes { Bytes }
 import server/state_machine
 import ./label { Label, Push, Service, Status }
 import ./promotion { Promotion }
-import ./schedule { Display, Price, PriceFromSet, Schedule, Window }
+import ./schedule { Amount, Display, Price, PriceFromSet, Schedule, Standing, Window }
 
 pub shared port Engine = state_machine.Machine<Shop, Command, Query, Answer, Refusal, Finding>
 
@@ -393,6 +393,7 @@ pub type Query =
   | schedule(product: Text, now: Moment)
   | price(product: Text, at: Moment)
   | promotions(now: Moment)
+  | promotion(name: Text, now: Moment)
   | all_labels(unsaved: Unsaved, now: Moment)
   | labels_behind(unsaved: Unsaved, now: Moment)
   | due(labels: List<Text>, now: Moment)
@@ -400,11 +401,14 @@ pub type Query =
 
 pub data LabelRow { name: Text, product: Text, status: Status, shown: Display? }
 pub data PromotionRow { name: Text, window: Window, count: Int }
+pub data ProductRow { product: Text, amount: Amount, has_label: Bool, standing: Standing }
 
 pub type Finding =
   | prices(List<Price>)
   | display(Display)
   | promotions(List<PromotionRow>)
+  | products(List<ProductRow>)
+  | no_such_promotion
   | rows(List<LabelRow>)
   | names(List<Text>)
   | displays(List<Display>)
@@ -456,6 +460,7 @@ pub fn Shop.look_up(self, query: Query) -> Finding {
     :schedule(product, now) => :prices(@listed_prices(product, now))
     :price(product, at) => :display(@display_for(product, at))
     :promotions(now) => :promotions(@promotion_rows(now))
+    :promotion(name, now) => @look_over(name, now)
     :all_labels(unsaved, now) => :rows(@rows(unsaved, now))
     :labels_behind(unsaved, now) =>
       :rows(@rows(unsaved, now).filter(row => row.status is not :current))
@@ -477,6 +482,20 @@ fn Shop.promotion_rows(self, now: Moment) -> List<PromotionRow> {
       count: promotion.amounts.size,
     })
     .filter(row => not row.window.has_ended(now))
+}
+
+fn Shop.look_over(self, name: Str, now: Moment) -> Finding {
+  promotion = @find_promotion(name, now) else return :no_such_promotion
+  var labeled = Set<Text>()
+  for _, known in @labels {
+    if not known.is_removed() { labeled.add(known.product) }
+  }
+
+  :products(promotion.amounts.map((product, amount) => {
+    prices = @schedules.get(product) else panic("a promotion's products have its prices")
+    standing = prices.standing_of(promotion.price(name, amount), now)
+    ProductRow { product, amount, has_label: labeled.has(product), standing }
+  }))
 }
 
 fn Shop.display_for(self, product: Str, now: Moment) -> Display {

@@ -11,7 +11,9 @@ import ./flyer { BadLine }
 import ./promotion { Promotion }
 import ./roll_call { RollCall }
 import ./schedule { EditError, Price, Window }
-import ./shop { Command, Engine, Finding, LabelRow, PromotionRow, Query, Refusal, Unsaved }
+import ./shop {
+  Command, Engine, Finding, LabelRow, ProductRow, PromotionRow, Query, Refusal, Unsaved,
+}
 import ./words { BadWord }
 
 const max_line_size = 1024
@@ -48,6 +50,7 @@ fn read_request(edit connection: listener.Connection) -> Request? {
     }
     ["WITHDRAW", name] => :change(:withdraw(words.read_name(name), now))
     ["PROMOTIONS"] => :ask(:promotions(now))
+    ["PROMOTION", name] => :ask(:promotion(words.read_name(name), now))
     ["ASSIGN", label, product] => :change(:assign(words.read_name(label), words.read_name(product)))
     ["REMOVE", label] => :change(:mark_removed(words.read_name(label)))
     ["FORGET", label] => :change(:forget(words.read_name(label)))
@@ -143,6 +146,8 @@ fn finding_text(finding: Finding) -> Text {
     :prices(prices) => listing(prices.sorted_by(price => price.window.from).map(price_text))
     :display(display) => "OK {words.display_text(display)}\n"
     :promotions(rows) => listing(rows.sorted_by(row => row.name[..]).map(promotion_text))
+    :products(rows) => listing(rows.sorted_by(row => row.product[..]).map(product_text))
+    :no_such_promotion => "ERR no_such_promotion\n"
     :rows(rows) => listing(rows.sorted_by(row => row.name[..]).map(row_text))
     :names(_) | :displays(_) => panic("only the hub makes those queries")
   }
@@ -154,6 +159,15 @@ fn price_text(price: Price) -> Text {
 }
 
 fn promotion_text(row: PromotionRow) -> Text { "{row.name} {window_text(row.window)} {row.count}" }
+
+fn product_text(row: ProductRow) -> Text {
+  var notes = List<Str>()
+  if not row.has_label { notes.push("no_label") }
+  if row.standing.is_outranked { notes.push("outranked") }
+  if row.standing.is_not_cheaper { notes.push("not_cheaper") }
+  if notes.is_empty() { notes.push("ok") }
+  "{row.product} {row.amount} {notes.join(",")}"
+}
 
 fn window_text(window: Window) -> Text {
   "{words.time_text(window.from)} {words.end_text(window.until)}"
