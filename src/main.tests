@@ -1142,6 +1142,76 @@ test "a promotion needs room on every product, and takes it until it ends" {
   })
 }
 
+// All that the listings say about promotions. They're asked for together, on one connection.
+fn promotion_listings() -> Text {
+  staff("PROMOTIONS\nSCHEDULE tea\nSCHEDULE ham\nSCHEDULE jam")
+}
+
+const no_week: Text = "OK 0\nOK 0\nOK 0\nOK 0"
+const first_week: Text = "OK 1\nweek J2 J9 2\nOK 1\n2.50 J2 J9 week\nOK 1\n4.00 J2 J9 week\nOK 0"
+const second_week: Text = "OK 1\nweek J3 J8 2\nOK 1\n1.00 J3 J8 week\nOK 0\nOK 1\n1.50 J3 J8 week"
+const replace_week = "PROMOTE week J3 J8 2\ntea 1.00\njam 1.50"
+
+test "whatever fails, a promotion is loaded, replaced or withdrawn whole, and OK means it's kept" {
+  with_server(() => {
+    (command, before, after) = each(
+      (load_week, no_week, first_week),
+      (replace_week, first_week, second_week),
+      ("WITHDRAW week", first_week, no_week),
+    )
+    if before == first_week { check(load_week, "OK") }
+    reply = simulate(() => staff(dated(command)))
+    power_loss()
+    start([])
+    listings = promotion_listings()
+    match reply {
+      "OK" => expect listings == dated(after)
+      "ERR unavailable" => expect listings == dated(before)
+      "ERR outcome_unknown" | "" => expect listings == dated(before) or listings == dated(after)
+      else => panic("unexpected reply")
+    }
+  })
+}
+
+test "a failing disk is answered as it is for SET, and a full one leaves the promotion as it was" {
+  with_server(() => {
+    check(load_week, "OK")
+    command = each(replace_week, "WITHDRAW week", "SET tea 1.00 J2 J9")
+    if each(true, false) {
+      set_disk_fault(:error)
+      return check(command, "ERR outcome_unknown")
+    }
+
+    set_disk_fault(:full)
+    check(command, "ERR unavailable")
+    expect promotion_listings() == dated(first_week)
+    set_disk_fault(:ok)
+    wait(1m)
+    expect promotion_listings() == dated(first_week)
+
+    // After a full disk, the engine tries the disk before it takes another command.
+    set_disk_fault(:error)
+    check(command, "ERR unavailable")
+  })
+}
+
+test "of loads and a withdrawal at the same time, one wins whole, and no listing sees a mix" {
+  with_server(() => {
+    commands = [load_week, replace_week, "WITHDRAW week", "PROMOTION week"]
+    check("PROMOTE week J1 J2 1\nham 0.50", "OK")
+    for index in 0..4 { expect send("clerk-{index}", "AUTH {staff_token}") == "OK" }
+
+    replies = simulate(only: [], () => {
+      tasks.map_index(4, index => send("clerk-{index}", dated(commands[index])))
+    })
+
+    expect replies[..3] == ["OK", "OK", "OK"]
+    expect replies[3] is "ERR no_such_promotion" | "OK 1\nham 0.50 no_label"
+      | "OK 2\nham 4.00 no_label\ntea 2.50 no_label" | "OK 2\njam 1.50 no_label\ntea 1.00 no_label"
+    expect [no_week, first_week, second_week].map(dated).has(promotion_listings())
+  })
+}
+
 // ## The whole server against a model
 
 type Product = milk | eggs
