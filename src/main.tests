@@ -1216,11 +1216,14 @@ test "of loads and a withdrawal at the same time, one wins whole, and no listing
 
 type Product = milk | eggs
 type Shelf = a1 | a2
+type Flyer = week | flash
 type Few = Int where 0 <= it <= 2
 
 type Edit =
   | set(product: Product, cents: u8, starts_in: Few, extra_hours: Few?)
   | cancel(which: u8)
+  | promote(Flyer, first: Product, is_for_both: Bool, cents: Few, starts_in: Few, extra_hours: Few)
+  | withdraw(Flyer)
   | assign(Shelf, Product)
   | remove(Shelf)
   | forget(Shelf)
@@ -1243,7 +1246,7 @@ type Action =
 type Actions = List<Action> where it.size <= 16
 
 // Times are in hours from the scene's start.
-data ModelPrice { product: Product, amount: Text, from: Int, until: Int? }
+data ModelPrice { product: Product, amount: Text, from: Int, until: Int?, flyer: Text? = none }
 
 type ModelLabel {
   product: Product? = :milk,  // This is none if it isn't on record.
@@ -1273,8 +1276,11 @@ fn ModelPrice.window(self) -> Text { "{hour_text(@from)} {hour_text(@until)}" }
 fn Model.price_at(self, product: Product, hour: Int) -> ModelPrice? {
   @prices
     .filter(price => price.product == product and price.from <= hour < (price.until else 99))
-    .sorted_by(price => (price.until is not none, price.from, -(price.until else 99)))
-    .last()
+    .sorted_by(price => {
+      rank = (price.until is none, -price.from, price.until else 99)
+      (rank, price.flyer is not none, price.amount, Text(price.flyer else ""))
+    })
+    .first()
 }
 
 fn Model.wanted(self, shelf: Shelf) -> Text {
@@ -1305,12 +1311,37 @@ fn Model.change(edit self, change: Edit) {
         .filter(other => other.product == product and other.until is none and other.from <= @hour)
         .sorted_by(other => other.from)
       @prices.retain(other => not started.has(other) or started.last_items(2).has(other))
-      @prices.retain(other => other.product != product or other.window() != price.window())
+      @prices.retain(other => {
+        other.product != product or other.window() != price.window() or other.flyer is not none
+      })
+
       @prices.push(price)
     }
     :cancel(which) => if not @prices.is_empty() {
-      price = @prices.remove(which % @prices.size)
-      expect staff("CANCEL {price.product.name} {price.window()}") == "OK"
+      price = @prices[which % @prices.size]
+      found = @prices.find_where(other => {
+        other.product == price.product and other.window() == price.window() and other.flyer is none
+      })
+
+      reply = staff("CANCEL {price.product.name} {price.window()}")
+      expect reply == if found is none { "ERR no_such_price" } else { "OK" }
+      if found is some(index) { _ = @prices.remove(index) }
+    }
+    :promote(flyer, first, is_for_both, cents, starts_in, extra_hours) => {
+      from = @hour + starts_in
+      prices = Product.all.filter(product => is_for_both or product == first).map(product => {
+        amount = "1.0{if product == first { cents } else { 1 }}"
+        ModelPrice { product, amount, from, until: from + 1 + extra_hours, flyer: flyer.name }
+      })
+
+      lines = prices.map(price => "{price.product.name} {price.amount}").join("\n")
+      expect staff("PROMOTE {flyer.name} {prices[0].window()} {prices.size}\n{lines}") == "OK"
+      @prices = @prices.filter(other => other.flyer != flyer.name) + prices
+    }
+    :withdraw(flyer) => {
+      is_known = @prices.any(price => price.flyer == flyer.name)
+      expect staff("WITHDRAW {flyer.name}") == if is_known { "OK" } else { "ERR no_such_promotion" }
+      @prices.retain(price => price.flyer != flyer.name)
     }
     :assign(shelf, product) => {
       expect staff("ASSIGN {shelf.name} {product.name}") == "OK"
@@ -1464,10 +1495,20 @@ fn play(actions: [Action]) {
 
   for product in Product.all {
     listing = staff("SCHEDULE {product.name}").lines().map(line => Text(line))
-    expect model.prices.all(price => {
-      price.product != product or listing.has("{price.amount} {price.window()}")
-    })
+    prices = model.prices.filter(price => price.product == product)
+    expect prices.all(
+      price => price.flyer is not none or listing.has("{price.amount} {price.window()}")
+    )
+    expect listing.filter(line => line.words().count() == 4).sorted()
+      == prices.filter_map(price => "{price.amount} {price.window()} {try price.flyer}").sorted()
   }
+
+  rows = ["flash", "week"].filter_map(name => {
+    prices = model.prices.filter(price => price.flyer == name)
+    "{name} {(try prices.first()).window()} {prices.size}"
+  })
+
+  expect staff("PROMOTIONS") == (["OK {rows.size}"] + rows).join("\n")
 }
 
 test "every push and every BEHIND agrees with a model of the store" (actions: Actions) {
