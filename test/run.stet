@@ -9,6 +9,9 @@ import server/listener
 
 const product_count = 20_000
 const connected_count = 500  // This fits in the smallest usual limit on open files.
+const flyer_size = 10_000
+const flyer_start = "2090-06-02T00:00:00Z"
+const flyer_end = "2090-06-09T00:00:00Z"
 const staff_token = "staff-token-for-tests"
 const label_token = "label-token-for-tests"
 
@@ -84,6 +87,63 @@ fn play_label(port: net.Port, name: Str, last: Str) {
   check(next_line(edit label), "PONG")
 }
 
+fn long_name(index: Int) -> Text { index.zero_pad(64) }
+
+fn flyer_at(amount: Str) -> Text {
+  lines = List.filled_by(flyer_size, i => "{long_name(i)} {amount}\n")
+  "PROMOTE big {flyer_start} {flyer_end} {flyer_size}\n{lines.join("")}"
+}
+
+fn check_time(what: Str, began: MonotonicTime) {
+  taken = Clock.monotonic() - began
+  if taken >= 2s { panic("{what} took {taken}") }
+}
+
+// Loads the longest flyer that there can be, at 1.00, and looks it over.
+fn load_flyer(port: net.Port) {
+  as_staff(port, staff => {
+    var began = Clock.monotonic()
+    staff.send(flyer_at("1.00"))
+    check(next_line(edit staff), "OK")
+    check_time("the load", began)
+
+    began = Clock.monotonic()
+    staff.send("PROMOTION big\n")
+    check(next_line(edit staff), "OK {flyer_size}")
+    for i in 0..flyer_size { check(next_line(edit staff), "{long_name(i)} 1.00 ok") }
+
+    check_time("the listing", began)
+  })
+}
+
+// Kills the server this long after sending it the flyer at 2.00. Returns whether that got OK.
+fn kill_while_replacing(take server: exec.Child, port: net.Port, delay: Duration) -> Bool {
+  var reply: Text = ""
+  as_staff(port, staff => {
+    staff.send(flyer_at("2.00"))
+    staff.flush()
+    _ = tasks.sleep(delay)
+    _ = exec.stop(server, :kill, 10s)
+    reply = next_line(edit staff) catch _ { "" }
+  })
+
+  if reply != "" { check(reply, "OK") }
+  reply == "OK"
+}
+
+fn check_flyer_is_whole(port: net.Port, was_replaced: Bool) {
+  var answers = Set<Text>()
+  as_staff(port, staff => {
+    for i in 0..flyer_size {
+      staff.send("PRICE {long_name(i)} {flyer_start}\n")
+      answers.add(next_line(edit staff))
+    }
+  })
+
+  is_new = was_replaced or answers.has("OK 2.00 {flyer_end}")
+  check(answers.keys().join(", "), "OK {if is_new { "2.00" } else { "1.00" }} {flyer_end}")
+}
+
 fn main() {
   staff_port = settings.port("PORT") else panic("PORT isn't set")
   label_port = net.Port.of(staff_port.number() + 1) else panic("PORT is too high")
@@ -107,10 +167,22 @@ fn main() {
   check_count(staff_port, "BEHIND", product_count - connected_count)
 
   _ = exec.stop(server, :kill, 10s)
-  restarted = start_server(staff_port.number())
+  var restarted = start_server(staff_port.number())
   check_count(staff_port, "SCHEDULE p0", 1000)
   check_count(staff_port, "LABELS", product_count, unheard: connected_count)
   check_count(staff_port, "BEHIND", product_count, unheard: connected_count)
+
+  // With these, the store has 30,000 labels.
+  make_edits(staff_port, List.filled_by(flyer_size, i => "ASSIGN f{i} {long_name(i)}"))
+  for delay in [0ms, 5ms, 15ms, 200ms] {
+    load_flyer(staff_port)
+    was_replaced = kill_while_replacing(restarted, staff_port, delay)
+    restarted = start_server(staff_port.number())
+    check_flyer_is_whole(staff_port, was_replaced)
+  }
+
+  make_edits(staff_port, ["WITHDRAW big"])
+  check_count(staff_port, "SCHEDULE {long_name(flyer_size - 1)}", 0)
 
   // On Windows, :term is a kill.
   stopped = exec.stop(restarted, :term, 10s)
