@@ -321,7 +321,8 @@ fn Hub.finish(edit self, round: Round) {
   // Each order is settled with its own reply.
   claim before Hub.settle(_, order, reply, as_of) {
     as_of == round.now
-      and last save(round.orders) returned replies
+      and last save(saved) returned replies
+      and identical(saved, round.orders)
       and any index in 0..replies.size {
         round.orders.get(index) == order and identical(replies[index], reply)
       }

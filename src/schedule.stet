@@ -81,6 +81,25 @@ pub spec fn can_add(prices: [Price], added: Price, now: Moment) -> Bool {
     and prices.count(price => outlasts(price, added, now)) < 1_000
 }
 
+// Whether a price outlasts a load or withdrawal of this promotion: it's from SET, or from another
+// promotion that hasn't ended.
+pub spec fn stays(price: Price, promotion: Str, now: Moment) -> Bool {
+  name = price.promotion else return true
+  name != promotion and if price.window.until is some(end) { now < end } else { true }
+}
+
+// Whether there's room for a promotion's price. Those that SET would forget don't count, nor does
+// the one that's being replaced.
+pub spec fn can_promote(prices: [Price], promotion: Str, now: Moment) -> Bool {
+  taken = prices.count(price => {
+    price.promotion != promotion
+      and not is_superseded(price, prices, now)
+      and if price.window.until is some(end) { now < end } else { true }
+  })
+
+  taken < 1_000
+}
+
 pub type Schedule { pub readonly prices: List<Price> = [] }
   claim every price in @prices { is_effective(price, price.window.from) }
 
@@ -143,12 +162,20 @@ pub fn Schedule.set(edit self, price: PriceFromSet, now: Moment) fails EditError
   })
 
   @prices.push(price)
+  prove every other: Price {
+    every later: Moment {
+      if now <= later and is_effective(other, later) and not is_effective(price, later) {
+        @prices.has(other) == (old @prices).has(other)
+      }
+    }
+  }
 }
 
 // Of the regular prices that have started, keeps the latest, and the one that canceling it would
 // bring back.
 pub fn Schedule.forget_superseded(edit self, now: Moment) {
   claim @prices == without_superseded(old @prices, now)
+  claim every price in old @prices { price.window.until is none or @prices.has(price) }
   claim every later: Moment {
     if now <= later { @price_at(later) == (old self).price_at(later) }
   }
@@ -183,6 +210,8 @@ fn Schedule.oldest_start_to_keep(self, now: Moment) -> Moment? {
 
 // Returns whether there's room for a promotion's price, in place of any that it has here already.
 pub fn Schedule.has_room_for(self, promotion: Str, now: Moment) -> Bool {
+  claim result == can_promote(@prices, promotion, now)
+
   if @prices.size < max_prices { return true }
 
   oldest = @oldest_start_to_keep(now)
@@ -197,12 +226,15 @@ pub fn Schedule.has_room_for(self, promotion: Str, now: Moment) -> Bool {
 // It's for the caller to see that there's room, since a promotion needs it for all of its products.
 pub fn Schedule.add_promoted(edit self, take price: Price) {
   proved require price.promotion is not none and is_effective(price, price.window.from)
+  claim @prices == old @prices + [price]
 
   @prices.push(price)
 }
 
 // Removes a promotion's price, and those of any promotions that have ended.
 pub fn Schedule.drop_promotion(edit self, promotion: Str, now: Moment) {
+  claim @prices == (old @prices).filter(price => stays(price, promotion, now))
+
   @prices.retain(price => price.promotion != promotion and not price.is_from_ended_promotion(now))
 }
 
@@ -223,6 +255,21 @@ pub fn Schedule.price_at(self, now: Moment) -> read Price? {
   claim (result is none) == every price in @prices { not is_effective(price, now) }
   claim if result is some(chosen) {
     every rival in @prices { not (is_effective(rival, now) and rival.outranks(chosen)) }
+  }
+
+  // There's never a tie, so the order in which prices were added doesn't matter.
+  claim if result is some(chosen) {
+    every rival in @prices {
+      not is_effective(rival, now) or rival == chosen or chosen.outranks(rival)
+    }
+  }
+
+  // In one window, a promotion's price never beats the one from SET, nor a cheaper promotion's.
+  claim if result is some(chosen) and chosen.promotion is not none {
+    every rival in @prices {
+      rival.window != chosen.window
+        or (rival.promotion is not none and chosen.amount <= rival.amount)
+    }
   }
 
   var best: read Price? = none

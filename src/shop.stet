@@ -24,7 +24,11 @@ pub type Shop {
 
 pub Shop is Bytes
 
-pub fn Shop.new() -> Shop { Shop {} }
+pub fn Shop.new() -> Shop {
+  claim result.has_whole_promotions()
+
+  Shop {}
+}
 
 // ## Terms for the claims
 
@@ -32,6 +36,49 @@ spec fn is_over(window: Window, now: Moment) -> Bool { window.until is some(end)
 
 spec fn Shop.prices_of(self, product: Str) -> [Price] {
   if @schedules.get(product) is some(found) { found.prices } else { [] }
+}
+
+// The one price that a promotion gives a product, if it has a line for it.
+spec fn offer(name: Str, promotion: Promotion, product: Str) -> [Price] {
+  amount = promotion.amounts.get(product) else return []
+  [Price { amount, window: promotion.window, promotion: name }]
+}
+
+// Whether the schedules have every price of every promotion, and none from any other. This isn't a
+// claim on Shop, since each start would then search a schedule for each of those prices.
+spec fn Shop.has_whole_promotions(self) -> Bool {
+  every product: Text {
+    every price: Price {
+      if price.promotion is some(name) {
+        @prices_of(product).has(price)
+          == (@promotions.get(name) is some(promotion)
+            and promotion.window == price.window
+            and promotion.amounts.get(product) == price.amount)
+      }
+    }
+  }
+}
+
+// Whether this has what's left of `before`'s promotions, apart from the one with this name.
+spec fn Shop.keeps_other_promotions(self, before: Shop, name: Str, now: Moment) -> Bool {
+  every other: Text {
+    other == name or identical(@promotions.get(other), before.running(other, now))
+  }
+}
+
+spec fn Shop.running(self, name: Str, now: Moment) -> Promotion? {
+  if @promotions.get(name) is some(found) and not is_over(found.window, now) { found } else { none }
+}
+
+spec fn Shop.can_load(self, name: Str, promotion: Promotion, now: Moment) -> Bool {
+  not is_over(promotion.window, max(promotion.window.from, now))
+    and every product, _ in promotion.amounts {
+      schedule.can_promote(@prices_of(product), name, now)
+    }
+}
+
+spec fn Shop.prices_without(self, name: Str, product: Str, now: Moment) -> [Price] {
+  @prices_of(product).filter(price => schedule.stays(price, name, now))
 }
 
 // What a product's labels should show. This is kept apart from `display_for`, which it checks.
@@ -150,9 +197,11 @@ pub fn may_grow(command: Command) -> Bool {
 pub fn Shop.execute(edit self, command: Command) -> Answer fails Refusal {
   claim if fails { identical(self, old self) }
 
-  // A schedule is only changed by an edit that names its product, and so never by a label.
+  // A schedule is only changed by a promotion or an edit that names its product, and so never by a
+  // label.
   claim every product: Text {
     @prices_of(product) == (old self).prices_of(product)
+      or command is :promote(_, _, _) | :withdraw(_, _)
       or (command is :add_price(named, _, _) | :add_price_v1(named, _, _) | :cancel_price(named, _)
         and named == product)
   }
@@ -188,6 +237,35 @@ pub fn Shop.execute(edit self, command: Command) -> Answer fails Refusal {
     succeeds == before.any(price => price.promotion is none and price.window == window)
       and @prices_of(product)
         == before.filter(price => price.promotion is not none or price.window != window)
+  }
+
+  // No command leaves a promotion partly there, and only two can change one at all.
+  claim if (old self).has_whole_promotions() { @has_whole_promotions() }
+  claim command is :promote(_, _, _) | :withdraw(_, _) or identical(@promotions, old @promotions)
+
+  // A load takes away just its name's earlier prices and ended promotions, and adds one price for
+  // each line.
+  claim if command is :promote(name, promotion, now) and (old self).has_whole_promotions() {
+    succeeds == (old self).can_load(name, promotion, now)
+      and if succeeds {
+        identical(@promotions.get(name), promotion)
+          and @keeps_other_promotions(old self, name, now)
+          and every product: Text {
+            @prices_of(product)
+              == (old self).prices_without(name, product, now) + offer(name, promotion, product)
+          }
+      }
+  }
+
+  claim if command is :withdraw(name, now) and (old self).has_whole_promotions() {
+    succeeds == ((old self).running(name, now) is not none)
+      and if succeeds {
+        not @promotions.has(name)
+          and @keeps_other_promotions(old self, name, now)
+          and every product: Text {
+            @prices_of(product) == (old self).prices_without(name, product, now)
+          }
+      }
   }
 
   // A label's record is only changed by a command that names it.
@@ -310,6 +388,8 @@ pub fn Shop.execute(edit self, command: Command) -> Answer fails Refusal {
 // This edits a copy, so that nothing is forgotten if the price is refused.
 fn Shop.add_price(edit self, product: Str, price: PriceFromSet, now: Moment, keeps_superseded: Bool)
     fails Refusal {
+  claim if (old self).has_whole_promotions() { @has_whole_promotions() }
+
   var edited = copy @schedules.get(product) else Schedule.new()
   if not keeps_superseded { edited.forget_superseded(now) }
   edited.set(price, now) catch e { fail Refusal.bad_edit(e) }
@@ -324,6 +404,21 @@ fn Shop.cancel_price(edit self, product: Str, window: Window) fails Refusal {
 
 // Nothing is changed until every product is known to have room.
 fn Shop.promote(edit self, name: Str, promotion: Promotion, now: Moment) fails Refusal {
+  claim succeeds == (old self).can_load(name, promotion, now)
+  claim if fails { identical(self, old self) }
+  claim if succeeds {
+    identical(@promotions.get(name), promotion) and @keeps_other_promotions(old self, name, now)
+  }
+
+  claim if succeeds and (old self).has_whole_promotions() {
+    every product: Text {
+      @prices_of(product)
+        == (old self).prices_without(name, product, now) + offer(name, promotion, product)
+    }
+  }
+
+  claim if (old self).has_whole_promotions() { @has_whole_promotions() }
+
   promotion.window.check(now) catch e { fail Refusal.bad_edit(e) }
   if promotion.amounts.keys().find_where(product => not @has_room(product, name, now))
       is some(index) {
@@ -332,7 +427,14 @@ fn Shop.promote(edit self, name: Str, promotion: Promotion, now: Moment) fails R
 
   @drop_promotion(name, now)
   @promotions[name] = promotion
+  spec dropped = self
   for product, amount in promotion.amounts {
+    invariant every other: Text {
+      @prices_of(other)
+        == dropped.prices_of(other)
+          + if _rest.has(other) { [] } else { offer(name, promotion, other) }
+    }
+
     @schedules.get_or_insert(product, Schedule.new()).add_promoted(promotion.price(name, amount))
   }
 }
@@ -349,20 +451,86 @@ fn Shop.find_promotion(self, name: Str, now: Moment) -> read Promotion? {
 
 // Takes away any promotion with this name. Those that have ended go too, so they can't pile up.
 fn Shop.drop_promotion(edit self, name: Str, now: Moment) {
+  claim not @promotions.has(name) and @keeps_other_promotions(old self, name, now)
+  claim if (old self).has_whole_promotions() {
+    every product: Text {
+      @prices_of(product) == (old self).prices_without(name, product, now)
+    }
+  }
+
+  claim if (old self).has_whole_promotions() { @has_whole_promotions() }
+
   var products = Set<Text>()
   for other, promotion in @promotions {
+    invariant every done, gone in @promotions {
+      if not _rest.has(done) and (done == name or is_over(gone.window, now)) {
+        every product, _ in gone.amounts { products.has(product) }
+      }
+    }
+
     if other == name or promotion.window.has_ended(now) {
       products.extend(promotion.amounts.keys())
     }
   }
 
+  prove if @has_whole_promotions() {
+    every product: Text {
+      products.has(product)
+        or every price in @prices_of(product) { schedule.stays(price, name, now) }
+    }
+  }
+
   for product in products {
+    invariant every other: Text {
+      @prices_of(other)
+        == if products.has(other) and not _rest.has(other) {
+          (old self).prices_without(name, other, now)
+        } else {
+          (old self).prices_of(other)
+        }
+    }
+
     edit edited = @schedules.get(product) else panic("a promotion's products have its prices")
     edited.drop_promotion(name, now)
     if edited.prices.is_empty() { @schedules.swap_remove(product) }
   }
 
   @promotions.retain((other, promotion) => other != name and not promotion.window.has_ended(now))
+}
+
+// Nothing calls this. It states that a promotion which is loaded under a new name, and withdrawn
+// while it lasts, leaves every product costing what it would have from then on.
+pub fn withdrawing_undoes_loading(
+  before: Shop,
+  name: Str,
+  promotion: Promotion,
+  loaded_at: Moment,
+  now: Moment,
+) -> Shop {
+  proved require before.has_whole_promotions() and before.running(name, loaded_at) is none
+  proved require before.can_load(name, promotion, loaded_at)
+  proved require loaded_at <= now and not is_over(promotion.window, now)
+  claim succeeds and every product: Text {
+    every later: Moment {
+      if now <= later {
+        result.schedules.get(product)?.price_at(later)
+          == before.schedules.get(product)?.price_at(later)
+      }
+    }
+  }
+
+  var after = copy before
+  _ = after.execute(:promote(name, promotion, loaded_at))
+  _ = after.execute(:withdraw(name, now))
+  prove every product: Text {
+    every price: Price {
+      if not is_over(price.window, now) {
+        after.prices_of(product).has(price) == before.prices_of(product).has(price)
+      }
+    }
+  }
+
+  after
 }
 
 fn Shop.push(edit self, name: Str, now: Moment) -> Push fails Refusal {
@@ -421,6 +589,28 @@ pub fn Shop.look_up(self, query: Query) -> Finding {
   }
 
   claim if query is :price(product, at) { result == :display(@right_display(product, at)) }
+
+  // The promotions that haven't ended are found, each with all of its lines, and no others are.
+  claim if query is :promotions(now) {
+    result is :promotions(rows)
+      and every name, _ in @promotions {
+        @running(name, now) is none or rows.any(row => row.name == name)
+      }
+      and every row in rows {
+        @running(row.name, now) is some(found)
+          and row.window == found.window
+          and row.count == found.amounts.size
+      }
+  }
+
+  claim if query is :promotion(name, now) {
+    match @running(name, now) {
+      some(found) => result is :products(rows)
+        and rows.map(row => row.product) == found.amounts.keys()
+        and every row in rows { found.amounts.get(row.product) == row.amount }
+      none => result is :no_such_promotion
+    }
+  }
 
   // LABELS lists each label once, and BEHIND lists exactly those that are behind.
   claim if query is :all_labels(unsaved, now) {
