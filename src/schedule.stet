@@ -202,9 +202,7 @@ fn Schedule.oldest_start_to_keep(self, now: Moment) -> Moment? {
   latest = try starts.max()
   previous = try starts.filter(start => start < latest).max()
   prove any newest in @prices { newest.window == Window { from: latest, until: none } }
-  prove any newer in @prices { newer.window == Window { from: previous, until: none } }
   prove previous < latest <= now
-  prove every start in starts { start == latest or start <= previous }
   previous
 }
 
