@@ -1,8 +1,8 @@
 # Shelf Label Pusher
 
 A server that keeps a price schedule for every product, pushes each shelf label its price with the
-moment that it stops applying, and collects the acknowledgments. Staff edit the schedules, and list
-the labels that are behind.
+moment that it stops applying, and collects the acknowledgments. Staff edit the schedules, load
+whole flyers as promotions, and list the labels that are behind.
 
 ## Running it
 `stet build` writes tmp/main. Make each token from 16 random bytes, and give staff and labels
@@ -53,6 +53,7 @@ Here staff (port 7000) schedule a discount, and a label (port 7001) comes back w
 - **The server's clock is trusted,** so keep it synchronized. While it's wrong, labels get the
   prices for the wrong time. A `SET` while it's too far ahead forgets, for good, that product's
   prices that seem to have ended or been replaced, which may include the one that applies today.
+  A `PROMOTE` or `WITHDRAW` then forgets every promotion that seems to have ended.
 
 ## The protocols
 A name has up to 64 letters, digits and `-_.:`. An amount always has two decimal places, and is at
@@ -64,10 +65,14 @@ The first line is `AUTH token`. A listing is `OK n` and then n lines. `from` and
 
 | Command | What it does |
 |-|-|
-| `SET product amount from until` | Schedules a price, in place of any with the same window |
-| `CANCEL product from until` | Withdraws the price with that window |
-| `SCHEDULE product` | Lists `amount from until` |
+| `SET product amount from until` | Schedules a price, in place of any from `SET` with the same window |
+| `CANCEL product from until` | Withdraws the price from `SET` with that window |
+| `SCHEDULE product` | Lists `amount from until`, with the promotion's name as a fourth word if it's from one |
 | `PRICE product time` | Answers `OK display` |
+| `PROMOTE name from until count` | Loads a promotion from the `count` lines of `product amount` that follow, in place of any with that name |
+| `PROMOTIONS` | Lists `name from until count`, by name |
+| `PROMOTION name` | Lists `product amount notes`, by product |
+| `WITHDRAW name` | Takes away all of a promotion's prices, whether or not it has started |
 | `ASSIGN label product` | Adds a label, moves it to another product, or puts a removed one back with what was known of it |
 | `REMOVE label` | Takes a label out of service. It stays listed until it acknowledges a blank, and is then forgotten and disconnected |
 | `FORGET label` | Takes a label off the record at once, removed or not. It's for one that's broken or off the shelf |
@@ -83,17 +88,48 @@ The first line is `AUTH token`. A listing is `OK n` and then n lines. `from` and
 | `removed` | It's out of service, and has yet to acknowledge a blank. It's sent one at the next second, and whenever it connects |
 
 Where windows overlap, one that ends beats one that doesn't. Then the later start wins, and then the
-sooner end.
+sooner end. Among prices with the same window, the one from `SET` wins, then the lowest amount, and
+then the first promotion name in byte order.
 
-A *regular* price is one that ends `never`. `SET` first forgets the product's prices that have
-ended. Of its regular prices that have started, it keeps the two with the latest starts, so that
-`CANCEL` can still undo a mistake, and forgets the rest. It then adds its own price, up to 1,000 in
-all. A refused `SET` forgets nothing.
+A *regular* price is one that ends `never`. `SET` first forgets the product's prices from `SET` that
+have ended. Of its regular prices that have started, it keeps the two with the latest starts, so
+that `CANCEL` can still undo a mistake, and forgets the rest. It then adds its own price, up to
+1,000 in all, counting those of promotions that haven't ended. A refused `SET` forgets nothing.
 
 A refusal is `ERR` and a reason: `bad_name`, `bad_amount`, `bad_time`, `empty_window`,
-`already_ended`, `schedule_full`, `no_such_price`, `no_such_label`, or `unavailable` if the disk or
-memory is failing or full. After `outcome_unknown` or no reply, an edit may have been saved.
-`denied`, `busy`, `too_long` and `bad_command` also close the connection.
+`already_ended`, `schedule_full`, `no_such_price`, `no_such_promotion`, `no_such_label`, or
+`unavailable` if the disk or memory is failing or full. After `outcome_unknown` or no reply, an edit
+may have been saved. `denied`, `busy`, `too_long` and `bad_command` also close the connection.
+
+### Promotions
+    staff>  PROMOTE week 2030-07-01T00:00:00Z 2030-07-08T00:00:00Z 2
+            milk 1.79
+            egs 2.50
+            OK
+    staff>  PROMOTION week
+            OK 2
+            egs 2.50 no_label
+            milk 1.79 ok
+
+A promotion has 1 to 10,000 lines, and gets one reply after the last. A bad count, or a line without
+two words, is `ERR bad_command` at once. Any other refusal is the first of these, where k counts
+product lines from 1:
+1. What `SET` would answer for the name or the window, or `ERR bad_time` if `until` is `never`.
+2. `ERR bad_name k`, `ERR bad_amount k` or `ERR duplicate k`, for the first bad line.
+3. `ERR schedule_full k`, for the first product with no room. Prices that `SET` would forget don't
+   count toward the 1,000, nor do those being replaced.
+
+The notes are `ok`, or those of these that apply, joined by commas. They're worked out afresh each
+time, and never stop a load.
+
+| Note | What it means |
+|-|-|
+| `no_label` | No label in service is assigned to the product |
+| `outranked` | At some moment left in the window, another price wins |
+| `not_cheaper` | At some moment left it wins, though the product would otherwise cost the same or less |
+
+Once a promotion has ended, no listing shows it or its prices, and its name is unknown. It leaves
+the saved data at the next load or withdrawal of any promotion.
 
 ### Labels
 | The label sends | The server answers |
@@ -112,20 +148,36 @@ labels. They stop at the text of each line, at the connection's buffer and at th
 **Prices**
 - The price that's chosen for an instant is a scheduled one whose window holds that instant, so it
   has never ended. None is chosen only if there's no such price.
-- That price applies at every instant until the end that goes out with it, and no longer.
+- In one window, a promotion's price never beats the one from `SET`, nor a cheaper promotion's.
+- The chosen price applies at every instant until the end that goes out with it, and no longer.
 - Each recorded push has the display that the schedule of the label's own product gives, or a blank
   if the label is removed. So do the displays that are looked up while the disk is full, though
   handing those to the right labels is only tested. `PRICE` answers from the same schedule.
 
 **Edits**
-- A schedule takes a price unless it's full, or the price's window is empty or has ended. Setting a
-  price forgets just those that have ended, the one with the same window, and each regular price
-  after which two more have started, and none of those count toward the 1,000. From then on, what
-  the product costs outside the new window is unchanged. Canceling a price removes only that one.
-- An edit leaves other products and all labels' records alone, and a refused command changes nothing.
+- A schedule takes a price unless it's full, or the price's window is empty or has ended. Of the
+  prices from `SET`, setting one forgets just those that have ended, the one with the same window,
+  and each regular price after which two more have started. None of those count toward the 1,000,
+  nor do ended promotions' prices. From then on, what the product costs outside the new window is
+  unchanged. Canceling a price removes only that one, and never a promotion's.
+- `SET` and `CANCEL` leave other products alone. No edit to prices changes a label's record, and a
+  refused command changes nothing.
 - No staff command is run until a token has been accepted. A label's connection can't edit a
   schedule, or run `ASSIGN`, `REMOVE` or `FORGET`. That each port is given its own tokens is only
   tested.
+
+**Promotions**
+- After every command, the schedules have all of each promotion's prices, and none from a promotion
+  that's gone. That's proved from an empty store onward, and isn't checked when saved data is read.
+- A load is taken unless its window is empty or has ended, or one of its products has no room. It
+  gives each of its products one price. A load or a withdrawal takes away just the earlier prices
+  under its name, and every promotion that has ended. Which line a refusal names is only tested.
+- If a promotion is loaded under a new name, and withdrawn before it ends with no edit in between,
+  every product costs what it would have from then on.
+- A flyer with no bad line has as many products as its count said, so one that's cut short is never
+  taken for a whole one. That it then becomes the right command is only tested.
+- `PROMOTIONS` and `PROMOTION` find just the promotions that haven't ended, with all of their lines,
+  and `SCHEDULE` leaves out just the prices of those that have. The notes are only tested.
 
 **Labels**
 - A connection is sent nothing until its token has been accepted. Until then, nothing that it sends
@@ -157,13 +209,15 @@ labels. They stop at the text of each line, at the connection's buffer and at th
   this is checked each second, for every open connection, is only tested.
 
 ## What's only tested
-Everything else, including which of two overlapping prices wins, the reading and writing of lines,
-that a line becomes the right command, the limits on connections, and that edits and push numbers
-survive crashes, power failures and a failing disk. So is the step from records to shelves: that a
-label which isn't on the staff's list really shows the right thing.
+Everything else, including the rest of which overlapping price wins, the reading and writing of
+lines, that a line becomes the right command, the limits on connections, and that edits, whole
+promotions and push numbers survive crashes, power failures and a failing disk. So is the step from
+records to shelves: that a label which isn't on the staff's list really shows the right thing.
 
-The whole server is compared with a model of a store, through generated edits, removals, drops, late
-acknowledgments, restarts and a full disk. Scripted labels drop in the middle of pushes, and come
+The whole server is compared with a model of a store, through generated edits, promotions, removals,
+drops, late acknowledgments, restarts and a full disk. The notes `outranked` and `not_cheaper` are
+compared with a model that tries each second. Scripted labels drop in the middle of pushes, and come
 back together to a server that's nearly full, or whose earlier connections ended in all sorts of
-ways. An earlier build's snapshot and log are read back. test/run.stet runs the built server with
-20,000 products and labels, 500 of them connected.
+ways. Earlier builds' snapshots and logs are read back. test/run.stet runs the built server with
+30,000 products and labels, 500 of them connected, and kills it around the replacement of a
+10,000-line promotion.
