@@ -104,7 +104,7 @@ pub type Schedule { pub readonly prices: List<Price> = [] }
   claim every price in @prices { is_effective(price, price.window.from) }
 
   // No two prices from SET have the same window, so there's never a tie.
-  // allow(slow-guard): a schedule has at most `max_prices` of those, and is only read from our disk.
+  // allow(slow-guard): there are at most `max_prices` of those, read only from our own disk.
   claim every a in @prices {
     a.promotion is not none
       or every b in @prices { b.promotion is not none or a.window != b.window or a == b }
