@@ -26,6 +26,9 @@ There are none.
 13. `SET` never replaces a promotion's price, and `CANCEL` never finds one. Loading never replaces a
     price from `SET` or from another promotion.
 14. Ended promotions don't pile up in the saved data.
+15. A rename happens whole or not at all, through any crash or full disk, and one that was answered
+    with OK survives. It never merges two products.
+16. A rename never changes what any label should show, now or later.
 
 ## Other rules
 - Where windows overlap, a price with an end beats one without, so a new regular price can't cut an
@@ -69,3 +72,9 @@ There are none.
   several faults gets the first of `bad_name`, `bad_amount` and `duplicate`.
 - `SCHEDULE` lists prices with the same start in the order in which they were set or loaded, which
   needn't be their rank.
+- A rename takes the product's line in each promotion with it, so `PROMOTION` lists the new name and
+  `WITHDRAW` takes the price from there. Loading that promotion again goes by the names as sent.
+- A price from `SET` that has ended keeps its product in use, since `SCHEDULE` lists it until it's
+  canceled or forgotten. An ended promotion's doesn't. A rename to such a name forgets just that
+  name's line in the promotion, so no other product's prices change.
+- When memory is short, `RENAME` is refused as `SET` is, since a longer name takes more room.
