@@ -27,6 +27,9 @@ pub fn Label.assign(edit self, product: Str) {
   @service = :in_service
 }
 
+// Unlike `assign`, this leaves a removed label out of service.
+pub fn Label.rename_product(edit self, product: Str) { @product = product }
+
 pub fn Label.remove(edit self) {
   if @service is :in_service { @service = :blank_due }
 }

@@ -4,7 +4,7 @@ import ./schedule { Amount, Price, Window }
 // It has to end, or SET would forget its prices one by one, as it does old regular prices.
 pub data Promotion {
   window: Window,
-  amounts: Map<Text, Amount>,  // By product, in the order of the lines that it was loaded from.
+  amounts: Map<Text, Amount>,  // By product. A load has them in the order of its lines.
 } where window.until is not none
 
 pub fn Promotion.price(self, name: Str, amount: Amount) -> Price {

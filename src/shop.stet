@@ -122,7 +122,7 @@ spec fn Shop.is_true_row(self, row: LabelRow, unsaved: Unsaved, now: Moment) -> 
 spec fn Command.is_about(self, label: Str) -> Bool {
   match self {
     :add_price(_, _, _) | :add_price_v1(_, _, _) | :cancel_price(_, _) => false
-    :promote(_, _, _) | :withdraw(_, _) => false
+    :promote(_, _, _) | :withdraw(_, _) | :rename(_, _, _) => false
     :assign(name, _) | :mark_removed(name) | :forget(name) => name == label
     :reconnect(name, _, _) | :push(name, _) | :acknowledge(name, _) => name == label
   }
@@ -165,6 +165,7 @@ pub type Command =
   | cancel_price(product: Text, window: Window)
   | promote(name: Text, promotion: Promotion, now: Moment)
   | withdraw(name: Text, now: Moment)
+  | rename(old_name: Text, new_name: Text, now: Moment)
   | assign(label: Text, product: Text)
   | mark_removed(label: Text)
   | forget(label: Text)
@@ -188,10 +189,12 @@ pub type Refusal =
   | no_such_price
   | no_such_promotion
   | no_such_label
+  | no_such_product
+  | product_exists
 
 // When memory is short only these are refused, so the labels are still kept up to date.
 pub fn may_grow(command: Command) -> Bool {
-  command is :add_price(_, _, _) | :promote(_, _, _) | :assign(_, _)
+  command is :add_price(_, _, _) | :promote(_, _, _) | :rename(_, _, _) | :assign(_, _)
 }
 
 pub fn Shop.execute(edit self, command: Command) -> Answer fails Refusal {
@@ -204,6 +207,8 @@ pub fn Shop.execute(edit self, command: Command) -> Answer fails Refusal {
       or command is :promote(_, _, _) | :withdraw(_, _)
       or (command is :add_price(named, _, _) | :add_price_v1(named, _, _) | :cancel_price(named, _)
         and named == product)
+      or (command is :rename(old_name, new_name, _)
+        and (product == old_name or product == new_name))
   }
 
   // Superseded prices take up no room, and are the only others that go before they've ended.
@@ -239,9 +244,10 @@ pub fn Shop.execute(edit self, command: Command) -> Answer fails Refusal {
         == before.filter(price => price.promotion is not none or price.window != window)
   }
 
-  // No command leaves a promotion partly there, and only two can change one at all.
+  // No command leaves a promotion partly there, and only three can change one at all.
   claim if (old self).has_whole_promotions() { @has_whole_promotions() }
-  claim command is :promote(_, _, _) | :withdraw(_, _) or identical(@promotions, old @promotions)
+  claim command is :promote(_, _, _) | :withdraw(_, _) | :rename(_, _, _)
+    or identical(@promotions, old @promotions)
 
   // A load takes away just its name's earlier prices and ended promotions, and adds one price for
   // each line.
@@ -268,9 +274,11 @@ pub fn Shop.execute(edit self, command: Command) -> Answer fails Refusal {
       }
   }
 
-  // A label's record is only changed by a command that names it.
+  // A label's record is only changed by a command that names it, or that renames its product.
   claim every name: Text {
-    @labels.get(name) == (old @labels).get(name) or command.is_about(name)
+    @labels.get(name) == (old @labels).get(name)
+      or command.is_about(name)
+      or (command is :rename(old_name, _, _) and (old @labels).get(name)?.product == old_name)
   }
 
   // A label only leaves the record if staff forget it, or it has been removed and is now blank.
@@ -359,6 +367,7 @@ pub fn Shop.execute(edit self, command: Command) -> Answer fails Refusal {
       if @find_promotion(name, now) is none { fail Refusal.no_such_promotion }
       @drop_promotion(name, now)
     }
+    :rename(old_name, new_name, now) => @rename(old_name, new_name, now)
     :assign(name, product) => @labels.get_or_insert(name, Label.new(product)).assign(product)
     :mark_removed(name) => {
       edit known = @labels.get(name) else fail Refusal.no_such_label
@@ -531,6 +540,29 @@ pub fn withdrawing_undoes_loading(
   }
 
   after
+}
+
+fn Shop.rename(edit self, old_name: Str, new_name: Str, now: Moment) fails Refusal {
+  if not @is_in_use(old_name, now) { fail Refusal.no_such_product }
+  if @is_in_use(new_name, now) { fail Refusal.product_exists }
+
+  move_entry(edit @schedules, old_name, new_name)
+  for _, edit promotion in @promotions { move_entry(edit promotion.amounts, old_name, new_name) }
+
+  for _, edit known in @labels {
+    if known.product == old_name { known.rename_product(new_name) }
+  }
+}
+
+fn Shop.is_in_use(self, product: Str, now: Moment) -> Bool {
+  not @listed_prices(product, now).is_empty() or @labels.any((_, known) => known.product == product)
+}
+
+// A name that isn't in use can still have entries from promotions that have ended. Those were some
+// other product's, so they go even if there's nothing to move.
+fn move_entry<V>(edit by_product: Map<Text, V>, old_name: Str, new_name: Str) {
+  _ = by_product.swap_remove(new_name)
+  if by_product.swap_remove(old_name) is some(moved) { by_product[new_name] = moved }
 }
 
 fn Shop.push(edit self, name: Str, now: Moment) -> Push fails Refusal {

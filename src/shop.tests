@@ -300,6 +300,43 @@ test "when memory is short, a promotion can be withdrawn but not loaded" {
   expect not may_grow(:withdraw("week", at(0)))
 }
 
+// ## Renaming a product
+
+test "a promotion's price keeps a name in use until it ends, and one from SET while it's listed" {
+  var shop = shop_with_milk()
+  shop.set("cod", 5.00, 0, 5)
+  _ = shop.execute(promote("week", 10, 20, [("eggs", 2.00), ("rye", 1.00)]))
+  expect shop.execute(:rename("milk", "eggs", at(each(0, 19)))) fails :product_exists
+  expect shop.execute(:rename("milk", "cod", at(20))) fails :product_exists
+  expect shop.execute(:rename("eggs", "duck", at(20))) fails :no_such_product
+  expect shop.execute(:rename("rye", "spelt", at(19))) == :done
+  expect shop.execute(:rename("cod", "hake", at(20))) == :done
+}
+
+test "a rename drops the new name's line in an ended promotion, and no other product's" {
+  var shop = shop_with_milk()
+  _ = shop.execute(:assign("b1", "bran"))
+  _ = shop.execute(promote("both", 0, 5, [("milk", 1.20), ("oat", 2.00), ("rye", 3.00)]))
+  _ = shop.execute(promote("solo", 5, 8, [("oat", 2.10)]))
+
+  // Milk has prices and a line of its own to move, and bran has neither.
+  old_name = each("milk", "bran")
+  before = copy shop
+  _ = shop.execute(:rename(old_name, "oat", at(8)))
+  for second in 0..=20 {
+    expect shop.display_for("oat", at(second)) == before.display_for(old_name, at(second))
+    expect shop.display_for(old_name, at(second)) == :blank
+    expect shop.display_for("rye", at(second)) == before.display_for("rye", at(second))
+  }
+
+  // The next load still finds all that's left of them.
+  _ = shop.execute(promote("next", 30, 40, [("rye", 1.00)], now: 8))
+  expect shop.promotions.keys() == ["next"]
+  expect shop.schedules.keys().flat_map(product => shop.promotions_on(product)) == ["next"]
+}
+
+expect may_grow(:rename("milk", "whole-milk", at(0)))
+
 // ## What the first layout in saved/ wrote
 
 // Milk got four regular prices, a1 and b1 were assigned to it, a1 took a push, and b1 was removed.

@@ -51,6 +51,9 @@ fn read_request(edit connection: listener.Connection) -> Request? {
     ["WITHDRAW", name] => :change(:withdraw(words.read_name(name), now))
     ["PROMOTIONS"] => :ask(:promotions(now))
     ["PROMOTION", name] => :ask(:promotion(words.read_name(name), now))
+    ["RENAME", old_name, new_name] => {
+      :change(:rename(words.read_name(old_name), words.read_name(new_name), now))
+    }
     ["ASSIGN", label, product] => :change(:assign(words.read_name(label), words.read_name(product)))
     ["REMOVE", label] => :change(:mark_removed(words.read_name(label)))
     ["FORGET", label] => :change(:forget(words.read_name(label)))
@@ -124,6 +127,8 @@ fn reply_to(request: Request) -> Text {
       Refusal(:no_such_price) => "ERR no_such_price\n"
       Refusal(:no_such_promotion) => "ERR no_such_promotion\n"
       Refusal(:no_such_label) => "ERR no_such_label\n"
+      Refusal(:no_such_product) => "ERR no_such_product\n"
+      Refusal(:product_exists) => "ERR product_exists\n"
       error.Error(failure) => {
         if failure.had_no_effect() { "ERR unavailable\n" } else { "ERR outcome_unknown\n" }
       }
