@@ -1328,6 +1328,98 @@ test "a promotion follows its product to the new name, and is withdrawn or repla
   })
 }
 
+test "a rename is refused while the disk is full, and survives once it's answered OK" {
+  with_server(() => {
+    stock_oats("5013")
+    check("CANCEL 5013 J2 J9", "OK")
+    set_disk_fault(:full)
+    check("RENAME 5013 5014", "ERR unavailable")
+    check("LABELS", oats_labels("5013"))
+    set_disk_fault(:ok)
+    wait(1m)
+    check("RENAME 5013 5014", "OK")
+
+    stop(each(Stop.all))
+    start([])
+    check("SCHEDULE 5013", "OK 0")
+    check("LABELS", oats_labels("5014"))
+    expect hello("o1", "o1", "blank") == "SHOW 1 3.00 never"
+  })
+}
+
+test "a rename that may have been saved isn't reported as refused" {
+  with_server(() => {
+    stock_oats("oats")
+    set_disk_fault(:error)
+    check("RENAME oats 5012", "ERR outcome_unknown")
+  })
+}
+
+fn stock_promoted_oats() {
+  stock_oats("oats")
+  check("PROMOTE week J3 J4 1\noats 2.00", "OK")
+}
+
+// Whether those oats' prices, promotion and labels are all under one name, and none under another.
+fn is_all_under(product: Str, other: Str) -> Bool {
+  prices = "OK 3\n3.00 {since_2020}\n2.50 J2 J9\n2.00 J3 J4 week"
+  staff("SCHEDULE {product}\nSCHEDULE {other}\nPROMOTION week\nLABELS")
+    == dated("{prices}\nOK 0\nOK 1\n{product} 2.00 ok\n{oats_labels(product)}")
+}
+
+test "whatever fails, a rename happens whole or not at all, and OK means it's kept" {
+  with_server(() => {
+    stock_promoted_oats()
+    reply = simulate(() => staff("RENAME oats 5012"))
+    power_loss()
+    start([])
+    match reply {
+      "OK" => expect is_all_under("5012", "oats")
+      "ERR unavailable" => expect is_all_under("oats", "5012")
+      "ERR outcome_unknown" | "" => {
+        expect is_all_under("5012", "oats") or is_all_under("oats", "5012")
+      }
+      else => panic("unexpected reply")
+    }
+  })
+}
+
+test "of two renames at the same time, from one name or to one, just one happens" {
+  with_server(() => {
+    stock_promoted_oats()
+    check("SET bran 1.00 {always}", "OK")
+    (rival, refusal) = each(("oats 5013", "no_such_product"), ("bran 5012", "product_exists"))
+    for index in 0..2 { expect send("clerk-{index}", "AUTH {staff_token}") == "OK" }
+
+    replies = simulate(only: [], () => {
+      tasks.map_index(2, index => send("clerk-{index}", "RENAME {["oats 5012", rival][index]}"))
+    })
+
+    expect replies.sorted() == ["ERR {refusal}", "OK"]
+    if replies[0] == "OK" {
+      expect is_all_under("5012", "oats")
+    } else if rival == "oats 5013" {
+      expect is_all_under("5013", "oats")
+    } else {
+      expect is_all_under("oats", "bran")
+    }
+  })
+}
+
+test "a label that connects during a rename gets its price, once" {
+  with_server(() => {
+    stock_milk()
+    expect send("ann", "AUTH {staff_token}") == "OK"
+    (push, reply) = simulate(only: [], () => {
+      tasks.all(() => hello("a1", "a1", "blank"), () => send("ann", "RENAME milk 5012"))
+    })
+
+    expect push == "SHOW 1 1.99 never" and reply == "OK" and receive("a1") == ""
+    tell("a1", "ACK 1")
+    check("LABELS", "OK 1\na1 5012 current 1.99 never")
+  })
+}
+
 // ## The whole server against a model
 
 type Product = milk | eggs
