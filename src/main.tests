@@ -1432,6 +1432,7 @@ type Edit =
   | cancel(which: u8)
   | promote(Flyer, first: Product, is_for_both: Bool, cents: Few, starts_in: Few, extra_hours: Few)
   | withdraw(Flyer)
+  | rename(old_name: Product, new_name: Product)
   | assign(Shelf, Product)
   | remove(Shelf)
   | forget(Shelf)
@@ -1468,6 +1469,7 @@ type ModelLabel {
 type Model {
   hour: Int = 0,
   prices: List<ModelPrice> = [],
+  with_ended_price: Set<Product> = Set(),  // SCHEDULE lists one from SET until the next SET.
   labels: [ModelLabel; 2] = [ModelLabel {}, ModelLabel {}],
   is_disk_full: Bool = false,
   highest_number: Int = 0,
@@ -1502,6 +1504,35 @@ fn Model.wanted(self, shelf: Shelf) -> Text {
   "{price.amount} never"
 }
 
+fn Model.is_in_use(self, product: Product) -> Bool {
+  @prices.any(price => price.product == product)
+    or @with_ended_price.has(product)
+    or @labels.any(label => label.product == product)
+}
+
+fn Model.rename(edit self, old_name: Product, new_name: Product) {
+  reply = staff("RENAME {old_name.name} {new_name.name}")
+  if not @is_in_use(old_name) {
+    expect reply == "ERR no_such_product"
+  } else if @is_in_use(new_name) {
+    expect reply == "ERR product_exists"
+  } else {
+    expect reply == "OK"
+    for edit price in @prices {
+      if price.product == old_name { price.product = new_name }
+    }
+
+    if @with_ended_price.swap_remove(old_name) { @with_ended_price.add(new_name) }
+    for edit label in @labels {
+      if label.product == old_name { label.product = new_name }
+    }
+  }
+
+  for shelf in Shelf.all {
+    if @labels[Int(shelf)].is_connected { expect @exchange(shelf, "", 2s) == 0 }
+  }
+}
+
 fn ModelLabel.forget(edit self) {
   @product = none
   @is_removed = false
@@ -1524,6 +1555,7 @@ fn Model.change(edit self, change: Edit) {
       })
 
       @prices.push(price)
+      @with_ended_price.swap_remove(product)
     }
     :cancel(which) => if not @prices.is_empty() {
       price = @prices[which % @prices.size]
@@ -1551,6 +1583,7 @@ fn Model.change(edit self, change: Edit) {
       expect staff("WITHDRAW {flyer.name}") == if is_known { "OK" } else { "ERR no_such_promotion" }
       @prices.retain(price => price.flyer != flyer.name)
     }
+    :rename(old_name, new_name) => @rename(old_name, new_name)
     :assign(shelf, product) => {
       expect staff("ASSIGN {shelf.name} {product.name}") == "OK"
       @labels[Int(shelf)].product = product
@@ -1602,6 +1635,10 @@ fn Model.happen(edit self, event: Event) {
     :pass_an_hour => {
       move_clock(1h)
       @hour += 1
+      for price in @prices {
+        if price.flyer is none and price.until == @hour { @with_ended_price.add(price.product) }
+      }
+
       @prices.retain(price => @hour < (price.until else 99))
     }
   }
@@ -1721,4 +1758,19 @@ fn play(actions: [Action]) {
 
 test "every push and every BEHIND agrees with a model of the store" (actions: Actions) {
   with_server(() => play(actions))
+}
+
+// Generated actions seldom rename a product to a name whose only price has ended.
+test "a rename after a price has ended agrees with the model" {
+  ending = each(Edit.promote(:flash, :eggs, true, 0, 0, 0), :set(:eggs, 50, 0, 0))
+  with_server(() => play([
+    :change(ending),
+    :change(:promote(:week, :milk, false, 2, 0, 2)),
+    :happen(:pass_an_hour),
+    :change(:rename(:milk, :eggs)),
+    :restart(:kill),
+    :happen(:connect(:a1)),
+    :change(:rename(:eggs, :milk)),
+    :change(:withdraw(:week)),
+  ]))
 }
