@@ -144,6 +144,28 @@ fn check_flyer_is_whole(port: net.Port, was_replaced: Bool) {
   check(answers.keys().join(", "), "OK {if is_new { "2.00" } else { "1.00" }} {flyer_end}")
 }
 
+// Gives p0 every label, and a line in the flyer in place of one of its prices. Then renames it.
+fn rename_largest_product(port: net.Port, new_name: Str, spare_window: Str) {
+  make_edits(port, List.filled_by(product_count, i => "ASSIGN l{i} p0"))
+  make_edits(port, List.filled_by(flyer_size, i => "ASSIGN f{i} p0"))
+  make_edits(port, ["CANCEL p0 {spare_window}"])
+  make_edits(port, [flyer_at("1.00").replace(long_name(0), "p0").trim_end()])
+
+  began = Clock.monotonic()
+  make_edits(port, ["RENAME p0 {new_name}"])
+  check_time("the rename", began)
+}
+
+fn check_all_labels_are_for(port: net.Port, product: Str) {
+  as_staff(port, staff => {
+    staff.send("LABELS\n")
+    check(next_line(edit staff), "OK {product_count + flyer_size}")
+    for _ in 0..product_count + flyer_size {
+      check(next_line(edit staff).words().get(1) else "nothing", product)
+    }
+  })
+}
+
 fn main() {
   staff_port = settings.port("PORT") else panic("PORT isn't set")
   label_port = net.Port.of(staff_port.number() + 1) else panic("PORT is too high")
@@ -181,7 +203,16 @@ fn main() {
     check_flyer_is_whole(staff_port, was_replaced)
   }
 
+  new_name = long_name(flyer_size)
+  rename_largest_product(staff_port, new_name, "{stamp(next_year)} never")
+  _ = exec.stop(restarted, :kill, 10s)
+  restarted = start_server(staff_port.number())
+  check_all_labels_are_for(staff_port, new_name)
+  check_count(staff_port, "SCHEDULE p0", 0)
+  check_count(staff_port, "SCHEDULE {new_name}", 1000)
+
   make_edits(staff_port, ["WITHDRAW big"])
+  check_count(staff_port, "SCHEDULE {new_name}", 999)
   check_count(staff_port, "SCHEDULE {long_name(flyer_size - 1)}", 0)
 
   // On Windows, :term is a kill.
