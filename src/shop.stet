@@ -81,6 +81,52 @@ spec fn Shop.prices_without(self, name: Str, product: Str, now: Moment) -> [Pric
   @prices_of(product).filter(price => schedule.stays(price, name, now))
 }
 
+// Whether SCHEDULE lists a price for a product, or LABELS lists a label with it.
+spec fn Shop.lists(self, product: Str, now: Moment) -> Bool {
+  @prices_of(product).any(price => price.promotion is none or not is_over(price.window, now))
+    or any _, known in @labels { known.product == product }
+}
+
+// Whether a map by product has the old name's entry under the new name, and is otherwise the same.
+spec fn is_moved<V>(
+  after: Map<Text, V>,
+  before: Map<Text, V>,
+  old_name: Str,
+  new_name: Str,
+) -> Bool {
+  not after.has(old_name)
+    and identical(after.get(new_name), before.get(old_name))
+    and every other: Text {
+      other == old_name or other == new_name or identical(after.get(other), before.get(other))
+    }
+}
+
+spec fn Shop.has_renamed_line(self, before: Shop, name: Str, old_name: Str, new_name: Str) -> Bool {
+  was = before.promotions.get(name) else return not @promotions.has(name)
+  @promotions.get(name) is some(promotion)
+    and promotion.window == was.window
+    and is_moved(promotion.amounts, was.amounts, old_name, new_name)
+}
+
+spec fn Shop.has_renamed_label(
+  self,
+  before: Shop,
+  name: Str,
+  old_name: Str,
+  new_name: Str,
+) -> Bool {
+  was = before.labels.get(name) else return not @labels.has(name)
+  product: Str = if was.product == old_name { new_name } else { was.product }
+  @records(name, product, was.shown, was.awaited, was.service)
+}
+
+// Whether this is `before` with a product's prices, promotion lines and labels under its new name.
+spec fn Shop.is_renamed(self, before: Shop, old_name: Str, new_name: Str) -> Bool {
+  is_moved(@schedules, before.schedules, old_name, new_name)
+    and every name: Text { @has_renamed_line(before, name, old_name, new_name) }
+    and every name: Text { @has_renamed_label(before, name, old_name, new_name) }
+}
+
 // What a product's labels should show. This is kept apart from `display_for`, which it checks.
 spec fn Shop.right_display(self, product: Str, now: Moment) -> Display {
   if @schedules.has(product) { @schedules[product].display_at(now) } else { :blank }
@@ -272,6 +318,29 @@ pub fn Shop.execute(edit self, command: Command) -> Answer fails Refusal {
             @prices_of(product) == (old self).prices_without(name, product, now)
           }
       }
+  }
+
+  // A rename moves all that a product has to a name that isn't in use, so it never merges two.
+  claim if command is :rename(old_name, new_name, now) {
+    if not (old self).lists(old_name, now) {
+      fails :no_such_product
+    } else if (old self).lists(new_name, now) {
+      fails :product_exists
+    } else {
+      succeeds and @is_renamed(old self, old_name, new_name)
+    }
+  }
+
+  // No shopper can tell: each label should show what it would have, and is due a push just when it
+  // would have been.
+  claim if command is :rename(_, _, _) {
+    every name, before in old @labels {
+      every at: Moment {
+        @labels.get(name) is some(known)
+          and @right_for_label(known, at) == (old self).right_for_label(before, at)
+          and @was_told(name, at) == (old self).was_told(name, at)
+      }
+    }
   }
 
   // A label's record is only changed by a command that names it, or that renames its product.
@@ -543,18 +612,49 @@ pub fn withdrawing_undoes_loading(
 }
 
 fn Shop.rename(edit self, old_name: Str, new_name: Str, now: Moment) fails Refusal {
+  claim if fails { identical(self, old self) }
+  claim if not (old self).lists(old_name, now) {
+    fails :no_such_product
+  } else if (old self).lists(new_name, now) {
+    fails :product_exists
+  } else {
+    succeeds and @is_renamed(old self, old_name, new_name)
+  }
+
+  claim if (old self).has_whole_promotions() { @has_whole_promotions() }
+
   if not @is_in_use(old_name, now) { fail Refusal.no_such_product }
   if @is_in_use(new_name, now) { fail Refusal.product_exists }
 
   move_entry(edit @schedules, old_name, new_name)
-  for _, edit promotion in @promotions { move_entry(edit promotion.amounts, old_name, new_name) }
+  for _, edit promotion in @promotions {
+    invariant every name: Text {
+      if _rest.has(name) {
+        identical(@promotions.get(name), (old @promotions).get(name))
+      } else {
+        @has_renamed_line(old self, name, old_name, new_name)
+      }
+    }
+
+    move_entry(edit promotion.amounts, old_name, new_name)
+  }
 
   for _, edit known in @labels {
+    invariant every name: Text {
+      if _rest.has(name) {
+        @labels.get(name) == (old @labels).get(name)
+      } else {
+        @has_renamed_label(old self, name, old_name, new_name)
+      }
+    }
+
     if known.product == old_name { known.rename_product(new_name) }
   }
 }
 
 fn Shop.is_in_use(self, product: Str, now: Moment) -> Bool {
+  claim result == @lists(product, now)
+
   not @listed_prices(product, now).is_empty() or @labels.any((_, known) => known.product == product)
 }
 
