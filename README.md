@@ -73,6 +73,7 @@ The first line is `AUTH token`. A listing is `OK n` and then n lines. `from` and
 | `PROMOTIONS` | Lists `name from until count`, by name |
 | `PROMOTION name` | Lists `product amount notes`, by product |
 | `WITHDRAW name` | Takes away all of a promotion's prices, whether or not it has started |
+| `RENAME old new` | Moves a product's prices, its lines in promotions and its labels to a new name |
 | `ASSIGN label product` | Adds a label, moves it to another product, or puts a removed one back with what was known of it |
 | `REMOVE label` | Takes a label out of service. It stays listed until it acknowledges a blank, and is then forgotten and disconnected |
 | `FORGET label` | Takes a label off the record at once, removed or not. It's for one that's broken or off the shelf |
@@ -97,9 +98,10 @@ that `CANCEL` can still undo a mistake, and forgets the rest. It then adds its o
 1,000 in all, counting those of promotions that haven't ended. A refused `SET` forgets nothing.
 
 A refusal is `ERR` and a reason: `bad_name`, `bad_amount`, `bad_time`, `empty_window`,
-`already_ended`, `schedule_full`, `no_such_price`, `no_such_promotion`, `no_such_label`, or
-`unavailable` if the disk or memory is failing or full. After `outcome_unknown` or no reply, an edit
-may have been saved. `denied`, `busy`, `too_long` and `bad_command` also close the connection.
+`already_ended`, `schedule_full`, `no_such_price`, `no_such_promotion`, `no_such_label`,
+`no_such_product`, `product_exists`, or `unavailable` if the disk or memory is failing or full.
+After `outcome_unknown` or no reply, an edit may have been saved. `denied`, `busy`, `too_long` and
+`bad_command` also close the connection.
 
 ### Promotions
     staff>  PROMOTE week 2030-07-01T00:00:00Z 2030-07-08T00:00:00Z 2
@@ -130,6 +132,15 @@ time, and never stop a load.
 
 Once a promotion has ended, no listing shows it or its prices, and its name is unknown. It leaves
 the saved data at the next load or withdrawal of any promotion.
+
+### Renaming a product
+A product is *in use* if `SCHEDULE` lists a price for it, or `LABELS` lists a label with it, even a
+removed one. `RENAME` is refused with the first of `bad_name`, `no_such_product` if `old` isn't in
+use, and `product_exists` if `new` is, so two products are never merged.
+
+The labels keep their status and display, and are sent nothing. `old` isn't an alias, and is free
+for another product. So change the name in a flyer before you load it again, or its price goes to
+`old`.
 
 ### Labels
 | The label sends | The server answers |
@@ -163,8 +174,8 @@ labels. They stop at the text of each line, at the connection's buffer and at th
 - `SET` and `CANCEL` leave other products alone. No edit to prices changes a label's record, and a
   refused command changes nothing.
 - No staff command is run until a token has been accepted. A label's connection can't edit a
-  schedule, or run `ASSIGN`, `REMOVE` or `FORGET`. That each port is given its own tokens is only
-  tested.
+  schedule, or run `RENAME`, `ASSIGN`, `REMOVE` or `FORGET`. That each port is given its own tokens
+  is only tested.
 
 **Promotions**
 - After every command, the schedules have all of each promotion's prices, and none from a promotion
@@ -178,6 +189,14 @@ labels. They stop at the text of each line, at the connection's buffer and at th
   taken for a whole one. That it then becomes the right command is only tested.
 - `PROMOTIONS` and `PROMOTION` find just the promotions that haven't ended, with all of their lines,
   and `SCHEDULE` leaves out just the prices of those that have. The notes are only tested.
+
+**Renaming**
+- A rename is taken just when the old name is in use and the new one isn't, and a refusal gives the
+  first reason of those two.
+- The new name then has exactly the prices, promotion lines and labels that the old one had, and the
+  old one has none. Nothing else about a label changes, and other products are left alone.
+- At every moment, each label should show what it would have without the rename, and is due a push
+  just when it would have been.
 
 **Labels**
 - A connection is sent nothing until its token has been accepted. Until then, nothing that it sends
@@ -211,13 +230,14 @@ labels. They stop at the text of each line, at the connection's buffer and at th
 ## What's only tested
 Everything else, including the rest of which overlapping price wins, the reading and writing of
 lines, that a line becomes the right command, the limits on connections, and that edits, whole
-promotions and push numbers survive crashes, power failures and a failing disk. So is the step from
-records to shelves: that a label which isn't on the staff's list really shows the right thing.
+promotions, whole renames and push numbers survive crashes, power failures and a failing disk. So is
+the step from records to shelves: that a label which isn't on the staff's list really shows the
+right thing.
 
-The whole server is compared with a model of a store, through generated edits, promotions, removals,
-drops, late acknowledgments, restarts and a full disk. The notes `outranked` and `not_cheaper` are
-compared with a model that tries each second. Scripted labels drop in the middle of pushes, and come
-back together to a server that's nearly full, or whose earlier connections ended in all sorts of
-ways. Earlier builds' snapshots and logs are read back. test/run.stet runs the built server with
-30,000 products and labels, 500 of them connected, and kills it around the replacement of a
-10,000-line promotion.
+The whole server is compared with a model of a store, through generated edits, promotions, renames,
+removals, drops, late acknowledgments, restarts and a full disk. The notes `outranked` and
+`not_cheaper` are compared with a model that tries each second. Scripted labels drop in the middle
+of pushes, and come back together to a server that's nearly full, or whose earlier connections ended
+in all sorts of ways. Earlier builds' snapshots and logs are read back. test/run.stet runs the built
+server with 30,000 products and labels, 500 of them connected, and kills it around the replacement
+of a 10,000-line promotion, and after renaming a product that has every label and a full schedule.
