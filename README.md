@@ -153,24 +153,30 @@ A label has to blank itself when its display's time comes, even if it's offline 
 late. A push numbered 0 isn't on record, so the label shows it but needn't acknowledge it.
 
 ## What's proved
-The proofs cover the saved state's commands and queries, and the steps of the loop that serves the
-labels. They stop at the text of each line, at the connection's buffer and at the disk.
+The proofs cover what the server decides: what each command changes, what each listing finds, and
+what's queued for each label. Reading and writing lines, delivering them, and saving to disk are
+only tested. So where a rule says that an edit is taken, it can still be refused for a badly written
+line, or for want of disk or memory.
+
+A *recorded* push is one that's saved, and so has a number other than 0.
 
 **Prices**
 - The price that's chosen for an instant is a scheduled one whose window holds that instant, so it
   has never ended. None is chosen only if there's no such price.
 - In one window, a promotion's price never beats the one from `SET`, nor a cheaper promotion's.
-- The chosen price applies at every instant until the end that goes out with it, and no longer.
+- Unless staff edit the schedule, the chosen price applies at every instant until the end that goes
+  out with it, and no longer. A label that's offline misses such an edit, and is in `BEHIND`.
 - Each recorded push has the display that the schedule of the label's own product gives, or a blank
   if the label is removed. So do the displays that are looked up while the disk is full, though
   handing those to the right labels is only tested. `PRICE` answers from the same schedule.
 
 **Edits**
-- A schedule takes a price unless it's full, or the price's window is empty or has ended. Of the
-  prices from `SET`, setting one forgets just those that have ended, the one with the same window,
-  and each regular price after which two more have started. None of those count toward the 1,000,
-  nor do ended promotions' prices. From then on, what the product costs outside the new window is
-  unchanged. Canceling a price removes only that one, and never a promotion's.
+- `SET` is taken unless the schedule is full, or the window is empty or has ended. From then on,
+  what the product costs outside that window is unchanged.
+- `SET` forgets just these earlier prices from `SET`: those that have ended, the one with the same
+  window, and each regular price after which two more have started. None of those count toward the
+  1,000, nor do ended promotions' prices.
+- `CANCEL` removes only the price that it names, and never a promotion's.
 - `SET` and `CANCEL` leave other products alone. No edit to prices changes a label's record, and a
   refused command changes nothing.
 - No staff command is run until a token has been accepted. A label's connection can't edit a
@@ -185,8 +191,8 @@ labels. They stop at the text of each line, at the connection's buffer and at th
   under its name, and every promotion that has ended. Which line a refusal names is only tested.
 - If a promotion is loaded under a new name, and withdrawn before it ends with no edit in between,
   every product costs what it would have from then on.
-- A flyer with no bad line has as many products as its count said, so one that's cut short is never
-  taken for a whole one. That it then becomes the right command is only tested.
+- A flyer with no bad line has as many products as its count said, so one with lines missing is
+  never taken for a whole one.
 - `PROMOTIONS` and `PROMOTION` find just the promotions that haven't ended, with all of their lines,
   and `SCHEDULE` leaves out just the prices of those that have. The notes are only tested.
 
@@ -195,37 +201,40 @@ labels. They stop at the text of each line, at the connection's buffer and at th
   first reason of those two.
 - The new name then has exactly the prices, promotion lines and labels that the old one had, and the
   old one has none. Nothing else about a label changes, and other products are left alone.
-- At every moment, each label should show what it would have without the rename, and is due a push
-  just when it would have been.
+- A rename never changes what a label should show, now or later, or when it's due a push.
 
 **Labels**
-- A connection is sent nothing until its token has been accepted. Until then, nothing that it sends
-  is saved, and it can't take a label's place. After that, it only speaks for the label that it
-  named.
-- A recorded push is only queued on a connection of its own label, and the first message on any
-  connection says what to show. A price is checked against the clock as it's queued, and a blank
-  goes in its place if it has stopped applying. How soon that's written is only tested.
+- Until a connection's token has been accepted, it's sent nothing, nothing that it sends is saved,
+  and it can't cut off a label that's connected. After that, it only speaks for the label that it
+  named, which can be any label.
+- A label that connects is told what to show before it's sent anything else. That it's let in and
+  answered at all, and how soon, is only tested.
+- A recorded push is only queued on a connection of its own label.
+- A price is checked against the clock as it's queued, and a blank goes in its place if its end has
+  come.
 - A saved acknowledgment confirms a label's latest push if it has that push's number, and otherwise
-  changes nothing. Each recorded push has a higher number than all before it. That the right
-  acknowledgment always gets saved is only tested.
+  changes nothing. That the right acknowledgment always gets saved is only tested.
+- Each recorded push has a higher number than all before it.
 - A label's connection is only replaced by one that was opened later.
 - However many lines arrive from a label in one read, at most one command is saved for them.
-- A report replaces what the label was known to show, even if it's `unknown`, and confirms nothing.
+- The display in a `HELLO` replaces what the label was known to show, even if it can't be read and
+  so is `unknown`. It confirms no push.
 - A label only leaves the record by `FORGET`, or by acknowledging its latest push while it's removed
-  and that push is a blank. That acknowledgment always takes it off, and its connection is ended.
-  Removing a label and putting it back lose nothing that was known of it.
+  and that push is a blank. Once saved, that acknowledgment takes it off and ends its connection.
+- Removing a label and putting it back lose nothing that was known of it.
 
 **The staff's list**
 - `BEHIND` finds exactly the labels that are removed, have an unacknowledged push, aren't known to
   show what they should, are owed a push, or haven't been heard from. `LABELS` finds every label.
   Each row is true to the label's record.
-- A label only counts as heard from once its connection acknowledges the last push that it was sent.
-  That each start clears this, and that it reaches the listings, is only tested.
-- A label is owed a push if one of its commands couldn't be saved, or if its push went out as a
-  blank. That this lasts until a push is saved, and reaches the listings, is only tested.
-- A connected label is found due just when it isn't on record, has had no push since it was removed,
-  or what it was last told on record is no longer right, and a push is then ordered for it. That
-  this is checked each second, for every open connection, is only tested.
+- A label only counts as *heard from* once its connection acknowledges the last push that it was
+  sent. That each start clears this, and that it reaches the listings, is only tested.
+- A label is *owed* a push if its report, push or acknowledgment couldn't be saved, or if a blank
+  had to go in place of its price. That this lasts until a push is saved, and reaches the listings,
+  is only tested.
+- A connected label is *due* a push just when its last recorded push is no longer right, it has had
+  none since it was removed, or it isn't on record. A check orders a push for each label that's due.
+  That the check runs each second, for every open connection, is only tested.
 
 ## What's only tested
 Everything else, including the rest of which overlapping price wins, the reading and writing of
