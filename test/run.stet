@@ -1,65 +1,16 @@
 // Runs the built server at the size of a large store, on real sockets and a real disk and clock.
 import exec
 import net
-import settings
 import tasks
-import time
 import unix
 import server/listener
+import ./harness { Site, as_staff, check, label_token, make_edits, next_line, stamp }
 
 const product_count = 20_000
 const connected_count = 500  // This fits in the smallest usual limit on open files.
 const flyer_size = 10_000
 const flyer_start = "2090-06-02T00:00:00Z"
 const flyer_end = "2090-06-09T00:00:00Z"
-const staff_token = "staff-token-for-tests"
-const label_token = "label-token-for-tests"
-
-fn check(got: Str, wanted: Str) {
-  if got != wanted { panic("expected {wanted}, but got {got}") }
-}
-
-fn next_line(edit connection: listener.Connection) -> Text {
-  connection.read_line(256).utf8_lossy()
-}
-
-fn stamp(moment: Moment) -> Text { "{time.Timestamp.of(moment)}" }
-
-fn start_server(port: Int) -> exec.Child {
-  program = Env.get("PROGRAM") else panic("PROGRAM isn't set")
-  command =
-    exec.any_program(program, ["--staff", "127.0.0.1:{port}", "--labels", "127.0.0.1:{port + 1}"])
-  start = exec.Start {
-    output: :pipe,
-    error: :inherit,
-    env: [
-      exec.Variable { name: "STAFF_TOKENS", value: "pricing:{staff_token}" },
-      exec.Variable { name: "LABEL_TOKENS", value: "shelves:{label_token}" },
-    ],
-  }
-
-  :started(server) = exec.start(command, start) else panic("the server didn't start")
-  if Exec.stream(server, :output)?.next() is none { panic("the server didn't start") }
-  server
-}
-
-fn as_staff(port: net.Port, work: fn(edit listener.Connection) fails listener.EndReason) {
-  socket = net.connect("127.0.0.1", port)
-  var connection = listener.wrap_outgoing(socket.id(), 1m)
-  connection.send("AUTH {staff_token}\n")
-  check(next_line(edit connection), "OK")
-  work(edit connection)
-}
-
-// Many clients share each wait for the disk.
-fn make_edits(port: net.Port, lines: [Text]) {
-  _ = tasks.map(lines.chunks(lines.size.ceil_div(50)).list(), share => as_staff(port, staff => {
-    for line in share {
-      staff.send("{line}\n")
-      check(next_line(edit staff), "OK")
-    }
-  }))
-}
 
 fn check_count(port: net.Port, query: Str, count: Int, unheard: Int = 0) {
   as_staff(port, staff => {
@@ -167,9 +118,10 @@ fn check_all_labels_are_for(port: net.Port, product: Str) {
 }
 
 fn main() {
-  staff_port = settings.port("PORT") else panic("PORT isn't set")
-  label_port = net.Port.of(staff_port.number() + 1) else panic("PORT is too high")
-  server = start_server(staff_port.number())
+  site = Site {}
+  staff_port = site.staff_port()
+  label_port = site.label_port()
+  server = site.start()
 
   // The labels that connect are all for p0, whose schedule ends up as full as it can be.
   next_year = Clock.now().round_down(1s) + 24h * 365
@@ -189,7 +141,7 @@ fn main() {
   check_count(staff_port, "BEHIND", product_count - connected_count)
 
   _ = exec.stop(server, :kill, 10s)
-  var restarted = start_server(staff_port.number())
+  var restarted = site.start()
   check_count(staff_port, "SCHEDULE p0", 1000)
   check_count(staff_port, "LABELS", product_count, unheard: connected_count)
   check_count(staff_port, "BEHIND", product_count, unheard: connected_count)
@@ -199,14 +151,14 @@ fn main() {
   for delay in [0ms, 5ms, 15ms, 200ms] {
     load_flyer(staff_port)
     was_replaced = kill_while_replacing(restarted, staff_port, delay)
-    restarted = start_server(staff_port.number())
+    restarted = site.start()
     check_flyer_is_whole(staff_port, was_replaced)
   }
 
   new_name = long_name(flyer_size)
   rename_largest_product(staff_port, new_name, "{stamp(next_year)} never")
   _ = exec.stop(restarted, :kill, 10s)
-  restarted = start_server(staff_port.number())
+  restarted = site.start()
   check_all_labels_are_for(staff_port, new_name)
   check_count(staff_port, "SCHEDULE p0", 0)
   check_count(staff_port, "SCHEDULE {new_name}", 1000)

@@ -1,0 +1,91 @@
+// What the scripts share: starting the built server, and talking to it.
+import exec
+import io
+import net
+import settings
+import tasks
+import time
+import server/listener
+
+pub const staff_token = "staff-token-for-tests"
+pub const label_token = "label-token-for-tests"
+
+// How to start a server, and where it then is. Servers that run side by side each need a `slot`.
+pub data Site {
+  name: Text = "store",
+  slot: Int = 0,
+  memory_mb: Int? = none,
+  open_files: Int? = none,
+}
+
+fn port_at(offset: Int) -> net.Port {
+  first = (settings.port("PORT") catch _ { none }) else panic("PORT isn't set")
+  net.Port.of(first.number() + offset) else panic("PORT is too high")
+}
+
+pub fn Site.staff_port(self) -> net.Port { port_at(@slot * 2) }
+
+pub fn Site.label_port(self) -> net.Port { port_at(@slot * 2 + 1) }
+
+pub fn Site.start(self) -> exec.Child {
+  program = Env.get("PROGRAM") else panic("PROGRAM isn't set")
+  command = exec.any_program(program, [
+    "--staff",
+    "127.0.0.1:{@staff_port().number()}",
+    "--labels",
+    "127.0.0.1:{@label_port().number()}",
+    "--data",
+    @name,
+  ])
+
+  var start = exec.Start {
+    output: :pipe,
+    error: :file("./{@name}.log", :append),
+    env: [
+      exec.Variable { name: "STAFF_TOKENS", value: "pricing:{staff_token}" },
+      exec.Variable { name: "LABEL_TOKENS", value: "shelves:{label_token}" },
+    ],
+  }
+
+  if @memory_mb is some(size) {
+    start.env.push(exec.Variable { name: "STET_MEMORY", value: "{size}M" })
+  }
+
+  if @open_files is some(count) {
+    start.limits.push(exec.ResourceLimit { resource: :files, soft: count, hard: count })
+  }
+
+  :started(server) = exec.start(command, start) else panic("the server didn't start")
+  if Exec.stream(server, :output)?.next() is none { panic("the server didn't start: {@log()}") }
+  server
+}
+
+pub fn Site.log(self) -> Text { io.read_text("./{@name}.log") }
+
+pub fn check(got: Str, wanted: Str) {
+  if got != wanted { panic("expected {wanted}, but got {got}") }
+}
+
+pub fn next_line(edit connection: listener.Connection) -> Text {
+  connection.read_line(256).utf8_lossy()
+}
+
+pub fn stamp(moment: Moment) -> Text { "{time.Timestamp.of(moment)}" }
+
+pub fn as_staff(port: net.Port, work: fn(edit listener.Connection) fails listener.EndReason) {
+  socket = net.connect("127.0.0.1", port)
+  var connection = listener.wrap_outgoing(socket.id(), 1m)
+  connection.send("AUTH {staff_token}\n")
+  check(next_line(edit connection), "OK")
+  work(edit connection)
+}
+
+// Many clients share each wait for the disk.
+pub fn make_edits(port: net.Port, lines: [Text]) {
+  _ = tasks.map(lines.chunks(lines.size.ceil_div(50)).list(), share => as_staff(port, staff => {
+    for line in share {
+      staff.send("{line}\n")
+      check(next_line(edit staff), "OK")
+    }
+  }))
+}
