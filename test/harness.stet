@@ -89,3 +89,57 @@ pub fn make_edits(port: net.Port, lines: [Text]) {
     }
   }))
 }
+
+pub fn ask(edit staff: listener.Connection, request: Str) -> Text {
+  staff.send("{request}\n")
+  next_line(edit staff)
+}
+
+// Starts a server with one price, and this many labels for it, from a0 up.
+pub fn Site.open_with_labels(self, count: Int) -> exec.Child {
+  server = @start()
+  make_edits(@staff_port(), ["SET milk 1.99 now never"])
+  if count > 0 {
+    make_edits(@staff_port(), List.filled_by(count, i => "ASSIGN a{i} milk"))
+  }
+
+  server
+}
+
+// ## Filling memory
+
+pub const far_off = "2090-01-01T00:00:00Z"
+
+// Promotions of `size` lines, which take their turns at `product_count` products.
+pub data Flyers { until: Text = far_off, size: Int = 500, product_count: Int = 10_000 }
+
+pub fn product_name(index: Int) -> Text { index.zero_pad(13) }
+
+pub fn Flyers.request(self, name: Str, index: Int) -> Text {
+  lines = List.filled_by(@size, i => "{product_name((index * @size + i) % @product_count)} 1.00")
+  "PROMOTE {name} now {@until} {@size}\n{lines.join("\n")}"
+}
+
+pub fn is_taken(reply: Str) -> Bool {
+  if reply != "ERR unavailable" { check(reply, "OK") }
+  reply == "OK"
+}
+
+// Loads promotions until one is refused, and then one-line ones until 3 seconds after the first of
+// those is. Returns how many were taken.
+pub fn fill_memory(port: net.Port, flyers: Flyers = Flyers {}) -> Int {
+  var count = 0
+  as_staff(port, staff => {
+    while is_taken(ask(edit staff, flyers.request("w{count}", count))) { count += 1 }
+
+    line = Flyers { ..flyers, size: 1 }
+    while is_taken(ask(edit staff, line.request("w{count}", count))) { count += 1 }
+
+    deadline = Clock.monotonic() + 3s
+    while Clock.monotonic() < deadline {
+      if is_taken(ask(edit staff, line.request("w{count}", count))) { count += 1 }
+    }
+  })
+
+  count
+}
