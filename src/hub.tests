@@ -1,6 +1,6 @@
 // These tests run the hub against scripted labels, which control exactly when they drop.
 import fake_net
-import system { FakeDisk, FakeEnv }
+import system { FakeDisk, FakeEnv, FakeLog }
 import test_peers { Client, PeerEvent, Step, with_peers }
 import time
 import ./schedule { Price, Window }
@@ -14,7 +14,10 @@ fn label_environment() -> FakeEnv {
   environment
 }
 
-with fake_net, Fs, Disk, FileInfo, FileControl = FakeDisk.new(), Env = label_environment()
+with fake_net,
+  Fs, Disk, FileInfo, FileControl = FakeDisk.new(),
+  Env = label_environment(),
+  Log = FakeLog.new()
 
 // Milk is 1.99, apart from a clearance at 0.50 from second 5 to second 10 of the test.
 fn serve_milk(start: Moment, labels: [Str], max_connections: Size = 100) {
@@ -301,6 +304,28 @@ test "while there's a place to spare, every label that dials is corrected, and s
       expect Clock.monotonic() < deadline
       ghosts.append(sockets)
     }
+  })
+}
+
+fn log_count(words: Str) -> Int { Log.lines.count(line => line.contains(words)) }
+
+test "the log says how many labels fit, and once a minute at most that every place is taken" {
+  with_room_for(2, () => {
+    expect log_count("2 labels fit") == 1
+    first = dial_as("a1")
+    expect is_corrected(first)
+    _ = tasks.sleep(2m)
+    expect log_count("every place is taken") == 0
+
+    // The last place is taken and given up again and again.
+    began = Clock.monotonic()
+    for _ in 0..30 {
+      expect is_corrected(dial_as("a2"))
+      expect log_count("every place is taken") <= 1 + (Clock.monotonic() - began).seconds() / 60
+      _ = tasks.sleep(5s)
+    }
+
+    expect log_count("every place is taken") == 3
   })
 }
 

@@ -61,18 +61,33 @@ fn correct_labels_with_memory_full() {
   as_staff(site.staff_port(), staff => check(ask(edit staff, "PRICE milk now"), "OK 1.99 never"))
 }
 
-fn leave_one_label_waiting() {
-  site = Site { name: "small", open_files: 1024 }
-  _server = site.open_with_labels(705)
-  var labels = correct_labels(site, 704)
-  waiting = dial(site, 704)
+// Takes every place, and checks that one more label waits until another hangs up.
+fn take_every_place(site: Site, places: Int) {
+  check_log(site, "{places} labels fit", 1)
+  var labels = correct_labels(site, places)
+  waiting = dial(site, places)
   _ = tasks.sleep(1s)
   if Net.peek(waiting) is not :quiet { panic("a label got a place that wasn't there") }
-  check_log(site, "704 labels fit", 1)
   check_log(site, "every place is taken", 1)
+  as_staff(site.staff_port(), staff => check(ask(edit staff, "PRICE milk now"), "OK 1.99 never"))
 
   _ = labels.pop()
   take_price(waiting)
+}
+
+fn leave_one_label_waiting() {
+  site = Site { name: "small", open_files: 1024 }
+  _server = site.open_with_labels(705)
+  take_every_place(site, 704)
+}
+
+// As many labels as README.md promises are corrected, even once memory is too full for edits.
+fn keep_the_stated_limit(memory_mb: Int, open_files: Int) {
+  places = min(open_files * 3 / 4 - 64, memory_mb * 1024 / 16)
+  site = Site { name: "{memory_mb}M-{open_files}", memory_mb, open_files }
+  _server = site.open_with_labels(places + 1)
+  _ = fill_memory(site.staff_port())
+  take_every_place(site, places)
 }
 
 fn main() {
@@ -84,4 +99,7 @@ fn main() {
   correct_a_large_store()
   correct_labels_with_memory_full()
   leave_one_label_waiting()
+  for (memory_mb, open_files) in [(16, most_open_files), (64, 4096), (256, most_open_files)] {
+    keep_the_stated_limit(memory_mb, open_files)
+  }
 }
