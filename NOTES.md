@@ -29,6 +29,8 @@ There are none.
 15. A rename happens whole or not at all, through any crash or full disk, and one that was answered
     with OK survives. It never merges two products.
 16. A rename never changes what any label should show, now or later.
+17. Labels within the limit that README.md states are corrected, even while memory is too full for
+    edits.
 
 ## Other rules
 - Where windows overlap, a price with an end beats one without, so a new regular price can't cut an

@@ -11,8 +11,15 @@ different ones.
     export STAFF_TOKENS=pricing:9f2c4e6a8b0d1f3e5a7c LABEL_TOKENS=shelves:1b3d5f7a9c2e4d6f8a0b
     tmp/main --staff 127.0.0.1:7000 --labels 127.0.0.1:7001 --data data
 
-Both ports speak lines of text over plain TCP, so keep them on the store's own network. Each label
-takes an open file, and labels may use three quarters of the process's limit on those, less 64.
+Both ports speak lines of text over plain TCP, so keep them on the store's own network.
+
+Each connected label takes a *place*. The number of places is the lower of these:
+- Three quarters of the process's limit on open files, less 64.
+- One for every 16 KB of the memory limit, or 64 for each MB. That limit is `STET_MEMORY`, as in
+  `STET_MEMORY=256M`, or else the container's or the machine's memory.
+
+So 20,000 open files and 256 MB give 14,936 places, even while memory is too full for edits. The log
+says at the start how many labels fit, and says when every place is taken, at most once a minute.
 Leave some to spare, since a label that comes back needs a place before its old one is freed.
 
 Stop the server with SIGTERM before an upgrade. After a crash, start the same build once first.
@@ -45,7 +52,8 @@ Here staff (port 7000) schedule a discount, and a label (port 7001) comes back w
   clock is fast goes blank early, and may still be listed as `current`.
 - **A token is all that keeps a stranger out,** and it crosses the network unencrypted. Whoever has
   a staff token can change any price. Even without a token, strangers can fill the places for labels
-  or staff, for 10 seconds at a time and over and over, which keeps the real ones out.
+  or staff, for 10 seconds at a time and over and over, which keeps the real ones out. If memory is
+  nearly full, thousands of them on the labels' port can use up the rest, which cuts staff off too.
 - **Any label token works for any label.** Someone who reads one off a shelf can sign in as another
   label, cut off its connection and acknowledge its pushes. That label is then listed as `current`
   while it shows an old price, or isn't listed at all if it was removed. While nothing can be saved,

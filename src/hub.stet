@@ -16,6 +16,10 @@ import ./shop { Answer, Command, Engine, Finding, Query, Refusal, Shop }
 
 const hello_timeout = 10s
 const max_accepts_per_round = 256
+const full_notice_interval = 1m
+
+// This covers the most that a connection can have unread and unsent. It usually needs about 1 KB.
+const memory_per_connection = 8 << 10
 
 type Call = state_machine.Call<Command, Query>
 type Reply = state_machine.Reply<Answer, Refusal, Finding>
@@ -57,6 +61,7 @@ type Hub {
   last_tick: Moment? = none,
   // Labels aren't told why they're turned away, so the latest reason is logged at each tick.
   last_rejection: LogLine? = none,
+  last_full_notice: MonotonicTime? = none,
 }
   claim every id, _ in @sessions { Int(id) <= @session_count }
   claim every name, id in @online { @is_signed_in_as(id, name) }
@@ -91,9 +96,11 @@ spec fn Hub.has_queued_push(self, round: Round, name: Str) -> Bool {
   })
 }
 
-// A listener's share of the file descriptors leaves some for staff and for the saved data.
+// A listener's share of the file descriptors and of memory leaves some for staff and for the saved
+// data.
 pub fn connections_that_fit() -> Size {
-  Size(listener.Options { files_per_connection: 0 }.effective_max_connections())
+  options = listener.Options { files_per_connection: 0, memory_per_connection }
+  Size(options.effective_max_connections())
 }
 
 fn Hub.new(max_connections: Size) -> Hub {
@@ -115,6 +122,7 @@ pub fn run(door: net.ConnId, tokens: config.Tokens, max_connections: Size) {
   claim never uses Hub.send except [Hub.show, Hub.pong]
   claim never uses Link.show except [Hub.show]
 
+  Log.line("{max_connections} labels fit, within the limits on open files and memory")
   var hub = Hub.new(max_connections)
   while not tasks.is_canceled() {
     // This call is what writes the last round's pushes, so it's made even if a tick is due. They
@@ -130,8 +138,17 @@ pub fn run(door: net.ConnId, tokens: config.Tokens, max_connections: Size) {
       hub.handle(take event, tokens, edit round)
     }
 
+    hub.log_if_full()
     hub.finish(round)
   }
+}
+
+fn Hub.log_if_full(edit self) {
+  if @free_places > 0 { return }
+  now = Clock.monotonic()
+  if @last_full_notice is some(last) and now - last < full_notice_interval { return }
+  @last_full_notice = now
+  Log.line("every place is taken, so any other label has to wait")
 }
 
 fn Hub.time_to_tick(self, now: Moment) -> Duration {

@@ -60,6 +60,9 @@ pub fn Site.start(self) -> exec.Child {
   server
 }
 
+// Unlike dropping the server, this waits until its ports are free.
+pub fn kill(take server: exec.Child) { _ = exec.stop(server, :kill, 10s) }
+
 pub fn Site.log(self) -> Text { io.read_text("./{@name}.log") }
 
 pub fn check(got: Str, wanted: Str) {

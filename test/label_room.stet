@@ -5,7 +5,7 @@ import runtime
 import settings
 import tasks
 import server/listener
-import ./harness { Site, as_staff, ask, check, fill_memory, label_token, next_line }
+import ./harness { Site, as_staff, ask, check, fill_memory, kill, label_token, next_line }
 
 const most_open_files = 20_000
 
@@ -47,18 +47,20 @@ fn check_log(site: Site, words: Str, times: Int) {
 
 fn correct_a_large_store() {
   site = Site { name: "large", memory_mb: 256, open_files: most_open_files }
-  _server = site.open_with_labels(14_000)
+  server = site.open_with_labels(14_000)
   _labels = correct_labels(site, 14_000)
   as_staff(site.staff_port(), staff => check(ask(edit staff, "BEHIND"), "OK 0"))
   check_log(site, "every place is taken", 0)
+  kill(server)
 }
 
 fn correct_labels_with_memory_full() {
   site = Site { name: "full", memory_mb: 256, open_files: most_open_files }
-  _server = site.open_with_labels(7000)
+  server = site.open_with_labels(7000)
   _ = fill_memory(site.staff_port())
   _labels = correct_labels(site, 7000)
   as_staff(site.staff_port(), staff => check(ask(edit staff, "PRICE milk now"), "OK 1.99 never"))
+  kill(server)
 }
 
 // Takes every place, and checks that one more label waits until another hangs up.
@@ -77,17 +79,19 @@ fn take_every_place(site: Site, places: Int) {
 
 fn leave_one_label_waiting() {
   site = Site { name: "small", open_files: 1024 }
-  _server = site.open_with_labels(705)
+  server = site.open_with_labels(705)
   take_every_place(site, 704)
+  kill(server)
 }
 
 // As many labels as README.md promises are corrected, even once memory is too full for edits.
 fn keep_the_stated_limit(memory_mb: Int, open_files: Int) {
   places = min(open_files * 3 / 4 - 64, memory_mb * 1024 / 16)
   site = Site { name: "{memory_mb}M-{open_files}", memory_mb, open_files }
-  _server = site.open_with_labels(places + 1)
+  server = site.open_with_labels(places + 1)
   _ = fill_memory(site.staff_port())
   take_every_place(site, places)
+  kill(server)
 }
 
 fn main() {
