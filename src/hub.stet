@@ -122,7 +122,6 @@ pub fn run(door: net.ConnId, tokens: config.Tokens, max_connections: Size) {
   claim never uses Hub.send except [Hub.show, Hub.pong]
   claim never uses Link.show except [Hub.show]
 
-  Log.line("{max_connections} labels fit, within the limits on open files and memory")
   var hub = Hub.new(max_connections)
   while not tasks.is_canceled() {
     // This call is what writes the last round's pushes, so it's made even if a tick is due. They

@@ -309,9 +309,8 @@ test "while there's a place to spare, every label that dials is corrected, and s
 
 fn log_count(words: Str) -> Int { Log.lines.count(line => line.contains(words)) }
 
-test "the log says how many labels fit, and once a minute at most that every place is taken" {
+test "the log says when every place is taken, at most once a minute" {
   with_room_for(2, () => {
-    expect log_count("2 labels fit") == 1
     first = dial_as("a1")
     expect is_corrected(first)
     _ = tasks.sleep(2m)

@@ -34,6 +34,8 @@ data Options is cli.Cli {
 
 fn serve(options: Options, staff_tokens: config.Tokens, label_tokens: config.Tokens) {
   label_door = net.listen(options.labels.host, options.labels.port)
+  places = hub.connections_that_fit()
+  Log.line("{places} labels fit, within the limits on open files and memory")
   has_listened = listener.serve(
     options.staff.host,
     options.staff.port,
@@ -43,7 +45,7 @@ fn serve(options: Options, staff_tokens: config.Tokens, label_tokens: config.Tok
     ),
     connection => staff.handle_connection(edit connection, staff_tokens),
     staff.send_goodbye,
-    background: () => hub.run(label_door.id(), label_tokens, hub.connections_that_fit()),
+    background: () => hub.run(label_door.id(), label_tokens, places),
   )
   if not has_listened { tasks.quit(1) }
 }

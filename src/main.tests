@@ -576,6 +576,15 @@ test "a shutdown while a label's report is being saved doesn't blank it" {
 
 // ## Limits on connections
 
+test "each start logs how many labels fit" {
+  with_server(() => {
+    send_sigterm()
+    since = checkpoint()
+    start([])
+    expect since.was_logged(" labels fit")
+  })
+}
+
 test "a client has 10 seconds to sign in" {
   with_server(() => {
     connect_to("slow", each(8090, 7001))
