@@ -40,7 +40,7 @@ pub fn Site.start(self) -> exec.Child {
 
   var start = exec.Start {
     output: :pipe,
-    error: :file("./{@name}.log", :append),
+    error: :file("./{@name}.log", :truncate),
     env: [
       exec.Variable { name: "STAFF_TOKENS", value: "pricing:{staff_token}" },
       exec.Variable { name: "LABEL_TOKENS", value: "shelves:{label_token}" },
@@ -63,6 +63,7 @@ pub fn Site.start(self) -> exec.Child {
 // Unlike dropping the server, this waits until its ports are free.
 pub fn kill(take server: exec.Child) { _ = exec.stop(server, :kill, 10s) }
 
+// Returns what the server has logged since its last start.
 pub fn Site.log(self) -> Text { io.read_text("./{@name}.log") }
 
 pub fn check(got: Str, wanted: Str) {

@@ -84,7 +84,8 @@ fn leave_one_label_waiting() {
   kill(server)
 }
 
-// As many labels as README.md promises are corrected, even once memory is too full for edits.
+// As many labels as README.md promises are corrected, even once memory is too full for edits, and
+// after a restart with that data. Staff can still ask for a price.
 fn keep_the_stated_limit(memory_mb: Int, open_files: Int) {
   places = min(open_files * 3 / 4 - 64, memory_mb * 1024 / 16)
   site = Site { name: "{memory_mb}M-{open_files}", memory_mb, open_files }
@@ -92,6 +93,10 @@ fn keep_the_stated_limit(memory_mb: Int, open_files: Int) {
   _ = fill_memory(site.staff_port())
   take_every_place(site, places)
   kill(server)
+
+  restarted = site.start()
+  take_every_place(site, places)
+  kill(restarted)
 }
 
 fn main() {
