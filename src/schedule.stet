@@ -226,6 +226,9 @@ pub fn Schedule.add_promoted(edit self, take price: Price) {
   proved require price.promotion is not none and is_effective(price, price.window.from)
   claim @prices == old @prices + [price]
 
+  // A list that's read from a snapshot has no spare room, and would double from whatever size it
+  // has. Growing to a power of two keeps it no larger than it was before the restart.
+  @prices.reserve_exact((1 << @prices.size.bit_width()) - @prices.size)
   @prices.push(price)
 }
 
