@@ -737,6 +737,65 @@ test "a label that's forgotten while it's owed a push starts afresh when it's pu
   })
 }
 
+// ## A slow disk
+
+fn stamp(moment: Moment) -> Text { "{time.Timestamp.of(moment)}" }
+
+// A push that's sent just before its price ends may arrive this long after.
+const max_network_delay = 10ms
+
+// Sends a label's line, and returns the pushes that come for this long. None may have ended.
+fn follow(connection: Str, line: Str, duration: Duration) -> List<Text> {
+  deadline = Clock.now() + duration
+  var pushes = List<Text>(), unsent: Text = line
+  while Clock.now() < deadline {
+    reply = write_bytes_until(
+      connection,
+      replace(edit unsent, ""),
+      deadline - Clock.now(),
+      so_far => so_far.bytes().ends_with("\n"),
+    )
+    for push in reply.bytes().utf8_lossy().lines() {
+      if push.words().get(3) is some(until) and time.parse(until) is some(end) {
+        expect Clock.now() < end + max_network_delay
+      }
+
+      pushes.push(push)
+    }
+
+    if reply.is_closed() { break }
+  }
+
+  pushes
+}
+
+test "a label that comes back with its old connection open isn't sent a price that has ended" {
+  sync_time = each(700ms, 1500ms)
+  with_server(() => {
+    set_disk_fault(:slow(sync_time))
+    end = Clock.now().round_down(1s) + 30s
+    stock_milk()
+    for line in [
+      "SET milk 0.99 now {stamp(end)}",
+      "SET tea 3.00 now never",
+      "SET tea 2.50 {stamp(end - 1s)} 2090-01-01T00:00:00Z",
+      "ASSIGN t1 tea",
+    ] {
+      expect staff(line) == "OK"
+    }
+
+    for name in ["a1", "t1"] {
+      tell(name, "ACK {push_numbers(hello(name, name, "blank"))[0]}")
+    }
+
+    wait(end - 1100ms - Clock.now())
+    connect_to("back", 7001)
+    pushes = follow("back", "HELLO a1 {label_token} 0.99 {stamp(end)}\n", 10s)
+    expect pushes.size == 2 and pushes[1].ends_with(" 1.99 never")
+    expect push_numbers(pushes[1])[0] > 0
+  })
+}
+
 // ## Restarts
 
 type Stop = sigterm | kill | power_loss
