@@ -96,6 +96,8 @@ spec fn Hub.has_queued_push(self, round: Round, name: Str) -> Bool {
   })
 }
 
+spec fn are_pushes_written() -> Bool { after Conns.send returned _ { Conns.wait_and_accept called } }
+
 // A listener's share of the file descriptors and of memory leaves some for staff and for the saved
 // data.
 pub fn connections_that_fit() -> Size {
@@ -121,6 +123,15 @@ pub fn run(door: net.ConnId, tokens: config.Tokens, max_connections: Size) {
   claim never uses Conns.send except [Hub.send]
   claim never uses Hub.send except [Hub.show, Hub.pong]
   claim never uses Link.show except [Hub.show]
+
+  // A push is checked against the clock as it's queued, so it mustn't then sit through a wait for
+  // the disk. It's `wait_and_accept` that writes it.
+  claim before state_machine.call_all(_, _) { are_pushes_written() }
+  claim before state_machine.look_up(_, _) { are_pushes_written() }
+
+  // That call writes nothing while an event is pending, and an abort makes one. So connections are
+  // only aborted while events are being handled.
+  claim never uses Conns.abort except [Hub.handle]
 
   var hub = Hub.new(max_connections)
   while not tasks.is_canceled() {

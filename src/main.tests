@@ -744,27 +744,27 @@ fn stamp(moment: Moment) -> Text { "{time.Timestamp.of(moment)}" }
 // A push that's sent just before its price ends may arrive this long after.
 const max_network_delay = 10ms
 
-// Sends a label's line, and returns the pushes that come for this long. None may have ended.
-fn follow(connection: Str, line: Str, duration: Duration) -> List<Text> {
-  deadline = Clock.now() + duration
-  var pushes = List<Text>(), unsent: Text = line
-  while Clock.now() < deadline {
-    reply = write_bytes_until(
-      connection,
-      replace(edit unsent, ""),
-      deadline - Clock.now(),
-      so_far => so_far.bytes().ends_with("\n"),
-    )
-    for push in reply.bytes().utf8_lossy().lines() {
+// A scene's own connections won't do here, since they return a reply 100 ms after it arrives.
+fn dial_as(label: Str, report: Str) -> net.Conn {
+  socket = net.connect("127.0.0.1", 7001) catch e { panic("it couldn't connect: {e}") }
+  _ = Net.write(socket, "HELLO {label} {label_token} {report}\n")
+  socket
+}
+
+// Returns the pushes that come for this long. None may have ended when it arrives.
+fn follow(socket: net.Conn, duration: Duration) -> List<Text> {
+  var pushes = List<Text>(), connection = listener.wrap_outgoing(socket.id(), 1m)
+  tasks.limit_waits(
+    duration,
+    () => loop {
+      push = (connection.read_line(256) catch _ { return }).utf8_lossy()
       if push.words().get(3) is some(until) and time.parse(until) is some(end) {
         expect Clock.now() < end + max_network_delay
       }
 
       pushes.push(push)
-    }
-
-    if reply.is_closed() { break }
-  }
+    },
+  )
 
   pushes
 }
@@ -789,10 +789,50 @@ test "a label that comes back with its old connection open isn't sent a price th
     }
 
     wait(end - 1100ms - Clock.now())
-    connect_to("back", 7001)
-    pushes = follow("back", "HELLO a1 {label_token} 0.99 {stamp(end)}\n", 10s)
+    pushes = follow(dial_as("a1", "0.99 {stamp(end)}"), 10s)
     expect pushes.size == 2 and pushes[1].ends_with(" 1.99 never")
     expect push_numbers(pushes[1])[0] > 0
+  })
+}
+
+type Tenths = Int where 1 <= it <= 30
+type Visit { lasts: Tenths, hangs_up: Bool }
+type Visits = List<Visit> where it.size <= 4
+
+test "however slow the disk is and whenever labels come back, none is sent a price that has ended" (
+  sync_time: Tenths,
+  visits: [Visits; 2],
+  edit_gaps: [Tenths; 2],
+) {
+  with_server(() => {
+    stock_milk()
+    for line in ["ASSIGN a2 milk", "ASSIGN t1 tea"] { expect staff(line) == "OK" }
+
+    // Milk's price ends every 3 seconds. Tea's does every second, so its label keeps the disk busy.
+    first = Clock.now().round_up(1s)
+    for (product, seconds) in [("milk", 3), ("tea", 1)] {
+      for index in 1..=24 / seconds {
+        expect staff("SET {product} 0.99 {stamp(first)} {stamp(first + 7s + 1s * seconds * index)}")
+          == "OK"
+      }
+    }
+
+    _tea_label = dial_as("t1", "blank")
+    set_disk_fault(:slow(100ms * sync_time), optional: true)
+    _ = tasks.all(
+      () => for gap in edit_gaps {
+        _ = tasks.sleep(100ms * gap)
+        expect staff("SET eggs 3.00 {always}") == "OK"
+      },
+      () => tasks.map_index(2, shelf => {
+        var left_open = List<net.Conn>()
+        for visit in visits[shelf] {
+          socket = dial_as("a{shelf + 1}", "blank")
+          _ = follow(socket, 200ms * visit.lasts)
+          if not visit.hangs_up { left_open.push(socket) }
+        }
+      }),
+    )
   })
 }
 
