@@ -4,7 +4,8 @@
 There are none.
 
 ## Rules that must always hold
-1. A label is only ever sent a price whose window holds that moment, and never one that has ended.
+1. A label is only ever sent a price whose window holds that moment, and never one that has ended,
+   however slow the disk is.
 2. A label is told when its price stops applying, so it needn't show it a moment longer, even if
    it's offline by then.
 3. A label that reconnects is corrected before it's sent anything else.

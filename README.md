@@ -219,7 +219,8 @@ A *recorded* push is one that's saved, and so has a number other than 0.
   answered at all, and how soon, is only tested.
 - A recorded push is only queued on a connection of its own label.
 - A price is checked against the clock as it's queued, and a blank goes in its place if its end has
-  come.
+  come. The labels' loop then makes the call that writes it before it next waits for the disk. That
+  the call does write it at once is only tested.
 - A saved acknowledgment confirms a label's latest push if it has that push's number, and otherwise
   changes nothing. That the right acknowledgment always gets saved is only tested.
 - Each recorded push has a higher number than all before it.

@@ -43,7 +43,7 @@ type Round {
   now: Moment,
   orders: List<Order> = [],
   pings: List<SessionId> = [],
-  replaced: List<SessionId> = [],
+  replaced: SessionId? = none,  // A label's old connection, until the read that replaced it ends.
   endings: List<SessionId> = [],
 }
 
@@ -96,7 +96,9 @@ spec fn Hub.has_queued_push(self, round: Round, name: Str) -> Bool {
   })
 }
 
-spec fn are_pushes_written() -> Bool { after Conns.send returned _ { Conns.wait_and_accept called } }
+spec fn are_pushes_written() -> Bool {
+  after Conns.send returned _ { Conns.wait_and_accept called }
+}
 
 // A listener's share of the file descriptors and of memory leaves some for staff and for the saved
 // data.
@@ -135,8 +137,7 @@ pub fn run(door: net.ConnId, tokens: config.Tokens, max_connections: Size) {
 
   var hub = Hub.new(max_connections)
   while not tasks.is_canceled() {
-    // This call is what writes the last round's pushes, so it's made even if a tick is due. They
-    // could otherwise lapse in their buffers during another wait for the disk.
+    // This call is what writes the last round's pushes, so it's made even if a tick is due.
     patience = hub.time_to_tick(Clock.now())
     tasks.limit_waits(patience, () => hub.connections.wait_and_accept([door]))
 
@@ -227,9 +228,13 @@ fn Hub.handle(
       @open(take socket)
       @accept_waiting(door)
     }
-    :data(id, bytes) => @read(id, bytes, tokens, edit round) catch reason {
-      @last_rejection = "{reason}"
-      round.endings.push(id)
+    :data(id, bytes) => {
+      @read(id, bytes, tokens, edit round) catch reason {
+        @last_rejection = "{reason}"
+        round.endings.push(id)
+      }
+
+      if round.replaced.take() is some(rival) { @abort(rival) }
     }
     :read_closed(id) => round.endings.push(id)
     :closed(id, _) => {
@@ -286,7 +291,7 @@ fn Hub.read(edit self, id: SessionId, bytes: [u8], tokens: config.Tokens, edit r
   }
 
   // A label's connection only gives way to one that was opened later, whichever is read first.
-  claim every other in round.replaced { (old round.replaced).has(other) or Int(other) < Int(id) }
+  claim if round.replaced is some(other) { old round.replaced == other or Int(other) < Int(id) }
   claim every name, before in old @online {
     @online.get(name) is some(current) and Int(before) <= Int(current)
   }
@@ -318,7 +323,7 @@ fn Hub.read(edit self, id: SessionId, bytes: [u8], tokens: config.Tokens, edit r
         // may even be read after the new one's.
         if @online.get(name) is some(rival) {
           if Int(id) < Int(rival) { fail Rejection.has_newer_connection }
-          round.replaced.push(rival)
+          round.replaced = rival
         }
 
         session.badge = issued
@@ -355,6 +360,12 @@ fn Hub.finish(edit self, round: Round) {
       }
   }
 
+  // What's shown in place of an unsaved push was looked up for the moment that it's checked
+  // against.
+  claim before Hub.show_unrecorded(_, _, displays, as_of) {
+    last look_up_displays(now: as_of) returned displays
+  }
+
   // By the end of each round, staff can see which labels are owed a push.
   claim last Owed.publish(names) returned _ and names == @owed.keys()
 
@@ -362,13 +373,17 @@ fn Hub.finish(edit self, round: Round) {
   var unsaved = List<Order>()
   for index, reply in replies {
     order = round.orders[index]
-    @settle(order, reply, round.now)
     if reply is :failed(_) and order.session is not none { unsaved.push(order) }
   }
 
-  @show_unrecorded(unsaved)
+  // This may wait for the disk too, so it comes before anything is queued.
+  now = Clock.now()
+  displays = look_up_displays(unsaved.map(order => order.label), now)
+
+  for index, reply in replies { @settle(round.orders[index], reply, round.now) }
+
+  @show_unrecorded(unsaved, displays, now)
   for id in round.pings { @pong(id) }
-  for id in round.replaced { @abort(id) }
   for id in round.endings { @end(id) }
 
   Owed.publish(@owed.keys())
@@ -439,17 +454,11 @@ fn Hub.dismiss(edit self, order: Order, now: Moment) {
 
 // Keeps the shelves right while nothing can be saved, as when the disk is full, by sending these
 // labels their prices with no number.
-fn Hub.show_unrecorded(edit self, orders: [Order]) {
+fn Hub.show_unrecorded(edit self, orders: [Order], displays: List<Display>?, now: Moment) {
   proved require @are_addressed(orders)
 
   // Such a push has no number that could be confirmed, and is checked against its own moment.
-  claim before Hub.show(_, _, push, as_of) {
-    push.number == 0 and look_up_displays(now: as_of) called
-  }
-
-  if orders.is_empty() { return }
-  now = Clock.now()
-  displays = look_up_displays(orders.map(order => order.label), now)
+  claim before Hub.show(_, _, push, as_of) { push.number == 0 and as_of == now }
 
   // A shutdown cancels the query, and that's no reason to blank a label.
   if tasks.is_canceled() { return }
@@ -468,6 +477,7 @@ fn Hub.show_unrecorded(edit self, orders: [Order]) {
 }
 
 fn look_up_displays(labels: [Text], now: Moment) -> List<Display>? {
+  if labels.is_empty() { return [] }
   finding = state_machine.look_up(Engine, :displays(labels, now)) catch _ { return none }
   :displays(displays) = finding else panic("that query finds displays")
   displays
