@@ -836,6 +836,27 @@ test "however slow the disk is and whenever labels come back, none is sent a pri
   })
 }
 
+test "a label that signs in during a long save stays connected, and a silent client doesn't" {
+  with_server(() => {
+    stock_milk()
+    expect staff("ASSIGN a2 milk") == "OK"
+    set_disk_fault(:slow(12s))
+    for connection in ["a2", "silent"] {
+      connect_to(connection, 7001)
+      expect receive(connection, 10ms) == ""
+    }
+
+    wait(500ms)
+    _first = dial_as("a1", "blank")
+    wait(1s)
+    tell("a2", "HELLO a2 {label_token} blank")
+    expect receive("a2", 30s) == "SHOW 2 1.99 never"
+    expect write_bytes("a2", "ACK 2\nPING\n", 30s).bytes() == "PONG\n"
+    expect staff("LABELS").ends_with("\na2 milk current 1.99 never")
+    expect write_bytes("silent", "", 10ms).is_closed()
+  })
+}
+
 // ## Restarts
 
 type Stop = sigterm | kill | power_loss
