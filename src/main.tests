@@ -753,7 +753,7 @@ fn dial_as(label: Str, report: Str) -> net.Conn {
 
 // Returns the pushes that come for this long. None may have ended when it arrives.
 fn follow(socket: net.Conn, duration: Duration) -> List<Text> {
-  var pushes = List<Text>(), connection = listener.wrap_outgoing(socket.id(), 1m)
+  var pushes = List<Text>(), connection = listener.wrap_outgoing(socket.id(), forever)
   tasks.limit_waits(
     duration,
     () => loop {
@@ -854,6 +854,44 @@ test "a label that signs in during a long save stays connected, and a silent cli
     expect write_bytes("a2", "ACK 2\nPING\n", 30s).bytes() == "PONG\n"
     expect staff("LABELS").ends_with("\na2 milk current 1.99 never")
     expect write_bytes("silent", "", 10ms).is_closed()
+  })
+}
+
+type Seconds = Int where 1 <= it <= 25
+type InTime = Int where 0 <= it <= 99  // In tenths of a second.
+
+// The labels' loop waits for the disk both to save a report and to look behind an edit.
+test "a label whose HELLO arrives in time stays connected, however late it's read" (
+  sync_time: Seconds,
+  hello_at: InTime,
+  report_at: InTime?,
+  edit_at: InTime?,
+) {
+  with_server(() => {
+    stock_milk()
+    for label in ["a2", "a3"] { expect staff("ASSIGN {label} milk") == "OK" }
+
+    expect hello("a3", "a3", "blank") == "SHOW 1 1.99 never"
+    expect send("ann", "AUTH {staff_token}") == "OK"
+    set_disk_fault(:slow(1s * sync_time))
+    _ = tasks.all(
+      () => {
+        socket = net.connect("127.0.0.1", 7001) catch e { panic("it couldn't connect: {e}") }
+        _ = tasks.sleep(100ms * hello_at)
+        _ = Net.write(socket, "HELLO a2 {label_token} blank\n")
+        expect follow(socket, 5m).map(push => push.ends_with(" 1.99 never")) == [true]
+        _ = Net.write(socket, "PING\n")
+        expect follow(socket, 1s) == ["PONG"]
+      },
+      () => if report_at is some(tenths) {
+        _ = tasks.sleep(100ms * tenths)
+        _ = dial_as("a1", "blank")
+      },
+      () => if edit_at is some(tenths) {
+        _ = tasks.sleep(100ms * tenths)
+        tell("ann", "SET eggs 3.00 {always}")
+      },
+    )
   })
 }
 
