@@ -58,8 +58,8 @@ There are none.
   So does a name that staff couldn't assign, or sending over 4 KB that the server has yet to read.
   The lines before that still count, so a label that has signed in is still corrected.
 - A connection is closed if it doesn't sign in within 10 seconds, or if neither side sends anything
-  for 10 minutes. Up to 100 staff connections can be open. A label that finds no place waits for
-  one.
+  for 10 minutes. A label's `HELLO` counts from when it arrives, however late it's read. Up to 100
+  staff connections can be open. A label that finds no place waits for one.
 - If a price ends while its push is being saved, the label is blanked, and then gets the next price.
 - While the disk is full, labels get their displays with the number 0. If the schedules can't be
   read either, a label that connects is blanked. Each gets a recorded push once the disk works

@@ -45,6 +45,7 @@ type Round {
   pings: List<SessionId> = [],
   replaced: SessionId? = none,  // A label's old connection, until the read that replaced it ends.
   endings: List<SessionId> = [],
+  overdue: List<SessionId> = [],  // These end too, unless this round's events have their HELLO.
 }
 
 type Hub {
@@ -172,9 +173,12 @@ fn Hub.tick(edit self, edit round: Round) {
   @last_tick = round.now.round_down(1s)
   if @last_rejection.take() is some(reason) { Log.line("a label was turned away: {reason}") }
 
+  // After a wait for the disk, a HELLO that came in time may have yet to be read.
   cutoff = Clock.monotonic() - hello_timeout
   for id, session in @sessions {
-    if session.badge is none and session.opened <= cutoff { round.endings.push(id) }
+    if session.badge is none and session.opened <= cutoff {
+      if Net.peek(session.socket) is not :has_input { round.overdue.push(id) }
+    }
   }
 
   @queue_pushes(edit round)
@@ -385,6 +389,9 @@ fn Hub.finish(edit self, round: Round) {
   @show_unrecorded(unsaved, displays, now)
   for id in round.pings { @pong(id) }
   for id in round.endings { @end(id) }
+  for id in round.overdue {
+    if @sessions.get(id)?.badge is none { @end(id) }
+  }
 
   Owed.publish(@owed.keys())
 }
