@@ -1,6 +1,8 @@
 // Fills the built server's memory with promotions, and edits it once they've ended.
 import tasks
-import ./harness { Flyers, Site, as_staff, ask, check, far_off, fill_memory, kill, stamp }
+import ./harness {
+  Flyers, Site, as_staff, ask, check, far_off, fill_memory, kill, make_edits, product_name, stamp,
+}
 
 const set_milk = "SET milk 2.19 now never"
 const assign_label = "ASSIGN a2 milk"
@@ -44,6 +46,29 @@ fn edit_after_a_restart(site: Site) {
   kill(restarted)
 }
 
+// However promotions filled memory, once they've ended any edit is taken, even from several staff
+// at once, and the promotions that haven't ended are all still there.
+fn edit_after_any_filling(site: Site, flyers: Flyers, lasting_count: Int, first: Str) {
+  server = site.open_with_labels(0)
+  make_edits(site.staff_port(), List.filled_by(10_000, i => "SET {product_name(i)} 1.99 now never"))
+  as_staff(site.staff_port(), staff => {
+    for i in 0..lasting_count { check(ask(edit staff, Flyers {}.request("k{i}", i)), "OK") }
+  })
+
+  wait_until(fill_for(site, 15s, flyers) + patience)
+  make_edits(site.staff_port(), [first, set_milk, assign_label, "RENAME {product_name(0)} oats"])
+  as_staff(site.staff_port(), staff => {
+    check(ask(edit staff, "PROMOTIONS"), "OK {lasting_count + 1}")
+  })
+
+  kill(server)
+}
+
+fn longest_flyer() -> Text {
+  lines = List.filled_by(10_000, i => "{i.zero_pad(64)} 1.00")
+  "PROMOTE longest now {far_off} 10000\n{lines.join("\n")}"
+}
+
 fn small(name: Str, slot: Int) -> Site { Site { name, slot, memory_mb: 64 } }
 
 fn main() {
@@ -59,6 +84,18 @@ fn main() {
     () => {
       edit_afterward(small("promote", 2), 20s, [promote_eggs, set_milk, assign_label])
       edit_after_a_restart(small("restart", 2))
+    },
+    () => {
+      // Just reading this flyer takes more memory than is left.
+      tiny = Site { name: "tiny", slot: 3, memory_mb: 48 }
+      edit_after_any_filling(tiny, Flyers { product_count: 1_000_000 }, 0, longest_flyer())
+      edit_after_any_filling(small("mixed", 3), Flyers {}, 400, promote_eggs)
+    },
+    () => {
+      // These make every schedule grow at once. After such a jump, the engine refuses edits while
+      // there's still memory to spare.
+      jumpy = Site { name: "jumpy", slot: 4, memory_mb: 80 }
+      edit_after_any_filling(jumpy, Flyers { size: 10_000 }, 0, promote_eggs)
     },
   )
 }
