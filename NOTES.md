@@ -26,7 +26,8 @@ There are none.
     it would have, now and later.
 13. `SET` never replaces a promotion's price, and `CANCEL` never finds one. Loading never replaces a
     price from `SET` or from another promotion.
-14. Ended promotions don't pile up in the saved data.
+14. Ended promotions don't pile up in the saved data, and never leave staff stuck with no way to
+    change a price.
 15. A rename happens whole or not at all, through any crash or full disk, and one that was answered
     with OK survives. It never merges two products.
 16. A rename never changes what any label should show, now or later.
@@ -68,6 +69,9 @@ There are none.
 - Setting a price forgets that product's prices from `SET` that have ended, so `PRICE` is no record
   of the past. Loading or withdrawing a promotion forgets every promotion that has ended, whole, and
   forgets no price from `SET`. So `SCHEDULE` can list over 1,000 prices, if some no longer count.
+- Ended promotions are also forgotten while memory is short. That's when it's within 6 MB of the
+  70% of its limit at which edits are refused, or when an edit finds no memory. That edit is then
+  tried again, and they stay forgotten even if it's refused.
 - A `SET` that corrects a regular price's amount counts that price among the two that it keeps.
 - In `PROMOTE`, a `from` of `now` is when its first line was read. Whether its window has ended is
   judged after its last line. Each line has as long to arrive as any command does.

@@ -61,7 +61,8 @@ Here staff (port 7000) schedule a discount, and a label (port 7001) comes back w
 - **The server's clock is trusted,** so keep it synchronized. While it's wrong, labels get the
   prices for the wrong time. A `SET` while it's too far ahead forgets, for good, that product's
   prices that seem to have ended or been replaced, which may include the one that applies today.
-  A `PROMOTE` or `WITHDRAW` then forgets every promotion that seems to have ended.
+  A `PROMOTE`, a `WITHDRAW` or a shortage of memory then forgets every promotion that seems to have
+  ended.
 
 ## The protocols
 A name has up to 64 letters, digits and `-_.:`. An amount always has two decimal places, and is at
@@ -139,7 +140,8 @@ time, and never stop a load.
 | `not_cheaper` | At some moment left it wins, though the product would otherwise cost the same or less |
 
 Once a promotion has ended, no listing shows it or its prices, and its name is unknown. It leaves
-the saved data at the next load or withdrawal of any promotion.
+the saved data at the next load or withdrawal of any promotion, or as soon as memory is short. So if
+promotions fill memory, edits are taken again once they end, with no step from staff.
 
 ### Renaming a product
 A product is *in use* if `SCHEDULE` lists a price for it, or `LABELS` lists a label with it, even a

@@ -13,9 +13,10 @@ import ./hub
 import ./roll_call { Roll, RollCall }
 import ./shop { Engine, Shop }
 import ./staff
+import ./sweeper
 
-// There are only two ways to run a command, and each has claims that say who may run what.
-claim never uses state_machine.execute except [staff.handle_connection]
+// There are only three ways to run a command, and each has claims that say who may run what.
+claim never uses state_machine.execute except [staff.handle_connection, sweeper.sweep]
 
 claim never uses state_machine.call_all except [
   state_machine.execute,
@@ -45,7 +46,8 @@ fn serve(options: Options, staff_tokens: config.Tokens, label_tokens: config.Tok
     ),
     connection => staff.handle_connection(edit connection, staff_tokens),
     staff.send_goodbye,
-    background: () => hub.run(label_door.id(), label_tokens, places),
+    background: () => _ =
+      tasks.all(() => hub.run(label_door.id(), label_tokens, places), sweeper.run),
   )
   if not has_listened { tasks.quit(1) }
 }
@@ -72,6 +74,7 @@ fn main() {
       state_machine.Config<shop.Command> { may_grow: shop.may_grow },
       execute: (state, command) => state.execute(command),
       look_up: (state, query) => state.look_up(query),
+      precheck: (state, command) => state.precheck(command),
       serve: () => serve(options, staff_tokens, label_tokens),
     )
   }

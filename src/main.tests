@@ -1,5 +1,6 @@
 // These tests run the real main on a simulated network, disk and clock. A scene begins just after
 // 2027-03-01T09:00:00Z, which is a Monday.
+import runtime
 import tasks
 import time
 import server/scenarios {
@@ -1379,6 +1380,50 @@ test "of loads and a withdrawal at the same time, one wins whole, and no listing
   })
 }
 
+fn run_short_of_memory() {
+  runtime.simulate_memory_shortage(true)
+  wait(2s)
+  runtime.simulate_memory_shortage(false)
+}
+
+// Loads two promotions, and moves the clock to when the first has ended.
+fn outlive_a_promotion() {
+  stock_pantry()
+  check("PROMOTE past J1 J2 2\njam 1.50\nham 4.50", "OK")
+  check(load_week, "OK")
+  move_clock((time.parse(dated("J3")) else panic("that's a time")) - Clock.now())
+}
+
+test "an ended promotion is forgotten without a load, but only while memory is short" {
+  with_server(() => {
+    outlive_a_promotion()
+    set_disk_fault(:full)
+    check("SET tea 3.10 {always}", "ERR unavailable")
+    set_disk_fault(:ok)
+    wait(1m)
+    check("PRICE jam J1", "OK 1.50 J2")
+
+    run_short_of_memory()
+    stop(each(Stop.all))
+    start([])
+    check("PRICE jam J1", "OK 2.00 never")
+    check_week_is_unchanged()
+  })
+}
+
+test "whatever fails, an ended promotion is forgotten whole or not at all, and no other is" {
+  with_server(() => {
+    outlive_a_promotion()
+    simulate(run_short_of_memory)
+    power_loss()
+    start([])
+    prices = ["jam", "ham"].map(product => staff(dated("PRICE {product} J1")))
+    expect prices == ["OK 1.50 J2", "OK 4.50 J2"].map(dated)
+      or prices == ["OK 2.00 never", "OK 5.00 J2"].map(dated)
+    check_week_is_unchanged()
+  })
+}
+
 // ## Renaming a product
 
 const since_2020 = "2020-01-01T00:00:00Z never"
@@ -1616,6 +1661,7 @@ type Action =
   | change(Edit)
   | happen(Event)
   | happen_on_full_disk(Event)
+  | run_short_of_memory
   | restart(Stop)
   | restart_on_full_disk(after: Event, how: Stop, is_mended_first: Bool)
 
@@ -1887,6 +1933,7 @@ fn play(actions: [Action]) {
         model.compare()
         model.set_disk(is_full: false)
       }
+      :run_short_of_memory => run_short_of_memory()
       :restart(how) => {
         model.stop_server(how)
         start([])

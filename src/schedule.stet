@@ -236,7 +236,17 @@ pub fn Schedule.add_promoted(edit self, take price: Price) {
 pub fn Schedule.drop_promotion(edit self, promotion: Str, now: Moment) {
   claim @prices == (old @prices).filter(price => stays(price, promotion, now))
 
-  @prices.retain(price => price.promotion != promotion and not price.is_from_ended_promotion(now))
+  @forget_ended_promotions(now)
+  @prices.retain(price => price.promotion != promotion)
+}
+
+// Removes the prices of promotions that have ended, and frees the room that they took.
+pub fn Schedule.forget_ended_promotions(edit self, now: Moment) {
+  claim @prices == (old @prices).filter(price => not price.is_from_ended_promotion(now))
+
+  size = @prices.size
+  @prices.retain(price => not price.is_from_ended_promotion(now))
+  if @prices.size < size { @prices.shrink_to_fit() }
 }
 
 // Removes the price from SET with this window, and returns whether there was one.

@@ -81,6 +81,15 @@ spec fn Shop.prices_without(self, name: Str, product: Str, now: Moment) -> [Pric
   @prices_of(product).filter(price => schedule.stays(price, name, now))
 }
 
+// Whether this has just `before`'s promotions and prices, less those of promotions that have ended.
+spec fn Shop.is_swept(self, before: Shop, now: Moment) -> Bool {
+  every name: Text { identical(@promotions.get(name), before.running(name, now)) }
+    and every product: Text {
+      @prices_of(product) == before.prices_of(product)
+        .filter(price => price.promotion is none or not is_over(price.window, now))
+    }
+}
+
 // Whether SCHEDULE lists a price for a product, or LABELS lists a label with it.
 spec fn Shop.lists(self, product: Str, now: Moment) -> Bool {
   @prices_of(product).any(price => price.promotion is none or not is_over(price.window, now))
@@ -168,7 +177,7 @@ spec fn Shop.is_true_row(self, row: LabelRow, unsaved: Unsaved, now: Moment) -> 
 spec fn Command.is_about(self, label: Str) -> Bool {
   match self {
     :add_price(_, _, _) | :add_price_v1(_, _, _) | :cancel_price(_, _) => false
-    :promote(_, _, _) | :withdraw(_, _) | :rename(_, _, _) => false
+    :promote(_, _, _) | :withdraw(_, _) | :forget_ended(_) | :rename(_, _, _) => false
     :assign(name, _) | :mark_removed(name) | :forget(name) => name == label
     :reconnect(name, _, _) | :push(name, _) | :acknowledge(name, _) => name == label
   }
@@ -211,6 +220,7 @@ pub type Command =
   | cancel_price(product: Text, window: Window)
   | promote(name: Text, promotion: Promotion, now: Moment)
   | withdraw(name: Text, now: Moment)
+  | forget_ended(now: Moment)
   | rename(old_name: Text, new_name: Text, now: Moment)
   | assign(label: Text, product: Text)
   | mark_removed(label: Text)
@@ -243,6 +253,18 @@ pub fn may_grow(command: Command) -> Bool {
   command is :add_price(_, _, _) | :promote(_, _, _) | :rename(_, _, _) | :assign(_, _)
 }
 
+// What's refused here isn't logged, so looking for ended promotions writes nothing if there are
+// none.
+pub fn Shop.precheck(self, command: Command) fails Refusal {
+  claim fails
+    == (command is :forget_ended(now)
+      and every _, promotion in @promotions { not is_over(promotion.window, now) })
+
+  :forget_ended(now) = command else return
+  has_ended = @promotions.any((_, promotion) => promotion.window.has_ended(now))
+  if not has_ended { fail Refusal.no_such_promotion }
+}
+
 pub fn Shop.execute(edit self, command: Command) -> Answer fails Refusal {
   claim if fails { identical(self, old self) }
 
@@ -250,7 +272,7 @@ pub fn Shop.execute(edit self, command: Command) -> Answer fails Refusal {
   // label.
   claim every product: Text {
     @prices_of(product) == (old self).prices_of(product)
-      or command is :promote(_, _, _) | :withdraw(_, _)
+      or command is :promote(_, _, _) | :withdraw(_, _) | :forget_ended(_)
       or (command is :add_price(named, _, _) | :add_price_v1(named, _, _) | :cancel_price(named, _)
         and named == product)
       or (command is :rename(old_name, new_name, _)
@@ -290,9 +312,9 @@ pub fn Shop.execute(edit self, command: Command) -> Answer fails Refusal {
         == before.filter(price => price.promotion is not none or price.window != window)
   }
 
-  // No command leaves a promotion partly there, and only three can change one at all.
+  // No command leaves a promotion partly there, and only four can change one at all.
   claim if (old self).has_whole_promotions() { @has_whole_promotions() }
-  claim command is :promote(_, _, _) | :withdraw(_, _) | :rename(_, _, _)
+  claim command is :promote(_, _, _) | :withdraw(_, _) | :forget_ended(_) | :rename(_, _, _)
     or identical(@promotions, old @promotions)
 
   // A load takes away just its name's earlier prices and ended promotions, and adds one price for
@@ -318,6 +340,20 @@ pub fn Shop.execute(edit self, command: Command) -> Answer fails Refusal {
             @prices_of(product) == (old self).prices_without(name, product, now)
           }
       }
+  }
+
+  // Every promotion that has ended can be forgotten, and nothing else goes with it.
+  claim if command is :forget_ended(now) { succeeds and @is_swept(old self, now) }
+
+  // No shopper can tell.
+  claim if command is :forget_ended(now) {
+    every product: Text {
+      every later: Moment {
+        if now <= later {
+          @schedules.get(product)?.price_at(later) == (old @schedules).get(product)?.price_at(later)
+        }
+      }
+    }
   }
 
   // A rename moves all that a product has to a name that isn't in use, so it never merges two.
@@ -436,6 +472,7 @@ pub fn Shop.execute(edit self, command: Command) -> Answer fails Refusal {
       if @find_promotion(name, now) is none { fail Refusal.no_such_promotion }
       @drop_promotion(name, now)
     }
+    :forget_ended(now) => @forget_ended(now)
     :rename(old_name, new_name, now) => @rename(old_name, new_name, now)
     :assign(name, product) => @labels.get_or_insert(name, Label.new(product)).assign(product)
     :mark_removed(name) => {
@@ -521,7 +558,7 @@ fn Shop.has_room(self, product: Str, promotion: Str, now: Moment) -> Bool {
   if @schedules.get(product) is some(prices) { prices.has_room_for(promotion, now) } else { true }
 }
 
-// One that has ended isn't found, though it's kept until the next load or withdrawal.
+// One that has ended isn't found, though it's kept until the next load, withdrawal or sweep.
 fn Shop.find_promotion(self, name: Str, now: Moment) -> read Promotion? {
   promotion = try @promotions.get(name)
   if promotion.window.has_ended(now) { none } else { promotion }
@@ -574,6 +611,20 @@ fn Shop.drop_promotion(edit self, name: Str, now: Moment) {
   }
 
   @promotions.retain((other, promotion) => other != name and not promotion.window.has_ended(now))
+}
+
+// This runs when memory is short, so it visits every schedule, where `drop_promotion` collects the
+// names of those to visit.
+fn Shop.forget_ended(edit self, now: Moment) {
+  claim @is_swept(old self, now)
+  claim if (old self).has_whole_promotions() { @has_whole_promotions() }
+
+  for _, edit edited in @schedules { edited.forget_ended_promotions(now) }
+
+  @schedules.retain((_, left) => not left.prices.is_empty())
+  @promotions.retain((_, promotion) => not promotion.window.has_ended(now))
+  @schedules.shrink_to_fit()
+  @promotions.shrink_to_fit()
 }
 
 // Nothing calls this. It states that a promotion which is loaded under a new name, and withdrawn

@@ -300,6 +300,21 @@ test "when memory is short, a promotion can be withdrawn but not loaded" {
   expect not may_grow(:withdraw("week", at(0)))
 }
 
+test "a sweep forgets just the promotions that have ended, and isn't logged if there are none" {
+  var shop = Shop.new()
+  shop.set("milk", 1.99, 0, 3)
+  _ = shop.execute(promote("past", 0, 5, [("milk", 1.00), ("eggs", 1.00)]))
+  _ = shop.execute(promote("week", 0, 6, [("milk", 1.20)]))
+  expect shop.precheck(:forget_ended(at(4))) fails :no_such_promotion
+
+  sweep = Command.forget_ended(at(5))
+  expect not may_grow(sweep)
+  shop.precheck(sweep)
+  _ = shop.execute(sweep)
+  expect shop.promotions.keys() == ["week"] and shop.schedules.keys() == ["milk"]
+  expect shop.schedules["milk"].prices.map(price => price.amount) == [1.99, 1.20]
+}
+
 // ## Renaming a product
 
 test "a promotion's price keeps a name in use until it ends, and one from SET while it's listed" {

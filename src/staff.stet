@@ -14,6 +14,7 @@ import ./schedule { EditError, Price, Window }
 import ./shop {
   Command, Engine, Finding, LabelRow, ProductRow, PromotionRow, Query, Refusal, Unsaved,
 }
+import ./sweeper
 import ./words { BadWord }
 
 const max_line_size = 1024
@@ -139,11 +140,26 @@ fn reply_to(request: Request) -> Text {
 fn run(request: Request) -> Text {
   match request {
     :change(command) => {
-      _ = state_machine.execute(Engine, command)
+      save(command)
       "OK\n"
     }
     :ask(query) => finding_text(state_machine.look_up(Engine, query))
   }
+}
+
+// An edit that's refused for want of memory is tried once more, after a sweep. The sweeper's own
+// turn may be yet to come, and the engine may refuse edits sooner than the sweeper expects.
+fn save(command: Command) {
+  _ = state_machine.execute(Engine, command) catch error.Error(failure) {
+    if not is_for_want_of_memory(failure) { fail failure }
+    sweeper.sweep()
+    state_machine.execute(Engine, command)
+  }
+}
+
+// A full disk has the same status. Either way, the command had no effect.
+fn is_for_want_of_memory(failure: error.Error) -> Bool {
+  failure.status == 507 and failure.cause is not :full
 }
 
 fn finding_text(finding: Finding) -> Text {
