@@ -1,6 +1,10 @@
 // Asks the built server for long listings while its memory fills.
+import tasks
 import server/listener
-import ./harness { Site, as_staff, ask, check, fill_memory, kill, next_line }
+import ./harness {
+  Flyers, Site, as_staff, ask, check, fill_memory, is_taken, kill, make_edits, next_line,
+  product_name,
+}
 
 const label_count = 30_000
 
@@ -37,4 +41,49 @@ fn list_with_memory_full() {
   kill(server)
 }
 
-fn main() { list_with_memory_full() }
+// At each level of memory, many staff ask for every kind of listing at once, and none is cut off.
+// One who asks alone is answered until memory is nearly full.
+fn list_as_memory_fills() {
+  site = Site { name: "filling", memory_mb: 128 }
+  server = site.open_with_labels(label_count)
+  make_edits(site.staff_port(), [Flyers { size: 10_000 }.request("long", 0)])
+
+  var loaded = 0, has_room = true
+  while has_room {
+    as_staff(
+      site.staff_port(),
+      staff => for _ in 0..100 {
+        has_room = is_taken(ask(edit staff, Flyers {}.request("w{loaded}", loaded)))
+        if not has_room { break }
+        loaded += 1
+      },
+    )
+
+    listings = [
+      ("LABELS", label_count),
+      ("BEHIND", label_count),
+      ("PROMOTION long", 10_000),
+      ("PROMOTIONS", 1 + loaded),
+      ("SCHEDULE {product_name(0)}", 1 + loaded.ceil_div(20)),
+    ]
+
+    _ = tasks.map_index(20, index => as_staff(site.staff_port(), staff => {
+      (request, count) = listings[index % listings.size]
+      _ = try_listing(edit staff, request, count)
+    }))
+
+    // A development build needs the most memory, and begins to refuse them at about 780.
+    if loaded <= 700 {
+      as_staff(site.staff_port(), staff => {
+        for (request, count) in listings { check_listing(edit staff, request, count) }
+      })
+    }
+  }
+
+  kill(server)
+}
+
+fn main() {
+  list_with_memory_full()
+  list_as_memory_fills()
+}
