@@ -109,6 +109,7 @@ that `CANCEL` can still undo a mistake, and forgets the rest. It then adds its o
 A refusal is `ERR` and a reason: `bad_name`, `bad_amount`, `bad_time`, `empty_window`,
 `already_ended`, `schedule_full`, `no_such_price`, `no_such_promotion`, `no_such_label`,
 `no_such_product`, `product_exists`, or `unavailable` if the disk or memory is failing or full.
+A listing that there's no memory for gets just `ERR unavailable`, and is never cut short.
 After `outcome_unknown` or no reply, an edit may have been saved. `denied`, `busy`, `too_long` and
 `bad_command` also close the connection.
 

@@ -5,6 +5,7 @@ import tasks
 import server/auth_throttle
 import server/config
 import server/listener
+import server/slots
 import server/state_machine
 import ./backlog { Owed }
 import ./flyer { BadLine }
@@ -28,7 +29,8 @@ pub const options: listener.Options = listener.Options {
   shutdown_timeout: 4s,
 }
 
-type Request = change(Command) | ask(Query)
+// A query about labels is large, so `answer` has to be the one that makes it.
+type Request = change(Command) | ask(Query) | all_labels | labels_behind
 
 // Returns none if what's read isn't a command.
 fn read_request(edit connection: listener.Connection) -> Request? {
@@ -58,8 +60,8 @@ fn read_request(edit connection: listener.Connection) -> Request? {
     ["ASSIGN", label, product] => :change(:assign(words.read_name(label), words.read_name(product)))
     ["REMOVE", label] => :change(:mark_removed(words.read_name(label)))
     ["FORGET", label] => :change(:forget(words.read_name(label)))
-    ["LABELS"] => :ask(:all_labels(unsaved(), now))
-    ["BEHIND"] => :ask(:labels_behind(unsaved(), now))
+    ["LABELS"] => :all_labels
+    ["BEHIND"] => :labels_behind
     else => none
   }
 }
@@ -143,7 +145,26 @@ fn run(request: Request) -> Text {
       save(command)
       "OK\n"
     }
-    :ask(query) => finding_text(state_machine.look_up(Engine, query))
+    :ask(query) if query is :price(_, _) | :schedule(_, _) => answer(() => query)
+    :ask(query) => answer_in_turn(() => query)
+    :all_labels => answer_in_turn(() => :all_labels(unsaved(), Clock.now()))
+    :labels_behind => answer_in_turn(() => :labels_behind(unsaved(), Clock.now()))
+  }
+}
+
+// Nothing limits the memory that the engine's findings take, so long ones are made one at a time.
+fn answer_in_turn(make_query: concurrent fn() -> Query) -> Text {
+  slots.run_when_free("listing", () => 1, forever, () => answer(make_query))
+    else "ERR unavailable\n"
+}
+
+// When memory is short, the runtime stops a task that needs much of it. So the reply is made in a
+// task of its own, and the connection outlives that.
+fn answer(make_query: concurrent fn() -> Query) -> Text {
+  tasks.isolated(
+    () => finding_text(state_machine.look_up(Engine, make_query()))
+  ) catch tasks.StopReport(_) {
+    "ERR unavailable\n"
   }
 }
 
@@ -164,12 +185,12 @@ fn is_for_want_of_memory(failure: error.Error) -> Bool {
 
 fn finding_text(finding: Finding) -> Text {
   match finding {
-    :prices(prices) => listing(prices.sorted_by(price => price.window.from).map(price_text))
+    :prices(prices) => listing(prices.sorted_by(price => price.window.from), price_text)
     :display(display) => "OK {words.display_text(display)}\n"
-    :promotions(rows) => listing(rows.sorted_by(row => row.name[..]).map(promotion_text))
-    :products(rows) => listing(rows.sorted_by(row => row.product[..]).map(product_text))
+    :promotions(rows) => listing(rows.sorted_by(row => row.name[..]), promotion_text)
+    :products(rows) => listing(rows.sorted_by(row => row.product[..]), product_text)
     :no_such_promotion => "ERR no_such_promotion\n"
-    :rows(rows) => listing(rows.sorted_by(row => row.name[..]).map(row_text))
+    :rows(rows) => listing(rows.sorted_by(row => row.name[..]), row_text)
     :names(_) | :displays(_) => panic("only the hub makes those queries")
   }
 }
@@ -199,9 +220,9 @@ fn row_text(row: LabelRow) -> Text {
   "{row.name} {row.product} {row.status.word} {shown}"
 }
 
-fn listing(rows: [Text]) -> Text {
+fn listing<Row>(rows: [Row], line_of: fn(Row) -> Text) -> Text {
   var text = "OK {rows.size}\n"
-  for row in rows { text.add("{row}\n") }
+  for row in rows { text.add("{line_of(row)}\n") }
 
   text
 }
