@@ -83,7 +83,20 @@ fn list_as_memory_fills() {
   kill(server)
 }
 
+// Here the rows alone would take more memory than is left.
+fn list_with_a_tiny_limit() {
+  site = Site { name: "tiny", memory_mb: 16 }
+  server = site.open_with_labels(label_count)
+  _ = fill_memory(site.staff_port())
+  as_staff(site.staff_port(), staff => {
+    for request in ["BEHIND", "LABELS"] { _ = try_listing(edit staff, request, label_count) }
+  })
+
+  kill(server)
+}
+
 fn main() {
+  list_with_a_tiny_limit()
   list_with_memory_full()
   list_as_memory_fills()
 }
