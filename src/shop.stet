@@ -749,6 +749,7 @@ pub type Query =
   | labels_behind(unsaved: Unsaved, now: Moment)
   | due(labels: List<Text>, now: Moment)
   | displays(labels: List<Text>, now: Moment)
+  | within(max_bytes: Int, query: Query)  // Another query, unless its finding is larger than this.
 
 pub data LabelRow { name: Text, product: Text, status: Status, shown: Display? }
 pub data PromotionRow { name: Text, window: Window, count: Int }
@@ -763,6 +764,16 @@ pub type Finding =
   | rows(List<LabelRow>)
   | names(List<Text>)
   | displays(List<Display>)
+  | too_large
+
+// Roughly the memory that a finding takes, if it's of a kind that has no bound.
+fn Finding.byte_count(self) -> Int {
+  match self {
+    :rows(rows) => rows.sum(row => 100 + row.name.size + row.product.size)
+    :promotions(rows) => rows.sum(row => 64 + row.name.size)
+    else => 0
+  }
+}
 
 pub fn Shop.look_up(self, query: Query) -> Finding {
   claim if query is :schedule(product, now) {
@@ -839,6 +850,10 @@ pub fn Shop.look_up(self, query: Query) -> Finding {
       :rows(@rows(unsaved, now).filter(row => row.status is not :current))
     :due(names, now) => :names(names.filter(name => @is_due(name, now)))
     :displays(names, now) => :displays(names.map(name => @display_on(name, now)))
+    :within(max_bytes, inner) => {
+      finding = @look_up(inner)
+      if finding.byte_count() > max_bytes { :too_large } else { finding }
+    }
   }
 }
 

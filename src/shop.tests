@@ -134,6 +134,19 @@ test "a shortage of memory doesn't stop labels from being corrected" {
   )
 }
 
+test "a limit on its size refuses a finding, and never shortens it" (max_bytes: u8) {
+  var shop = shop_with_milk()
+  _ = shop.execute(:assign("a2", "milk"))
+  _ = shop.execute(promote("week", 10, 20, [("milk", 1.20)]))
+  unsaved = Unsaved { owed: Set(), heard: Set() }
+  query = each(Query.all_labels(unsaved, at(0)), :labels_behind(unsaved, at(0)), :promotions(at(0)))
+  whole = shop.look_up(query)
+  limited = shop.look_up(:within(max_bytes, query))
+  expect limited == whole or limited is :too_large
+  expect shop.look_up(:within(1000, query)) == whole
+  expect shop.look_up(:within(0, query)) is :too_large
+}
+
 type Step =
   | set(amount: Amount, starts_in: u8, lasts: u8)
   | cancel_first

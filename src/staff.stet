@@ -1,6 +1,7 @@
 // Handles one staff connection: it reads each line, runs it and sends the reply.
 import error
 import net
+import runtime
 import tasks
 import server/auth_throttle
 import server/config
@@ -152,10 +153,13 @@ fn run(request: Request) -> Text {
   }
 }
 
-// Nothing limits the memory that the engine's findings take, so long ones are made one at a time.
+// The runtime doesn't limit the memory that the engine's findings take. So long ones are made one
+// at a time, and only handed over if there's room to copy and sort them too.
 fn answer_in_turn(make_query: concurrent fn() -> Query) -> Text {
-  slots.run_when_free("listing", () => 1, forever, () => answer(make_query))
-    else "ERR unavailable\n"
+  slots.run_when_free("listing", () => 1, forever, () => {
+    room = (runtime.read(:memory_limit) else Int.max_value()) - (runtime.read(:memory) else 0)
+    answer(() => :within(room / 3, make_query()))
+  }) else "ERR unavailable\n"
 }
 
 // When memory is short, the runtime stops a task that needs much of it. So the reply is made in a
@@ -190,6 +194,7 @@ fn finding_text(finding: Finding) -> Text {
     :promotions(rows) => listing(rows.sorted_by(row => row.name[..]), promotion_text)
     :products(rows) => listing(rows.sorted_by(row => row.product[..]), product_text)
     :no_such_promotion => "ERR no_such_promotion\n"
+    :too_large => "ERR unavailable\n"
     :rows(rows) => listing(rows.sorted_by(row => row.name[..]), row_text)
     :names(_) | :displays(_) => panic("only the hub makes those queries")
   }
