@@ -15,7 +15,7 @@ Both ports speak lines of text over plain TCP, so keep them on the store's own n
 
 Each connected label takes a *place*. The number of places is the lower of these:
 - Three quarters of the process's limit on open files, less 64.
-- One for every 16 KB of the memory limit, or 64 for each MB. That limit is `STET_MEMORY`, as in
+- 64 for each MB of the memory limit, after the first 8 MB. That limit is `STET_MEMORY`, as in
   `STET_MEMORY=256M`, or else the container's or the machine's memory.
 
 So 20,000 open files and 256 MB give 14,936 places, even while memory is too full for edits. The log

@@ -2,6 +2,7 @@
 // with one wait for the disk, and then sends the pushes.
 import conns { Conns }
 import net
+import runtime
 import tasks
 import server/config
 import server/listener
@@ -20,6 +21,7 @@ const full_notice_interval = 1m
 
 // This covers the most that a connection can have unread and unsent. It usually needs about 1 KB.
 const memory_per_connection = 8 << 10
+const memory_for_the_server = 8 << 20  // What it needs for itself matters under a small limit.
 
 type Call = state_machine.Call<Command, Query>
 type Reply = state_machine.Reply<Answer, Refusal, Finding>
@@ -104,7 +106,9 @@ spec fn are_pushes_written() -> Bool {
 // A listener's share of the file descriptors and of memory leaves some for staff and for the saved
 // data.
 pub fn connections_that_fit() -> Size {
-  options = listener.Options { files_per_connection: 0, memory_per_connection }
+  max_connections = runtime.read(:memory_limit)
+    .map(limit => (limit - memory_for_the_server) / 2 / memory_per_connection)
+  options = listener.Options { max_connections, files_per_connection: 0, memory_per_connection }
   Size(options.effective_max_connections())
 }
 

@@ -87,7 +87,7 @@ fn leave_one_label_waiting() {
 // As many labels as README.md promises are corrected, even once memory is too full for edits, and
 // after a restart with that data. Staff can still ask for a price.
 fn keep_the_stated_limit(memory_mb: Int, open_files: Int) {
-  places = min(open_files * 3 / 4 - 64, memory_mb * 1024 / 16)
+  places = min(open_files * 3 / 4 - 64, (memory_mb - 8) * 64)
   site = Site { name: "{memory_mb}M-{open_files}", memory_mb, open_files }
   server = site.open_with_labels(places + 1)
   _ = fill_memory(site.staff_port())
