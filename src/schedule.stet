@@ -232,12 +232,13 @@ pub fn Schedule.add_promoted(edit self, take price: Price) {
   @prices.push(price)
 }
 
-// Removes a promotion's price, and those of any promotions that have ended.
+// Removes a promotion's price, and those of any promotions that have ended, whose room is freed.
 pub fn Schedule.drop_promotion(edit self, promotion: Str, now: Moment) {
   claim @prices == (old @prices).filter(price => stays(price, promotion, now))
 
-  @forget_ended_promotions(now)
-  @prices.retain(price => price.promotion != promotion)
+  has_ended = @prices.any(price => price.is_from_ended_promotion(now))
+  @prices.retain(price => price.promotion != promotion and not price.is_from_ended_promotion(now))
+  if has_ended { @prices.shrink_to_fit() }
 }
 
 // Removes the prices of promotions that have ended, and frees the room that they took.
