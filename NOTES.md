@@ -4,6 +4,9 @@
 There are none.
 
 ## Rules that must always hold
+They take it that saved data isn't cut short afterward. If it is, it can open without its last
+edits.
+
 1. A label is only ever sent a price whose window holds that moment, and never one that has ended,
    however slow the disk is.
 2. A label is told when its price stops applying, so it needn't show it a moment longer, even if
@@ -12,16 +15,18 @@ There are none.
 4. An acknowledgment confirms only the push whose number it carries. No number is used twice, so an
    old one never confirms a newer push.
 5. A label on record that may be showing the wrong thing is in `BEHIND`, through any restart. A
-   label leaves the record only by `FORGET`, or by acknowledging a blank while it's removed.
+   label leaves the record only by `FORGET`, or by acknowledging a blank while it's removed. But the
+   server can't know of a label that's waiting for a place, which may still be listed as `current`.
 6. A schedule edit that was answered with OK survives a restart, a crash or a power failure.
 7. Only staff can change a price.
 8. Forgetting old prices never changes what a product costs, now or later.
-9. Data that an earlier build saved still opens, with the same prices and labels.
-10. Labels that come back together are corrected promptly, however many connections the server has
-    had before.
+9. Data that an earlier build saved at a clean stop still opens, with the same prices and labels.
+   With memory nearly full, a stop may not save that.
+10. While there's a place to spare and no save hangs, labels that come back together are corrected
+    promptly, however many connections the server has had before.
 11. A promotion is loaded, replaced or withdrawn whole or not at all, through any dropped
     connection, crash or full disk. No label or listing sees it partly done, and one that was
-    answered with OK survives.
+    answered with OK survives. Its lines are as many as its count says, even if more follow.
 12. Loading a promotion under a new name and then withdrawing it leaves every product costing what
     it would have, now and later.
 13. `SET` never replaces a promotion's price, and `CANCEL` never finds one. Loading never replaces a
@@ -46,7 +51,8 @@ There are none.
 - The server's clock is trusted.
 - A label gets a new push each time that it connects, even if it reports the right price. A report
   that can't be read counts as `unknown`.
-- An edit reaches connected labels at the start of the next second.
+- An edit reaches connected labels at the start of the next second. While a save hangs, every push
+  waits.
 - A label is out of date if its amount is right but its end isn't.
 - A push isn't repeated on the same connection, and waits for its acknowledgment until a newer one
   replaces it. An acknowledgment of the replaced one is ignored, and so is one that comes on another
@@ -62,12 +68,13 @@ There are none.
   The lines before that still count, so a label that has signed in is still corrected.
 - A connection is closed if it doesn't sign in within 10 seconds, or if neither side sends anything
   for 10 minutes. A label's `HELLO` counts from when it arrives, however late it's read. Up to 100
-  staff connections can be open. A label that finds no place waits for one.
+  staff connections can be open. A label that finds no place waits for one, which can take those
+  10 minutes.
 - If a price ends while its push is being saved, the label is blanked, and then gets the next price.
-- While the disk is full, labels get their displays with the number 0. If the schedules can't be
-  read either, a label that connects is blanked. Each gets a recorded push once the disk works
-  again. Until then it stays on the staff's list, as `unacknowledged` if its record looks right, or
-  as `unheard` after a restart.
+- While the disk is full, labels get their displays with the number 0. While its syncs fail, a
+  label that connects is blanked. Each gets a recorded push once the disk works again. Until then it
+  stays on the staff's list, as `unacknowledged` if its record looks right, or as `unheard` after a
+  restart. A disk that can be neither written nor read ends the server, and labels get no blank.
 - Setting a price forgets that product's prices from `SET` that have ended, so `PRICE` is no record
   of the past. Loading or withdrawing a promotion forgets every promotion that has ended, whole, and
   forgets no price from `SET`. So `SCHEDULE` can list over 1,000 prices, if some no longer count.

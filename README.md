@@ -63,6 +63,18 @@ Here staff (port 7000) schedule a discount, and a label (port 7001) comes back w
   prices that seem to have ended or been replaced, which may include the one that applies today.
   A `PROMOTE`, a `WITHDRAW` or a shortage of memory then forgets every promotion that seems to have
   ended.
+- **While a save hangs, every push waits.** Labels still blank themselves when their prices end, but
+  get no new ones, and one that comes back with a wrong price keeps it until the disk answers.
+- **A disk that can be neither written nor read ends the server,** and labels get no blank. Each
+  keeps its display until that ends.
+- **With every place taken, a label that comes back may wait 10 minutes,** until its old connection
+  times out. It may show a wrong price meanwhile, and still be listed as `current`.
+- **A flyer whose count is too small loads that many lines.** It gets `OK`, and the next line then
+  gets `ERR bad_command`. Load it again with the right count.
+- **Saved data that's cut short after a crash can open without its last edits,** even those that got
+  `OK`. The only sign is a line in the log.
+- **With memory nearly full, a stop may not save what an upgrade needs,** and the new build then
+  refuses to start. Start the old build with a higher limit, and stop it with SIGTERM again.
 
 ## The protocols
 A name has up to 64 letters, digits and `-_.:`. An amount always has two decimal places, and is at
