@@ -179,7 +179,8 @@ late. A push numbered 0 isn't on record, so the label shows it but needn't ackno
 The proofs cover what the server decides: what each command changes, what each listing finds, and
 what's queued for each label. Reading and writing lines, delivering them, and saving to disk are
 only tested. So where a rule says that an edit is taken, it can still be refused for a badly written
-line, or for want of disk or memory.
+line, or for want of disk or memory. A listing can be refused for want of memory too, and that it's
+otherwise passed on whole is only tested.
 
 A *recorded* push is one that's saved, and so has a number other than 0.
 
@@ -212,6 +213,9 @@ A *recorded* push is one that's saved, and so has a number other than 0.
 - A load is taken unless its window is empty or has ended, or one of its products has no room. It
   gives each of its products one price. A load or a withdrawal takes away just the earlier prices
   under its name, and every promotion that has ended. Which line a refusal names is only tested.
+- A *sweep*, which makes room when memory is short, takes away every promotion that has ended and no
+  other price. It never changes what a product costs from then on, and it's the only edit to prices
+  that's made without staff. When it runs, and that it frees enough memory, is only tested.
 - If a promotion is loaded under a new name, and withdrawn before it ends with no edit in between,
   every product costs what it would have from then on.
 - A flyer with no bad line has as many products as its count said, so one with lines missing is
@@ -271,6 +275,14 @@ The whole server is compared with a model of a store, through generated edits, p
 removals, drops, late acknowledgments, restarts and a full disk. The notes `outranked` and
 `not_cheaper` are compared with a model that tries each second. Scripted labels drop in the middle
 of pushes, and come back together to a server that's nearly full, or whose earlier connections ended
-in all sorts of ways. Earlier builds' snapshots and logs are read back. test/run.stet runs the built
-server with 30,000 products and labels, 500 of them connected, and kills it around the replacement
-of a 10,000-line promotion, and after renaming a product that has every label and a full schedule.
+in all sorts of ways. Earlier builds' snapshots and logs are read back. Labels sign in and come back at
+generated times on disks of generated speeds, and each push is timed as it arrives.
+
+The scripts in test/ run the built server:
+- run.stet has 30,000 products and labels, 500 of them connected. It kills the server around the
+  replacement of a 10,000-line promotion, and after renaming a product that has every label and a
+  full schedule.
+- label_room.stet takes every place under several limits, with memory full and after a restart. It's
+  skipped unless it may have 20,000 open files.
+- ended_promotions.stet fills memory with promotions in several ways, and edits once they've ended.
+- listings.stet asks for every kind of listing as memory fills, from many staff at once.
