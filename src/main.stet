@@ -46,8 +46,9 @@ fn serve(options: Options, staff_tokens: config.Tokens, label_tokens: config.Tok
     ),
     connection => staff.handle_connection(edit connection, staff_tokens),
     staff.send_goodbye,
-    background: () => _ =
-      tasks.all(() => hub.run(label_door.id(), label_tokens, places), sweeper.run),
+    background: () => {
+      _ = tasks.all(() => hub.run(label_door.id(), label_tokens, places), sweeper.run)
+    },
   )
   if not has_listened { tasks.quit(1) }
 }

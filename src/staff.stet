@@ -21,6 +21,7 @@ import ./words { BadWord }
 
 const max_line_size = 1024
 const sign_in_timeout = 10s
+const unavailable = "ERR unavailable\n"
 
 pub const options: listener.Options = listener.Options {
   max_connections: 100,
@@ -30,7 +31,7 @@ pub const options: listener.Options = listener.Options {
   shutdown_timeout: 4s,
 }
 
-// A query about labels is large, so `answer` has to be the one that makes it.
+// A query about labels is large, so `list` has to be the one that makes it.
 type Request = change(Command) | ask(Query) | all_labels | labels_behind
 
 // Returns none if what's read isn't a command.
@@ -134,7 +135,7 @@ fn reply_to(request: Request) -> Text {
       Refusal(:no_such_product) => "ERR no_such_product\n"
       Refusal(:product_exists) => "ERR product_exists\n"
       error.Error(failure) => {
-        if failure.had_no_effect() { "ERR unavailable\n" } else { "ERR outcome_unknown\n" }
+        if failure.had_no_effect() { unavailable } else { "ERR outcome_unknown\n" }
       }
     }
   }
@@ -146,30 +147,29 @@ fn run(request: Request) -> Text {
       save(command)
       "OK\n"
     }
-    :ask(query) if query is :price(_, _) | :schedule(_, _) => answer(() => query)
-    :ask(query) => answer_in_turn(() => query)
-    :all_labels => answer_in_turn(() => :all_labels(unsaved(), Clock.now()))
-    :labels_behind => answer_in_turn(() => :labels_behind(unsaved(), Clock.now()))
+    :ask(query) if query is :price(_, _) => answer(query)
+    :ask(query) if query is :schedule(_, _) => list(() => query)
+    :ask(query) => list_in_turn(() => query)
+    :all_labels => list_in_turn(() => :all_labels(unsaved(), Clock.now()))
+    :labels_behind => list_in_turn(() => :labels_behind(unsaved(), Clock.now()))
   }
+}
+
+fn answer(take query: Query) -> Text { finding_text(state_machine.look_up(Engine, query)) }
+
+// When memory is short, the runtime stops a task that needs much of it. So a listing is made in a
+// task of its own, and the connection outlives that.
+fn list(make_query: concurrent fn() -> Query) -> Text {
+  tasks.isolated(() => answer(make_query())) catch tasks.StopReport(_) { unavailable }
 }
 
 // The runtime doesn't limit the memory that the engine's findings take. So long ones are made one
 // at a time, and only handed over if there's room to copy and sort them too.
-fn answer_in_turn(make_query: concurrent fn() -> Query) -> Text {
+fn list_in_turn(make_query: concurrent fn() -> Query) -> Text {
   slots.run_when_free("listing", () => 1, forever, () => {
     room = (runtime.read(:memory_limit) else Int.max_value()) - (runtime.read(:memory) else 0)
-    answer(() => :within(room / 3, make_query()))
-  }) else "ERR unavailable\n"
-}
-
-// When memory is short, the runtime stops a task that needs much of it. So the reply is made in a
-// task of its own, and the connection outlives that.
-fn answer(make_query: concurrent fn() -> Query) -> Text {
-  tasks.isolated(
-    () => finding_text(state_machine.look_up(Engine, make_query()))
-  ) catch tasks.StopReport(_) {
-    "ERR unavailable\n"
-  }
+    list(() => :within(room / 3, make_query()))
+  }) else unavailable
 }
 
 // An edit that's refused for want of memory is tried once more, after a sweep. The sweeper's own
@@ -194,7 +194,7 @@ fn finding_text(finding: Finding) -> Text {
     :promotions(rows) => listing(rows.sorted_by(row => row.name[..]), promotion_text)
     :products(rows) => listing(rows.sorted_by(row => row.product[..]), product_text)
     :no_such_promotion => "ERR no_such_promotion\n"
-    :too_large => "ERR unavailable\n"
+    :too_large => unavailable
     :rows(rows) => listing(rows.sorted_by(row => row.name[..]), row_text)
     :names(_) | :displays(_) => panic("only the hub makes those queries")
   }
