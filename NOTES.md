@@ -38,8 +38,8 @@ edits.
 16. A rename never changes what any label should show, now or later.
 17. Labels within the limit that README.md states are corrected, even while memory is too full for
     edits.
-18. Every listing is answered in full, or else with just `ERR unavailable`, and leaves its connection
-    open.
+18. Every listing is answered in full, or else with just `ERR unavailable`, and leaves its
+    connection open.
 
 ## Other rules
 - Where windows overlap, a price with an end beats one without, so a new regular price can't cut an

@@ -275,8 +275,8 @@ The whole server is compared with a model of a store, through generated edits, p
 removals, drops, late acknowledgments, restarts and a full disk. The notes `outranked` and
 `not_cheaper` are compared with a model that tries each second. Scripted labels drop in the middle
 of pushes, and come back together to a server that's nearly full, or whose earlier connections ended
-in all sorts of ways. Earlier builds' snapshots and logs are read back. Labels sign in and come back at
-generated times on disks of generated speeds, and each push is timed as it arrives.
+in all sorts of ways. Earlier builds' snapshots and logs are read back. Labels sign in and come back
+at generated times on disks of generated speeds, and each push is timed as it arrives.
 
 The scripts in test/ run the built server:
 - run.stet has 30,000 products and labels, 500 of them connected. It kills the server around the
