@@ -166,6 +166,39 @@ test "a bad edit is told why, and changes nothing" {
   })
 }
 
+test "a line with several faults gets the first one's reason, and its connection stays open" {
+  with_server(() => {
+    expect send("ann", "AUTH {staff_token}") == "OK"
+    for (line, reason) in [
+      ("SET m/k 1.9 soon never", "bad_amount"),
+      ("SET m/k 1.99 soon never", "bad_time"),
+      ("SET m/k 1.99 J9 J2", "bad_name"),
+      ("SET milk 1.99 2020-01-02T00:00:00Z 2020-01-01T00:00:00Z", "empty_window"),
+      ("CANCEL m/k soon never", "bad_name"),
+      ("PRICE m/k soon", "bad_name"),
+      ("PRICE milk never", "bad_time"),
+    ] {
+      expect send("ann", dated(line)) == "ERR {reason}"
+    }
+  })
+}
+
+test "a command may have extra spaces, a CR and times with offsets" {
+  with_server(() => {
+    check("SET  milk 1.49  2090-06-02T02:00:00+02:00 2090-06-08T19:00:00-05:00\r", "OK")
+    check("SCHEDULE milk", "OK 1\n1.49 J2 J9")
+    check("CANCEL milk J2 J9", "OK")
+  })
+}
+
+test "a word in lower case, an empty line and a second AUTH aren't commands" {
+  with_server(() => {
+    expect send("ann", "AUTH {staff_token}") == "OK"
+    reply = write_bytes("ann", "{each("labels", "", "AUTH {staff_token}")}\n", 1s)
+    expect reply.bytes() == "ERR bad_command\n" and reply.is_closed()
+  })
+}
+
 test "a line that isn't a command closes the connection, and the lines after it aren't run" {
   with_server(() => {
     expect send("ann", "AUTH {staff_token}") == "OK"
@@ -241,6 +274,25 @@ test "a label that has never connected is listed as out of date" {
     expect staff("FORGET c3") == "ERR no_such_label"
     expect staff(each("LABELS", "BEHIND"))
       == "OK 2\na1 milk out_of_date unknown\nb2 eggs out_of_date unknown"
+  })
+}
+
+test "names differ by case and are listed in byte order, and amounts can be at either limit" {
+  with_server(() => {
+    check("SET Milk 0.00 now never", "OK")
+    check("SET milk 999999.99 now never", "OK")
+    check("SET milk 01.99 now never", "ERR bad_amount")
+    for line in ["ASSIGN a2 milk", "ASSIGN a10 milk", "ASSIGN B1 Milk"] { check(line, "OK") }
+
+    expect hello("B1", "B1", "blank") == "SHOW 1 0.00 never"
+    expect hello("a2", "a2", "blank") == "SHOW 2 999999.99 never"
+    rows = [
+      "B1 Milk unacknowledged,out_of_date blank",
+      "a10 milk out_of_date unknown",
+      "a2 milk unacknowledged,out_of_date blank",
+    ]
+
+    check("LABELS", "OK 3\n{rows.join("\n")}")
   })
 }
 
@@ -447,6 +499,24 @@ test "a discount is pushed as it starts and as it ends, and nothing is pushed in
     expect staff("BEHIND") == "OK 1\na1 milk unacknowledged,out_of_date 1.99 2027-03-01T09:00:20Z"
     tell("a1", "ACK 3")
     expect staff("BEHIND") == "OK 0"
+  })
+}
+
+test "a lone price is pushed and then blanked, and stays in its schedule until the next SET" {
+  with_server(() => {
+    first = Clock.now().round_down(1s) + 3s
+    (from, until) = (stamp(first), stamp(first + 3s))
+    check("SET cod 0.50 {from} {until}", "OK")
+    check("ASSIGN c1 cod", "OK")
+    expect hello("c1", "c1", "blank") == "SHOW 1 blank"
+    expect receive("c1", 5s) == "SHOW 2 0.50 {until}" and Clock.now().round_down(1s) == first
+    expect receive("c1", 5s) == "SHOW 3 blank" and Clock.now().round_down(1s) == first + 3s
+    check("SCHEDULE cod", "OK 1\n0.50 {from} {until}")
+    check("PRICE cod {from}", "OK 0.50 {until}")
+
+    check("SET cod 5.00 now never", "OK")
+    expect staff("SCHEDULE cod").starts_with("OK 1\n5.00 ")
+    check("PRICE cod {from}", "OK blank")
   })
 }
 
@@ -1172,6 +1242,15 @@ test "a bad count, or a line without two words, closes the connection at once" {
     }
 
     check_week_is_unchanged()
+  })
+}
+
+test "a flyer whose count is too small loads that many lines, and the next isn't a command" {
+  with_server(() => {
+    expect send("ann", "AUTH {staff_token}") == "OK"
+    reply = write_bytes("ann", dated("{load_week}\njam 1.50\n"), 1s)
+    expect reply.bytes() == "OK\nERR bad_command\n" and reply.is_closed()
+    check("PROMOTION week", "OK 2\nham 4.00 no_label\ntea 2.50 no_label")
   })
 }
 

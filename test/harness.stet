@@ -16,6 +16,7 @@ pub data Site {
   slot: Int = 0,
   memory_mb: Int? = none,
   open_files: Int? = none,
+  requires_data: Bool = false,
 }
 
 fn port_at(offset: Int) -> net.Port {
@@ -27,7 +28,10 @@ pub fn Site.staff_port(self) -> net.Port { port_at(@slot * 2) }
 
 pub fn Site.label_port(self) -> net.Port { port_at(@slot * 2 + 1) }
 
-pub fn Site.start(self) -> exec.Child {
+fn Site.log_path(self) -> Path { "./{@name}-{@slot}.log" }
+
+// Starts the server, which may then refuse to run. `start` also waits until it's listening.
+pub fn Site.launch(self) -> exec.Child {
   program = Env.get("PROGRAM") else panic("PROGRAM isn't set")
   command = exec.any_program(program, [
     "--staff",
@@ -40,7 +44,7 @@ pub fn Site.start(self) -> exec.Child {
 
   var start = exec.Start {
     output: :pipe,
-    error: :file("./{@name}.log", :truncate),
+    error: :file(@log_path(), :truncate),
     env: [
       exec.Variable { name: "STAFF_TOKENS", value: "pricing:{staff_token}" },
       exec.Variable { name: "LABEL_TOKENS", value: "shelves:{label_token}" },
@@ -51,11 +55,20 @@ pub fn Site.start(self) -> exec.Child {
     start.env.push(exec.Variable { name: "STET_MEMORY", value: "{size}M" })
   }
 
+  if @requires_data {
+    start.env.push(exec.Variable { name: "DATA_THERE", value: "1" })
+  }
+
   if @open_files is some(count) {
     start.limits.push(exec.ResourceLimit { resource: :files, soft: count, hard: count })
   }
 
   :started(server) = exec.start(command, start) else panic("the server didn't start")
+  server
+}
+
+pub fn Site.start(self) -> exec.Child {
+  server = @launch()
   if Exec.stream(server, :output)?.next() is none { panic("the server didn't start: {@log()}") }
   server
 }
@@ -64,7 +77,7 @@ pub fn Site.start(self) -> exec.Child {
 pub fn kill(take server: exec.Child) { _ = exec.stop(server, :kill, 10s) }
 
 // Returns what the server has logged since its last start.
-pub fn Site.log(self) -> Text { io.read_text("./{@name}.log") }
+pub fn Site.log(self) -> Text { io.read_text(@log_path()) }
 
 pub fn check(got: Str, wanted: Str) {
   if got != wanted { panic("expected {wanted}, but got {got}") }
@@ -76,7 +89,7 @@ pub fn next_line(edit connection: listener.Connection) -> Text {
 
 pub fn stamp(moment: Moment) -> Text { "{time.Timestamp.of(moment)}" }
 
-pub fn as_staff(port: net.Port, work: fn(edit listener.Connection) fails listener.EndReason) {
+pub fn as_staff<E>(port: net.Port, work: fn(edit listener.Connection) fails E) {
   socket = net.connect("127.0.0.1", port)
   var connection = listener.wrap_outgoing(socket.id(), 1m)
   connection.send("AUTH {staff_token}\n")
