@@ -9,19 +9,16 @@ import server/listener
 import server/slots
 import server/state_machine
 import ./backlog { Owed }
+import ./change
 import ./flyer { BadLine }
-import ./promotion { Promotion }
+import ./reply { unavailable }
+import ./request { Request, max_line_size }
 import ./roll_call { RollCall }
-import ./schedule { EditError, Price, Window }
-import ./shop {
-  Command, Engine, Finding, LabelRow, ProductRow, PromotionRow, Query, Refusal, Unsaved,
-}
-import ./sweeper
+import ./schedule { EditError }
+import ./shop { Engine, Query, Refusal, Unsaved }
 import ./words { BadWord }
 
-const max_line_size = 1024
 const sign_in_timeout = 10s
-const unavailable = "ERR unavailable\n"
 
 pub const options: listener.Options = listener.Options {
   max_connections: 100,
@@ -31,59 +28,7 @@ pub const options: listener.Options = listener.Options {
   shutdown_timeout: 4s,
 }
 
-// A query about labels is large, so `list` has to be the one that makes it.
-type Request = change(Command) | ask(Query) | all_labels | labels_behind
-
-// Returns none if what's read isn't a command.
-fn read_request(edit connection: listener.Connection) -> Request? {
-  line = connection.read_line(max_line_size)
-  now = Clock.now()
-  match (try line.utf8()).words().list() {
-    ["SET", product, amount, from, until] => {
-      price = Price { amount: words.read_amount(amount), window: read_window(from, until, now) }
-      :change(:add_price(words.read_name(product), price, now))
-    }
-    ["CANCEL", product, from, until] => {
-      :change(:cancel_price(words.read_name(product), read_window(from, until, now)))
-    }
-    ["PRICE", product, at] => :ask(:price(words.read_name(product), read_start(at, now)))
-    ["SCHEDULE", product] => :ask(:schedule(words.read_name(product), now))
-    ["PROMOTE", name, from, until, count] => {
-      lines = try flyer.read(edit connection, count, max_line_size)
-      window = Window { from: read_start(from, now), until: words.read_time(until) }
-      :change(load_command(words.read_name(name), window, lines, Clock.now()))
-    }
-    ["WITHDRAW", name] => :change(:withdraw(words.read_name(name), now))
-    ["PROMOTIONS"] => :ask(:promotions(now))
-    ["PROMOTION", name] => :ask(:promotion(words.read_name(name), now))
-    ["RENAME", old_name, new_name] => {
-      :change(:rename(words.read_name(old_name), words.read_name(new_name), now))
-    }
-    ["ASSIGN", label, product] => :change(:assign(words.read_name(label), words.read_name(product)))
-    ["REMOVE", label] => :change(:mark_removed(words.read_name(label)))
-    ["FORGET", label] => :change(:forget(words.read_name(label)))
-    ["LABELS"] => :all_labels
-    ["BEHIND"] => :labels_behind
-    else => none
-  }
-}
-
-// A bad window is reported ahead of a bad line, which the shop never sees.
-fn load_command(name: Str, window: Window, take lines: flyer.Flyer, now: Moment) -> Command {
-  window.check(now)
-  if lines.first_bad is some(bad) { fail bad }
-  :promote(name, Promotion { window, amounts: lines.amounts }, now)
-}
-
 fn unsaved() -> Unsaved { Unsaved { owed: Owed.labels(), heard: RollCall.heard() } }
-
-fn read_window(from: Str, until: Str, now: Moment) -> Window fails BadWord {
-  Window { from: read_start(from, now), until: words.read_end(until) }
-}
-
-fn read_start(word: Str, now: Moment) -> Moment fails BadWord {
-  if word == "now" { now.round_down(1s) } else { words.read_time(word) }
-}
 
 pub fn handle_connection(edit connection: listener.Connection, tokens: config.Tokens) {
   // Nothing is read or changed for a client without a staff token.
@@ -107,7 +52,7 @@ pub fn handle_connection(edit connection: listener.Connection, tokens: config.To
 
   loop {
     connection.mark_idle()
-    parsed = read_request(edit connection) catch e {
+    parsed = request.read(edit connection) catch e {
       match e {
         BadWord(reason) => connection.send("ERR {reason.name}\n")
         EditError(reason) => connection.send("ERR {reason.name}\n")
@@ -119,32 +64,24 @@ pub fn handle_connection(edit connection: listener.Connection, tokens: config.To
     }
 
     // This closes the connection, since the client may be speaking some other protocol.
-    request = parsed else return connection.send("ERR bad_command\n")
-    connection.send(reply_to(request))
+    asked = parsed else return connection.send("ERR bad_command\n")
+    connection.send(reply_to(asked))
   }
 }
 
-fn reply_to(request: Request) -> Text {
-  run(request) catch e {
+fn reply_to(asked: Request) -> Text {
+  run(asked) catch e {
     match e {
-      Refusal(:bad_edit(reason)) => "ERR {reason.name}\n"
-      Refusal(:no_room(line)) => "ERR schedule_full {line}\n"
-      Refusal(:no_such_price) => "ERR no_such_price\n"
-      Refusal(:no_such_promotion) => "ERR no_such_promotion\n"
-      Refusal(:no_such_label) => "ERR no_such_label\n"
-      Refusal(:no_such_product) => "ERR no_such_product\n"
-      Refusal(:product_exists) => "ERR product_exists\n"
-      error.Error(failure) => {
-        if failure.had_no_effect() { unavailable } else { "ERR outcome_unknown\n" }
-      }
+      Refusal(refusal) => reply.for_refusal(refusal)
+      error.Error(failure) => reply.for_failure(failure)
     }
   }
 }
 
-fn run(request: Request) -> Text {
-  match request {
+fn run(asked: Request) -> Text {
+  match asked {
     :change(command) => {
-      save(command)
+      change.save(command)
       "OK\n"
     }
     :ask(query) if query is :price(_, _) => answer(query)
@@ -155,7 +92,7 @@ fn run(request: Request) -> Text {
   }
 }
 
-fn answer(take query: Query) -> Text { finding_text(state_machine.look_up(Engine, query)) }
+fn answer(take query: Query) -> Text { reply.for_finding(state_machine.look_up(Engine, query)) }
 
 // When memory is short, the runtime stops a task that needs much of it. So a listing is made in a
 // task of its own, and the connection outlives that.
@@ -170,66 +107,6 @@ fn list_in_turn(make_query: concurrent fn() -> Query) -> Text {
     room = (runtime.read(:memory_limit) else Int.max_value()) - (runtime.read(:memory) else 0)
     list(() => :within(room / 3, make_query()))
   }) else unavailable
-}
-
-// An edit that's refused for want of memory is tried once more, after a sweep. The sweeper's own
-// turn may be yet to come, and the engine may refuse edits sooner than the sweeper expects.
-fn save(command: Command) {
-  _ = state_machine.execute(Engine, command) catch error.Error(failure) {
-    if not is_for_want_of_memory(failure) { fail failure }
-    sweeper.sweep()
-    state_machine.execute(Engine, command)
-  }
-}
-
-// A full disk has the same status. Either way, the command had no effect.
-fn is_for_want_of_memory(failure: error.Error) -> Bool {
-  failure.status == 507 and failure.cause is not :full
-}
-
-fn finding_text(finding: Finding) -> Text {
-  match finding {
-    :prices(prices) => listing(prices.sorted_by(price => price.window.from), price_text)
-    :display(display) => "OK {words.display_text(display)}\n"
-    :promotions(rows) => listing(rows.sorted_by(row => row.name[..]), promotion_text)
-    :products(rows) => listing(rows.sorted_by(row => row.product[..]), product_text)
-    :no_such_promotion => "ERR no_such_promotion\n"
-    :too_large => unavailable
-    :rows(rows) => listing(rows.sorted_by(row => row.name[..]), row_text)
-    :names(_) | :displays(_) => panic("only the hub makes those queries")
-  }
-}
-
-fn price_text(price: Price) -> Text {
-  text = "{price.amount} {window_text(price.window)}"
-  if price.promotion is some(name) { "{text} {name}" } else { text }
-}
-
-fn promotion_text(row: PromotionRow) -> Text { "{row.name} {window_text(row.window)} {row.count}" }
-
-fn product_text(row: ProductRow) -> Text {
-  var notes = List<Str>()
-  if not row.has_label { notes.push("no_label") }
-  if row.standing.is_outranked { notes.push("outranked") }
-  if row.standing.is_not_cheaper { notes.push("not_cheaper") }
-  if notes.is_empty() { notes.push("ok") }
-  "{row.product} {row.amount} {notes.join(",")}"
-}
-
-fn window_text(window: Window) -> Text {
-  "{words.time_text(window.from)} {words.end_text(window.until)}"
-}
-
-fn row_text(row: LabelRow) -> Text {
-  shown: Text = if row.shown is some(display) { words.display_text(display) } else { "unknown" }
-  "{row.name} {row.product} {row.status.word} {shown}"
-}
-
-fn listing<Row>(rows: [Row], line_of: fn(Row) -> Text) -> Text {
-  var text = "OK {rows.size}\n"
-  for row in rows { text.add("{line_of(row)}\n") }
-
-  text
 }
 
 // The listener calls this whenever a connection ends, unless handle_connection returned normally.
