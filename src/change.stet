@@ -1,7 +1,8 @@
 // Saves one of staff's edits.
 import error
 import server/state_machine
-import ./shop { Command, Engine }
+import ./engine { Engine }
+import ./shop { Command }
 import ./sweeper
 
 // An edit that's refused for want of memory is tried once more, after a sweep. The sweeper's own

@@ -9,11 +9,12 @@ import server/listener
 import server/state_machine
 import ./backlog { Owed }
 import ./badge { Badge }
+import ./engine { Engine, Finding, Query }
 import ./label { Push }
 import ./link { Link }
 import ./roll_call { RollCall }
 import ./schedule { Display }
-import ./shop { Answer, Command, Engine, Finding, Query, Refusal, Shop }
+import ./shop { Answer, Command, Refusal, Shop }
 
 const hello_timeout = 10s
 const max_accepts_per_round = 256
@@ -194,11 +195,11 @@ fn Hub.queue_pushes(edit self, edit round: Round) {
   // Every connected label is asked about, and each that's due or owed gets a push.
   claim state_machine.look_up called or (@online.is_empty() and @owed.is_empty())
   claim every state_machine.look_up<Shop, Command, Query>(_, query) returned _ {
-    query == :due(@online.keys(), round.now)
+    query == :due_labels(@online.keys(), round.now)
   }
 
   claim every state_machine.look_up<Shop, Command, Query, Answer, Refusal, Finding> returned finding {
-    if finding is :names(due) {
+    if finding is :due_labels(due) {
       every name in due { @owed.has(name) }
         and every name in @owed { @has_queued_push(round, name) }
     }
@@ -209,8 +210,7 @@ fn Hub.queue_pushes(edit self, edit round: Round) {
   if @online.is_empty() and @owed.is_empty() { return }
 
   // The engine logs its own failures, and the next tick asks again.
-  finding = state_machine.look_up(Engine, :due(@online.keys(), round.now)) catch _ { return }
-  :names(due) = finding else panic("that query finds names")
+  due = engine.due_labels(@online.keys(), round.now) catch _ { return }
   @owed.extend(due)
   for label in @owed {
     round.orders.push(Order {
@@ -489,9 +489,7 @@ fn Hub.show_unrecorded(edit self, orders: [Order], displays: List<Display>?, now
 
 fn look_up_displays(labels: [Text], now: Moment) -> List<Display>? {
   if labels.is_empty() { return [] }
-  finding = state_machine.look_up(Engine, :displays(labels, now)) catch _ { return none }
-  :displays(displays) = finding else panic("that query finds displays")
-  displays
+  engine.label_displays(labels, now) catch _ { none }
 }
 
 fn Hub.show(edit self, order: Order, push: Push, as_of: Moment) {

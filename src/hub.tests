@@ -31,7 +31,7 @@ fn serve_milk(start: Moment, labels: [Str], max_connections: Size = 100) {
       "data",
       Shop.new,
       execute: (state, command) => state.execute(command),
-      look_up: (state, query) => state.look_up(query),
+      look_up: engine.find,
       serve: () => {
         for price in [regular, clearance] { must(:add_price("milk", price, start)) }
         for name in labels { must(:assign(name, "milk")) }

@@ -9,9 +9,10 @@ import server/config
 import server/listener
 import server/state_machine
 import ./backlog { Backlog, Owed }
+import ./engine { Engine }
 import ./hub
 import ./roll_call { Roll, RollCall }
-import ./shop { Engine, Shop }
+import ./shop { Shop }
 import ./staff
 import ./sweeper
 
@@ -74,7 +75,7 @@ fn main() {
       Shop.new,
       state_machine.Config<shop.Command> { may_grow: shop.may_grow },
       execute: (state, command) => state.execute(command),
-      look_up: (state, query) => state.look_up(query),
+      look_up: engine.find,
       precheck: (state, command) => state.precheck(command),
       serve: () => serve(options, staff_tokens, label_tokens),
     )

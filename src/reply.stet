@@ -1,7 +1,7 @@
 // How the replies to staff are written.
 import error
-import ./schedule { Price, Window }
-import ./shop { Finding, LabelRow, ProductRow, PromotionRow, Refusal }
+import ./schedule { Display, Price, Window }
+import ./shop { LabelRow, ProductRow, PromotionRow, Refusal, Rows }
 import ./words
 
 pub const unavailable = "ERR unavailable\n"
@@ -22,16 +22,15 @@ pub fn for_failure(failure: error.Error) -> Text {
   if failure.had_no_effect() { unavailable } else { "ERR outcome_unknown\n" }
 }
 
-pub fn for_finding(finding: Finding) -> Text {
-  match finding {
+pub fn for_price(display: Display) -> Text { "OK {words.display_text(display)}\n" }
+
+pub fn for_rows(found: Rows) -> Text {
+  match found {
     :prices(prices) => counted_lines(prices.sorted_by(price => price.window.from), price_text)
-    :display(display) => "OK {words.display_text(display)}\n"
     :promotions(rows) => counted_lines(rows.sorted_by(row => row.name[..]), promotion_text)
     :products(rows) => counted_lines(rows.sorted_by(row => row.product[..]), product_text)
-    :no_such_promotion => "ERR no_such_promotion\n"
-    :too_large => unavailable
-    :rows(rows) => counted_lines(rows.sorted_by(row => row.name[..]), label_text)
-    :names(_) | :displays(_) => panic("only the hub makes those queries")
+    :no_such_promotion => for_refusal(:no_such_promotion)
+    :labels(rows) => counted_lines(rows.sorted_by(row => row.name[..]), label_text)
   }
 }
 

@@ -1,15 +1,15 @@
 // Reads one of staff's commands.
 import server/listener
 import ./flyer
+import ./listing { Listing }
 import ./promotion { Promotion }
 import ./schedule { Price, Window }
-import ./shop { Command, Query }
+import ./shop { Command }
 import ./words { BadWord }
 
 pub const max_line_size = 1024
 
-// A query about labels is large, so `list` has to be the one that makes it.
-pub type Request = change(Command) | ask(Query) | all_labels | labels_behind
+pub type Request = change(Command) | price(product: Text, at: Moment) | list(Listing)
 
 // Returns none if what's read isn't a command.
 pub fn read(edit connection: listener.Connection) -> Request? {
@@ -23,24 +23,24 @@ pub fn read(edit connection: listener.Connection) -> Request? {
     ["CANCEL", product, from, until] => {
       :change(:cancel_price(words.read_name(product), read_window(from, until, now)))
     }
-    ["PRICE", product, at] => :ask(:price(words.read_name(product), read_start(at, now)))
-    ["SCHEDULE", product] => :ask(:schedule(words.read_name(product), now))
+    ["PRICE", product, at] => :price(words.read_name(product), read_start(at, now))
+    ["SCHEDULE", product] => :list(:schedule(words.read_name(product), now))
     ["PROMOTE", name, from, until, count] => {
       lines = try flyer.read(edit connection, count, max_line_size)
       window = Window { from: read_start(from, now), until: words.read_time(until) }
       :change(load_command(words.read_name(name), window, lines, Clock.now()))
     }
     ["WITHDRAW", name] => :change(:withdraw(words.read_name(name), now))
-    ["PROMOTIONS"] => :ask(:promotions(now))
-    ["PROMOTION", name] => :ask(:promotion(words.read_name(name), now))
+    ["PROMOTIONS"] => :list(:promotions(now))
+    ["PROMOTION", name] => :list(:promotion(words.read_name(name), now))
     ["RENAME", old_name, new_name] => {
       :change(:rename(words.read_name(old_name), words.read_name(new_name), now))
     }
     ["ASSIGN", label, product] => :change(:assign(words.read_name(label), words.read_name(product)))
     ["REMOVE", label] => :change(:mark_removed(words.read_name(label)))
     ["FORGET", label] => :change(:forget(words.read_name(label)))
-    ["LABELS"] => :all_labels
-    ["BEHIND"] => :labels_behind
+    ["LABELS"] => :list(:all_labels)
+    ["BEHIND"] => :list(:labels_behind)
     else => none
   }
 }

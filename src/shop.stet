@@ -1,12 +1,9 @@
 // All that the server saves, and the commands and queries on it. Nothing here waits or reads the
 // clock, since a restart runs the logged commands again.
 import bytes { Bytes }
-import server/state_machine
 import ./label { Label, Push, Service, Status }
 import ./promotion { Promotion }
 import ./schedule { Amount, Display, Price, PriceFromSet, Schedule, Standing, Window }
-
-pub shared port Engine = state_machine.Machine<Shop, Command, Query, Answer, Refusal, Finding>
 
 pub type Shop {
   schedules: Map<Text, Schedule> = Map(),  // By product.
@@ -136,7 +133,7 @@ spec fn Shop.is_renamed(self, before: Shop, old_name: Str, new_name: Str) -> Boo
     and every name: Text { @has_renamed_label(before, name, old_name, new_name) }
 }
 
-// What a product's labels should show. This is kept apart from `display_for`, which it checks.
+// What a product's labels should show. This is kept apart from `product_display`, which it checks.
 spec fn Shop.right_display(self, product: Str, now: Moment) -> Display {
   if @schedules.has(product) { @schedules[product].display_at(now) } else { :blank }
 }
@@ -728,7 +725,7 @@ fn Shop.push(edit self, name: Str, now: Moment) -> Push fails Refusal {
   }
 
   known = @labels.get(name) else fail Refusal.no_such_label
-  push = Push { number: @last_push_number + 1, display: @wanted_on(known, now) }
+  push = Push { number: @last_push_number + 1, display: @label_display(known, now) }
   @last_push_number = push.number
   @labels[name].await_acknowledgment(push)
   push
@@ -740,49 +737,30 @@ fn Shop.push(edit self, name: Str, now: Moment) -> Push fails Refusal {
 // since it started.
 pub data Unsaved { owed: Set<Text>, heard: Set<Text> }
 
-pub type Query =
+pub type ListingQuery =
   | schedule(product: Text, now: Moment)
-  | price(product: Text, at: Moment)
   | promotions(now: Moment)
   | promotion(name: Text, now: Moment)
   | all_labels(unsaved: Unsaved, now: Moment)
   | labels_behind(unsaved: Unsaved, now: Moment)
-  | due(labels: List<Text>, now: Moment)
-  | displays(labels: List<Text>, now: Moment)
-  | within(max_bytes: Int, query: Query)  // Another query, unless its finding is larger than this.
 
 pub data LabelRow { name: Text, product: Text, status: Status, shown: Display? }
 pub data PromotionRow { name: Text, window: Window, count: Int }
 pub data ProductRow { product: Text, amount: Amount, has_label: Bool, standing: Standing }
 
-pub type Finding =
+pub type Rows =
   | prices(List<Price>)
-  | display(Display)
   | promotions(List<PromotionRow>)
   | products(List<ProductRow>)
   | no_such_promotion
-  | rows(List<LabelRow>)
-  | names(List<Text>)
-  | displays(List<Display>)
-  | too_large
+  | labels(List<LabelRow>)
 
-// Roughly the memory that a finding takes, if it's of a kind that has no bound.
-fn Finding.byte_count(self) -> Int {
-  match self {
-    :rows(rows) => rows.sum(row => 100 + row.name.size + row.product.size)
-    :promotions(rows) => rows.sum(row => 64 + row.name.size)
-    else => 0
-  }
-}
-
-pub fn Shop.look_up(self, query: Query) -> Finding {
+pub fn Shop.list(self, query: ListingQuery) -> Rows {
   claim if query is :schedule(product, now) {
     result is :prices(prices)
       and prices == @prices_of(product)
         .filter(price => price.promotion is none or not is_over(price.window, now))
   }
-
-  claim if query is :price(product, at) { result == :display(@right_display(product, at)) }
 
   // The promotions that haven't ended are found, each with all of its lines, and no others are.
   claim if query is :promotions(now) {
@@ -808,13 +786,13 @@ pub fn Shop.look_up(self, query: Query) -> Finding {
 
   // LABELS lists each label once, and BEHIND lists exactly those that are behind.
   claim if query is :all_labels(unsaved, now) {
-    result is :rows(rows)
+    result is :labels(rows)
       and rows.map(row => row.name) == @labels.keys()
       and every row in rows { @is_true_row(row, unsaved, now) }
   }
 
   claim if query is :labels_behind(unsaved, now) {
-    result is :rows(rows)
+    result is :labels(rows)
       and every name, _ in @labels {
         if @is_behind(name, unsaved, now) { rows.any(row => row.name == name) }
       }
@@ -823,37 +801,13 @@ pub fn Shop.look_up(self, query: Query) -> Finding {
       }
   }
 
-  // A label is found due just if its display has changed, or it has been removed or forgotten.
-  claim if query is :due(names, now) {
-    result is :names(due) and due == names.filter(name => not @was_told(name, now))
-  }
-
-  // What labels are sent while nothing can be saved is just what a recorded push would have had.
-  claim if query is :displays(names, now) {
-    result is :displays(displays) and displays.size == names.size and every index, name in names {
-      displays[index]
-        == if @labels.get(name) is some(known) {
-          @right_for_label(known, now)
-        } else {
-          Display.blank
-        }
-    }
-  }
-
   match query {
     :schedule(product, now) => :prices(@listed_prices(product, now))
-    :price(product, at) => :display(@display_for(product, at))
     :promotions(now) => :promotions(@promotion_rows(now))
-    :promotion(name, now) => @look_over(name, now)
-    :all_labels(unsaved, now) => :rows(@rows(unsaved, now))
+    :promotion(name, now) => @product_rows(name, now)
+    :all_labels(unsaved, now) => :labels(@label_rows(unsaved, now))
     :labels_behind(unsaved, now) =>
-      :rows(@rows(unsaved, now).filter(row => row.status is not :current))
-    :due(names, now) => :names(names.filter(name => @is_due(name, now)))
-    :displays(names, now) => :displays(names.map(name => @display_on(name, now)))
-    :within(max_bytes, inner) => {
-      finding = @look_up(inner)
-      if finding.byte_count() > max_bytes { :too_large } else { finding }
-    }
+      :labels(@label_rows(unsaved, now).filter(row => row.status is not :current))
   }
 }
 
@@ -872,7 +826,7 @@ fn Shop.promotion_rows(self, now: Moment) -> List<PromotionRow> {
     .filter(row => not row.window.has_ended(now))
 }
 
-fn Shop.look_over(self, name: Str, now: Moment) -> Finding {
+fn Shop.product_rows(self, name: Str, now: Moment) -> Rows {
   promotion = @find_promotion(name, now) else return :no_such_promotion
   var labeled = Set<Text>()
   for _, known in @labels {
@@ -886,28 +840,42 @@ fn Shop.look_over(self, name: Str, now: Moment) -> Finding {
   }))
 }
 
-fn Shop.display_for(self, product: Str, now: Moment) -> Display {
+pub fn Shop.product_display(self, product: Str, now: Moment) -> Display {
+  claim result == @right_display(product, now)
+
   if @schedules.get(product) is some(prices) { prices.display_at(now) } else { :blank }
 }
 
-fn Shop.wanted_on(self, known: Label, now: Moment) -> Display {
-  if known.is_removed() { :blank } else { @display_for(known.product, now) }
+fn Shop.label_display(self, known: Label, now: Moment) -> Display {
+  if known.is_removed() { :blank } else { @product_display(known.product, now) }
 }
 
-fn Shop.display_on(self, name: Str, now: Moment) -> Display {
-  if @labels.get(name) is some(known) { @wanted_on(known, now) } else { :blank }
+pub fn Shop.label_displays(self, names: [Text], now: Moment) -> List<Display> {
+  // What labels are sent while nothing can be saved is just what a recorded push would have had.
+  claim result.size == names.size and every index, name in names {
+    result[index]
+      == if @labels.get(name) is some(known) { @right_for_label(known, now) } else { Display.blank }
+  }
+
+  names.map(name => {
+    if @labels.get(name) is some(known) { @label_display(known, now) } else { Display.blank }
+  })
 }
 
-// Returns whether a connected label has to be sent something. One that was forgotten has to be
-// blanked.
-fn Shop.is_due(self, name: Str, now: Moment) -> Bool {
-  known = @labels.get(name) else return true
-  known.needs_push(@wanted_on(known, now))
+// Returns those of these connected labels that have to be sent something.
+pub fn Shop.due_labels(self, names: [Text], now: Moment) -> List<Text> {
+  // A label is found due just if its display has changed, or it has been removed or forgotten.
+  claim result == names.filter(name => not @was_told(name, now))
+
+  names.filter(name => {
+    known = @labels.get(name) else return true
+    known.needs_push(@label_display(known, now))
+  })
 }
 
-fn Shop.rows(self, unsaved: Unsaved, now: Moment) -> List<LabelRow> {
+fn Shop.label_rows(self, unsaved: Unsaved, now: Moment) -> List<LabelRow> {
   @labels.map((name, known) => {
-    wanted = @wanted_on(known, now)
+    wanted = @label_display(known, now)
     status = known.status(wanted, unsaved.owed.has(name), unsaved.heard.has(name))
     LabelRow { name, product: known.product, status, shown: known.shown }
   })

@@ -1,4 +1,5 @@
 import codec
+import ./engine { Finding }
 import ./schedule { Amount }
 
 fn at(second: Int) -> Moment { Moment.from_seconds(second) }
@@ -14,7 +15,7 @@ fn Shop.push_from(edit self, command: Command) -> Push {
 }
 
 fn Shop.status_at(self, second: Int) -> Status {
-  @rows(Unsaved { owed: Set(), heard: Set.of(["a1"]) }, at(second))[0].status
+  @label_rows(Unsaved { owed: Set(), heard: Set.of(["a1"]) }, at(second))[0].status
 }
 
 // Milk is 1.99, apart from a discount from second 10 to 20, and has one label.
@@ -69,17 +70,17 @@ test "a label is due if the display goes back to what it shows while a push is o
   first = shop.push_from(:reconnect("a1", :blank, at(1)))
   _ = shop.execute(:acknowledge("a1", first.number))
   _ = shop.push_from(:push("a1", at(10)))
-  expect shop.look_up(:due(["a1"], at(10))) == :names([])
-  expect shop.look_up(:due(["a1"], at(1))) == :names(["a1"])
+  expect shop.due_labels(["a1"], at(10)) == []
+  expect shop.due_labels(["a1"], at(1)) == ["a1"]
 }
 
 test "canceling a price leaves the product's other price, and other products" {
   var shop = shop_with_milk()
   shop.set("eggs", 3.00, 0, none)
   _ = shop.execute(:cancel_price("milk", Window { from: at(0), until: none }))
-  expect shop.look_up(:price("milk", at(0))) == :display(:blank)
-  expect shop.look_up(:price("milk", at(10))) == :display(:price(1.49, at(20)))
-  expect shop.look_up(:price("eggs", at(0))) == :display(:price(3.00, none))
+  expect shop.product_display("milk", at(0)) == :blank
+  expect shop.product_display("milk", at(10)) == :price(1.49, at(20))
+  expect shop.product_display("eggs", at(0)) == :price(3.00, none)
 }
 
 const day = 86_400
@@ -96,11 +97,11 @@ test "years of daily regular prices leave room for another, and for a discount" 
   }
 
   last_three = [998, 999, 1000].map(index => regular(index * day))
-  expect shop.look_up(:schedule("salmon", now)) == :prices(last_three)
+  expect shop.list(:schedule("salmon", now)) == :prices(last_three)
 
   discount = Price { amount: 8.99, window: Window { from: now, until: at(9000 * day) } }
   _ = shop.execute(:add_price("salmon", discount, now))
-  expect shop.look_up(:schedule("salmon", now)) == :prices(last_three[1..] + [discount])
+  expect shop.list(:schedule("salmon", now)) == :prices(last_three[1..] + [discount])
 }
 
 test "regular prices fill a schedule only until three of them have started" {
@@ -139,12 +140,16 @@ test "a limit on its size refuses a finding, and never shortens it" (max_bytes: 
   _ = shop.execute(:assign("a2", "milk"))
   _ = shop.execute(promote("week", 10, 20, [("milk", 1.20)]))
   unsaved = Unsaved { owed: Set(), heard: Set() }
-  query = each(Query.all_labels(unsaved, at(0)), :labels_behind(unsaved, at(0)), :promotions(at(0)))
-  whole = shop.look_up(query)
-  limited = shop.look_up(:within(max_bytes, query))
-  expect limited == whole or limited is :too_large
-  expect shop.look_up(:within(1000, query)) == whole
-  expect shop.look_up(:within(0, query)) is :too_large
+  query = each(
+    ListingQuery.all_labels(unsaved, at(0)),
+    :labels_behind(unsaved, at(0)),
+    :promotions(at(0)),
+  )
+  whole = Finding.rows(shop.list(query))
+  limited = engine.find(shop, :rows(query, Int(max_bytes)))
+  expect limited == whole or limited is :rows(none)
+  expect engine.find(shop, :rows(query, each(1000, none))) == whole
+  expect engine.find(shop, :rows(query, 0)) is :rows(none)
 }
 
 type Step =
@@ -207,7 +212,7 @@ test "a label that's listed as current really shows what it should" (steps: List
     }
 
     if shop.status_at(now) is :current {
-      expect screen == shop.display_for(product, at(now)) and in_flight.is_empty()
+      expect screen == shop.product_display(product, at(now)) and in_flight.is_empty()
     }
   }
 }
@@ -230,7 +235,7 @@ test "loading a name again replaces its window, products and amounts, and no oth
   _ = shop.execute(promote("week", 10, 20, [("milk", 1.20), ("egs", 2.00)]))
   _ = shop.execute(promote("week", 30, 40, [("eggs", 2.00), ("milk", 1.10)]))
   expect shop.schedules["milk"].prices.map(price => price.amount) == [1.99, 1.49, 1.30, 1.10]
-  expect shop.display_for("milk", at(30)) == :price(1.10, at(40))
+  expect shop.product_display("milk", at(30)) == :price(1.10, at(40))
   expect shop.schedules.keys().sorted() == ["eggs", "milk"]
 }
 
@@ -280,11 +285,11 @@ test "an ended promotion isn't listed, and is still whole if the clock goes back
   var shop = Shop.new()
   _ = shop.execute(promote("week", 10, 20, [("milk", 1.20), ("eggs", 2.00)]))
   _ = shop.execute(:add_price("milk", regular(0), at(20)))
-  expect shop.look_up(:promotions(at(20))) == :promotions([])
-  expect shop.look_up(:schedule("milk", at(20))) == :prices([regular(0)])
-  expect shop.look_up(:schedule("eggs", at(20))) == :prices([])
-  expect shop.display_for("milk", at(19)) == :price(1.20, at(20))
-  expect shop.display_for("eggs", at(19)) == :price(2.00, at(20))
+  expect shop.list(:promotions(at(20))) == :promotions([])
+  expect shop.list(:schedule("milk", at(20))) == :prices([regular(0)])
+  expect shop.list(:schedule("eggs", at(20))) == :prices([])
+  expect shop.product_display("milk", at(19)) == :price(1.20, at(20))
+  expect shop.product_display("eggs", at(19)) == :price(2.00, at(20))
 }
 
 test "loading a promotion and withdrawing it leaves the shop as it was, old prices and all" {
@@ -352,9 +357,9 @@ test "a rename drops the new name's line in an ended promotion, and no other pro
   before = copy shop
   _ = shop.execute(:rename(old_name, "oat", at(8)))
   for second in 0..=20 {
-    expect shop.display_for("oat", at(second)) == before.display_for(old_name, at(second))
-    expect shop.display_for(old_name, at(second)) == :blank
-    expect shop.display_for("rye", at(second)) == before.display_for("rye", at(second))
+    expect shop.product_display("oat", at(second)) == before.product_display(old_name, at(second))
+    expect shop.product_display(old_name, at(second)) == :blank
+    expect shop.product_display("rye", at(second)) == before.product_display("rye", at(second))
   }
 
   // The next load still finds all that's left of them.

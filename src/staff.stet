@@ -1,21 +1,19 @@
 // Handles one staff connection: it reads each line, runs it and sends the reply.
 import error
 import net
-import runtime
 import tasks
 import server/auth_throttle
 import server/config
 import server/listener
-import server/slots
 import server/state_machine
-import ./backlog { Owed }
 import ./change
+import ./engine
 import ./flyer { BadLine }
-import ./reply { unavailable }
+import ./listing
+import ./reply
 import ./request { Request, max_line_size }
-import ./roll_call { RollCall }
 import ./schedule { EditError }
-import ./shop { Engine, Query, Refusal, Unsaved }
+import ./shop { Refusal }
 import ./words { BadWord }
 
 const sign_in_timeout = 10s
@@ -27,8 +25,6 @@ pub const options: listener.Options = listener.Options {
   request_read_timeout: 1m,
   shutdown_timeout: 4s,
 }
-
-fn unsaved() -> Unsaved { Unsaved { owed: Owed.labels(), heard: RollCall.heard() } }
 
 pub fn handle_connection(edit connection: listener.Connection, tokens: config.Tokens) {
   // Nothing is read or changed for a client without a staff token.
@@ -84,29 +80,9 @@ fn run(asked: Request) -> Text {
       change.save(command)
       "OK\n"
     }
-    :ask(query) if query is :price(_, _) => answer(query)
-    :ask(query) if query is :schedule(_, _) => list(() => query)
-    :ask(query) => list_in_turn(() => query)
-    :all_labels => list_in_turn(() => :all_labels(unsaved(), Clock.now()))
-    :labels_behind => list_in_turn(() => :labels_behind(unsaved(), Clock.now()))
+    :price(product, at) => reply.for_price(engine.price(product, at))
+    :list(wanted) => listing.answer(wanted)
   }
-}
-
-fn answer(take query: Query) -> Text { reply.for_finding(state_machine.look_up(Engine, query)) }
-
-// When memory is short, the runtime stops a task that needs much of it. So a listing is made in a
-// task of its own, and the connection outlives that.
-fn list(make_query: concurrent fn() -> Query) -> Text {
-  tasks.isolated(() => answer(make_query())) catch tasks.StopReport(_) { unavailable }
-}
-
-// The runtime doesn't limit the memory that the engine's findings take. So long ones are made one
-// at a time, and only handed over if there's room to copy and sort them too.
-fn list_in_turn(make_query: concurrent fn() -> Query) -> Text {
-  slots.run_when_free("listing", () => 1, forever, () => {
-    room = (runtime.read(:memory_limit) else Int.max_value()) - (runtime.read(:memory) else 0)
-    list(() => :within(room / 3, make_query()))
-  }) else unavailable
 }
 
 // The listener calls this whenever a connection ends, unless handle_connection returned normally.

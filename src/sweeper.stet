@@ -3,7 +3,8 @@
 import tasks
 import server/config
 import server/state_machine
-import ./shop { Command, Engine, Query, Shop }
+import ./engine { Engine, Query }
+import ./shop { Command, Shop }
 
 // The longest flyer takes about 2 MB, and is copied twice on its way to the engine. With less than
 // this to spare, its connection could be ended before the load had even been refused.
