@@ -1,5 +1,7 @@
 // All that the server saves, and the commands and queries on it. Nothing here waits or reads the
 // clock, since a restart runs the logged commands again.
+part shop/labels
+
 import bytes { Bytes }
 import ./label { Label, Push, Service, Status }
 import ./promotion { Promotion }
@@ -138,10 +140,6 @@ spec fn Shop.right_display(self, product: Str, now: Moment) -> Display {
   if @schedules.has(product) { @schedules[product].display_at(now) } else { :blank }
 }
 
-spec fn Shop.right_for_label(self, known: Label, now: Moment) -> Display {
-  if known.service is :in_service { @right_display(known.product, now) } else { :blank }
-}
-
 // Whether a label is on record, and may be showing the wrong thing.
 spec fn Shop.is_behind(self, name: Str, unsaved: Unsaved, now: Moment) -> Bool {
   @labels.get(name) is some(known)
@@ -150,14 +148,6 @@ spec fn Shop.is_behind(self, name: Str, unsaved: Unsaved, now: Moment) -> Bool {
       or not unsaved.heard.has(name)
       or known.awaited is not none
       or known.shown != @right_for_label(known, now))
-}
-
-// Whether a label is on record, and the last thing that it was sent or reported is right. One
-// that's removed has to have been sent something since.
-spec fn Shop.was_told(self, name: Str, now: Moment) -> Bool {
-  known = @labels.get(name) else return false
-  latest = known.awaited?.display else known.shown
-  known.service is not :blank_due and latest == @right_for_label(known, now)
 }
 
 spec fn Shop.is_true_row(self, row: LabelRow, unsaved: Unsaved, now: Moment) -> Bool {
@@ -169,45 +159,6 @@ spec fn Shop.is_true_row(self, row: LabelRow, unsaved: Unsaved, now: Moment) -> 
       unsaved.owed.has(row.name),
       unsaved.heard.has(row.name),
     )
-}
-
-spec fn Command.is_about(self, label: Str) -> Bool {
-  match self {
-    :add_price(_, _, _) | :add_price_v1(_, _, _) | :cancel_price(_, _) => false
-    :promote(_, _, _) | :withdraw(_, _) | :forget_ended(_) | :rename(_, _, _) => false
-    :assign(name, _) | :mark_removed(name) | :forget(name) => name == label
-    :reconnect(name, _, _) | :push(name, _) | :acknowledge(name, _) => name == label
-  }
-}
-
-// Whether the label is on record with exactly these facts.
-spec fn Shop.records(
-  self,
-  name: Str,
-  product: Str,
-  shown: Display?,
-  awaited: Push?,
-  service: Service,
-) -> Bool {
-  @labels.get(name) is some(known)
-    and known.product == product
-    and known.shown == shown
-    and known.awaited == awaited
-    and known.service == service
-}
-
-spec fn service_after_push(before: Label) -> Service {
-  if before.service is :in_service { :in_service } else { :blank_sent }
-}
-
-// Whether a command is a removed label's acknowledgment of its latest push, which is a blank.
-spec fn Shop.confirms_removal(self, command: Command) -> Bool {
-  command is :acknowledge(name, number)
-    and @labels.get(name) is some(known)
-    and known.service is not :in_service
-    and known.awaited is some(push)
-    and push.number == number
-    and push.display is :blank
 }
 
 // ## Commands
@@ -376,89 +327,29 @@ pub fn Shop.execute(edit self, command: Command) -> Answer fails Refusal {
     }
   }
 
-  // A label's record is only changed by a command that names it, or that renames its product.
-  claim every name: Text {
-    @labels.get(name) == (old @labels).get(name)
-      or command.is_about(name)
-      or (command is :rename(old_name, _, _) and (old @labels).get(name)?.product == old_name)
-  }
-
-  // A label only leaves the record if staff forget it, or it has been removed and is now blank.
-  claim every name, _ in old @labels {
-    @labels.has(name) or command == :forget(name) or (old self).confirms_removal(command)
-  }
-
-  claim (succeeds and result is :forgotten) == (old self).confirms_removal(command)
-
-  // Moving a label or putting it back confirms nothing, and nothing is known of a new label.
-  claim if command is :assign(name, product) {
-    before = (old @labels).get(name)
-    succeeds and @records(name, product, before?.shown, before?.awaited, :in_service)
-  }
-
-  // Removing a label loses nothing that was known of it, and doing so again changes nothing.
-  claim if command is :mark_removed(name) {
-    match (old @labels).get(name) {
-      some(before) => {
-        service = if before.service is :in_service { Service.blank_due } else { before.service }
-        succeeds and @records(name, before.product, before.shown, before.awaited, service)
+  // Each command obeys the rule that's stated beside its code.
+  claim match command {
+    :assign(name, product) => succeeds and @obeys_assign(old self, name, product)
+    :mark_removed(name) => @obeys_remove(old self, name, succeeds)
+    :forget(name) => succeeds == (old @labels).has(name) and not @labels.has(name)
+    :reconnect(name, shown, now) => succeeds == (old @labels).has(name)
+      and if succeeds {
+        result is :pushed(push) and @obeys_reconnect(old self, name, shown, now, push)
       }
-      none => fails
-    }
-  }
-
-  claim if command is :forget(name) {
-    succeeds == (old @labels).has(name) and not @labels.has(name)
-  }
-
-  // A report is taken as it is, even if it's unknown, and the label gets a new push to acknowledge.
-  claim if command is :reconnect(name, shown, _) {
-    match (old @labels).get(name) {
-      some(before) => succeeds
-        and result is :pushed(push)
-        and @records(name, before.product, shown, push, service_after_push(before))
-      none => fails
-    }
-  }
-
-  claim if command is :push(name, _) {
-    match (old @labels).get(name) {
-      some(before) => succeeds
-        and result is :pushed(push)
-        and @records(name, before.product, before.shown, push, service_after_push(before))
-      none => fails
-    }
-  }
-
-  // An acknowledgment confirms the latest push if it has that push's number, and otherwise nothing.
-  claim if command is :acknowledge(name, number) {
-    if (old self).confirms_removal(command) {
-      not @labels.has(name)
-    } else if (old @labels).get(name) is some(before)
-        and before.awaited is some(push)
-        and push.number == number {
-      succeeds and @records(name, before.product, push.display, none, before.service)
-    } else {
-      succeeds == (old @labels).has(name) and @labels.get(name) == (old @labels).get(name)
-    }
-  }
-
-  // A push is worked out from the schedule of the label's own product, for the command's moment.
-  // A removed label gets a blank.
-  claim if succeeds and command is :reconnect(name, _, now) | :push(name, now) {
-    @labels.get(name) is some(known)
-      and result is :pushed(push)
-      and push.display == @right_for_label(known, now)
-      and if known.service is :in_service {
-        schedule.is_honest(push.display, @prices_of(known.product), now)
+    :push(name, now) => succeeds == (old @labels).has(name)
+      and if succeeds {
+        result is :pushed(push) and @obeys_push(old self, name, now, push)
       }
+    :acknowledge(name, number) => @obeys_acknowledge(old self, name, number, succeeds)
+    else => true
   }
 
-  // Each push has a higher number than all before it.
-  claim if succeeds and result is :pushed(push) {
-    command is :reconnect(_, _, _) | :push(_, _)
-      and old @last_push_number < push.number == @last_push_number
-  }
+  // And it does nothing else.
+  claim @keeps_other_labels(old self, command)
+  claim @loses_no_label(old self, command)
+  claim if succeeds and result is :pushed(_) { command is :reconnect(_, _, _) | :push(_, _) }
+  claim (succeeds and result is :forgotten)
+    == (command is :acknowledge(name, number) and (old self).confirms_removal(name, number))
 
   match command {
     :add_price(product, price, now) => @add_price(product, price, now, keeps_superseded: false)
@@ -471,30 +362,42 @@ pub fn Shop.execute(edit self, command: Command) -> Answer fails Refusal {
     }
     :forget_ended(now) => @forget_ended(now)
     :rename(old_name, new_name, now) => @rename(old_name, new_name, now)
-    :assign(name, product) => @labels.get_or_insert(name, Label.new(product)).assign(product)
-    :mark_removed(name) => {
-      edit known = @labels.get(name) else fail Refusal.no_such_label
-      known.remove()
-    }
-    :forget(name) => if @labels.swap_remove(name) is none { fail Refusal.no_such_label }
-    :reconnect(name, shown, now) => {
-      edit known = @labels.get(name) else fail Refusal.no_such_label
-      known.report(shown)
-      return :pushed(@push(name, now))
-    }
+    :assign(name, product) => @assign(name, product)
+    :mark_removed(name) => @mark_removed(name)
+    :forget(name) => @forget(name)
+    :reconnect(name, shown, now) => return :pushed(@reconnect(name, shown, now))
     :push(name, now) => return :pushed(@push(name, now))
-    :acknowledge(name, number) => {
-      edit known = @labels.get(name) else fail Refusal.no_such_label
-      if known.is_removed() and known.awaited == (Push { number, display: :blank }) {
-        @labels.swap_remove(name)
-        return :forgotten
-      }
-
-      known.acknowledge(number)
-    }
+    :acknowledge(name, number) => return @acknowledge(name, number)
   }
 
   :done
+}
+
+// A label's record is only changed by a command that names it, or that renames its product.
+spec fn Shop.keeps_other_labels(self, before: Shop, command: Command) -> Bool {
+  every name: Text {
+    @labels.get(name) == before.labels.get(name)
+      or command.is_about(name)
+      or (command is :rename(old_name, _, _) and before.labels.get(name)?.product == old_name)
+  }
+}
+
+spec fn Command.is_about(self, label: Str) -> Bool {
+  match self {
+    :add_price(_, _, _) | :add_price_v1(_, _, _) | :cancel_price(_, _) => false
+    :promote(_, _, _) | :withdraw(_, _) | :forget_ended(_) | :rename(_, _, _) => false
+    :assign(name, _) | :mark_removed(name) | :forget(name) => name == label
+    :reconnect(name, _, _) | :push(name, _) | :acknowledge(name, _) => name == label
+  }
+}
+
+// A label only leaves the record if staff forget it, or it has been removed and is now blank.
+spec fn Shop.loses_no_label(self, before: Shop, command: Command) -> Bool {
+  every name, _ in before.labels {
+    @labels.has(name)
+      or command == :forget(name)
+      or (command is :acknowledge(named, number) and before.confirms_removal(named, number))
+  }
 }
 
 // This edits a copy, so that nothing is forgotten if the price is refused.
@@ -713,24 +616,6 @@ fn move_entry<V>(edit by_product: Map<Text, V>, old_name: Str, new_name: Str) {
   if by_product.swap_remove(old_name) is some(moved) { by_product[new_name] = moved }
 }
 
-fn Shop.push(edit self, name: Str, now: Moment) -> Push fails Refusal {
-  claim succeeds == (old @labels).has(name)
-
-  // The number is higher than that of any earlier push.
-  claim if succeeds { old @last_push_number < result.number == @last_push_number }
-  claim if succeeds {
-    @labels.get(name) is some(known)
-      and known.awaited == result
-      and result.display == @right_for_label(known, now)
-  }
-
-  known = @labels.get(name) else fail Refusal.no_such_label
-  push = Push { number: @last_push_number + 1, display: @label_display(known, now) }
-  @last_push_number = push.number
-  @labels[name].await_acknowledgment(push)
-  push
-}
-
 // ## Queries
 
 // What only the running server knows: which labels are owed a push, and which have acknowledged one
@@ -844,33 +729,6 @@ pub fn Shop.product_display(self, product: Str, now: Moment) -> Display {
   claim result == @right_display(product, now)
 
   if @schedules.get(product) is some(prices) { prices.display_at(now) } else { :blank }
-}
-
-fn Shop.label_display(self, known: Label, now: Moment) -> Display {
-  if known.is_removed() { :blank } else { @product_display(known.product, now) }
-}
-
-pub fn Shop.label_displays(self, names: [Text], now: Moment) -> List<Display> {
-  // What labels are sent while nothing can be saved is just what a recorded push would have had.
-  claim result.size == names.size and every index, name in names {
-    result[index]
-      == if @labels.get(name) is some(known) { @right_for_label(known, now) } else { Display.blank }
-  }
-
-  names.map(name => {
-    if @labels.get(name) is some(known) { @label_display(known, now) } else { Display.blank }
-  })
-}
-
-// Returns those of these connected labels that have to be sent something.
-pub fn Shop.due_labels(self, names: [Text], now: Moment) -> List<Text> {
-  // A label is found due just if its display has changed, or it has been removed or forgotten.
-  claim result == names.filter(name => not @was_told(name, now))
-
-  names.filter(name => {
-    known = @labels.get(name) else return true
-    known.needs_push(@label_display(known, now))
-  })
 }
 
 fn Shop.label_rows(self, unsaved: Unsaved, now: Moment) -> List<LabelRow> {
