@@ -1,6 +1,6 @@
 // All that the server saves, and the commands and queries on it. Nothing here waits or reads the
 // clock, since a restart runs the logged commands again.
-part shop/labels
+part shop/prices, shop/labels
 
 import bytes { Bytes }
 import ./label { Label, Push, Service, Status }
@@ -30,12 +30,6 @@ pub fn Shop.new() -> Shop {
 }
 
 // ## Terms for the claims
-
-spec fn is_over(window: Window, now: Moment) -> Bool { window.until is some(end) and end <= now }
-
-spec fn Shop.prices_of(self, product: Str) -> [Price] {
-  if @schedules.get(product) is some(found) { found.prices } else { [] }
-}
 
 // The one price that a promotion gives a product, if it has a line for it.
 spec fn offer(name: Str, promotion: Promotion, product: Str) -> [Price] {
@@ -135,11 +129,6 @@ spec fn Shop.is_renamed(self, before: Shop, old_name: Str, new_name: Str) -> Boo
     and every name: Text { @has_renamed_label(before, name, old_name, new_name) }
 }
 
-// What a product's labels should show. This is kept apart from `product_display`, which it checks.
-spec fn Shop.right_display(self, product: Str, now: Moment) -> Display {
-  if @schedules.has(product) { @schedules[product].display_at(now) } else { :blank }
-}
-
 // Whether a label is on record, and may be showing the wrong thing.
 spec fn Shop.is_behind(self, name: Str, unsaved: Unsaved, now: Moment) -> Bool {
   @labels.get(name) is some(known)
@@ -216,50 +205,6 @@ pub fn Shop.precheck(self, command: Command) fails Refusal {
 pub fn Shop.execute(edit self, command: Command) -> Answer fails Refusal {
   claim if fails { identical(self, old self) }
 
-  // A schedule is only changed by a promotion or an edit that names its product, and so never by a
-  // label.
-  claim every product: Text {
-    @prices_of(product) == (old self).prices_of(product)
-      or command is :promote(_, _, _) | :withdraw(_, _) | :forget_ended(_)
-      or (command is :add_price(named, _, _) | :add_price_v1(named, _, _) | :cancel_price(named, _)
-        and named == product)
-      or (command is :rename(old_name, new_name, _)
-        and (product == old_name or product == new_name))
-  }
-
-  // Superseded prices take up no room, and are the only others that go before they've ended.
-  claim if command is :add_price(product, price, now) {
-    before = schedule.without_superseded((old self).prices_of(product), now)
-    succeeds == schedule.can_add(before, price, now)
-      and if succeeds {
-        @prices_of(product) == schedule.after_set(before, price, now)
-      }
-  }
-
-  claim if command is :add_price_v1(product, price, now) {
-    before = (old self).prices_of(product)
-    succeeds == schedule.can_add(before, price, now)
-      and if succeeds {
-        @prices_of(product) == schedule.after_set(before, price, now)
-      }
-  }
-
-  // Whatever it forgets, shoppers go on paying what they would have outside the new price's window.
-  claim if command is :add_price(product, price, now) {
-    every later: Moment {
-      if now <= later and not schedule.is_effective(price, later) {
-        @schedules.get(product)?.price_at(later) == (old @schedules).get(product)?.price_at(later)
-      }
-    }
-  }
-
-  claim if command is :cancel_price(product, window) {
-    before = (old self).prices_of(product)
-    succeeds == before.any(price => price.promotion is none and price.window == window)
-      and @prices_of(product)
-        == before.filter(price => price.promotion is not none or price.window != window)
-  }
-
   // No command leaves a promotion partly there, and only four can change one at all.
   claim if (old self).has_whole_promotions() { @has_whole_promotions() }
   claim command is :promote(_, _, _) | :withdraw(_, _) | :forget_ended(_) | :rename(_, _, _)
@@ -329,6 +274,9 @@ pub fn Shop.execute(edit self, command: Command) -> Answer fails Refusal {
 
   // Each command obeys the rule that's stated beside its code.
   claim match command {
+    :add_price(product, price, now) => @obeys_set(old self, product, price, now, succeeds)
+    :add_price_v1(product, price, now) => @obeys_set_v1(old self, product, price, now, succeeds)
+    :cancel_price(product, window) => @obeys_cancel(old self, product, window, succeeds)
     :assign(name, product) => succeeds and @obeys_assign(old self, name, product)
     :mark_removed(name) => @obeys_remove(old self, name, succeeds)
     :forget(name) => succeeds == (old @labels).has(name) and not @labels.has(name)
@@ -345,6 +293,7 @@ pub fn Shop.execute(edit self, command: Command) -> Answer fails Refusal {
   }
 
   // And it does nothing else.
+  claim @keeps_other_schedules(old self, command)
   claim @keeps_other_labels(old self, command)
   claim @loses_no_label(old self, command)
   claim if succeeds and result is :pushed(_) { command is :reconnect(_, _, _) | :push(_, _) }
@@ -352,8 +301,8 @@ pub fn Shop.execute(edit self, command: Command) -> Answer fails Refusal {
     == (command is :acknowledge(name, number) and (old self).confirms_removal(name, number))
 
   match command {
-    :add_price(product, price, now) => @add_price(product, price, now, keeps_superseded: false)
-    :add_price_v1(product, price, now) => @add_price(product, price, now, keeps_superseded: true)
+    :add_price(product, price, now) => @add_price(product, price, now)
+    :add_price_v1(product, price, now) => @add_price_v1(product, price, now)
     :cancel_price(product, window) => @cancel_price(product, window)
     :promote(name, promotion, now) => @promote(name, promotion, now)
     :withdraw(name, now) => {
@@ -371,6 +320,19 @@ pub fn Shop.execute(edit self, command: Command) -> Answer fails Refusal {
   }
 
   :done
+}
+
+// A schedule is only changed by a promotion or an edit that names its product, and so never by a
+// label.
+spec fn Shop.keeps_other_schedules(self, before: Shop, command: Command) -> Bool {
+  every product: Text {
+    @prices_of(product) == before.prices_of(product)
+      or command is :promote(_, _, _) | :withdraw(_, _) | :forget_ended(_)
+      or (command is :add_price(named, _, _) | :add_price_v1(named, _, _) | :cancel_price(named, _)
+        and named == product)
+      or (command is :rename(old_name, new_name, _)
+        and (product == old_name or product == new_name))
+  }
 }
 
 // A label's record is only changed by a command that names it, or that renames its product.
@@ -398,23 +360,6 @@ spec fn Shop.loses_no_label(self, before: Shop, command: Command) -> Bool {
       or command == :forget(name)
       or (command is :acknowledge(named, number) and before.confirms_removal(named, number))
   }
-}
-
-// This edits a copy, so that nothing is forgotten if the price is refused.
-fn Shop.add_price(edit self, product: Str, price: PriceFromSet, now: Moment, keeps_superseded: Bool)
-    fails Refusal {
-  claim if (old self).has_whole_promotions() { @has_whole_promotions() }
-
-  var edited = copy @schedules.get(product) else Schedule.new()
-  if not keeps_superseded { edited.forget_superseded(now) }
-  edited.set(price, now) catch e { fail Refusal.bad_edit(e) }
-  @schedules[product] = edited
-}
-
-fn Shop.cancel_price(edit self, product: Str, window: Window) fails Refusal {
-  edit edited = @schedules.get(product) else fail Refusal.no_such_price
-  if not edited.cancel(window) { fail Refusal.no_such_price }
-  if edited.prices.is_empty() { @schedules.swap_remove(product) }
 }
 
 // Nothing is changed until every product is known to have room.
@@ -723,12 +668,6 @@ fn Shop.product_rows(self, name: Str, now: Moment) -> Rows {
     standing = prices.standing_of(promotion.price(name, amount), now)
     ProductRow { product, amount, has_label: labeled.has(product), standing }
   }))
-}
-
-pub fn Shop.product_display(self, product: Str, now: Moment) -> Display {
-  claim result == @right_display(product, now)
-
-  if @schedules.get(product) is some(prices) { prices.display_at(now) } else { :blank }
 }
 
 fn Shop.label_rows(self, unsaved: Unsaved, now: Moment) -> List<LabelRow> {
