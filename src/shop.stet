@@ -1,6 +1,6 @@
 // All that the server saves, and the commands and queries on it. Nothing here waits or reads the
 // clock, since a restart runs the logged commands again.
-part shop/prices, shop/labels
+part shop/prices, shop/renames, shop/labels
 
 import bytes { Bytes }
 import ./label { Label, Push, Service, Status }
@@ -81,52 +81,6 @@ spec fn Shop.is_swept(self, before: Shop, now: Moment) -> Bool {
       @prices_of(product) == before.prices_of(product)
         .filter(price => price.promotion is none or not is_over(price.window, now))
     }
-}
-
-// Whether SCHEDULE lists a price for a product, or LABELS lists a label with it.
-spec fn Shop.lists(self, product: Str, now: Moment) -> Bool {
-  @prices_of(product).any(price => price.promotion is none or not is_over(price.window, now))
-    or any _, known in @labels { known.product == product }
-}
-
-// Whether a map by product has the old name's entry under the new name, and is otherwise the same.
-spec fn is_moved<V>(
-  after: Map<Text, V>,
-  before: Map<Text, V>,
-  old_name: Str,
-  new_name: Str,
-) -> Bool {
-  not after.has(old_name)
-    and identical(after.get(new_name), before.get(old_name))
-    and every other: Text {
-      other == old_name or other == new_name or identical(after.get(other), before.get(other))
-    }
-}
-
-spec fn Shop.has_renamed_line(self, before: Shop, name: Str, old_name: Str, new_name: Str) -> Bool {
-  was = before.promotions.get(name) else return not @promotions.has(name)
-  @promotions.get(name) is some(promotion)
-    and promotion.window == was.window
-    and is_moved(promotion.amounts, was.amounts, old_name, new_name)
-}
-
-spec fn Shop.has_renamed_label(
-  self,
-  before: Shop,
-  name: Str,
-  old_name: Str,
-  new_name: Str,
-) -> Bool {
-  was = before.labels.get(name) else return not @labels.has(name)
-  product: Str = if was.product == old_name { new_name } else { was.product }
-  @records(name, product, was.shown, was.awaited, was.service)
-}
-
-// Whether this is `before` with a product's prices, promotion lines and labels under its new name.
-spec fn Shop.is_renamed(self, before: Shop, old_name: Str, new_name: Str) -> Bool {
-  is_moved(@schedules, before.schedules, old_name, new_name)
-    and every name: Text { @has_renamed_line(before, name, old_name, new_name) }
-    and every name: Text { @has_renamed_label(before, name, old_name, new_name) }
 }
 
 // Whether a label is on record, and may be showing the wrong thing.
@@ -249,34 +203,16 @@ pub fn Shop.execute(edit self, command: Command) -> Answer fails Refusal {
     }
   }
 
-  // A rename moves all that a product has to a name that isn't in use, so it never merges two.
-  claim if command is :rename(old_name, new_name, now) {
-    if not (old self).lists(old_name, now) {
-      fails :no_such_product
-    } else if (old self).lists(new_name, now) {
-      fails :product_exists
-    } else {
-      succeeds and @is_renamed(old self, old_name, new_name)
-    }
-  }
-
-  // No shopper can tell: each label should show what it would have, and is due a push just when it
-  // would have been.
-  claim if command is :rename(_, _, _) {
-    every name, before in old @labels {
-      every at: Moment {
-        @labels.get(name) is some(known)
-          and @right_for_label(known, at) == (old self).right_for_label(before, at)
-          and @was_told(name, at) == (old self).was_told(name, at)
-      }
-    }
-  }
-
   // Each command obeys the rule that's stated beside its code.
   claim match command {
     :add_price(product, price, now) => @obeys_set(old self, product, price, now, succeeds)
     :add_price_v1(product, price, now) => @obeys_set_v1(old self, product, price, now, succeeds)
     :cancel_price(product, window) => @obeys_cancel(old self, product, window, succeeds)
+    :rename(old_name, new_name, now) => @is_same_to_labels(old self)
+      and match (old self).rename_refusal(old_name, new_name, now) {
+        some(reason) => fails reason
+        none => succeeds and @is_renamed(old self, old_name, new_name)
+      }
     :assign(name, product) => succeeds and @obeys_assign(old self, name, product)
     :mark_removed(name) => @obeys_remove(old self, name, succeeds)
     :forget(name) => succeeds == (old @labels).has(name) and not @labels.has(name)
@@ -505,60 +441,6 @@ pub fn withdrawing_undoes_loading(
   }
 
   after
-}
-
-fn Shop.rename(edit self, old_name: Str, new_name: Str, now: Moment) fails Refusal {
-  claim if fails { identical(self, old self) }
-  claim if not (old self).lists(old_name, now) {
-    fails :no_such_product
-  } else if (old self).lists(new_name, now) {
-    fails :product_exists
-  } else {
-    succeeds and @is_renamed(old self, old_name, new_name)
-  }
-
-  claim if (old self).has_whole_promotions() { @has_whole_promotions() }
-
-  if not @is_in_use(old_name, now) { fail Refusal.no_such_product }
-  if @is_in_use(new_name, now) { fail Refusal.product_exists }
-
-  move_entry(edit @schedules, old_name, new_name)
-  for _, edit promotion in @promotions {
-    invariant every name: Text {
-      if _rest.has(name) {
-        identical(@promotions.get(name), (old @promotions).get(name))
-      } else {
-        @has_renamed_line(old self, name, old_name, new_name)
-      }
-    }
-
-    move_entry(edit promotion.amounts, old_name, new_name)
-  }
-
-  for _, edit known in @labels {
-    invariant every name: Text {
-      if _rest.has(name) {
-        @labels.get(name) == (old @labels).get(name)
-      } else {
-        @has_renamed_label(old self, name, old_name, new_name)
-      }
-    }
-
-    if known.product == old_name { known.rename_product(new_name) }
-  }
-}
-
-fn Shop.is_in_use(self, product: Str, now: Moment) -> Bool {
-  claim result == @lists(product, now)
-
-  not @listed_prices(product, now).is_empty() or @labels.any((_, known) => known.product == product)
-}
-
-// A name that isn't in use can still have entries from promotions that have ended. Those were some
-// other product's, so they go even if there's nothing to move.
-fn move_entry<V>(edit by_product: Map<Text, V>, old_name: Str, new_name: Str) {
-  _ = by_product.swap_remove(new_name)
-  if by_product.swap_remove(old_name) is some(moved) { by_product[new_name] = moved }
 }
 
 // ## Queries
