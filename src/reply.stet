@@ -15,6 +15,7 @@ pub fn for_refusal(refusal: Refusal) -> Text {
     :no_such_label => "ERR no_such_label\n"
     :no_such_product => "ERR no_such_product\n"
     :product_exists => "ERR product_exists\n"
+    :nothing_to_sweep => "ERR nothing_to_sweep\n"  // No command of staff's gets this.
   }
 }
 

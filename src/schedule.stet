@@ -232,17 +232,14 @@ pub fn Schedule.add_promoted(edit self, take price: Price) {
   @prices.push(price)
 }
 
-// Removes a promotion's price, and those of any promotions that have ended, whose room is freed.
-pub fn Schedule.drop_promotion(edit self, promotion: Str, now: Moment) {
-  claim @prices == (old @prices).filter(price => stays(price, promotion, now))
+pub fn Schedule.remove_promoted(edit self, promotion: Str) {
+  claim @prices == (old @prices).filter(price => price.promotion != promotion)
 
-  has_ended = @prices.any(price => price.is_from_ended_promotion(now))
-  @prices.retain(price => price.promotion != promotion and not price.is_from_ended_promotion(now))
-  if has_ended { @prices.shrink_to_fit() }
+  @prices.retain(price => price.promotion != promotion)
 }
 
 // Removes the prices of promotions that have ended, and frees the room that they took.
-pub fn Schedule.forget_ended_promotions(edit self, now: Moment) {
+pub fn Schedule.sweep(edit self, now: Moment) {
   claim @prices == (old @prices).filter(price => not price.is_from_ended_promotion(now))
 
   size = @prices.size

@@ -1,6 +1,7 @@
-// All that the server saves, and the commands and queries on it. Nothing here waits or reads the
-// clock, since a restart runs the logged commands again.
-part shop/prices, shop/promotions, shop/renames, shop/labels, shop/listings
+// All that the server saves, and the commands that change it. Each part has some of the commands or
+// queries, with their rules. Nothing here waits or reads the clock, since a restart runs the logged
+// commands again.
+part shop/prices, shop/promotions, shop/sweeps, shop/renames, shop/labels, shop/listings
 
 import bytes { Bytes }
 import ./label { Label, Push, Service, Status }
@@ -34,7 +35,7 @@ pub type Command =
   | cancel_price(product: Text, window: Window)
   | promote(name: Text, promotion: Promotion, now: Moment)
   | withdraw(name: Text, now: Moment)
-  | forget_ended(now: Moment)
+  | sweep(now: Moment)
   | rename(old_name: Text, new_name: Text, now: Moment)
   | assign(label: Text, product: Text)
   | mark_removed(label: Text)
@@ -47,6 +48,7 @@ pub type Command =
 
 // A logged command has to mean what it did when it was written, so it keeps its name on the disk.
 pub Command is Bytes {
+  sweep as "forget_ended"
   forget as "remove"
   add_price_v1 as "set_price"
 }
@@ -61,22 +63,22 @@ pub type Refusal =
   | no_such_label
   | no_such_product
   | product_exists
+  | nothing_to_sweep
 
 // When memory is short only these are refused, so the labels are still kept up to date.
 pub fn may_grow(command: Command) -> Bool {
   command is :add_price(_, _, _) | :promote(_, _, _) | :rename(_, _, _) | :assign(_, _)
 }
 
-// What's refused here isn't logged, so looking for ended promotions writes nothing if there are
-// none.
+// What's refused here isn't logged, so a sweep writes nothing unless a promotion has ended.
 pub fn Shop.precheck(self, command: Command) fails Refusal {
   claim fails
-    == (command is :forget_ended(now)
+    == (command is :sweep(now)
       and every _, promotion in @promotions { not is_over(promotion.window, now) })
 
-  :forget_ended(now) = command else return
+  :sweep(now) = command else return
   has_ended = @promotions.any((_, promotion) => promotion.window.has_ended(now))
-  if not has_ended { fail Refusal.no_such_promotion }
+  if not has_ended { fail Refusal.nothing_to_sweep }
 }
 
 pub fn Shop.execute(edit self, command: Command) -> Answer fails Refusal {
@@ -89,8 +91,7 @@ pub fn Shop.execute(edit self, command: Command) -> Answer fails Refusal {
     :cancel_price(product, window) => @obeys_cancel(old self, product, window, succeeds)
     :promote(name, promotion, now) => @obeys_promote(old self, name, promotion, now, succeeds)
     :withdraw(name, now) => @obeys_withdraw(old self, name, now, succeeds)
-    :forget_ended(now) =>
-      succeeds and @is_swept(old self, now) and @costs_the_same_from(old self, now)
+    :sweep(now) => succeeds and @is_swept(old self, now) and @all_cost_the_same_from(old self, now)
     :rename(old_name, new_name, now) => @is_same_to_labels(old self)
       and match (old self).rename_refusal(old_name, new_name, now) {
         some(reason) => fails reason
@@ -112,7 +113,7 @@ pub fn Shop.execute(edit self, command: Command) -> Answer fails Refusal {
 
   // No command leaves a promotion partly there, and only four can change one at all.
   claim if (old self).has_whole_promotions() { @has_whole_promotions() }
-  claim command is :promote(_, _, _) | :withdraw(_, _) | :forget_ended(_) | :rename(_, _, _)
+  claim command is :promote(_, _, _) | :withdraw(_, _) | :sweep(_) | :rename(_, _, _)
     or identical(@promotions, old @promotions)
 
   // None does anything else.
@@ -129,7 +130,7 @@ pub fn Shop.execute(edit self, command: Command) -> Answer fails Refusal {
     :cancel_price(product, window) => @cancel_price(product, window)
     :promote(name, promotion, now) => @promote(name, promotion, now)
     :withdraw(name, now) => @withdraw(name, now)
-    :forget_ended(now) => @forget_ended(now)
+    :sweep(now) => @sweep_all_products(now)
     :rename(old_name, new_name, now) => @rename(old_name, new_name, now)
     :assign(name, product) => @assign(name, product)
     :mark_removed(name) => @mark_removed(name)
@@ -147,7 +148,7 @@ pub fn Shop.execute(edit self, command: Command) -> Answer fails Refusal {
 spec fn Shop.keeps_other_schedules(self, before: Shop, command: Command) -> Bool {
   every product: Text {
     @prices_of(product) == before.prices_of(product)
-      or command is :promote(_, _, _) | :withdraw(_, _) | :forget_ended(_)
+      or command is :promote(_, _, _) | :withdraw(_, _) | :sweep(_)
       or (command is :add_price(named, _, _) | :add_price_v1(named, _, _) | :cancel_price(named, _)
         and named == product)
       or (command is :rename(old_name, new_name, _)
@@ -167,7 +168,7 @@ spec fn Shop.keeps_other_labels(self, before: Shop, command: Command) -> Bool {
 spec fn Command.is_about(self, label: Str) -> Bool {
   match self {
     :add_price(_, _, _) | :add_price_v1(_, _, _) | :cancel_price(_, _) => false
-    :promote(_, _, _) | :withdraw(_, _) | :forget_ended(_) | :rename(_, _, _) => false
+    :promote(_, _, _) | :withdraw(_, _) | :sweep(_) | :rename(_, _, _) => false
     :assign(name, _) | :mark_removed(name) | :forget(name) => name == label
     :reconnect(name, _, _) | :push(name, _) | :acknowledge(name, _) => name == label
   }

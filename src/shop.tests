@@ -323,9 +323,9 @@ test "a sweep forgets just the promotions that have ended, and isn't logged if t
   shop.set("milk", 1.99, 0, 3)
   _ = shop.execute(promote("past", 0, 5, [("milk", 1.00), ("eggs", 1.00)]))
   _ = shop.execute(promote("week", 0, 6, [("milk", 1.20)]))
-  expect shop.precheck(:forget_ended(at(4))) fails :no_such_promotion
+  expect shop.precheck(:sweep(at(4))) fails :nothing_to_sweep
 
-  sweep = Command.forget_ended(at(5))
+  sweep = Command.sweep(at(5))
   expect not may_grow(sweep)
   shop.precheck(sweep)
   _ = shop.execute(sweep)
@@ -433,3 +433,7 @@ test "a snapshot or a log from before promotions gives the prices and labels tha
     expect shop.labels.keys() == ["a1"] and shop.status_at(10) == :removed
   }
 }
+
+// ## What the layout that added sweeps wrote
+
+expect bytes.try_decode<Command>(from_hex("c1b0f51a404b4c")) == :sweep(at(5))

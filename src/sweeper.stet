@@ -1,4 +1,4 @@
-// Forgets the promotions that have ended, when memory is short. A load would too, but loads are
+// Sweeps away the promotions that have ended, when memory is short. A load would too, but loads are
 // refused then.
 import tasks
 import server/config
@@ -18,11 +18,11 @@ pub fn run() {
 }
 
 pub fn sweep() {
-  // It runs no other command, and only forgets what has ended by the clock.
+  // It runs no other command, and only sweeps what has ended by the clock.
   claim before state_machine.execute<Shop, Command, Query>(_, command) {
-    last Clock.now returned now and command is :forget_ended(as_of) and as_of == now
+    last Clock.now returned now and command is :sweep(as_of) and as_of == now
   }
 
-  // Usually none has ended, which is a refusal. The engine logs its own failures.
-  _ = state_machine.execute(Engine, :forget_ended(Clock.now())) catch _ { return }
+  // The usual answer is `nothing_to_sweep`. The engine logs its own failures.
+  _ = state_machine.execute(Engine, :sweep(Clock.now())) catch _ { return }
 }

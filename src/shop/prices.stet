@@ -11,6 +11,14 @@ spec fn Shop.costs_the_same(self, other: Shop, product: Str, at: Moment) -> Bool
   @schedules.get(product)?.price_at(at) == other.schedules.get(product)?.price_at(at)
 }
 
+spec fn Shop.all_cost_the_same_from(self, other: Shop, now: Moment) -> Bool {
+  every product: Text {
+    every later: Moment {
+      if now <= later { @costs_the_same(other, product, later) }
+    }
+  }
+}
+
 // What a product's labels should show. This is kept apart from `product_display`, which it checks.
 spec fn Shop.right_display(self, product: Str, now: Moment) -> Display {
   if @schedules.has(product) { @schedules[product].display_at(now) } else { :blank }

@@ -20,7 +20,7 @@ spec fn Shop.running(self, name: Str, now: Moment) -> Promotion? {
   if @promotions.get(name) is some(found) and not is_over(found.window, now) { found } else { none }
 }
 
-// One that has ended isn't found, though it's kept until the next load, withdrawal or sweep.
+// One that has ended isn't found, though it's kept until the next sweep.
 fn Shop.find_promotion(self, name: Str, now: Moment) -> read Promotion? {
   promotion = try @promotions.get(name)
   if promotion.window.has_ended(now) { none } else { promotion }
@@ -35,6 +35,62 @@ spec fn Shop.keeps_other_promotions(self, before: Shop, name: Str, now: Moment) 
 
 spec fn Shop.prices_without(self, name: Str, product: Str, now: Moment) -> [Price] {
   @prices_of(product).filter(price => schedule.stays(price, name, now))
+}
+
+// A load and a withdrawal both begin with this, so that ended promotions can't pile up.
+fn Shop.sweep_and_take_away(edit self, name: Str, now: Moment) {
+  claim not @promotions.has(name) and @keeps_other_promotions(old self, name, now)
+  claim if (old self).has_whole_promotions() {
+    @has_whole_promotions() and every product: Text {
+      @prices_of(product) == (old self).prices_without(name, product, now)
+    }
+  }
+
+  @sweep_their_products(now)
+  @take_away(name)
+  prove every product: Text {
+    (old self).prices_without(name, product, now)
+      == (old self).swept_prices(product, now).filter(price => price.promotion != name)
+  } by {
+    two_filters((old self).prices_of(product), name, now)
+  }
+}
+
+proof fn two_filters(prices: [Price], name: Str, now: Moment) {
+  claim prices.filter(price => schedule.stays(price, name, now))
+    == prices
+      .filter(price => price.promotion is none or not is_over(price.window, now))
+      .filter(price => price.promotion != name)
+}
+
+// Takes away any promotion with this name, and its prices.
+fn Shop.take_away(edit self, name: Str) {
+  claim not @promotions.has(name)
+  claim every other: Text {
+    other == name or identical(@promotions.get(other), (old @promotions).get(other))
+  }
+
+  claim if (old self).has_whole_promotions() {
+    @has_whole_promotions() and every product: Text {
+      @prices_of(product) == (old self).prices_of(product).filter(price => price.promotion != name)
+    }
+  }
+
+  promotion = @promotions.swap_remove(name) else return
+  for product, _ in promotion.amounts {
+    invariant every other: Text {
+      @prices_of(other)
+        == if promotion.amounts.has(other) and not _rest.has(other) {
+          (old self).prices_of(other).filter(price => price.promotion != name)
+        } else {
+          (old self).prices_of(other)
+        }
+    }
+
+    edit edited = @schedules.get(product) else panic("a promotion's products have its prices")
+    edited.remove_promoted(name)
+    if edited.prices.is_empty() { @schedules.swap_remove(product) }
+  }
 }
 
 // ## PROMOTE
@@ -87,7 +143,7 @@ fn Shop.promote(edit self, name: Str, promotion: Promotion, now: Moment) fails R
     fail Refusal.no_room(index + 1)
   }
 
-  @drop_promotion(name, now)
+  @sweep_and_take_away(name, now)
   @promotions[name] = promotion
   spec dropped = self
   for product, amount in promotion.amounts {
@@ -124,56 +180,7 @@ fn Shop.withdraw(edit self, name: Str, now: Moment) fails Refusal {
   claim @obeys_withdraw(old self, name, now, succeeds)
 
   if @find_promotion(name, now) is none { fail Refusal.no_such_promotion }
-  @drop_promotion(name, now)
-}
-
-// Takes away any promotion with this name. Those that have ended go too, so they can't pile up.
-fn Shop.drop_promotion(edit self, name: Str, now: Moment) {
-  claim not @promotions.has(name) and @keeps_other_promotions(old self, name, now)
-  claim if (old self).has_whole_promotions() {
-    every product: Text {
-      @prices_of(product) == (old self).prices_without(name, product, now)
-    }
-  }
-
-  claim if (old self).has_whole_promotions() { @has_whole_promotions() }
-
-  var products = Set<Text>()
-  for other, promotion in @promotions {
-    invariant every done, gone in @promotions {
-      if not _rest.has(done) and (done == name or is_over(gone.window, now)) {
-        every product, _ in gone.amounts { products.has(product) }
-      }
-    }
-
-    if other == name or promotion.window.has_ended(now) {
-      products.extend(promotion.amounts.keys())
-    }
-  }
-
-  prove if @has_whole_promotions() {
-    every product: Text {
-      products.has(product)
-        or every price in @prices_of(product) { schedule.stays(price, name, now) }
-    }
-  }
-
-  for product in products {
-    invariant every other: Text {
-      @prices_of(other)
-        == if products.has(other) and not _rest.has(other) {
-          (old self).prices_without(name, other, now)
-        } else {
-          (old self).prices_of(other)
-        }
-    }
-
-    edit edited = @schedules.get(product) else panic("a promotion's products have its prices")
-    edited.drop_promotion(name, now)
-    if edited.prices.is_empty() { @schedules.swap_remove(product) }
-  }
-
-  @promotions.retain((other, promotion) => other != name and not promotion.window.has_ended(now))
+  @sweep_and_take_away(name, now)
 }
 
 // Nothing calls this. It states that a promotion which is loaded under a new name, and withdrawn
@@ -188,7 +195,7 @@ pub fn withdrawing_undoes_loading(
   proved require before.has_whole_promotions() and before.running(name, loaded_at) is none
   proved require before.can_load(name, promotion, loaded_at)
   proved require loaded_at <= now and not is_over(promotion.window, now)
-  claim succeeds and result.costs_the_same_from(before, now)
+  claim succeeds and result.all_cost_the_same_from(before, now)
 
   var after = copy before
   _ = after.execute(:promote(name, promotion, loaded_at))
@@ -202,37 +209,4 @@ pub fn withdrawing_undoes_loading(
   }
 
   after
-}
-
-// ## Ended promotions
-
-// Whether this has just `before`'s promotions and prices, less those of promotions that have ended.
-spec fn Shop.is_swept(self, before: Shop, now: Moment) -> Bool {
-  every name: Text { identical(@promotions.get(name), before.running(name, now)) }
-    and every product: Text {
-      @prices_of(product) == before.prices_of(product)
-        .filter(price => price.promotion is none or not is_over(price.window, now))
-    }
-}
-
-spec fn Shop.costs_the_same_from(self, other: Shop, now: Moment) -> Bool {
-  every product: Text {
-    every later: Moment {
-      if now <= later { @costs_the_same(other, product, later) }
-    }
-  }
-}
-
-// This runs when memory is short, so it visits every schedule, where `drop_promotion` collects the
-// names of those to visit.
-fn Shop.forget_ended(edit self, now: Moment) {
-  claim @is_swept(old self, now)
-  claim if (old self).has_whole_promotions() { @has_whole_promotions() }
-
-  for _, edit edited in @schedules { edited.forget_ended_promotions(now) }
-
-  @schedules.retain((_, left) => not left.prices.is_empty())
-  @promotions.retain((_, promotion) => not promotion.window.has_ended(now))
-  @schedules.shrink_to_fit()
-  @promotions.shrink_to_fit()
 }
