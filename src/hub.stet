@@ -7,14 +7,13 @@ import tasks
 import server/config
 import server/listener
 import server/state_machine
-import ./backlog { Owed }
 import ./badge { Badge }
 import ./engine { Engine, Finding, Query }
 import ./label { Push }
 import ./link { Link }
-import ./roll_call { RollCall }
 import ./schedule { Display }
 import ./shop { Answer, Command, Refusal, Shop }
+import ./unsaved { Board }
 
 const hello_timeout = 10s
 const max_accepts_per_round = 256
@@ -305,7 +304,7 @@ fn Hub.read(edit self, id: SessionId, bytes: [u8], tokens: config.Tokens, edit r
   }
 
   // A label only counts as heard once it acknowledges a push that this connection was sent.
-  claim before RollCall.mark_heard(name) {
+  claim before Board.mark_heard(name) {
     last Link.acknowledge returned true and (old self).is_signed_in_as(id, name)
   }
 
@@ -316,14 +315,14 @@ fn Hub.read(edit self, id: SessionId, bytes: [u8], tokens: config.Tokens, edit r
   claim if (old self).are_addressed(old round.orders) { @are_addressed(round.orders) }
 
   edit session = @sessions.get(id) else return
-  for heard in session.link.receive(bytes) {
+  for line in session.link.receive(bytes) {
     invariant round.orders.size == old round.orders.size
       or (round.orders.size == old round.orders.size + 1
         and session.badge is not none
         and session.link.awaited is none)
     invariant session.link.awaited is none or session.badge == (old @sessions).get(id)?.badge
 
-    match (heard, session.badge) {
+    match (line, session.badge) {
       (:hello(name, token, shown), none) => {
         issued = badge.issue(session.socket, name, token, tokens) else fail Rejection.bad_token
 
@@ -343,7 +342,7 @@ fn Hub.read(edit self, id: SessionId, bytes: [u8], tokens: config.Tokens, edit r
         if not session.link.acknowledge(number) { continue }
 
         // This needn't wait for the disk, since its record awaits the push until then.
-        RollCall.mark_heard(name)
+        Board.mark_heard(name)
         round.orders.push(Order { label: name, session: id, command: :acknowledge(name, number) })
       }
       (:ping, some(_)) => round.pings.push(id)
@@ -375,29 +374,29 @@ fn Hub.finish(edit self, round: Round) {
   }
 
   // By the end of each round, staff can see which labels are owed a push.
-  claim last Owed.publish(names) returned _ and names == @owed.keys()
+  claim last Board.post_owed(names) returned _ and names == @owed.keys()
 
   replies = save(round.orders)
-  var unsaved = List<Order>()
+  var failed = List<Order>()
   for index, reply in replies {
     order = round.orders[index]
-    if reply is :failed(_) and order.session is not none { unsaved.push(order) }
+    if reply is :failed(_) and order.session is not none { failed.push(order) }
   }
 
   // This may wait for the disk too, so it comes before anything is queued.
   now = Clock.now()
-  displays = look_up_displays(unsaved.map(order => order.label), now)
+  displays = look_up_displays(failed.map(order => order.label), now)
 
   for index, reply in replies { @settle(round.orders[index], reply, round.now) }
 
-  @show_unrecorded(unsaved, displays, now)
+  @show_unrecorded(failed, displays, now)
   for id in round.pings { @pong(id) }
   for id in round.endings { @end(id) }
   for id in round.overdue {
     if @sessions.get(id)?.badge is none { @end(id) }
   }
 
-  Owed.publish(@owed.keys())
+  Board.post_owed(@owed.keys())
 }
 
 fn save(orders: [Order]) -> List<Reply> {

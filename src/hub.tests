@@ -25,7 +25,7 @@ fn serve_milk(start: Moment, labels: [Str], max_connections: Size = 100) {
   door = net.listen("127.0.0.1", door_port)
   regular = Price { amount: 1.99, window: Window { from: start, until: none } }
   clearance = Price { amount: 0.50, window: Window { from: start + 5s, until: start + 10s } }
-  with Engine = state_machine.new(), Owed = backlog.Backlog.new(), RollCall = roll_call.Roll.new() {
+  with Engine = state_machine.new(), Board = unsaved.Unsaved {} {
     state_machine.run(
       Engine,
       "data",

@@ -10,7 +10,7 @@ const max_unread_bytes = 4096
 pub const unrecorded = 0
 pub const unrecorded_blank: Push = Push { number: unrecorded, display: :blank }
 
-pub type Heard =
+pub type Incoming =
   | hello(label: words.Name, token: Text, shown: Display?)
   | acknowledge(number: Int)
   | ping
@@ -37,22 +37,22 @@ pub fn Link.new() -> Link { Link {} }
 
 // Returns the lines that these bytes complete. Bad input takes its turn among them, so that the
 // lines before it count, just as they would have if they'd arrived by themselves.
-pub fn Link.receive(edit self, bytes: [u8]) -> List<Heard> {
+pub fn Link.receive(edit self, bytes: [u8]) -> List<Incoming> {
   room = max_unread_bytes - @unread.size
   @unread.extend(bytes.first_items(room))
 
-  var heard = List<Heard>()
+  var lines = List<Incoming>()
   if @unread.find_last('\n') is some(end) {
-    for line in @unread[..end].split('\n') { heard.push(parse(line) else :bad_input(:bad_line)) }
+    for line in @unread[..end].split('\n') { lines.push(parse(line) else :bad_input(:bad_line)) }
 
     @unread.remove_range(0, end + 1)
   }
 
-  if bytes.size > room { heard.push(:bad_input(:too_much_input)) }
-  heard
+  if bytes.size > room { lines.push(:bad_input(:too_much_input)) }
+  lines
 }
 
-fn parse(line: [u8]) -> Heard? {
+fn parse(line: [u8]) -> Incoming? {
   parts = line.utf8_lossy().words().map(word => Text(word))
   match parts {
     ["HELLO", name, token, ..] => {

@@ -1,6 +1,6 @@
 fn at(second: Int) -> Moment { Moment.from_seconds(second) }
 
-fn heard_from(input: Str) -> List<Heard> {
+fn lines_in(input: Str) -> List<Incoming> {
   var link = Link.new()
   link.receive(input)
 }
@@ -13,8 +13,8 @@ test "lines mean the same however they're split" {
     == [:hello("a1", "secret", :price(1.49, at(20))), :acknowledge(7), :ping]
 }
 
-expect heard_from("HELLO a1 secret blank\n") == [:hello("a1", "secret", :blank)]
-expect heard_from("HELLO a1 secret 1.99 never\n") == [:hello("a1", "secret", :price(1.99, none))]
+expect lines_in("HELLO a1 secret blank\n") == [:hello("a1", "secret", :blank)]
+expect lines_in("HELLO a1 secret 1.99 never\n") == [:hello("a1", "secret", :price(1.99, none))]
 
 // These are the first and last seconds that RFC 3339 can write.
 type Second = Int where -62_167_219_200 <= it <= 253_402_300_799
@@ -26,23 +26,22 @@ test "what a label is told to show reads back as the same amount and end" (
   display = Display.price(amount, until.map(at))
   text = Message.show(Push { number: 7, display }).line().strip_prefix("SHOW 7 ")
     else panic("that isn't the push")
-  expect heard_from("HELLO a1 secret {text}") == [:hello("a1", "secret", display)]
+  expect lines_in("HELLO a1 secret {text}") == [:hello("a1", "secret", display)]
 }
 
 test "a label with a garbled report is still heard" {
   report = each("", "1.99", "1.9 never", "1.99 soon", "blank blank blank")
-  expect heard_from("HELLO a1 secret {report}\n") == [:hello("a1", "secret", none)]
+  expect lines_in("HELLO a1 secret {report}\n") == [:hello("a1", "secret", none)]
 }
 
 test "anything else is refused" {
   line = each("", "HELLO a1", "ACK", "ACK -1", "ACK 99999999999999999999", "GET / HTTP/1.1")
-  expect heard_from("{line}\n") == [:bad_input(:bad_line)]
+  expect lines_in("{line}\n") == [:bad_input(:bad_line)]
 }
 
 test "a label's name follows the same rules as it does for staff" {
-  expect heard_from("HELLO {each("mjölk", "x".repeat(65))} secret blank\n")
-    == [:bad_input(:bad_line)]
-  expect heard_from("HELLO {"x".repeat(64)} secret blank\n")
+  expect lines_in("HELLO {each("mjölk", "x".repeat(65))} secret blank\n") == [:bad_input(:bad_line)]
+  expect lines_in("HELLO {"x".repeat(64)} secret blank\n")
     == [:hello("x".repeat(64), "secret", :blank)]
 }
 

@@ -7,11 +7,10 @@
 import runtime
 import tasks
 import server/slots
-import ./backlog { Owed }
 import ./engine
 import ./reply
-import ./roll_call { RollCall }
-import ./shop { ListingQuery, Rows, Unsaved }
+import ./shop { ListingQuery, Rows }
+import ./unsaved { Board }
 
 // Rows are held three times over before they're text: as the engine made them, as the listing's
 // task got them, and sorted.
@@ -37,12 +36,10 @@ fn Listing.query(self) -> ListingQuery {
     :schedule(product, now) => :schedule(product, now)
     :promotions(now) => :promotions(now)
     :promotion(name, now) => :promotion(name, now)
-    :all_labels => :all_labels(unsaved(), Clock.now())
-    :labels_behind => :labels_behind(unsaved(), Clock.now())
+    :all_labels => :all_labels(Board.read_all(), Clock.now())
+    :labels_behind => :labels_behind(Board.read_all(), Clock.now())
   }
 }
-
-fn unsaved() -> Unsaved { Unsaved { owed: Owed.labels(), heard: RollCall.heard() } }
 
 pub fn answer(listing: Listing) -> Text {
   if not listing.may_be_long() { return make_in_own_task(listing, max_bytes: none) }

@@ -8,13 +8,12 @@ import tasks
 import server/config
 import server/listener
 import server/state_machine
-import ./backlog { Backlog, Owed }
 import ./engine { Engine }
 import ./hub
-import ./roll_call { Roll, RollCall }
 import ./shop { Shop }
 import ./staff
 import ./sweeper
+import ./unsaved { Board, Unsaved }
 
 // There are only three ways to run a command, and each has claims that say who may run what.
 claim never uses state_machine.execute except [staff.handle_connection, sweeper.sweep]
@@ -26,7 +25,7 @@ claim never uses state_machine.call_all except [
 ]
 
 // There's only one way to count a label as heard, and its claims say when.
-claim never uses RollCall.mark_heard except [hub.Hub.read]
+claim never uses Board.mark_heard except [hub.Hub.read]
 
 data Options is cli.Cli {
   staff: net.Address,   // where staff connect
@@ -68,7 +67,7 @@ fn main() {
   }
 
   folder: Path = options.data?.path() else "data"
-  with Engine = state_machine.new(), Owed = Backlog.new(), RollCall = Roll.new() {
+  with Engine = state_machine.new(), Board = Unsaved {} {
     state_machine.run(
       Engine,
       folder,

@@ -7,6 +7,7 @@ import bytes { Bytes }
 import ./label { Label, Push, Service, Status }
 import ./promotion { Promotion }
 import ./schedule { Amount, Display, Price, PriceFromSet, Schedule, Standing, Window }
+import ./unsaved { Unsaved }
 
 pub type Shop {
   schedules: Map<Text, Schedule> = Map(),  // By product.

@@ -15,7 +15,7 @@ fn Shop.push_from(edit self, command: Command) -> Push {
 }
 
 fn Shop.status_at(self, second: Int) -> Status {
-  @label_rows(Unsaved { owed: Set(), heard: Set.of(["a1"]) }, at(second))[0].status
+  @label_rows(Unsaved { heard: Set.of(["a1"]) }, at(second))[0].status
 }
 
 // Milk is 1.99, apart from a discount from second 10 to 20, and has one label.
@@ -139,10 +139,10 @@ test "a limit on its size refuses a finding, and never shortens it" (max_bytes: 
   var shop = shop_with_milk()
   _ = shop.execute(:assign("a2", "milk"))
   _ = shop.execute(promote("week", 10, 20, [("milk", 1.20)]))
-  unsaved = Unsaved { owed: Set(), heard: Set() }
+  none_heard = Unsaved {}
   query = each(
-    ListingQuery.all_labels(unsaved, at(0)),
-    :labels_behind(unsaved, at(0)),
+    ListingQuery.all_labels(none_heard, at(0)),
+    :labels_behind(none_heard, at(0)),
     :promotions(at(0)),
   )
   whole = Finding.rows(shop.list(query))

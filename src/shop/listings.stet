@@ -1,10 +1,6 @@
 // The rows of each of staff's listings.
 part of shop
 
-// What only the running server knows: which labels are owed a push, and which have acknowledged one
-// since it started.
-pub data Unsaved { owed: Set<Text>, heard: Set<Text> }
-
 pub type ListingQuery =
   | schedule(product: Text, now: Moment)
   | promotions(now: Moment)
@@ -130,9 +126,10 @@ fn Shop.product_rows(self, name: Str, now: Moment) -> Rows {
 }
 
 fn Shop.label_rows(self, unsaved: Unsaved, now: Moment) -> List<LabelRow> {
+  owed = Set.of(unsaved.owed)
   @labels.map((name, known) => {
     wanted = @label_display(known, now)
-    status = known.status(wanted, unsaved.owed.has(name), unsaved.heard.has(name))
+    status = known.status(wanted, owed.has(name), unsaved.heard.has(name))
     LabelRow { name, product: known.product, status, shown: known.shown }
   })
 }
