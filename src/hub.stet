@@ -2,26 +2,20 @@
 // with one wait for the disk, and then sends the pushes.
 import conns { Conns }
 import net
-import runtime
 import tasks
 import server/config
-import server/listener
 import server/state_machine
 import ./badge { Badge }
 import ./engine { Engine, Finding, Query }
 import ./label { Push }
 import ./link { Link }
+import ./places { Places }
 import ./schedule { Display }
 import ./shop { Answer, Command, Refusal, Shop }
 import ./unsaved { Board }
 
 const hello_timeout = 10s
 const max_accepts_per_round = 256
-const full_notice_interval = 1m
-
-// This covers the most that a connection can have unread and unsent. It usually needs about 1 KB.
-const memory_per_connection = 8 << 10
-const memory_for_the_server = 8 << 20  // What it needs for itself matters under a small limit.
 
 type Call = state_machine.Call<Command, Query>
 type Reply = state_machine.Reply<Answer, Refusal, Finding>
@@ -52,9 +46,7 @@ type Round {
 
 type Hub {
   connections: Conns<SessionId>,
-  // How many more connections fit. One keeps its place until it has closed, which can be seconds
-  // after its session has ended.
-  free_places: Int,
+  places: Places,
   sessions: Map<SessionId, Session> = Map(),
   online: Map<Text, SessionId> = Map(),  // By label.
   // The labels whose records may not match what they were last sent. Each is owed a recorded push,
@@ -64,7 +56,6 @@ type Hub {
   last_tick: Moment? = none,
   // Labels aren't told why they're turned away, so the latest reason is logged at each tick.
   last_rejection: LogLine? = none,
-  last_full_notice: MonotonicTime? = none,
 }
   claim every id, _ in @sessions { Int(id) <= @session_count }
   claim every name, id in @online { @is_signed_in_as(id, name) }
@@ -103,15 +94,6 @@ spec fn are_pushes_written() -> Bool {
   after Conns.send returned _ { Conns.wait_and_accept called }
 }
 
-// A listener's share of the file descriptors and of memory leaves some for staff and for the saved
-// data.
-pub fn connections_that_fit() -> Size {
-  max_connections = runtime.read(:memory_limit)
-    .map(limit => (limit - memory_for_the_server) / 2 / memory_per_connection)
-  options = listener.Options { max_connections, files_per_connection: 0, memory_per_connection }
-  Size(options.effective_max_connections())
-}
-
 fn Hub.new(max_connections: Size) -> Hub {
   limits = conns.Limits {
     max_connections,
@@ -120,7 +102,7 @@ fn Hub.new(max_connections: Size) -> Hub {
     write_timeout: 1m,
   }
 
-  Hub { connections: Conns<SessionId>.new(limits), free_places: max_connections }
+  Hub { connections: Conns<SessionId>.new(limits), places: Places(max_connections) }
 }
 
 // Serves labels until the task is canceled.
@@ -154,17 +136,9 @@ pub fn run(door: net.ConnId, tokens: config.Tokens, max_connections: Size) {
       hub.handle(take event, tokens, edit round)
     }
 
-    hub.log_if_full()
+    hub.places.log_if_full()
     hub.finish(round)
   }
-}
-
-fn Hub.log_if_full(edit self) {
-  if @free_places > 0 { return }
-  now = Clock.monotonic()
-  if @last_full_notice is some(last) and now - last < full_notice_interval { return }
-  @last_full_notice = now
-  Log.line("every place is taken, so any other label has to wait")
 }
 
 fn Hub.time_to_tick(self, now: Moment) -> Duration {
@@ -245,7 +219,7 @@ fn Hub.handle(
     }
     :read_closed(id) => round.endings.push(id)
     :closed(id, _) => {
-      @free_places += 1
+      @places.free_one()
       round.endings.push(id)
     }
     :writable(_) => {}  // A connection whose buffer fills is ended.
@@ -257,7 +231,7 @@ fn Hub.open(edit self, take socket: net.Conn) {
   id = SessionId(@session_count)
   session = Session { socket: socket.id(), opened: Clock.monotonic() }
   if @connections.add(id, take socket) {
-    @free_places -= 1
+    @places.take_one()
     @sessions[id] = session
   } else {
     @last_rejection = "there was no room for it"
@@ -268,7 +242,7 @@ fn Hub.open(edit self, take socket: net.Conn) {
 // come back after a restart.
 fn Hub.accept_waiting(edit self, door: net.ConnId) {
   tasks.limit_waits(1ms, () => {
-    for _ in 0..min(max_accepts_per_round, @free_places) {
+    for _ in 0..min(max_accepts_per_round, @places.free) {
       :ok(socket) = Net.accept(door) else return
       @open(take socket)
     }

@@ -3,6 +3,7 @@ import fake_net
 import system { FakeDisk, FakeEnv, FakeLog }
 import test_peers { Client, PeerEvent, Step, with_peers }
 import time
+import server/listener
 import ./schedule { Price, Window }
 
 const token = "label-token-for-tests"

@@ -10,6 +10,7 @@ import server/listener
 import server/state_machine
 import ./engine { Engine }
 import ./hub
+import ./places
 import ./shop { Shop }
 import ./staff
 import ./sweeper
@@ -35,8 +36,8 @@ data Options is cli.Cli {
 
 fn serve(options: Options, staff_tokens: config.Tokens, label_tokens: config.Tokens) {
   label_door = net.listen(options.labels.host, options.labels.port)
-  places = hub.connections_that_fit()
-  Log.line("{places} labels fit, within the limits on open files and memory")
+  place_count = places.count_that_fit()
+  Log.line("{place_count} labels fit, within the limits on open files and memory")
   has_listened = listener.serve(
     options.staff.host,
     options.staff.port,
@@ -47,7 +48,7 @@ fn serve(options: Options, staff_tokens: config.Tokens, label_tokens: config.Tok
     connection => staff.handle_connection(edit connection, staff_tokens),
     staff.send_goodbye,
     background: () => {
-      _ = tasks.all(() => hub.run(label_door.id(), label_tokens, places), sweeper.run)
+      _ = tasks.all(() => hub.run(label_door.id(), label_tokens, place_count), sweeper.run)
     },
   )
   if not has_listened { tasks.quit(1) }
