@@ -36,12 +36,10 @@ type Order { label: Text, session: SessionId?, command: Command }
 
 // The work that one round has collected, in the order in which it's done.
 type Round {
-  now: Moment,
+  began: Moment,  // Its pushes are worked out for this moment.
   orders: List<Order> = [],
   pings: List<SessionId> = [],
-  replaced: SessionId? = none,  // A label's old connection, until the read that replaced it ends.
   endings: List<SessionId> = [],
-  overdue: List<SessionId> = [],  // These end too, unless this round's events have their HELLO.
 }
 
 type Hub {
@@ -86,7 +84,7 @@ spec fn Hub.are_addressed(self, orders: [Order]) -> Bool {
 
 spec fn Hub.has_queued_push(self, round: Round, name: Str) -> Bool {
   round.orders.any(order => {
-    order.command == :push(name, round.now) and order.session == @online.get(name)
+    order.command == :push(name, round.began) and order.session == @online.get(name)
   })
 }
 
@@ -128,17 +126,45 @@ pub fn run(door: net.ConnId, tokens: config.Tokens, max_connections: Size) {
     patience = hub.time_to_tick(Clock.now())
     tasks.limit_waits(patience, () => hub.connections.wait_and_accept([door]))
 
-    var round = Round { now: Clock.now() }
-    if hub.time_to_tick(round.now) == 0s { hub.tick(edit round) }
-    while hub.connections.next() is some(event) {
-      invariant hub.are_addressed(round.orders)
-
-      hub.handle(take event, tokens, edit round)
-    }
-
+    round = hub.collect(tokens)
     hub.places.log_if_full()
     hub.finish(round)
   }
+}
+
+// Begins a round, with the work of any tick that's due and of the events that have come.
+fn Hub.collect(edit self, tokens: config.Tokens) -> Round {
+  claim @are_addressed(result.orders)
+
+  var round = Round { began: Clock.now() }, overdue = List<SessionId>()
+  if @time_to_tick(round.began) == 0s {
+    overdue = @overdue_sessions()
+    @tick(edit round)
+  }
+
+  while @connections.next() is some(event) {
+    invariant @are_addressed(round.orders)
+
+    @handle(take event, tokens, edit round)
+  }
+
+  // Any whose HELLO was among those events was in time after all.
+  round.endings.extend(overdue.filter(id => @sessions.get(id)?.badge is none))
+  round
+}
+
+// Returns the sessions whose time to sign in is up. One with unread input is spared, since after a
+// wait for the disk that may be a HELLO that came in time.
+fn Hub.overdue_sessions(self) -> List<SessionId> {
+  cutoff = Clock.monotonic() - hello_timeout
+  var overdue = List<SessionId>()
+  for id, session in @sessions {
+    if session.badge is none and session.opened <= cutoff {
+      if Net.peek(session.socket) is not :has_input { overdue.push(id) }
+    }
+  }
+
+  overdue
 }
 
 fn Hub.time_to_tick(self, now: Moment) -> Duration {
@@ -148,17 +174,8 @@ fn Hub.time_to_tick(self, now: Moment) -> Duration {
 
 // This runs at the start of each second, which is when prices change.
 fn Hub.tick(edit self, edit round: Round) {
-  @last_tick = round.now.round_down(1s)
+  @last_tick = round.began.round_down(1s)
   if @last_rejection.take() is some(reason) { Log.line("a label was turned away: {reason}") }
-
-  // After a wait for the disk, a HELLO that came in time may have yet to be read.
-  cutoff = Clock.monotonic() - hello_timeout
-  for id, session in @sessions {
-    if session.badge is none and session.opened <= cutoff {
-      if Net.peek(session.socket) is not :has_input { round.overdue.push(id) }
-    }
-  }
-
   @queue_pushes(edit round)
 }
 
@@ -168,7 +185,7 @@ fn Hub.queue_pushes(edit self, edit round: Round) {
   // Every connected label is asked about, and each that's due or owed gets a push.
   claim state_machine.look_up called or (@online.is_empty() and @owed.is_empty())
   claim every state_machine.look_up<Shop, Command, Query>(_, query) returned _ {
-    query == :due_labels(@online.keys(), round.now)
+    query == :due_labels(@online.keys(), round.began)
   }
 
   claim every state_machine.look_up<Shop, Command, Query, Answer, Refusal, Finding> returned finding {
@@ -183,13 +200,13 @@ fn Hub.queue_pushes(edit self, edit round: Round) {
   if @online.is_empty() and @owed.is_empty() { return }
 
   // The engine logs its own failures, and the next tick asks again.
-  due = engine.due_labels(@online.keys(), round.now) catch _ { return }
+  due = engine.due_labels(@online.keys(), round.began) catch _ { return }
   @owed.extend(due)
   for label in @owed {
     round.orders.push(Order {
       label,
       session: @online.get(label),
-      command: :push(label, round.now),
+      command: :push(label, round.began),
     })
   }
 }
@@ -214,8 +231,6 @@ fn Hub.handle(
         @last_rejection = "{reason}"
         round.endings.push(id)
       }
-
-      if round.replaced.take() is some(rival) { @abort(rival) }
     }
     :read_closed(id) => round.endings.push(id)
     :closed(id, _) => {
@@ -251,15 +266,31 @@ fn Hub.accept_waiting(edit self, door: net.ConnId) {
 
 type Rejection = bad_token | out_of_turn | has_newer_connection
 
+// Whether every session but this one is as it was, unless it was an earlier connection of the label
+// that this one has signed in as, and has ended.
+spec fn Hub.keeps_other_sessions(self, before: Hub, id: SessionId) -> Bool {
+  every other: SessionId {
+    other == id
+      or @sessions.get(other) == before.sessions.get(other)
+      or (Int(other) < Int(id)
+        and not @sessions.has(other)
+        and @sessions.get(id)?.badge is some(held)
+        and before.is_signed_in_as(other, held.label))
+  }
+}
+
+// Whether each label that was online still is, on the same connection or a later one.
+spec fn Hub.keeps_labels_online(self, before: Hub) -> Bool {
+  every name, was in before.online {
+    @online.get(name) is some(current) and Int(was) <= Int(current)
+  }
+}
+
 fn Hub.read(edit self, id: SessionId, bytes: [u8], tokens: config.Tokens, edit round: Round) {
   // Until a connection's token is accepted, nothing that it sends is saved or answered, or disturbs
   // another connection.
   claim if @sessions.get(id)?.badge is none {
     identical(round, old round) and identical(self, Hub { ..old self, sessions: @sessions })
-  }
-
-  claim every other: SessionId {
-    other == id or @sessions.get(other) == (old @sessions).get(other)
   }
 
   // After that, it can only speak for its own label, and is corrected as of this round.
@@ -268,14 +299,12 @@ fn Hub.read(edit self, id: SessionId, bytes: [u8], tokens: config.Tokens, edit r
       or (order.session == id
         and @is_signed_in_as(id, order.label)
         and (order.command is :acknowledge(_, _)
-          or (order.command is :reconnect(_, _, now) and now == round.now)))
+          or (order.command is :reconnect(_, _, now) and now == round.began)))
   }
 
   // A label's connection only gives way to one that was opened later, whichever is read first.
-  claim if round.replaced is some(other) { old round.replaced == other or Int(other) < Int(id) }
-  claim every name, before in old @online {
-    @online.get(name) is some(current) and Int(before) <= Int(current)
-  }
+  claim before Conns<SessionId>.abort(_, other) { Int(other) < Int(id) }
+  claim @keeps_other_sessions(old self, id) and @keeps_labels_online(old self)
 
   // A label only counts as heard once it acknowledges a push that this connection was sent.
   claim before Board.mark_heard(name) {
@@ -288,28 +317,23 @@ fn Hub.read(edit self, id: SessionId, bytes: [u8], tokens: config.Tokens, edit r
 
   claim if (old self).are_addressed(old round.orders) { @are_addressed(round.orders) }
 
-  edit session = @sessions.get(id) else return
-  for line in session.link.receive(bytes) {
+  edit reader = @sessions.get(id) else return
+  for line in reader.link.receive(bytes) {
+    invariant @sessions.has(id)
+    invariant @keeps_other_sessions(old self, id) and @keeps_labels_online(old self)
     invariant round.orders.size == old round.orders.size
       or (round.orders.size == old round.orders.size + 1
-        and session.badge is not none
-        and session.link.awaited is none)
-    invariant session.link.awaited is none or session.badge == (old @sessions).get(id)?.badge
+        and @sessions[id].badge is not none
+        and @sessions[id].link.awaited is none)
+    invariant @sessions[id].link.awaited is none
+      or @sessions[id].badge == (old @sessions).get(id)?.badge
 
+    edit session = @sessions[id]
     match (line, session.badge) {
       (:hello(name, token, shown), none) => {
         issued = badge.issue(session.socket, name, token, tokens) else fail Rejection.bad_token
-
-        // A label's old connection may look open long after the label has dropped it, and its HELLO
-        // may even be read after the new one's.
-        if @online.get(name) is some(rival) {
-          if Int(id) < Int(rival) { fail Rejection.has_newer_connection }
-          round.replaced = rival
-        }
-
-        session.badge = issued
-        @online[name] = id
-        command = Command.reconnect(name, shown, round.now)
+        @sign_in(id, issued)
+        command = Command.reconnect(name, shown, round.began)
         round.orders.push(Order { label: name, session: id, command })
       }
       (:acknowledge(number), some(Badge { label: name, .. })) => {
@@ -326,6 +350,27 @@ fn Hub.read(edit self, id: SessionId, bytes: [u8], tokens: config.Tokens, edit r
   }
 }
 
+// Makes this its label's connection, in place of any other. The old one may look open long after
+// the label has dropped it, and its HELLO may even be read after the new one's.
+fn Hub.sign_in(edit self, id: SessionId, take issued: Badge) fails Rejection {
+  proved require @sessions.get(id) is some(session)
+    and session.badge is none
+    and session.socket == issued.socket
+
+  claim if fails { identical(self, old self) }
+  claim if succeeds {
+    @sessions.get(id) == Session { ..(old @sessions)[id], badge: issued }
+  }
+
+  claim @keeps_other_sessions(old self, id) and @keeps_labels_online(old self)
+
+  rival = @online.get(issued.label)
+  if rival is some(other) and Int(id) < Int(other) { fail Rejection.has_newer_connection }
+  @online[issued.label] = id
+  @sessions[id].badge = issued
+  if rival is some(other) { @abort(other) }
+}
+
 // ## Saving and sending
 
 fn Hub.finish(edit self, round: Round) {
@@ -333,7 +378,7 @@ fn Hub.finish(edit self, round: Round) {
 
   // Each order is settled with its own reply.
   claim before Hub.settle(_, order, reply, as_of) {
-    as_of == round.now
+    as_of == round.began
       and last save(saved) returned replies
       and identical(saved, round.orders)
       and any index in 0..replies.size {
@@ -343,32 +388,27 @@ fn Hub.finish(edit self, round: Round) {
 
   // What's shown in place of an unsaved push was looked up for the moment that it's checked
   // against.
-  claim before Hub.show_unrecorded(_, _, displays, as_of) {
-    last look_up_displays(now: as_of) returned displays
+  claim before Hub.show_fallback(_, fallback) {
+    last look_up_displays(now: fallback.as_of) returned fallback.displays
   }
 
   // By the end of each round, staff can see which labels are owed a push.
   claim last Board.post_owed(names) returned _ and names == @owed.keys()
 
   replies = save(round.orders)
-  var failed = List<Order>()
-  for index, reply in replies {
-    order = round.orders[index]
-    if reply is :failed(_) and order.session is not none { failed.push(order) }
-  }
 
   // This may wait for the disk too, so it comes before anything is queued.
-  now = Clock.now()
-  displays = look_up_displays(failed.map(order => order.label), now)
+  fallback = look_up_fallback(round.orders, replies)
 
-  for index, reply in replies { @settle(round.orders[index], reply, round.now) }
+  for index, reply in replies {
+    invariant @are_addressed(round.orders)
 
-  @show_unrecorded(failed, displays, now)
+    @settle(round.orders[index], reply, round.began)
+  }
+
+  @show_fallback(fallback)
   for id in round.pings { @pong(id) }
   for id in round.endings { @end(id) }
-  for id in round.overdue {
-    if @sessions.get(id)?.badge is none { @end(id) }
-  }
 
   Board.post_owed(@owed.keys())
 }
@@ -436,33 +476,54 @@ fn Hub.dismiss(edit self, order: Order, now: Moment) {
   @end(id)
 }
 
-// Keeps the shelves right while nothing can be saved, as when the disk is full, by sending these
-// labels their prices with no number.
-fn Hub.show_unrecorded(edit self, orders: [Order], displays: List<Display>?, now: Moment) {
-  proved require @are_addressed(orders)
+// Keeps the shelves right while nothing can be saved, as when the disk is full. The labels whose
+// orders failed are sent their displays with no number.
+type Fallback {
+  orders: List<Order>,
+  displays: List<Display>?,  // One for each order, or none if the schedules can't be read either.
+  as_of: Moment,
+}
 
-  // Such a push has no number that could be confirmed, and is checked against its own moment.
-  claim before Hub.show(_, _, push, as_of) { push.number == 0 and as_of == now }
+fn look_up_fallback(orders: [Order], replies: [Reply]) -> Fallback {
+  claim every order in result.orders { orders.has(order) }
 
-  // A shutdown cancels the query, and that's no reason to blank a label.
-  if tasks.is_canceled() { return }
-
-  for index, order in orders {
-    invariant @are_addressed(orders)
-
-    id = order.session else continue
-    last_sent = (@sessions.get(id) else continue).link.last_sent
-
-    // If the schedules can't be read either, a label keeps what this connection last gave it, until
-    // that runs out. One that has just connected could be showing anything, so it's blanked.
-    display = displays?.get(index) else last_sent else Display.blank
-    if display != last_sent { @show(order, Push { number: link.unrecorded, display }, now) }
+  var failed = List<Order>()
+  for index, reply in replies {
+    if reply is :failed(_) and orders[index].session is not none { failed.push(orders[index]) }
   }
+
+  now = Clock.now()
+  displays = look_up_displays(failed.map(order => order.label), now)
+  Fallback { orders: failed, displays, as_of: now }
 }
 
 fn look_up_displays(labels: [Text], now: Moment) -> List<Display>? {
   if labels.is_empty() { return [] }
   engine.label_displays(labels, now) catch _ { none }
+}
+
+fn Hub.show_fallback(edit self, fallback: Fallback) {
+  proved require @are_addressed(fallback.orders)
+
+  // Such a push has no number that could be confirmed, and is checked against its own moment.
+  claim before Hub.show(_, _, push, as_of) { push.number == 0 and as_of == fallback.as_of }
+
+  // A shutdown cancels the query, and that's no reason to blank a label.
+  if tasks.is_canceled() { return }
+
+  for index, order in fallback.orders {
+    invariant @are_addressed(fallback.orders)
+
+    id = order.session else continue
+    last_sent = (@sessions.get(id) else continue).link.last_sent
+
+    // If the schedules can't be read, a label keeps what this connection last gave it, until that
+    // runs out. One that has just connected could be showing anything, so it's blanked.
+    display = fallback.displays?.get(index) else last_sent else Display.blank
+    if display != last_sent {
+      @show(order, Push { number: link.unrecorded, display }, fallback.as_of)
+    }
+  }
 }
 
 fn Hub.show(edit self, order: Order, push: Push, as_of: Moment) {
