@@ -10,9 +10,8 @@ import server/scenarios {
 
 with scenarios
 
-const weekend = "2027-03-06T00:00:00Z 2027-03-08T00:00:00Z"
-const always = "2027-01-01T00:00:00Z never"
-
+const staff_port: net.Port = scenarios.port  // A connection goes here, unless it's told otherwise.
+const label_port: net.Port = 7001
 const staff_token = "staff-token-for-tests"
 const label_token = "label-token-for-tests"
 
@@ -21,15 +20,39 @@ fn with_server(scene: fn(), flags: [Str] = []) {
     main,
     settings: flags + [
       "--staff",
-      "127.0.0.1:8090",
+      "127.0.0.1:{staff_port.number()}",
       "--labels",
-      "127.0.0.1:7001",
+      "127.0.0.1:{label_port.number()}",
       "STAFF_TOKENS=pricing:{staff_token}",
       "LABEL_TOKENS=shelves:{label_token}",
     ],
     scene,
   )
 }
+
+// ## Writing times
+
+const weekend = "2027-03-06T00:00:00Z 2027-03-08T00:00:00Z"
+const always = "2027-01-01T00:00:00Z never"
+
+fn stamp(moment: Moment) -> Text { "{time.Timestamp.of(moment)}" }
+
+// Writes out J1 to J9, which stand for those days of June 2090.
+fn dated(text: Str) -> Text {
+  var written: Text = text
+  for n in 1..=9 { written = written.replace("J{n}", "2090-06-0{n}T00:00:00Z") }
+
+  written
+}
+
+// The time this many hours after the scene began, or `never`.
+fn hour_text(hour: Int?) -> Text {
+  hours = hour else return "never"
+  first = time.parse("2027-03-01T09:00:00Z") else panic("that's a time")
+  "{time.Timestamp.of(first + 1h * hours)}"
+}
+
+// ## Playing staff and labels
 
 // Sends a line on the named connection, which stays open. Returns the reply, which is empty if
 // there wasn't one.
@@ -48,10 +71,13 @@ fn staff(line: Str, connection: Str = "staff") -> Text {
   reply
 }
 
+// Checks staff's reply to a command, where either may have those short dates.
+fn check(command: Str, reply: Str) { expect staff(dated(command)) == dated(reply) }
+
 // Connects a label, and returns what it's sent. An earlier connection stays open if it has another
 // name.
 fn hello(connection: Str, label: Str, report: Str) -> Text {
-  connect_to(connection, 7001)
+  connect_to(connection, label_port)
   send(connection, "HELLO {label} {label_token} {report}")
 }
 
@@ -69,10 +95,43 @@ fn push_numbers(pushes: Str) -> List<Int> {
   pushes.lines().map(line => line.words().get(1)?.to_int() else panic("that isn't a push"))
 }
 
+// ## Making trouble
+
+type Stop = sigterm | kill | power_loss
+
+fn stop(how: Stop) {
+  match how {
+    :sigterm => send_sigterm()
+    :kill => kill()
+    :power_loss => power_loss()
+  }
+}
+
+fn run_short_of_memory() {
+  runtime.simulate_memory_shortage(true)
+  wait(2s)
+  runtime.simulate_memory_shortage(false)
+}
+
+// ## Stocking the shop
+
 fn stock_milk() {
   expect staff("SET milk 1.99 {always}") == "OK"
   expect staff("ASSIGN a1 milk") == "OK"
 }
+
+fn stock_pantry() {
+  for (product, amount, label) in [
+    ("tea", "3.00", "t1"),
+    ("jam", "2.00", "j1"),
+    ("ham", "5.00", "h1"),
+  ] {
+    check("SET {product} {amount} {always}", "OK")
+    check("ASSIGN {label} {product}", "OK")
+  }
+}
+
+const load_week = "PROMOTE week J2 J9 2\ntea 2.50\nham 4.00"
 
 // ## Staff
 
@@ -325,7 +384,7 @@ test "a new connection replaces the old one, and the old push's number doesn't c
 test "a late HELLO on a label's old connection doesn't disturb its new one" {
   with_server(() => {
     stock_milk()
-    connect_to("old", 7001)
+    connect_to("old", label_port)
     expect write_bytes("old", "HEL", 100ms).bytes() == ""
     expect hello("new", "a1", "blank") == "SHOW 1 1.99 never"
     reply = write_bytes("old", "LO a1 {label_token} 0.99 never\n", 1s)
@@ -350,7 +409,7 @@ test "a label is corrected and listed even if a bad line arrives with its HELLO"
     stock_milk()
     expect hello("old", "a1", "blank") == "SHOW 1 1.99 never"
     tell("old", "ACK 1")
-    connect_to("new", 7001)
+    connect_to("new", label_port)
     reply = write_bytes("new", "HELLO a1 {label_token} 0.99 2027-02-28T00:00:00Z\n\n", 1s)
     expect staff("BEHIND") == "OK 1\na1 milk unacknowledged,out_of_date 0.99 2027-02-28T00:00:00Z"
     expect reply.bytes() == "SHOW 2 1.99 never\n" and reply.is_closed()
@@ -367,7 +426,7 @@ test "nothing that follows a line undoes it, however they're split" (
 ) {
   with_server(() => {
     stock_milk()
-    connect_to("a1", 7001)
+    connect_to("a1", label_port)
     var line: Text = "HELLO a1 {label_token} 0.99 never\n"
     if is_acknowledged {
       expect write_bytes("a1", line, 1s).bytes() == "SHOW 1 1.99 never\n"
@@ -400,7 +459,7 @@ test "a label can't confirm another label's push" {
 
 test "a label that isn't assigned is blanked and disconnected" {
   with_server(() => {
-    connect_to("a1", 7001)
+    connect_to("a1", label_port)
     reply = write_bytes("a1", "HELLO a1 {label_token} 1.99 never\nPING\n", 1s)
     expect reply.bytes() == "SHOW 0 blank\n" and reply.is_closed()
   })
@@ -412,12 +471,12 @@ test "a stranger is sent nothing, and can't disturb a label" {
     expect hello("a1", "a1", "blank") == "SHOW 1 1.99 never"
     since = checkpoint()
     for line in ["HELLO a1 guess blank", "HELLO a1 {staff_token} blank", "ACK 1", "PING", "GET /"] {
-      connect_to("stranger", 7001)
+      connect_to("stranger", label_port)
       reply = write_bytes("stranger", "{line}\nACK 1\n", 1s)
       expect reply.bytes() == "" and reply.is_closed()
     }
 
-    connect_to("silent", 7001)
+    connect_to("silent", label_port)
     expect write_bytes("silent", "HEL", 12s).is_closed()
     expect since.was_logged("a label was turned away") and not since.was_logged(staff_token)
     expect send("a1", "PING") == "PONG"
@@ -444,7 +503,7 @@ test "with --data, each port still takes only its own tokens, and edits are stil
     power_loss()
     start([])
     expect send("stranger", "AUTH {label_token}") == "ERR denied"
-    connect_to("clerk", 7001)
+    connect_to("clerk", label_port)
     reply = write_bytes("clerk", "HELLO a1 {staff_token} blank\n", 1s)
     expect reply.bytes() == "" and reply.is_closed()
     expect hello("a1", "a1", "blank") == "SHOW 1 1.99 never"
@@ -584,7 +643,7 @@ test "a label that's blanked because the clock went back gets its price again" {
   with_server(() => {
     stock_milk()
     set_disk_fault(:slow(4s))
-    connect_to("a1", 7001)
+    connect_to("a1", label_port)
     tell("a1", "HELLO a1 {label_token} 1.99 never")
     move_clock(-1h)
     expect receive("a1", 10s) == "SHOW 0 blank"
@@ -637,7 +696,7 @@ test "a shutdown while a label's report is being saved doesn't blank it" {
   with_server(() => {
     stock_milk()
     set_disk_fault(:slow(4s))
-    connect_to("a1", 7001)
+    connect_to("a1", label_port)
     tell("a1", "HELLO a1 {label_token} 1.99 never")
     send_sigterm()
     reply = write_bytes("a1", "", 1s)
@@ -658,7 +717,7 @@ test "each start logs how many labels fit" {
 
 test "a client has 10 seconds to sign in" {
   with_server(() => {
-    connect_to("slow", each(8090, 7001))
+    connect_to("slow", each(staff_port, label_port))
     expect not write_bytes("slow", "", 9s).is_closed()
     expect write_bytes("slow", "", 3s).is_closed()
   })
@@ -666,7 +725,7 @@ test "a client has 10 seconds to sign in" {
 
 test "sending a byte now and then doesn't give a client longer to sign in" {
   with_server(() => {
-    connect_to("slow", each(8090, 7001))
+    connect_to("slow", each(staff_port, label_port))
     for _ in 0..3 { expect not write_bytes("slow", "A", 3s).is_closed() }
 
     reply = write_bytes("slow", "A", 3s)
@@ -810,14 +869,12 @@ test "a label that's forgotten while it's owed a push starts afresh when it's pu
 
 // ## A slow disk
 
-fn stamp(moment: Moment) -> Text { "{time.Timestamp.of(moment)}" }
-
 // A push that's sent just before its price ends may arrive this long after.
 const max_network_delay = 10ms
 
 // A scene's own connections won't do here, since they return a reply 100 ms after it arrives.
 fn dial_as(label: Str, report: Str) -> net.Conn {
-  socket = net.connect("127.0.0.1", 7001) catch e { panic("it couldn't connect: {e}") }
+  socket = net.connect("127.0.0.1", label_port) catch e { panic("it couldn't connect: {e}") }
   _ = Net.write(socket, "HELLO {label} {label_token} {report}\n")
   socket
 }
@@ -913,7 +970,7 @@ test "a label that signs in during a long save stays connected, and a silent cli
     expect staff("ASSIGN a2 milk") == "OK"
     set_disk_fault(:slow(12s))
     for connection in ["a2", "silent"] {
-      connect_to(connection, 7001)
+      connect_to(connection, label_port)
       expect receive(connection, 10ms) == ""
     }
 
@@ -947,7 +1004,7 @@ test "a label whose HELLO arrives in time stays connected, however late it's rea
     set_disk_fault(:slow(1s * sync_time))
     _ = tasks.all(
       () => {
-        socket = net.connect("127.0.0.1", 7001) catch e { panic("it couldn't connect: {e}") }
+        socket = net.connect("127.0.0.1", label_port) catch e { panic("it couldn't connect: {e}") }
         _ = tasks.sleep(100ms * hello_at)
         _ = Net.write(socket, "HELLO a2 {label_token} blank\n")
         expect follow(socket, 5m).map(push => push.ends_with(" 1.99 never")) == [true]
@@ -967,16 +1024,6 @@ test "a label whose HELLO arrives in time stays connected, however late it's rea
 }
 
 // ## Restarts
-
-type Stop = sigterm | kill | power_loss
-
-fn stop(how: Stop) {
-  match how {
-    :sigterm => send_sigterm()
-    :kill => kill()
-    :power_loss => power_loss()
-  }
-}
 
 // Leaves a1 and b1 offline and current, at 1.99. They've acknowledged pushes 1 and 2.
 fn confirm_two_labels() {
@@ -1135,37 +1182,13 @@ test "a label that's forgotten stays off the record, and is blanked if it comes 
     expect staff("LABELS") == "OK 0" and staff("BEHIND") == "OK 0"
     expect staff("FORGET c1") == "ERR no_such_label"
 
-    connect_to("c1", 7001)
+    connect_to("c1", label_port)
     reply = write_bytes("c1", "HELLO c1 {label_token} 1.99 never\n", 1s)
     expect reply.bytes() == "SHOW 0 blank\n" and reply.is_closed()
   })
 }
 
 // ## Promotions
-
-// Writes out J1 to J9, which stand for those days of June 2090.
-fn dated(text: Str) -> Text {
-  var written: Text = text
-  for n in 1..=9 { written = written.replace("J{n}", "2090-06-0{n}T00:00:00Z") }
-
-  written
-}
-
-// Checks staff's reply to a command, where either may have those short dates.
-fn check(command: Str, reply: Str) { expect staff(dated(command)) == dated(reply) }
-
-fn stock_pantry() {
-  for (product, amount, label) in [
-    ("tea", "3.00", "t1"),
-    ("jam", "2.00", "j1"),
-    ("ham", "5.00", "h1"),
-  ] {
-    check("SET {product} {amount} {always}", "OK")
-    check("ASSIGN {label} {product}", "OK")
-  }
-}
-
-const load_week = "PROMOTE week J2 J9 2\ntea 2.50\nham 4.00"
 
 fn check_week_is_unchanged() {
   check("PROMOTIONS", "OK 1\nweek J2 J9 2")
@@ -1457,12 +1480,6 @@ test "of loads and a withdrawal at the same time, one wins whole, and no listing
       | "OK 2\nham 4.00 no_label\ntea 2.50 no_label" | "OK 2\njam 1.50 no_label\ntea 1.00 no_label"
     expect [no_week, first_week, second_week].map(dated).has(promotion_listings())
   })
-}
-
-fn run_short_of_memory() {
-  runtime.simulate_memory_shortage(true)
-  wait(2s)
-  runtime.simulate_memory_shortage(false)
 }
 
 // Loads two promotions, and moves the clock to when the first has ended.
@@ -1767,12 +1784,6 @@ type Model {
   highest_number: Int = 0,
 }
 
-fn hour_text(hour: Int?) -> Text {
-  hours = hour else return "never"
-  first = time.parse("2027-03-01T09:00:00Z") else panic("that's a time")
-  "{time.Timestamp.of(first + 1h * hours)}"
-}
-
 fn ModelPrice.window(self) -> Text { "{hour_text(@from)} {hour_text(@until)}" }
 
 fn Model.price_at(self, product: Product, hour: Int) -> ModelPrice? {
@@ -1903,7 +1914,7 @@ fn Model.happen(edit self, event: Event) {
     :connect(shelf) => {
       @happen(:drop(shelf))
       @labels[Int(shelf)].is_connected = true
-      connect_to(shelf.name, 7001)
+      connect_to(shelf.name, label_port)
       line = "HELLO {shelf.name} {label_token} {@labels[Int(shelf)].screen}\n"
       expect @exchange(shelf, line, 10s) == 1
     }
