@@ -60,6 +60,8 @@ fn send(connection: Str, line: Str) -> Text {
   write_bytes(connection, "{line}\n", 10s).bytes().utf8_lossy().trim_end()
 }
 
+fn sign_in(connection: Str) { expect send(connection, "AUTH {staff_token}") == "OK" }
+
 // Signs in on a new connection, and returns the reply to one command.
 fn staff(line: Str, connection: Str = "staff") -> Text {
   greeting = write_bytes(connection, "AUTH {staff_token}\n", 10s)
@@ -116,8 +118,8 @@ fn run_short_of_memory() {
 // ## Stocking the shop
 
 fn stock_milk() {
-  expect staff("SET milk 1.99 {always}") == "OK"
-  expect staff("ASSIGN a1 milk") == "OK"
+  check("SET milk 1.99 {always}", "OK")
+  check("ASSIGN a1 milk", "OK")
 }
 
 fn stock_pantry() {
@@ -149,33 +151,33 @@ test "a client without a staff token can't do anything" {
       expect reply.bytes() == "ERR denied\n" and reply.is_closed()
     }
 
-    expect staff("SCHEDULE milk") == "OK 0"
+    check("SCHEDULE milk", "OK 0")
   })
 }
 
 test "a schedule is listed by start, and a price replaces one with the same window" {
   with_server(() => {
-    expect staff("SCHEDULE milk") == "OK 0"
-    expect staff("SET milk 1.49 {weekend}") == "OK"
-    expect staff("SET milk 1.99 2027-01-01T01:00:00+01:00 never") == "OK"
-    expect staff("SET milk 1.39 {weekend}") == "OK"
-    expect staff("SCHEDULE milk") == "OK 2\n1.99 {always}\n1.39 {weekend}"
+    check("SCHEDULE milk", "OK 0")
+    check("SET milk 1.49 {weekend}", "OK")
+    check("SET milk 1.99 2027-01-01T01:00:00+01:00 never", "OK")
+    check("SET milk 1.39 {weekend}", "OK")
+    check("SCHEDULE milk", "OK 2\n1.99 {always}\n1.39 {weekend}")
   })
 }
 
 test "a discount interrupts the regular price, until it's canceled" {
   with_server(() => {
-    expect staff("PRICE milk now") == "OK blank"
-    expect staff("SET milk 1.99 now never") == "OK"
-    expect staff("SET milk 1.49 {weekend}") == "OK"
-    expect staff("PRICE milk now") == "OK 1.99 2027-03-06T00:00:00Z"
-    expect staff("PRICE milk 2027-03-06T00:00:00Z") == "OK 1.49 2027-03-08T00:00:00Z"
-    expect staff("PRICE milk 2027-03-08T00:00:00Z") == "OK 1.99 never"
+    check("PRICE milk now", "OK blank")
+    check("SET milk 1.99 now never", "OK")
+    check("SET milk 1.49 {weekend}", "OK")
+    check("PRICE milk now", "OK 1.99 2027-03-06T00:00:00Z")
+    check("PRICE milk 2027-03-06T00:00:00Z", "OK 1.49 2027-03-08T00:00:00Z")
+    check("PRICE milk 2027-03-08T00:00:00Z", "OK 1.99 never")
 
-    expect staff("CANCEL milk {weekend}") == "OK"
-    expect staff("CANCEL milk {weekend}") == "ERR no_such_price"
-    expect staff("CANCEL eggs {weekend}") == "ERR no_such_price"
-    expect staff("PRICE milk 2027-03-06T00:00:00Z") == "OK 1.99 never"
+    check("CANCEL milk {weekend}", "OK")
+    check("CANCEL milk {weekend}", "ERR no_such_price")
+    check("CANCEL eggs {weekend}", "ERR no_such_price")
+    check("PRICE milk 2027-03-06T00:00:00Z", "OK 1.99 never")
   })
 }
 
@@ -189,17 +191,17 @@ test "a SET keeps the last two regular prices that have started, and those to co
       "13.00 2020-04-01T00:00:00Z never",
     ]
 
-    for row in rows { expect staff("SET cod {row}") == "OK" }
+    for row in rows { check("SET cod {row}", "OK") }
 
     listing = "OK 4\n{rows[2..].join("\n")}\n{rows[0]}"
-    expect staff("SCHEDULE cod") == listing
-    expect staff("SET cod 5.00 2020-05-01T00:00:00Z 2020-05-02T00:00:00Z") == "ERR already_ended"
-    expect staff("SCHEDULE cod") == listing
+    check("SCHEDULE cod", listing)
+    check("SET cod 5.00 2020-05-01T00:00:00Z 2020-05-02T00:00:00Z", "ERR already_ended")
+    check("SCHEDULE cod", listing)
     stop(each(Stop.all))
     start([])
-    expect staff("SCHEDULE cod") == listing
-    expect staff("CANCEL cod 2020-04-01T00:00:00Z never") == "OK"
-    expect staff("PRICE cod now") == "OK 12.00 2090-01-01T00:00:00Z"
+    check("SCHEDULE cod", listing)
+    check("CANCEL cod 2020-04-01T00:00:00Z never", "OK")
+    check("PRICE cod now", "OK 12.00 2090-01-01T00:00:00Z")
   })
 }
 
@@ -218,16 +220,16 @@ test "a bad edit is told why, and changes nothing" {
       ("SET milk 1.99 2027-03-06T00:00:00Z 2027-03-06T00:00:00Z", "empty_window"),
       ("SET milk 1.99 2027-02-01T00:00:00Z 2027-03-01T09:00:00Z", "already_ended"),
     ] {
-      expect staff(line) == "ERR {reason}"
+      check(line, "ERR {reason}")
     }
 
-    expect staff("SCHEDULE milk") == "OK 0"
+    check("SCHEDULE milk", "OK 0")
   })
 }
 
 test "a line with several faults gets the first one's reason, and its connection stays open" {
   with_server(() => {
-    expect send("ann", "AUTH {staff_token}") == "OK"
+    sign_in("ann")
     for (line, reason) in [
       ("SET m/k 1.9 soon never", "bad_amount"),
       ("SET m/k 1.99 soon never", "bad_time"),
@@ -252,7 +254,7 @@ test "a command may have extra spaces, a CR and times with offsets" {
 
 test "a word in lower case, an empty line and a second AUTH aren't commands" {
   with_server(() => {
-    expect send("ann", "AUTH {staff_token}") == "OK"
+    sign_in("ann")
     reply = write_bytes("ann", "{each("labels", "", "AUTH {staff_token}")}\n", 1s)
     expect reply.bytes() == "ERR bad_command\n" and reply.is_closed()
   })
@@ -260,31 +262,31 @@ test "a word in lower case, an empty line and a second AUTH aren't commands" {
 
 test "a line that isn't a command closes the connection, and the lines after it aren't run" {
   with_server(() => {
-    expect send("ann", "AUTH {staff_token}") == "OK"
+    sign_in("ann")
     reply = write_bytes("ann", "SET milk\nSET milk 1.99 {always}\n", 1s)
     expect reply.bytes() == "ERR bad_command\n" and reply.is_closed()
-    expect staff("SCHEDULE milk") == "OK 0"
-    expect staff("x".repeat(2000)) == "ERR too_long"
+    check("SCHEDULE milk", "OK 0")
+    check("x".repeat(2000), "ERR too_long")
   })
 }
 
 test "edits survive a shutdown and a power failure" {
   with_server(() => {
-    expect staff("SET milk 1.99 {always}") == "OK"
+    check("SET milk 1.99 {always}", "OK")
     send_sigterm()
     start([])
-    expect staff("SET milk 1.49 {weekend}") == "OK"
+    check("SET milk 1.49 {weekend}", "OK")
     power_loss()
     start([])
-    expect staff("SCHEDULE milk") == "OK 2\n1.99 {always}\n1.49 {weekend}"
+    check("SCHEDULE milk", "OK 2\n1.99 {always}\n1.49 {weekend}")
   })
 }
 
 test "an edit that can't be saved is refused" {
   with_server(() => {
     set_disk_fault(:full)
-    expect staff("SET milk 1.99 {always}") == "ERR unavailable"
-    expect staff("SCHEDULE milk") == "OK 0"
+    check("SET milk 1.99 {always}", "ERR unavailable")
+    check("SCHEDULE milk", "OK 0")
   })
 }
 
@@ -292,7 +294,7 @@ test "an edit that may have been saved isn't reported as refused" {
   with_server(() => {
     stock_milk()
     set_disk_fault(:error)
-    expect staff("SET milk 1.49 {weekend}") == "ERR outcome_unknown"
+    check("SET milk 1.49 {weekend}", "ERR outcome_unknown")
   })
 }
 
@@ -327,12 +329,14 @@ test "a label that has never connected is listed as out of date" {
     for line in [
       "ASSIGN b2 eggs", "ASSIGN a1 tea", "ASSIGN a1 milk", "ASSIGN c3 tea", "FORGET c3",
     ] {
-      expect staff(line) == "OK"
+      check(line, "OK")
     }
 
-    expect staff("FORGET c3") == "ERR no_such_label"
-    expect staff(each("LABELS", "BEHIND"))
-      == "OK 2\na1 milk out_of_date unknown\nb2 eggs out_of_date unknown"
+    check("FORGET c3", "ERR no_such_label")
+    check(
+      each("LABELS", "BEHIND"),
+      "OK 2\na1 milk out_of_date unknown\nb2 eggs out_of_date unknown",
+    )
   })
 }
 
@@ -361,10 +365,10 @@ test "a label with an expired price is corrected first, and is listed until it a
   with_server(() => {
     stock_milk()
     expect hello("a1", "a1", "0.99 2027-02-28T00:00:00Z\nPING") == "SHOW 1 1.99 never\nPONG"
-    expect staff("BEHIND") == "OK 1\na1 milk unacknowledged,out_of_date 0.99 2027-02-28T00:00:00Z"
+    check("BEHIND", "OK 1\na1 milk unacknowledged,out_of_date 0.99 2027-02-28T00:00:00Z")
     tell("a1", "ACK 1")
-    expect staff("BEHIND") == "OK 0"
-    expect staff("LABELS") == "OK 1\na1 milk current 1.99 never"
+    check("BEHIND", "OK 0")
+    check("LABELS", "OK 1\na1 milk current 1.99 never")
   })
 }
 
@@ -375,9 +379,9 @@ test "a new connection replaces the old one, and the old push's number doesn't c
     expect hello("new", "a1", "1.99 never") == "SHOW 2 1.99 never"
     expect write_bytes("old", "", 1s).is_closed()
     tell("new", "ACK 1")
-    expect staff("BEHIND") == "OK 1\na1 milk unacknowledged 1.99 never"
+    check("BEHIND", "OK 1\na1 milk unacknowledged 1.99 never")
     tell("new", "ACK 2")
-    expect staff("BEHIND") == "OK 0"
+    check("BEHIND", "OK 0")
   })
 }
 
@@ -390,7 +394,7 @@ test "a late HELLO on a label's old connection doesn't disturb its new one" {
     reply = write_bytes("old", "LO a1 {label_token} 0.99 never\n", 1s)
     expect reply.bytes() == "" and reply.is_closed()
     expect send("new", "ACK 1\nPING") == "PONG"
-    expect staff("LABELS") == "OK 1\na1 milk current 1.99 never"
+    check("LABELS", "OK 1\na1 milk current 1.99 never")
   })
 }
 
@@ -400,7 +404,7 @@ test "a report that can't be read replaces what a label was known to show" {
     expect hello("old", "a1", "blank") == "SHOW 1 1.99 never"
     tell("old", "ACK 1")
     expect hello("new", "a1", "1.9? nev") == "SHOW 2 1.99 never"
-    expect staff("BEHIND") == "OK 1\na1 milk unacknowledged,out_of_date unknown"
+    check("BEHIND", "OK 1\na1 milk unacknowledged,out_of_date unknown")
   })
 }
 
@@ -411,7 +415,7 @@ test "a label is corrected and listed even if a bad line arrives with its HELLO"
     tell("old", "ACK 1")
     connect_to("new", label_port)
     reply = write_bytes("new", "HELLO a1 {label_token} 0.99 2027-02-28T00:00:00Z\n\n", 1s)
-    expect staff("BEHIND") == "OK 1\na1 milk unacknowledged,out_of_date 0.99 2027-02-28T00:00:00Z"
+    check("BEHIND", "OK 1\na1 milk unacknowledged,out_of_date 0.99 2027-02-28T00:00:00Z")
     expect reply.bytes() == "SHOW 2 1.99 never\n" and reply.is_closed()
   })
 }
@@ -437,10 +441,10 @@ test "nothing that follows a line undoes it, however they're split" (
     expect write_bytes("a1", line[..cut], 100ms).bytes() == ""
     reply = write_bytes("a1", concat([line[cut..], noise, "PING\n".repeat(repeats)]), 1s)
     if is_acknowledged {
-      expect staff("LABELS") == "OK 1\na1 milk current 1.99 never"
+      check("LABELS", "OK 1\na1 milk current 1.99 never")
     } else {
       expect reply.bytes().starts_with("SHOW 1 1.99 never\n")
-      expect staff("LABELS") == "OK 1\na1 milk unacknowledged,out_of_date 0.99 never"
+      check("LABELS", "OK 1\na1 milk unacknowledged,out_of_date 0.99 never")
     }
   })
 }
@@ -448,12 +452,11 @@ test "nothing that follows a line undoes it, however they're split" (
 test "a label can't confirm another label's push" {
   with_server(() => {
     stock_milk()
-    expect staff("ASSIGN a2 milk") == "OK"
+    check("ASSIGN a2 milk", "OK")
     expect hello("a1", "a1", "1.99 never") == "SHOW 1 1.99 never"
     expect hello("a2", "a2", "1.99 never") == "SHOW 2 1.99 never"
     tell("a1", "ACK 2")
-    expect staff("BEHIND")
-      == "OK 2\na1 milk unacknowledged 1.99 never\na2 milk unacknowledged 1.99 never"
+    check("BEHIND", "OK 2\na1 milk unacknowledged 1.99 never\na2 milk unacknowledged 1.99 never")
   })
 }
 
@@ -480,14 +483,14 @@ test "a stranger is sent nothing, and can't disturb a label" {
     expect write_bytes("silent", "HEL", 12s).is_closed()
     expect since.was_logged("a label was turned away") and not since.was_logged(staff_token)
     expect send("a1", "PING") == "PONG"
-    expect staff("BEHIND") == "OK 1\na1 milk unacknowledged,out_of_date blank"
+    check("BEHIND", "OK 1\na1 milk unacknowledged,out_of_date blank")
   })
 }
 
 test "a label can't sign in again as another label" {
   with_server(() => {
     stock_milk()
-    expect staff("ASSIGN a2 milk") == "OK"
+    check("ASSIGN a2 milk", "OK")
     expect hello("a1", "a1", "blank") == "SHOW 1 1.99 never"
     expect hello("a2", "a2", "blank") == "SHOW 2 1.99 never"
     reply = write_bytes("a1", "HELLO a2 {label_token} 0.01 never\nACK 2\n", 1s)
@@ -534,7 +537,7 @@ test "whatever fails, a push's number is never used again" {
 test "labels that connect at once each get a number of their own" {
   with_server(() => {
     stock_milk()
-    for label in ["a2", "a3"] { expect staff("ASSIGN {label} milk") == "OK" }
+    for label in ["a2", "a3"] { check("ASSIGN {label} milk", "OK") }
 
     pushes =
       simulate(only: [], () => tasks.map(["a1", "a2", "a3"], name => hello(name, name, "blank")))
@@ -547,7 +550,7 @@ test "labels that connect at once each get a number of their own" {
 test "a discount is pushed as it starts and as it ends, and nothing is pushed in between" {
   with_server(() => {
     stock_milk()
-    expect staff("SET milk 1.49 2027-03-01T09:00:20Z 2027-03-01T09:00:40Z") == "OK"
+    check("SET milk 1.49 2027-03-01T09:00:20Z 2027-03-01T09:00:40Z", "OK")
     expect hello("a1", "a1", "blank") == "SHOW 1 1.99 2027-03-01T09:00:20Z"
     tell("a1", "ACK 1")
     expect receive("a1", 30s) == "SHOW 2 1.49 2027-03-01T09:00:40Z"
@@ -555,9 +558,9 @@ test "a discount is pushed as it starts and as it ends, and nothing is pushed in
     expect receive("a1", 30s) == "SHOW 3 1.99 never"
 
     tell("a1", "ACK 2")
-    expect staff("BEHIND") == "OK 1\na1 milk unacknowledged,out_of_date 1.99 2027-03-01T09:00:20Z"
+    check("BEHIND", "OK 1\na1 milk unacknowledged,out_of_date 1.99 2027-03-01T09:00:20Z")
     tell("a1", "ACK 3")
-    expect staff("BEHIND") == "OK 0"
+    check("BEHIND", "OK 0")
   })
 }
 
@@ -582,7 +585,7 @@ test "a lone price is pushed and then blanked, and stays in its schedule until t
 test "each kind of edit reaches the labels that it affects, and no others" {
   with_server(() => {
     stock_milk()
-    expect staff("ASSIGN b2 eggs") == "OK"
+    check("ASSIGN b2 eggs", "OK")
     expect hello("a1", "a1", "blank") == "SHOW 1 1.99 never"
     expect hello("b2", "b2", "blank") == "SHOW 2 blank"
     for (edit_line, push) in [
@@ -594,7 +597,7 @@ test "each kind of edit reaches the labels that it affects, and no others" {
       ("ASSIGN a1 milk", "SHOW 7 2.09 never"),
       ("FORGET a1", "SHOW 0 blank"),
     ] {
-      expect staff(edit_line) == "OK"
+      check(edit_line, "OK")
       expect receive("a1") == push
     }
 
@@ -606,7 +609,7 @@ test "prices that change in the same second each go to their own label" {
   with_server(() => {
     stock_milk()
     for line in ["ASSIGN b2 eggs", "SET milk 1.49 {weekend}", "SET eggs 2.50 {weekend}"] {
-      expect staff(line) == "OK"
+      check(line, "OK")
     }
 
     expect hello("a1", "a1", "blank") == "SHOW 1 1.99 2027-03-06T00:00:00Z"
@@ -620,7 +623,7 @@ test "prices that change in the same second each go to their own label" {
 test "labels follow the clock when it jumps, either way" {
   with_server(() => {
     stock_milk()
-    expect staff("SET milk 1.49 {weekend}") == "OK"
+    check("SET milk 1.49 {weekend}", "OK")
     expect hello("a1", "a1", "blank") == "SHOW 1 1.99 2027-03-06T00:00:00Z"
     move_clock(day * 5)
     expect receive("a1") == "SHOW 2 1.49 2027-03-08T00:00:00Z"
@@ -632,7 +635,7 @@ test "labels follow the clock when it jumps, either way" {
 test "a price that ends while its push is being saved is never sent" {
   with_server(() => {
     stock_milk()
-    expect staff("SET milk 0.50 now 2027-03-01T09:00:04Z") == "OK"
+    check("SET milk 0.50 now 2027-03-01T09:00:04Z", "OK")
     set_disk_fault(:slow(4s))
     expect hello("a1", "a1", "0.50 2027-03-01T09:00:04Z\nPING") == "SHOW 0 blank\nPONG"
     expect receive("a1", 10s) == "SHOW 2 1.99 never"
@@ -654,14 +657,13 @@ test "a label that's blanked because the clock went back gets its price again" {
 test "what labels have and haven't acknowledged survives a power failure" {
   with_server(() => {
     stock_milk()
-    expect staff("ASSIGN a2 milk") == "OK"
+    check("ASSIGN a2 milk", "OK")
     expect hello("a1", "a1", "blank") == "SHOW 1 1.99 never"
     expect hello("a2", "a2", "blank") == "SHOW 2 1.99 never"
     tell("a2", "ACK 2")
     power_loss()
     start([])
-    expect staff("LABELS")
-      == "OK 2\na1 milk unacknowledged,out_of_date blank\na2 milk unheard 1.99 never"
+    check("LABELS", "OK 2\na1 milk unacknowledged,out_of_date blank\na2 milk unheard 1.99 never")
   })
 }
 
@@ -685,7 +687,7 @@ test "a shutdown doesn't wait for idle clients" {
   with_server(() => {
     stock_milk()
     expect hello("a1", "a1", "blank") == "SHOW 1 1.99 never"
-    expect send("ann", "AUTH {staff_token}") == "OK"
+    sign_in("ann")
     since = checkpoint()
     send_sigterm()
     expect since.exit_codes() == [0] and checkpoint().at - since.at < 1000
@@ -739,7 +741,7 @@ test "a connection that's silent for 10 minutes is closed" {
     if each(true, false) {
       expect hello("quiet", "a1", "blank") == "SHOW 1 1.99 never"
     } else {
-      expect send("quiet", "AUTH {staff_token}") == "OK"
+      sign_in("quiet")
     }
 
     expect not write_bytes("quiet", "", 599s).is_closed()
@@ -750,7 +752,7 @@ test "a connection that's silent for 10 minutes is closed" {
 test "there's room for 100 staff, and labels don't depend on it" {
   with_server(() => {
     stock_milk()
-    for index in 0..100 { expect send("clerk-{index}", "AUTH {staff_token}") == "OK" }
+    for index in 0..100 { sign_in("clerk-{index}") }
 
     expect send("late", "AUTH {staff_token}") == "ERR busy"
     expect hello("a1", "a1", "blank") == "SHOW 1 1.99 never"
@@ -762,25 +764,25 @@ test "there's room for 100 staff, and labels don't depend on it" {
 test "while the disk is full, labels still get the right prices, and stay on the list" {
   with_server(() => {
     stock_milk()
-    expect staff("SET milk 1.49 2027-03-01T09:00:20Z 2027-03-08T00:00:00Z") == "OK"
+    check("SET milk 1.49 2027-03-01T09:00:20Z 2027-03-08T00:00:00Z", "OK")
     set_disk_fault(:full)
     expect hello("a1", "a1", "0.99 2027-02-28T00:00:00Z\nPING")
       == "SHOW 0 1.99 2027-03-01T09:00:20Z\nPONG"
     tell("a1", "ACK 0")
     expect receive("a1", 30s) == "SHOW 0 1.49 2027-03-08T00:00:00Z"
-    expect staff("BEHIND") == "OK 1\na1 milk out_of_date unknown"
+    check("BEHIND", "OK 1\na1 milk out_of_date unknown")
 
     set_disk_fault(:ok)
     expect receive("a1", 1m) == "SHOW 1 1.49 2027-03-08T00:00:00Z"
     tell("a1", "ACK 1")
-    expect staff("BEHIND") == "OK 0"
+    check("BEHIND", "OK 0")
   })
 }
 
 test "while the disk is full, each label gets its own product's price" {
   with_server(() => {
     stock_milk()
-    for line in ["SET eggs 3.00 {always}", "ASSIGN b2 eggs"] { expect staff(line) == "OK" }
+    for line in ["SET eggs 3.00 {always}", "ASSIGN b2 eggs"] { check(line, "OK") }
 
     set_disk_fault(:full)
     pushes = simulate(
@@ -806,7 +808,7 @@ test "an acknowledgment that couldn't be saved is asked for again" {
 test "while the schedules can't be read, only a label that has just connected is blanked" {
   with_server(() => {
     stock_milk()
-    expect staff("ASSIGN a2 milk") == "OK"
+    check("ASSIGN a2 milk", "OK")
     expect hello("a2", "a2", "blank") == "SHOW 1 1.99 never"
     set_disk_fault(:error)
     tell("a2", "ACK 1")
@@ -830,7 +832,7 @@ test "a label that's blanked while nothing can be saved is listed later, even if
     wait(2s)
     set_disk_fault(:ok)
     wait(1m)
-    expect staff("BEHIND") == "OK 1\na1 milk unacknowledged 1.99 never"
+    check("BEHIND", "OK 1\na1 milk unacknowledged 1.99 never")
   })
 }
 
@@ -842,28 +844,28 @@ test "a label that comes back wrong while the disk is full is listed at once" {
     set_disk_fault(:full)
     expect hello("a1", "a1", "0.99 never") == "SHOW 0 1.99 never"
     close("a1")  // It may never have read that.
-    expect staff(each("BEHIND", "LABELS")) == "OK 1\na1 milk unacknowledged 1.99 never"
+    check(each("BEHIND", "LABELS"), "OK 1\na1 milk unacknowledged 1.99 never")
 
     set_disk_fault(:ok)
     wait(1m)
     expect hello("a1", "a1", "0.99 never") == "SHOW 3 1.99 never"
     tell("a1", "ACK 3")
-    expect staff("BEHIND") == "OK 0"
+    check("BEHIND", "OK 0")
   })
 }
 
 test "a label that's forgotten while it's owed a push starts afresh when it's put back" {
   with_server(() => {
     stock_milk()
-    expect staff("FORGET a1") == "OK"
+    check("FORGET a1", "OK")
     set_disk_fault(:full)
     expect hello("a1", "a1", "blank") == "SHOW 0 blank"
     close("a1")
     set_disk_fault(:ok)
     wait(1m)
-    expect staff("ASSIGN a1 milk") == "OK"
+    check("ASSIGN a1 milk", "OK")
     wait(2s)
-    expect staff("BEHIND") == "OK 1\na1 milk out_of_date unknown"
+    check("BEHIND", "OK 1\na1 milk out_of_date unknown")
   })
 }
 
@@ -909,7 +911,7 @@ test "a label that comes back with its old connection open isn't sent a price th
       "SET tea 2.50 {stamp(end - 1s)} 2090-01-01T00:00:00Z",
       "ASSIGN t1 tea",
     ] {
-      expect staff(line) == "OK"
+      check(line, "OK")
     }
 
     for name in ["a1", "t1"] {
@@ -934,14 +936,13 @@ test "however slow the disk is and whenever labels come back, none is sent a pri
 ) {
   with_server(() => {
     stock_milk()
-    for line in ["ASSIGN a2 milk", "ASSIGN t1 tea"] { expect staff(line) == "OK" }
+    for line in ["ASSIGN a2 milk", "ASSIGN t1 tea"] { check(line, "OK") }
 
     // Milk's price ends every 3 seconds. Tea's does every second, so its label keeps the disk busy.
     first = Clock.now().round_up(1s)
     for (product, seconds) in [("milk", 3), ("tea", 1)] {
       for index in 1..=24 / seconds {
-        expect staff("SET {product} 0.99 {stamp(first)} {stamp(first + 7s + 1s * seconds * index)}")
-          == "OK"
+        check("SET {product} 0.99 {stamp(first)} {stamp(first + 7s + 1s * seconds * index)}", "OK")
       }
     }
 
@@ -950,7 +951,7 @@ test "however slow the disk is and whenever labels come back, none is sent a pri
     _ = tasks.all(
       () => for gap in edit_gaps {
         _ = tasks.sleep(100ms * gap)
-        expect staff("SET eggs 3.00 {always}") == "OK"
+        check("SET eggs 3.00 {always}", "OK")
       },
       () => tasks.map_index(2, shelf => {
         var left_open = List<net.Conn>()
@@ -967,7 +968,7 @@ test "however slow the disk is and whenever labels come back, none is sent a pri
 test "a label that signs in during a long save stays connected, and a silent client doesn't" {
   with_server(() => {
     stock_milk()
-    expect staff("ASSIGN a2 milk") == "OK"
+    check("ASSIGN a2 milk", "OK")
     set_disk_fault(:slow(12s))
     for connection in ["a2", "silent"] {
       connect_to(connection, label_port)
@@ -997,10 +998,10 @@ test "a label whose HELLO arrives in time stays connected, however late it's rea
 ) {
   with_server(() => {
     stock_milk()
-    for label in ["a2", "a3"] { expect staff("ASSIGN {label} milk") == "OK" }
+    for label in ["a2", "a3"] { check("ASSIGN {label} milk", "OK") }
 
     expect hello("a3", "a3", "blank") == "SHOW 1 1.99 never"
-    expect send("ann", "AUTH {staff_token}") == "OK"
+    sign_in("ann")
     set_disk_fault(:slow(1s * sync_time))
     _ = tasks.all(
       () => {
@@ -1027,15 +1028,15 @@ test "a label whose HELLO arrives in time stays connected, however late it's rea
 
 // Leaves a1 and b1 offline and current, at 1.99. They've acknowledged pushes 1 and 2.
 fn confirm_two_labels() {
-  expect staff("SET milk 1.99 now never") == "OK"
+  check("SET milk 1.99 now never", "OK")
   for index, name in ["a1", "b1"] {
-    expect staff("ASSIGN {name} milk") == "OK"
+    check("ASSIGN {name} milk", "OK")
     expect hello(name, name, "blank") == "SHOW {index + 1} 1.99 never"
     tell(name, "ACK {index + 1}")
     close(name)
   }
 
-  expect staff("BEHIND") == "OK 0"
+  check("BEHIND", "OK 0")
 }
 
 const both_unheard = "OK 2\na1 milk unheard 1.99 never\nb1 milk unheard 1.99 never"
@@ -1045,16 +1046,17 @@ test "after a restart, a label is unheard until it comes back and acknowledges a
     confirm_two_labels()
     stop(each(Stop.all))
     start([])
-    expect staff("BEHIND") == both_unheard and staff("LABELS") == both_unheard
+    check("BEHIND", both_unheard)
+    check("LABELS", both_unheard)
 
     expect hello("a1", "a1", "1.99 never") == "SHOW 3 1.99 never"
     tell("a1", "ACK 1")
-    expect staff("BEHIND") == "OK 2\na1 milk unacknowledged 1.99 never\nb1 milk unheard 1.99 never"
+    check("BEHIND", "OK 2\na1 milk unacknowledged 1.99 never\nb1 milk unheard 1.99 never")
     tell("a1", "ACK 3")
     expect hello("b1", "b1", "1.99 never") == "SHOW 4 1.99 never"
-    expect staff("BEHIND") == "OK 1\nb1 milk unacknowledged 1.99 never"
+    check("BEHIND", "OK 1\nb1 milk unacknowledged 1.99 never")
     tell("b1", "ACK 4")
-    expect staff("BEHIND") == "OK 0"
+    check("BEHIND", "OK 0")
   })
 }
 
@@ -1067,10 +1069,10 @@ test "a restart doesn't hide a label that came back wrong while nothing could be
     stop(each(Stop.all))
     set_disk_fault(:ok)
     start([])
-    expect staff("BEHIND") == both_unheard
+    check("BEHIND", both_unheard)
 
-    expect staff("SET milk 2.49 now never") == "OK"
-    expect staff("BEHIND") == "OK 2\na1 milk out_of_date 1.99 never\nb1 milk out_of_date 1.99 never"
+    check("SET milk 2.49 now never", "OK")
+    check("BEHIND", "OK 2\na1 milk out_of_date 1.99 never\nb1 milk out_of_date 1.99 never")
   })
 }
 
@@ -1080,78 +1082,81 @@ test "a label that's removed while it's offline is listed until it acknowledges 
   with_server(() => {
     confirm_two_labels()
     for line in ["FORGET b1", "REMOVE a1", "REMOVE a1", "SET milk 2.49 now never"] {
-      expect staff(line) == "OK"
+      check(line, "OK")
     }
 
     listing = "OK 1\na1 milk removed 1.99 never"
-    expect staff("BEHIND") == listing
+    check("BEHIND", listing)
     stop(each(Stop.all))
     start([])
-    expect staff("BEHIND") == listing and staff("LABELS") == listing
+    check("BEHIND", listing)
+    check("LABELS", listing)
 
     expect hello("a1", "a1", "1.99 never") == "SHOW 3 blank"
     tell("a1", "ACK 1")
-    expect staff("BEHIND") == listing
+    check("BEHIND", listing)
     reply = write_bytes("a1", "ACK 3\n", 1s)
     expect reply.bytes() == "" and reply.is_closed()
-    expect staff("BEHIND") == "OK 0" and staff("LABELS") == "OK 0"
-    expect staff("REMOVE a1") == "ERR no_such_label"
+    check("BEHIND", "OK 0")
+    check("LABELS", "OK 0")
+    check("REMOVE a1", "ERR no_such_label")
   })
 }
 
 test "a removed label that's put back isn't forgotten for acknowledging its blank" {
   with_server(() => {
-    expect staff("SET milk 2.49 now never") == "OK" and staff("ASSIGN b1 milk") == "OK"
+    check("SET milk 2.49 now never", "OK")
+    check("ASSIGN b1 milk", "OK")
     expect hello("b1", "b1", "blank") == "SHOW 1 2.49 never"
     tell("b1", "ACK 1")
-    expect staff("REMOVE b1") == "OK"
+    check("REMOVE b1", "OK")
     expect receive("b1") == "SHOW 2 blank"
-    expect staff("ASSIGN b1 milk") == "OK"
+    check("ASSIGN b1 milk", "OK")
     expect receive("b1") == "SHOW 3 2.49 never"
     tell("b1", "ACK 2")
-    expect staff("LABELS") == "OK 1\nb1 milk unacknowledged 2.49 never"
+    check("LABELS", "OK 1\nb1 milk unacknowledged 2.49 never")
     expect send("b1", "ACK 3\nPING") == "PONG"
-    expect staff("LABELS") == "OK 1\nb1 milk current 2.49 never"
+    check("LABELS", "OK 1\nb1 milk current 2.49 never")
   })
 }
 
 test "a removed label is sent one blank, even if it's blank already or about to be" {
   with_server(() => {
-    expect staff("ASSIGN a1 tea") == "OK"
+    check("ASSIGN a1 tea", "OK")
     expect hello("a1", "a1", "blank") == "SHOW 1 blank"
     if each(true, false) { tell("a1", "ACK 1") }
-    expect staff("REMOVE a1") == "OK"
+    check("REMOVE a1", "OK")
     expect receive("a1") == "SHOW 2 blank"
-    expect staff("REMOVE a1") == "OK"
+    check("REMOVE a1", "OK")
     expect receive("a1", 5s) == ""
-    expect staff("BEHIND") == "OK 1\na1 tea removed blank"
+    check("BEHIND", "OK 1\na1 tea removed blank")
     expect write_bytes("a1", "ACK 2\n", 1s).is_closed()
-    expect staff("LABELS") == "OK 0"
+    check("LABELS", "OK 0")
   })
 }
 
 test "a removed label is blanked while the disk is full, and stays listed until that's on record" {
   with_server(() => {
     stock_milk()
-    expect staff("REMOVE a1") == "OK"
+    check("REMOVE a1", "OK")
     set_disk_fault(:full)
     expect hello("a1", "a1", "1.99 never") == "SHOW 0 blank"
     tell("a1", "ACK 0")
-    expect staff("BEHIND") == "OK 1\na1 milk removed unknown"
+    check("BEHIND", "OK 1\na1 milk removed unknown")
 
     set_disk_fault(:ok)
     expect receive("a1", 1m) == "SHOW 1 blank"
     expect write_bytes("a1", "ACK 1\n", 1s).is_closed()
-    expect staff("LABELS") == "OK 0"
+    check("LABELS", "OK 0")
   })
 }
 
 test "a label that's put back just as it acknowledges its blank stays on record" {
   with_server(() => {
     stock_milk()
-    expect staff("REMOVE a1") == "OK"
+    check("REMOVE a1", "OK")
     expect hello("a1", "a1", "1.99 never") == "SHOW 1 blank"
-    expect send("ann", "AUTH {staff_token}") == "OK"
+    sign_in("ann")
     (label, reply) = simulate(only: [], () => {
       tasks.all(() => write_bytes("a1", "ACK 1\n", 3s), () => send("ann", "ASSIGN a1 milk"))
     })
@@ -1159,7 +1164,8 @@ test "a label that's put back just as it acknowledges its blank stays on record"
     // If the acknowledgment came first, the label was forgotten, and then assigned as a new one.
     expect reply == "OK"
     if label.is_closed() {
-      expect label.bytes() == "" and staff("BEHIND") == "OK 1\na1 milk out_of_date unknown"
+      expect label.bytes() == ""
+      check("BEHIND", "OK 1\na1 milk out_of_date unknown")
     } else {
       expect label.bytes() == "SHOW 2 1.99 never\n"
       expect staff("BEHIND").starts_with("OK 1\na1 milk unacknowledged")
@@ -1169,18 +1175,19 @@ test "a label that's put back just as it acknowledges its blank stays on record"
 
 test "a label that's forgotten stays off the record, and is blanked if it comes back" {
   with_server(() => {
-    expect staff("ASSIGN c1 milk") == "OK"
+    check("ASSIGN c1 milk", "OK")
     if each(false, true) {
-      expect staff("REMOVE c1") == "OK"
-      expect staff("LABELS") == "OK 1\nc1 milk removed unknown"
+      check("REMOVE c1", "OK")
+      check("LABELS", "OK 1\nc1 milk removed unknown")
     }
 
-    expect staff("FORGET c1") == "OK"
-    expect staff("LABELS") == "OK 0"
+    check("FORGET c1", "OK")
+    check("LABELS", "OK 0")
     stop(each(Stop.all))
     start([])
-    expect staff("LABELS") == "OK 0" and staff("BEHIND") == "OK 0"
-    expect staff("FORGET c1") == "ERR no_such_label"
+    check("LABELS", "OK 0")
+    check("BEHIND", "OK 0")
+    check("FORGET c1", "ERR no_such_label")
 
     connect_to("c1", label_port)
     reply = write_bytes("c1", "HELLO c1 {label_token} 1.99 never\n", 1s)
@@ -1218,7 +1225,7 @@ test "a refused load gets its first reason after its last line, and changes noth
   with_server(() => {
     stock_pantry()
     check(load_week, "OK")
-    expect send("ann", "AUTH {staff_token}") == "OK"
+    sign_in("ann")
     for (load, reason) in [
       ("week J2 J9 3\ntea 1.00\nham 4\ntea 1.10", "bad_amount 2"),
       ("week J2 J9 3\ntea 1.00\nham 4.00\ntea 1.10", "duplicate 3"),
@@ -1258,7 +1265,7 @@ test "a bad count, or a line without two words, closes the connection at once" {
       "week J2 J9 3\ntea 1.00\n",
       "week J2 never 3\ntea 1\nham 4.00 each",
     ] {
-      expect send("ann", "AUTH {staff_token}") == "OK"
+      sign_in("ann")
       reply = write_bytes("ann", dated("PROMOTE {load}\n"), 1s)
       expect reply.bytes() == "ERR bad_command\n" and reply.is_closed()
       close("ann")
@@ -1270,7 +1277,7 @@ test "a bad count, or a line without two words, closes the connection at once" {
 
 test "a flyer whose count is too small loads that many lines, and the next isn't a command" {
   with_server(() => {
-    expect send("ann", "AUTH {staff_token}") == "OK"
+    sign_in("ann")
     reply = write_bytes("ann", dated("{load_week}\njam 1.50\n"), 1s)
     expect reply.bytes() == "OK\nERR bad_command\n" and reply.is_closed()
     check("PROMOTION week", "OK 2\nham 4.00 no_label\ntea 2.50 no_label")
@@ -1281,7 +1288,7 @@ test "a load that's cut off changes nothing, even partway through its last line"
   with_server(() => {
     stock_pantry()
     check(load_week, "OK")
-    expect send("ann", "AUTH {staff_token}") == "OK"
+    sign_in("ann")
     sent = dated("PROMOTE week J2 J9 3\ntea 1.00\nham 1.00\n{each("", "jam 1.00")}")
     expect write_bytes("ann", sent, 1s).bytes() == ""
     check_week_is_unchanged()
@@ -1298,7 +1305,7 @@ test "a load that's cut off changes nothing, even partway through its last line"
 
 test "a load may take minutes to arrive, and its window is judged once it has" {
   with_server(() => {
-    expect send("ann", "AUTH {staff_token}") == "OK"
+    sign_in("ann")
     has_time = each(true, false)
     until = if has_time { "2027-03-01T09:03:00Z" } else { "2027-03-01T09:02:00Z" }
     tell("ann", "PROMOTE slow now {until} 4")
@@ -1469,7 +1476,7 @@ test "of loads and a withdrawal at the same time, one wins whole, and no listing
   with_server(() => {
     commands = [load_week, replace_week, "WITHDRAW week", "PROMOTION week"]
     check("PROMOTE week J1 J2 1\nham 0.50", "OK")
-    for index in 0..4 { expect send("clerk-{index}", "AUTH {staff_token}") == "OK" }
+    for index in 0..4 { sign_in("clerk-{index}") }
 
     replies = simulate(only: [], () => {
       tasks.map_index(4, index => send("clerk-{index}", dated(commands[index])))
@@ -1577,7 +1584,7 @@ test "a refused rename gets its first reason, and changes nothing" {
     for line in ["SET oats 9.00 now never", "ASSIGN b1 bran"] { check(line, "OK") }
 
     labels = staff("LABELS")
-    expect send("ann", "AUTH {staff_token}") == "OK"
+    sign_in("ann")
     for (names, reason) in [
       ("5013 oats", "product_exists"),
       ("5013 bran", "product_exists"),
@@ -1697,7 +1704,7 @@ test "of two renames at the same time, from one name or to one, just one happens
     stock_promoted_oats()
     check("SET bran 1.00 {always}", "OK")
     (rival, refusal) = each(("oats 5013", "no_such_product"), ("bran 5012", "product_exists"))
-    for index in 0..2 { expect send("clerk-{index}", "AUTH {staff_token}") == "OK" }
+    for index in 0..2 { sign_in("clerk-{index}") }
 
     replies = simulate(only: [], () => {
       tasks.map_index(2, index => send("clerk-{index}", "RENAME {["oats 5012", rival][index]}"))
@@ -1717,7 +1724,7 @@ test "of two renames at the same time, from one name or to one, just one happens
 test "a label that connects during a rename gets its price, once" {
   with_server(() => {
     stock_milk()
-    expect send("ann", "AUTH {staff_token}") == "OK"
+    sign_in("ann")
     (push, reply) = simulate(only: [], () => {
       tasks.all(() => hello("a1", "a1", "blank"), () => send("ann", "RENAME milk 5012"))
     })
@@ -1848,7 +1855,7 @@ fn Model.change(edit self, change: Edit) {
       from = @hour + starts_in
       until = extra_hours.map(extra => from + 1 + extra)
       price = ModelPrice { product, amount: "1.{(Int(cents) % 100).zero_pad(2)}", from, until }
-      expect staff("SET {product.name} {price.amount} {price.window()}") == "OK"
+      check("SET {product.name} {price.amount} {price.window()}", "OK")
       started = @prices
         .filter(other => other.product == product and other.until is none and other.from <= @hour)
         .sorted_by(other => other.from)
@@ -1878,24 +1885,24 @@ fn Model.change(edit self, change: Edit) {
       })
 
       lines = prices.map(price => "{price.product.name} {price.amount}").join("\n")
-      expect staff("PROMOTE {flyer.name} {prices[0].window()} {prices.size}\n{lines}") == "OK"
+      check("PROMOTE {flyer.name} {prices[0].window()} {prices.size}\n{lines}", "OK")
       @prices = @prices.filter(other => other.flyer != flyer.name) + prices
     }
     :withdraw(flyer) => {
       is_known = @prices.any(price => price.flyer == flyer.name)
-      expect staff("WITHDRAW {flyer.name}") == if is_known { "OK" } else { "ERR no_such_promotion" }
+      check("WITHDRAW {flyer.name}", if is_known { "OK" } else { "ERR no_such_promotion" })
       @prices.retain(price => price.flyer != flyer.name)
     }
     :rename(old_name, new_name) => @rename(old_name, new_name)
     :assign(shelf, product) => {
-      expect staff("ASSIGN {shelf.name} {product.name}") == "OK"
+      check("ASSIGN {shelf.name} {product.name}", "OK")
       @labels[Int(shelf)].product = product
       @labels[Int(shelf)].is_removed = false
     }
     :remove(shelf) => {
       edit label = @labels[Int(shelf)]
       is_on_record = label.product is not none
-      expect staff("REMOVE {shelf.name}") == if is_on_record { "OK" } else { "ERR no_such_label" }
+      check("REMOVE {shelf.name}", if is_on_record { "OK" } else { "ERR no_such_label" })
       was_removed = replace(edit label.is_removed, is_on_record)
       if label.is_connected {
         expect @exchange(shelf, "", 2s) == if was_removed { 0 } else { 1 }
@@ -2057,7 +2064,7 @@ fn play(actions: [Action]) {
     "{name} {(try prices.first()).window()} {prices.size}"
   })
 
-  expect staff("PROMOTIONS") == (["OK {rows.size}"] + rows).join("\n")
+  check("PROMOTIONS", (["OK {rows.size}"] + rows).join("\n"))
 }
 
 test "every push and every BEHIND agrees with a model of the store" (actions: Actions) {
