@@ -1,7 +1,6 @@
-// These tests run the real main on a simulated network, disk and clock. A scene begins just after
-// 2027-03-01T09:00:00Z, which is a Monday.
+// What the tests in scenes/ share. Each of those runs the real main on a simulated network, disk
+// and clock, and begins just after 2027-03-01T09:00:00Z, which is a Monday.
 import runtime
-import tasks
 import time
 import server/scenarios {
   checkpoint, close, connect_to, day, kill, move_clock, power_loss, send_sigterm, set_disk_fault,
@@ -10,12 +9,13 @@ import server/scenarios {
 
 with scenarios
 
-const staff_port: net.Port = scenarios.port  // A connection goes here, unless it's told otherwise.
-const label_port: net.Port = 7001
-const staff_token = "staff-token-for-tests"
-const label_token = "label-token-for-tests"
+// A connection goes here, unless it's told otherwise.
+pub const staff_port: net.Port = scenarios.port
+pub const label_port: net.Port = 7001
+pub const staff_token = "staff-token-for-tests"
+pub const label_token = "label-token-for-tests"
 
-fn with_server(scene: fn(), flags: [Str] = []) {
+pub fn with_server(scene: fn(), flags: [Str] = []) {
   scenarios.run(
     main,
     settings: flags + [
@@ -32,13 +32,13 @@ fn with_server(scene: fn(), flags: [Str] = []) {
 
 // ## Writing times
 
-const weekend = "2027-03-06T00:00:00Z 2027-03-08T00:00:00Z"
-const always = "2027-01-01T00:00:00Z never"
+pub const weekend = "2027-03-06T00:00:00Z 2027-03-08T00:00:00Z"
+pub const always = "2027-01-01T00:00:00Z never"
 
-fn stamp(moment: Moment) -> Text { "{time.Timestamp.of(moment)}" }
+pub fn stamp(moment: Moment) -> Text { "{time.Timestamp.of(moment)}" }
 
 // Writes out J1 to J9, which stand for those days of June 2090.
-fn dated(text: Str) -> Text {
+pub fn dated(text: Str) -> Text {
   var written: Text = text
   for n in 1..=9 { written = written.replace("J{n}", "2090-06-0{n}T00:00:00Z") }
 
@@ -46,7 +46,7 @@ fn dated(text: Str) -> Text {
 }
 
 // The time this many hours after the scene began, or `never`.
-fn hour_text(hour: Int?) -> Text {
+pub fn hour_text(hour: Int?) -> Text {
   hours = hour else return "never"
   first = time.parse("2027-03-01T09:00:00Z") else panic("that's a time")
   "{time.Timestamp.of(first + 1h * hours)}"
@@ -56,14 +56,14 @@ fn hour_text(hour: Int?) -> Text {
 
 // Sends a line on the named connection, which stays open. Returns the reply, which is empty if
 // there wasn't one.
-fn send(connection: Str, line: Str) -> Text {
+pub fn send(connection: Str, line: Str) -> Text {
   write_bytes(connection, "{line}\n", 10s).bytes().utf8_lossy().trim_end()
 }
 
-fn sign_in(connection: Str) { expect send(connection, "AUTH {staff_token}") == "OK" }
+pub fn sign_in(connection: Str) { expect send(connection, "AUTH {staff_token}") == "OK" }
 
 // Signs in on a new connection, and returns the reply to one command.
-fn staff(line: Str, connection: Str = "staff") -> Text {
+pub fn staff(line: Str, connection: Str = "staff") -> Text {
   greeting = write_bytes(connection, "AUTH {staff_token}\n", 10s)
 
   // If the server has crashed since, another write would open a connection that isn't signed in.
@@ -74,34 +74,34 @@ fn staff(line: Str, connection: Str = "staff") -> Text {
 }
 
 // Checks staff's reply to a command, where either may have those short dates.
-fn check(command: Str, reply: Str) { expect staff(dated(command)) == dated(reply) }
+pub fn check(command: Str, reply: Str) { expect staff(dated(command)) == dated(reply) }
 
 // Connects a label, and returns what it's sent. An earlier connection stays open if it has another
 // name.
-fn hello(connection: Str, label: Str, report: Str) -> Text {
+pub fn hello(connection: Str, label: Str, report: Str) -> Text {
   connect_to(connection, label_port)
   send(connection, "HELLO {label} {label_token} {report}")
 }
 
 // Sends a line that gets no reply.
-fn tell(connection: Str, line: Str) {
+pub fn tell(connection: Str, line: Str) {
   expect write_bytes(connection, "{line}\n", 100ms).bytes() == ""
 }
 
 // Returns the next thing that a connection is sent, or nothing if it's silent for that long.
-fn receive(connection: Str, timeout: Duration = 2s) -> Text {
+pub fn receive(connection: Str, timeout: Duration = 2s) -> Text {
   write_bytes(connection, "", timeout).bytes().utf8_lossy().trim_end()
 }
 
-fn push_numbers(pushes: Str) -> List<Int> {
+pub fn push_numbers(pushes: Str) -> List<Int> {
   pushes.lines().map(line => line.words().get(1)?.to_int() else panic("that isn't a push"))
 }
 
 // ## Making trouble
 
-type Stop = sigterm | kill | power_loss
+pub type Stop = sigterm | kill | power_loss
 
-fn stop(how: Stop) {
+pub fn stop(how: Stop) {
   match how {
     :sigterm => send_sigterm()
     :kill => kill()
@@ -109,7 +109,7 @@ fn stop(how: Stop) {
   }
 }
 
-fn run_short_of_memory() {
+pub fn run_short_of_memory() {
   runtime.simulate_memory_shortage(true)
   wait(2s)
   runtime.simulate_memory_shortage(false)
@@ -117,12 +117,12 @@ fn run_short_of_memory() {
 
 // ## Stocking the shop
 
-fn stock_milk() {
+pub fn stock_milk() {
   check("SET milk 1.99 {always}", "OK")
   check("ASSIGN a1 milk", "OK")
 }
 
-fn stock_pantry() {
+pub fn stock_pantry() {
   for (product, amount, label) in [
     ("tea", "3.00", "t1"),
     ("jam", "2.00", "j1"),
@@ -133,417 +133,7 @@ fn stock_pantry() {
   }
 }
 
-const load_week = "PROMOTE week J2 J9 2\ntea 2.50\nham 4.00"
-
-// ## Staff
-
-test "a client without a staff token can't do anything" {
-  with_server(() => {
-    for index, greeting in [
-      "AUTH guess",
-      "AUTH {label_token}",
-      "AUTH",
-      "",
-      "SET milk 0.01 {always}",
-      "SCHEDULE milk",
-    ] {
-      reply = write_bytes("stranger-{index}", "{greeting}\nSET milk 0.01 {always}\n", 1s)
-      expect reply.bytes() == "ERR denied\n" and reply.is_closed()
-    }
-
-    check("SCHEDULE milk", "OK 0")
-  })
-}
-
-test "a schedule is listed by start, and a price replaces one with the same window" {
-  with_server(() => {
-    check("SCHEDULE milk", "OK 0")
-    check("SET milk 1.49 {weekend}", "OK")
-    check("SET milk 1.99 2027-01-01T01:00:00+01:00 never", "OK")
-    check("SET milk 1.39 {weekend}", "OK")
-    check("SCHEDULE milk", "OK 2\n1.99 {always}\n1.39 {weekend}")
-  })
-}
-
-test "a discount interrupts the regular price, until it's canceled" {
-  with_server(() => {
-    check("PRICE milk now", "OK blank")
-    check("SET milk 1.99 now never", "OK")
-    check("SET milk 1.49 {weekend}", "OK")
-    check("PRICE milk now", "OK 1.99 2027-03-06T00:00:00Z")
-    check("PRICE milk 2027-03-06T00:00:00Z", "OK 1.49 2027-03-08T00:00:00Z")
-    check("PRICE milk 2027-03-08T00:00:00Z", "OK 1.99 never")
-
-    check("CANCEL milk {weekend}", "OK")
-    check("CANCEL milk {weekend}", "ERR no_such_price")
-    check("CANCEL eggs {weekend}", "ERR no_such_price")
-    check("PRICE milk 2027-03-06T00:00:00Z", "OK 1.99 never")
-  })
-}
-
-test "a SET keeps the last two regular prices that have started, and those to come" {
-  with_server(() => {
-    rows = [
-      "20.00 2090-01-01T00:00:00Z never",
-      "10.00 2020-01-01T00:00:00Z never",
-      "11.00 2020-02-01T00:00:00Z never",
-      "12.00 2020-03-01T00:00:00Z never",
-      "13.00 2020-04-01T00:00:00Z never",
-    ]
-
-    for row in rows { check("SET cod {row}", "OK") }
-
-    listing = "OK 4\n{rows[2..].join("\n")}\n{rows[0]}"
-    check("SCHEDULE cod", listing)
-    check("SET cod 5.00 2020-05-01T00:00:00Z 2020-05-02T00:00:00Z", "ERR already_ended")
-    check("SCHEDULE cod", listing)
-    stop(each(Stop.all))
-    start([])
-    check("SCHEDULE cod", listing)
-    check("CANCEL cod 2020-04-01T00:00:00Z never", "OK")
-    check("PRICE cod now", "OK 12.00 2090-01-01T00:00:00Z")
-  })
-}
-
-test "a bad edit is told why, and changes nothing" {
-  with_server(() => {
-    for (line, reason) in [
-      ("SET milk 199 {always}", "bad_amount"),
-      ("SET milk 1.999 {always}", "bad_amount"),
-      ("SET milk -1.00 {always}", "bad_amount"),
-      ("SET milk 1000000.00 {always}", "bad_amount"),
-      ("SET mjölk 1.99 {always}", "bad_name"),
-      ("SET {"m".repeat(65)} 1.99 {always}", "bad_name"),
-      ("SET milk 1.99 2027-02-30T00:00:00Z never", "bad_time"),
-      ("SET milk 1.99 now 2027-03-06T00:00:00.5Z", "bad_time"),
-      ("SET milk 1.99 now 9999-12-31T23:59:59-01:00", "bad_time"),
-      ("SET milk 1.99 2027-03-06T00:00:00Z 2027-03-06T00:00:00Z", "empty_window"),
-      ("SET milk 1.99 2027-02-01T00:00:00Z 2027-03-01T09:00:00Z", "already_ended"),
-    ] {
-      check(line, "ERR {reason}")
-    }
-
-    check("SCHEDULE milk", "OK 0")
-  })
-}
-
-test "a line with several faults gets the first one's reason, and its connection stays open" {
-  with_server(() => {
-    sign_in("ann")
-    for (line, reason) in [
-      ("SET m/k 1.9 soon never", "bad_amount"),
-      ("SET m/k 1.99 soon never", "bad_time"),
-      ("SET m/k 1.99 J9 J2", "bad_name"),
-      ("SET milk 1.99 2020-01-02T00:00:00Z 2020-01-01T00:00:00Z", "empty_window"),
-      ("CANCEL m/k soon never", "bad_name"),
-      ("PRICE m/k soon", "bad_name"),
-      ("PRICE milk never", "bad_time"),
-    ] {
-      expect send("ann", dated(line)) == "ERR {reason}"
-    }
-  })
-}
-
-test "a command may have extra spaces, a CR and times with offsets" {
-  with_server(() => {
-    check("SET  milk 1.49  2090-06-02T02:00:00+02:00 2090-06-08T19:00:00-05:00\r", "OK")
-    check("SCHEDULE milk", "OK 1\n1.49 J2 J9")
-    check("CANCEL milk J2 J9", "OK")
-  })
-}
-
-test "a word in lower case, an empty line and a second AUTH aren't commands" {
-  with_server(() => {
-    sign_in("ann")
-    reply = write_bytes("ann", "{each("labels", "", "AUTH {staff_token}")}\n", 1s)
-    expect reply.bytes() == "ERR bad_command\n" and reply.is_closed()
-  })
-}
-
-test "a line that isn't a command closes the connection, and the lines after it aren't run" {
-  with_server(() => {
-    sign_in("ann")
-    reply = write_bytes("ann", "SET milk\nSET milk 1.99 {always}\n", 1s)
-    expect reply.bytes() == "ERR bad_command\n" and reply.is_closed()
-    check("SCHEDULE milk", "OK 0")
-    check("x".repeat(2000), "ERR too_long")
-  })
-}
-
-test "edits survive a shutdown and a power failure" {
-  with_server(() => {
-    check("SET milk 1.99 {always}", "OK")
-    send_sigterm()
-    start([])
-    check("SET milk 1.49 {weekend}", "OK")
-    power_loss()
-    start([])
-    check("SCHEDULE milk", "OK 2\n1.99 {always}\n1.49 {weekend}")
-  })
-}
-
-test "an edit that can't be saved is refused" {
-  with_server(() => {
-    set_disk_fault(:full)
-    check("SET milk 1.99 {always}", "ERR unavailable")
-    check("SCHEDULE milk", "OK 0")
-  })
-}
-
-test "an edit that may have been saved isn't reported as refused" {
-  with_server(() => {
-    stock_milk()
-    set_disk_fault(:error)
-    check("SET milk 1.49 {weekend}", "ERR outcome_unknown")
-  })
-}
-
-test "whatever fails, an edit that got OK is kept, and one that was refused isn't" {
-  with_server(() => {
-    reply = simulate(() => staff("SET milk 1.99 {always}"))
-    power_loss()
-    start([])
-    listing = staff("SCHEDULE milk")
-    match reply {
-      "OK" => expect listing == "OK 1\n1.99 {always}"
-      "ERR unavailable" => expect listing == "OK 0"
-      "ERR outcome_unknown" | "" => expect listing is "OK 0" or listing == "OK 1\n1.99 {always}"
-      else => panic("unexpected reply")
-    }
-  })
-}
-
-test "edits that are made at once to one product are all kept" {
-  with_server(() => {
-    replies = simulate(only: [], () => tasks.map_index(3, i => {
-      staff("SET milk 1.0{i} 2027-04-0{i + 1}T00:00:00Z never", "clerk-{i}")
-    }))
-
-    expect replies == ["OK", "OK", "OK"]
-    expect staff("SCHEDULE milk").starts_with("OK 3\n")
-  })
-}
-
-test "a label that has never connected is listed as out of date" {
-  with_server(() => {
-    for line in [
-      "ASSIGN b2 eggs", "ASSIGN a1 tea", "ASSIGN a1 milk", "ASSIGN c3 tea", "FORGET c3",
-    ] {
-      check(line, "OK")
-    }
-
-    check("FORGET c3", "ERR no_such_label")
-    check(
-      each("LABELS", "BEHIND"),
-      "OK 2\na1 milk out_of_date unknown\nb2 eggs out_of_date unknown",
-    )
-  })
-}
-
-test "names differ by case and are listed in byte order, and amounts can be at either limit" {
-  with_server(() => {
-    check("SET Milk 0.00 now never", "OK")
-    check("SET milk 999999.99 now never", "OK")
-    check("SET milk 01.99 now never", "ERR bad_amount")
-    for line in ["ASSIGN a2 milk", "ASSIGN a10 milk", "ASSIGN B1 Milk"] { check(line, "OK") }
-
-    expect hello("B1", "B1", "blank") == "SHOW 1 0.00 never"
-    expect hello("a2", "a2", "blank") == "SHOW 2 999999.99 never"
-    rows = [
-      "B1 Milk unacknowledged,out_of_date blank",
-      "a10 milk out_of_date unknown",
-      "a2 milk unacknowledged,out_of_date blank",
-    ]
-
-    check("LABELS", "OK 3\n{rows.join("\n")}")
-  })
-}
-
-// ## Labels
-
-test "a label with an expired price is corrected first, and is listed until it acknowledges" {
-  with_server(() => {
-    stock_milk()
-    expect hello("a1", "a1", "0.99 2027-02-28T00:00:00Z\nPING") == "SHOW 1 1.99 never\nPONG"
-    check("BEHIND", "OK 1\na1 milk unacknowledged,out_of_date 0.99 2027-02-28T00:00:00Z")
-    tell("a1", "ACK 1")
-    check("BEHIND", "OK 0")
-    check("LABELS", "OK 1\na1 milk current 1.99 never")
-  })
-}
-
-test "a new connection replaces the old one, and the old push's number doesn't confirm the new" {
-  with_server(() => {
-    stock_milk()
-    expect hello("old", "a1", "blank") == "SHOW 1 1.99 never"
-    expect hello("new", "a1", "1.99 never") == "SHOW 2 1.99 never"
-    expect write_bytes("old", "", 1s).is_closed()
-    tell("new", "ACK 1")
-    check("BEHIND", "OK 1\na1 milk unacknowledged 1.99 never")
-    tell("new", "ACK 2")
-    check("BEHIND", "OK 0")
-  })
-}
-
-test "a late HELLO on a label's old connection doesn't disturb its new one" {
-  with_server(() => {
-    stock_milk()
-    connect_to("old", label_port)
-    expect write_bytes("old", "HEL", 100ms).bytes() == ""
-    expect hello("new", "a1", "blank") == "SHOW 1 1.99 never"
-    reply = write_bytes("old", "LO a1 {label_token} 0.99 never\n", 1s)
-    expect reply.bytes() == "" and reply.is_closed()
-    expect send("new", "ACK 1\nPING") == "PONG"
-    check("LABELS", "OK 1\na1 milk current 1.99 never")
-  })
-}
-
-test "a report that can't be read replaces what a label was known to show" {
-  with_server(() => {
-    stock_milk()
-    expect hello("old", "a1", "blank") == "SHOW 1 1.99 never"
-    tell("old", "ACK 1")
-    expect hello("new", "a1", "1.9? nev") == "SHOW 2 1.99 never"
-    check("BEHIND", "OK 1\na1 milk unacknowledged,out_of_date unknown")
-  })
-}
-
-test "a label is corrected and listed even if a bad line arrives with its HELLO" {
-  with_server(() => {
-    stock_milk()
-    expect hello("old", "a1", "blank") == "SHOW 1 1.99 never"
-    tell("old", "ACK 1")
-    connect_to("new", label_port)
-    reply = write_bytes("new", "HELLO a1 {label_token} 0.99 2027-02-28T00:00:00Z\n\n", 1s)
-    check("BEHIND", "OK 1\na1 milk unacknowledged,out_of_date 0.99 2027-02-28T00:00:00Z")
-    expect reply.bytes() == "SHOW 2 1.99 never\n" and reply.is_closed()
-  })
-}
-
-type Repeats = Size where it <= 1200
-
-test "nothing that follows a line undoes it, however they're split" (
-  noise: List<u8>,
-  repeats: Repeats,
-  sent_early: u8,
-  is_acknowledged: Bool,
-) {
-  with_server(() => {
-    stock_milk()
-    connect_to("a1", label_port)
-    var line: Text = "HELLO a1 {label_token} 0.99 never\n"
-    if is_acknowledged {
-      expect write_bytes("a1", line, 1s).bytes() == "SHOW 1 1.99 never\n"
-      line = "ACK 1\n"
-    }
-
-    cut = sent_early % line.size
-    expect write_bytes("a1", line[..cut], 100ms).bytes() == ""
-    reply = write_bytes("a1", concat([line[cut..], noise, "PING\n".repeat(repeats)]), 1s)
-    if is_acknowledged {
-      check("LABELS", "OK 1\na1 milk current 1.99 never")
-    } else {
-      expect reply.bytes().starts_with("SHOW 1 1.99 never\n")
-      check("LABELS", "OK 1\na1 milk unacknowledged,out_of_date 0.99 never")
-    }
-  })
-}
-
-test "a label can't confirm another label's push" {
-  with_server(() => {
-    stock_milk()
-    check("ASSIGN a2 milk", "OK")
-    expect hello("a1", "a1", "1.99 never") == "SHOW 1 1.99 never"
-    expect hello("a2", "a2", "1.99 never") == "SHOW 2 1.99 never"
-    tell("a1", "ACK 2")
-    check("BEHIND", "OK 2\na1 milk unacknowledged 1.99 never\na2 milk unacknowledged 1.99 never")
-  })
-}
-
-test "a label that isn't assigned is blanked and disconnected" {
-  with_server(() => {
-    connect_to("a1", label_port)
-    reply = write_bytes("a1", "HELLO a1 {label_token} 1.99 never\nPING\n", 1s)
-    expect reply.bytes() == "SHOW 0 blank\n" and reply.is_closed()
-  })
-}
-
-test "a stranger is sent nothing, and can't disturb a label" {
-  with_server(() => {
-    stock_milk()
-    expect hello("a1", "a1", "blank") == "SHOW 1 1.99 never"
-    since = checkpoint()
-    for line in ["HELLO a1 guess blank", "HELLO a1 {staff_token} blank", "ACK 1", "PING", "GET /"] {
-      connect_to("stranger", label_port)
-      reply = write_bytes("stranger", "{line}\nACK 1\n", 1s)
-      expect reply.bytes() == "" and reply.is_closed()
-    }
-
-    connect_to("silent", label_port)
-    expect write_bytes("silent", "HEL", 12s).is_closed()
-    expect since.was_logged("a label was turned away") and not since.was_logged(staff_token)
-    expect send("a1", "PING") == "PONG"
-    check("BEHIND", "OK 1\na1 milk unacknowledged,out_of_date blank")
-  })
-}
-
-test "a label can't sign in again as another label" {
-  with_server(() => {
-    stock_milk()
-    check("ASSIGN a2 milk", "OK")
-    expect hello("a1", "a1", "blank") == "SHOW 1 1.99 never"
-    expect hello("a2", "a2", "blank") == "SHOW 2 1.99 never"
-    reply = write_bytes("a1", "HELLO a2 {label_token} 0.01 never\nACK 2\n", 1s)
-    expect reply.bytes() == "" and reply.is_closed()
-    expect send("a2", "PING") == "PONG"
-    expect staff("BEHIND").ends_with("a2 milk unacknowledged,out_of_date blank")
-  })
-}
-
-test "with --data, each port still takes only its own tokens, and edits are still kept" {
-  with_server(flags: ["--data", "store"], scene: () => {
-    stock_milk()
-    power_loss()
-    start([])
-    expect send("stranger", "AUTH {label_token}") == "ERR denied"
-    connect_to("clerk", label_port)
-    reply = write_bytes("clerk", "HELLO a1 {staff_token} blank\n", 1s)
-    expect reply.bytes() == "" and reply.is_closed()
-    expect hello("a1", "a1", "blank") == "SHOW 1 1.99 never"
-  })
-}
-
-test "the server won't start if a label's token would let it change prices" {
-  with_server(() => {
-    send_sigterm()
-    since = checkpoint()
-    start(["LABEL_TOKENS=shelves:{staff_token}"])
-    expect since.exit_codes() == [2]
-  })
-}
-
-test "whatever fails, a push's number is never used again" {
-  with_server(() => {
-    stock_milk()
-    first = simulate(() => hello("before", "a1", "blank"))
-    power_loss()
-    start([])
-    second = hello("after", "a1", "blank")
-    expect push_numbers(second).size == 1 and second.ends_with(" 1.99 never")
-    expect push_numbers(first).all(number => number < push_numbers(second)[0])
-  })
-}
-
-test "labels that connect at once each get a number of their own" {
-  with_server(() => {
-    stock_milk()
-    for label in ["a2", "a3"] { check("ASSIGN {label} milk", "OK") }
-
-    pushes =
-      simulate(only: [], () => tasks.map(["a1", "a2", "a3"], name => hello(name, name, "blank")))
-    expect pushes.sorted() == ["SHOW 1 1.99 never", "SHOW 2 1.99 never", "SHOW 3 1.99 never"]
-  })
-}
+pub const load_week = "PROMOTE week J2 J9 2\ntea 2.50\nham 4.00"
 
 // ## Pushing
 
