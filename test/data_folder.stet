@@ -1,10 +1,8 @@
 // How the built server treats its folder: one that's in use, missing, or from an earlier build.
 import codec
 import io
-import net
 import tasks
-import server/listener
-import ./harness { Site, as_staff, ask, check, kill, label_token, next_line }
+import ./harness { Site, acknowledge_until, check, kill }
 
 fn check_start_is_refused(site: Site, exit_code: Int) {
   server = site.launch()
@@ -17,7 +15,7 @@ fn refuse_a_folder_in_use_or_missing() {
   server = site.start()
   check_start_is_refused(Site { ..site, slot: 1 }, 3)
   check_start_is_refused(Site { name: "missing", slot: 1, requires_data: true }, 2)
-  as_staff(site.staff_port(), staff => check(ask(edit staff, "PRICE milk now"), "OK blank"))
+  site.check_reply("PRICE milk now", "OK blank")
   kill(server)
 }
 
@@ -32,9 +30,8 @@ const eighth_snapshot: Text =
     + "4482b815fa9b1e00406fe01e800d1e00e052b1ab800d62446368616918fa0a0a323138343231333439362031"
     + "200a"
 
-fn check_lines(edit staff: listener.Connection, request: Str, rows: [Str]) {
-  check(ask(edit staff, request), "OK {rows.size}")
-  for row in rows { check(next_line(edit staff), row) }
+fn check_listing(site: Site, request: Str, rows: [Text]) {
+  check(site.listing(request, rows.size).join("\n"), rows.join("\n"))
 }
 
 fn open_an_earlier_builds_folder() {
@@ -44,19 +41,12 @@ fn open_an_earlier_builds_folder() {
 
   site = Site { name: "earlier", requires_data: true }
   server = site.start()
-  as_staff(site.staff_port(), staff => {
-    labels = ["t1 chai unheard 3.00 2090-06-02T00:00:00Z", "t2 chai removed unknown"]
-    check_lines(edit staff, "LABELS", labels)
-    check_lines(edit staff, "PROMOTION week", ["chai 2.50 ok"])
-
-    socket = net.connect("127.0.0.1", site.label_port())
-    var label = listener.wrap_outgoing(socket.id(), 30s)
-    check(ask(edit label, "HELLO t2 {label_token} blank"), "SHOW 2 blank")
-
-    check(ask(edit staff, "WITHDRAW week"), "OK")
-    check_lines(edit staff, "SCHEDULE chai", ["3.00 2020-01-01T00:00:00Z never"])
-  })
-
+  labels: List<Text> = ["t1 chai unheard 3.00 2090-06-02T00:00:00Z", "t2 chai removed unknown"]
+  check_listing(site, "LABELS", labels)
+  check_listing(site, "PROMOTION week", ["chai 2.50 ok"])
+  check(acknowledge_until(site.dial("t2"), "blank")[0], "SHOW 2 blank")
+  site.check_reply("WITHDRAW week", "OK")
+  check_listing(site, "SCHEDULE chai", ["3.00 2020-01-01T00:00:00Z never"])
   kill(server)
 }
 

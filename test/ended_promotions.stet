@@ -1,8 +1,6 @@
 // Fills the built server's memory with promotions, and edits it once they've ended.
 import tasks
-import ./harness {
-  Flyers, Site, as_staff, ask, check, far_off, fill_memory, kill, make_edits, product_name, stamp,
-}
+import ./harness { Flyers, Site, ask, check, far_off, kill, longest_flyer, stamp }
 
 const set_milk = "SET milk 2.19 now never"
 const assign_label = "ASSIGN a2 milk"
@@ -14,14 +12,14 @@ const patience = 2s
 // Fills memory with promotions that last this long, and returns when they end.
 fn fill_for(site: Site, lifetime: Duration, flyers: Flyers = Flyers {}) -> Moment {
   end = Clock.now().round_down(1s) + lifetime
-  _ = fill_memory(site.staff_port(), Flyers { ..flyers, until: stamp(end) })
+  _ = site.fill_memory(Flyers { ..flyers, until: stamp(end) })
   end
 }
 
 fn wait_until(moment: Moment) { _ = tasks.sleep(moment - Clock.now()) }
 
 fn check_edits(site: Site, edits: [Str]) {
-  as_staff(site.staff_port(), staff => {
+  site.as_staff(staff => {
     for request in edits { check(ask(edit staff, request), "OK") }
 
     check(ask(edit staff, "PRICE milk now"), "OK 2.19 never")
@@ -50,23 +48,15 @@ fn edit_after_a_restart(site: Site) {
 // at once, and the promotions that haven't ended are all still there.
 fn edit_after_any_filling(site: Site, flyers: Flyers, lasting_count: Int, first: Str) {
   server = site.open_with_labels(0)
-  make_edits(site.staff_port(), List.filled_by(10_000, i => "SET {product_name(i)} 1.99 now never"))
-  as_staff(site.staff_port(), staff => {
+  site.make_edits(List.filled_by(10_000, i => "SET {Flyers {}.product(i)} 1.99 now never"))
+  site.as_staff(staff => {
     for i in 0..lasting_count { check(ask(edit staff, Flyers {}.request("k{i}", i)), "OK") }
   })
 
   wait_until(fill_for(site, 15s, flyers) + patience)
-  make_edits(site.staff_port(), [first, set_milk, assign_label, "RENAME {product_name(0)} oats"])
-  as_staff(site.staff_port(), staff => {
-    check(ask(edit staff, "PROMOTIONS"), "OK {lasting_count + 1}")
-  })
-
+  site.make_edits([first, set_milk, assign_label, "RENAME {Flyers {}.product(0)} oats"])
+  _ = site.listing("PROMOTIONS", lasting_count + 1)
   kill(server)
-}
-
-fn longest_flyer() -> Text {
-  lines = List.filled_by(10_000, i => "{i.zero_pad(64)} 1.00")
-  "PROMOTE longest now {far_off} 10000\n{lines.join("\n")}"
 }
 
 fn small(name: Str, slot: Int) -> Site { Site { name, slot, memory_mb: 64 } }
@@ -88,7 +78,8 @@ fn main() {
     () => {
       // Just reading this flyer takes more memory than is left.
       tiny = Site { name: "tiny", slot: 3, memory_mb: 48 }
-      edit_after_any_filling(tiny, Flyers { product_count: 1_000_000 }, 0, longest_flyer())
+      longest = longest_flyer.request("longest")
+      edit_after_any_filling(tiny, Flyers { product_count: 1_000_000 }, 0, longest)
       edit_after_any_filling(small("mixed", 3), Flyers {}, 400, promote_eggs)
     },
     () => {

@@ -24,9 +24,9 @@ fn port_at(offset: Int) -> net.Port {
   net.Port.of(first.number() + offset) else panic("PORT is too high")
 }
 
-pub fn Site.staff_port(self) -> net.Port { port_at(@slot * 2) }
+fn Site.staff_port(self) -> net.Port { port_at(@slot * 2) }
 
-pub fn Site.label_port(self) -> net.Port { port_at(@slot * 2 + 1) }
+fn Site.label_port(self) -> net.Port { port_at(@slot * 2 + 1) }
 
 fn Site.log_path(self) -> Path { "./{@name}-{@slot}.log" }
 
@@ -74,7 +74,7 @@ pub fn Site.start(self) -> exec.Child {
 }
 
 // Unlike dropping the server, this waits until its ports are free.
-pub fn kill(take server: exec.Child) { _ = exec.stop(server, :kill, 10s) }
+pub fn kill(server: exec.Child) { _ = exec.stop(server, :kill, 10s) }
 
 // Returns what the server has logged since its last start.
 pub fn Site.log(self) -> Text { io.read_text(@log_path()) }
@@ -89,22 +89,14 @@ pub fn next_line(edit connection: listener.Connection) -> Text {
 
 pub fn stamp(moment: Moment) -> Text { "{time.Timestamp.of(moment)}" }
 
-pub fn as_staff<E>(port: net.Port, work: fn(edit listener.Connection) fails E) {
-  socket = net.connect("127.0.0.1", port)
+// ## Playing staff
+
+pub fn Site.as_staff<E>(self, work: fn(edit listener.Connection) fails E) {
+  socket = net.connect("127.0.0.1", @staff_port())
   var connection = listener.wrap_outgoing(socket.id(), 1m)
   connection.send("AUTH {staff_token}\n")
   check(next_line(edit connection), "OK")
   work(edit connection)
-}
-
-// Many clients share each wait for the disk.
-pub fn make_edits(port: net.Port, lines: [Text]) {
-  _ = tasks.map(lines.chunks(lines.size.ceil_div(50)).list(), share => as_staff(port, staff => {
-    for line in share {
-      staff.send("{line}\n")
-      check(next_line(edit staff), "OK")
-    }
-  }))
 }
 
 pub fn ask(edit staff: listener.Connection, request: Str) -> Text {
@@ -112,29 +104,99 @@ pub fn ask(edit staff: listener.Connection, request: Str) -> Text {
   next_line(edit staff)
 }
 
+// Checks the one-line reply to a request, on a connection of its own.
+pub fn Site.check_reply(self, request: Str, reply: Str) {
+  @as_staff(staff => check(ask(edit staff, request), reply))
+}
+
+// Many clients share each wait for the disk.
+pub fn Site.make_edits(self, lines: [Text]) {
+  _ = tasks.map(lines.chunks(lines.size.ceil_div(50)).list(), share => @as_staff(staff => {
+    for line in share { check(ask(edit staff, line), "OK") }
+  }))
+}
+
+// Returns a listing's rows, of which there have to be this many, or none if it's refused.
+pub fn try_listing(edit staff: listener.Connection, request: Str, count: Int) -> List<Text>? {
+  reply = ask(edit staff, request) catch _ { panic("a listing dropped the connection") }
+  if reply == "ERR unavailable" { return none }
+  check(reply, "OK {count}")
+  List.filled_by(count, _ => next_line(edit staff))
+}
+
+// The same, on a connection of its own, for a listing that mustn't be refused.
+pub fn Site.listing(self, request: Str, count: Int) -> List<Text> {
+  var rows = List<Text>()
+  @as_staff(staff => {
+    rows = try_listing(edit staff, request, count) else panic("{request} was refused")
+  })
+
+  rows
+}
+
 // Starts a server with one price, and this many labels for it, from a0 up.
 pub fn Site.open_with_labels(self, count: Int) -> exec.Child {
   server = @start()
-  make_edits(@staff_port(), ["SET milk 1.99 now never"])
-  if count > 0 {
-    make_edits(@staff_port(), List.filled_by(count, i => "ASSIGN a{i} milk"))
-  }
+  @make_edits(["SET milk 1.99 now never"])
+  if count > 0 { @make_edits(List.filled_by(count, i => "ASSIGN a{i} milk")) }
 
   server
 }
 
-// ## Filling memory
+// ## Playing labels
+
+// Connects a label that shows an expired price.
+pub fn Site.dial(self, label: Str) -> net.Conn {
+  socket = net.connect("127.0.0.1", @label_port())
+  _ = Net.write(socket, "HELLO {label} {label_token} 0.99 2020-01-01T00:00:00Z\n")
+  socket
+}
+
+// Acknowledges each push up to one with this display, which has to be recorded, and returns them
+// all. Then it sends a PING, for `wait_until_saved`.
+pub fn acknowledge_until(socket: net.Conn, display: Str) -> List<Text> {
+  var label = listener.wrap_outgoing(socket.id(), 30s), pushes = List<Text>()
+  loop {
+    push = next_line(edit label) catch _ { panic("a label wasn't sent {display}") }
+    number = push.words().get(1) else panic("that isn't a push")
+    pushes.push(push)
+    if push == "SHOW {number} {display}" {
+      if number == "0" { panic("a push wasn't recorded") }
+      _ = Net.write(socket, "ACK {number}\nPING\n")
+      return pushes
+    }
+
+    _ = Net.write(socket, "ACK {number}\n")
+  }
+}
+
+// A PING is answered once the acknowledgments before it are saved.
+pub fn wait_until_saved(socket: net.Conn) {
+  var label = listener.wrap_outgoing(socket.id(), 30s)
+  check(next_line(edit label), "PONG")
+}
+
+// ## Flyers, and filling memory with them
 
 pub const far_off = "2090-01-01T00:00:00Z"
 
 // Promotions of `size` lines, which take their turns at `product_count` products.
-pub data Flyers { until: Text = far_off, size: Int = 500, product_count: Int = 10_000 }
+pub data Flyers {
+  from: Text = "now",
+  until: Text = far_off,
+  amount: Text = "1.00",
+  size: Int = 500,
+  product_count: Int = 10_000,
+  name_size: Int = 13,
+}
 
-pub fn product_name(index: Int) -> Text { index.zero_pad(13) }
+pub const longest_flyer: Flyers = Flyers { size: 10_000, name_size: 64 }
 
-pub fn Flyers.request(self, name: Str, index: Int) -> Text {
-  lines = List.filled_by(@size, i => "{product_name((index * @size + i) % @product_count)} 1.00")
-  "PROMOTE {name} now {@until} {@size}\n{lines.join("\n")}"
+pub fn Flyers.product(self, index: Int) -> Text { index.zero_pad(@name_size) }
+
+pub fn Flyers.request(self, name: Str, turn: Int = 0) -> Text {
+  lines = List.filled_by(@size, i => "{@product((turn * @size + i) % @product_count)} {@amount}")
+  "PROMOTE {name} {@from} {@until} {@size}\n{lines.join("\n")}"
 }
 
 pub fn is_taken(reply: Str) -> Bool {
@@ -144,9 +206,9 @@ pub fn is_taken(reply: Str) -> Bool {
 
 // Loads promotions until one is refused, and then one-line ones until 3 seconds after the first of
 // those is. Returns how many were taken.
-pub fn fill_memory(port: net.Port, flyers: Flyers = Flyers {}) -> Int {
+pub fn Site.fill_memory(self, flyers: Flyers = Flyers {}) -> Int {
   var count = 0
-  as_staff(port, staff => {
+  @as_staff(staff => {
     while is_taken(ask(edit staff, flyers.request("w{count}", count))) { count += 1 }
 
     line = Flyers { ..flyers, size: 1 }

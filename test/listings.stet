@@ -1,38 +1,30 @@
 // Asks the built server for long listings while its memory fills.
 import tasks
 import server/listener
-import ./harness {
-  Flyers, Site, as_staff, ask, check, fill_memory, is_taken, kill, make_edits, next_line,
-  product_name,
-}
+import ./harness { Flyers, Site, ask, check, is_taken, kill, try_listing }
 
 const label_count = 30_000
 
-// Reads a listing, which has to have this many rows or be refused. Returns whether it was answered.
-fn try_listing(edit staff: listener.Connection, request: Str, count: Int) -> Bool {
-  reply = ask(edit staff, request) catch _ { panic("a listing dropped the connection") }
-  is_answered = reply != "ERR unavailable"
-  if is_answered {
-    check(reply, "OK {count}")
-    for _ in 0..count { _ = next_line(edit staff) }
-  }
-
+// A listing has to be whole or refused, and leave its connection open. Returns whether it was
+// whole.
+fn survive_listing(edit staff: listener.Connection, request: Str, count: Int) -> Bool {
+  rows = try_listing(edit staff, request, count)
   check(ask(edit staff, "PRICE milk now"), "OK 1.99 never")
-  is_answered
+  rows is not none
 }
 
 fn check_listing(edit staff: listener.Connection, request: Str, count: Int) {
-  if not try_listing(edit staff, request, count) { panic("{request} was refused") }
+  if not survive_listing(edit staff, request, count) { panic("{request} was refused") }
 }
 
 fn list_with_memory_full() {
   site = Site { name: "full", memory_mb: 128 }
   server = site.open_with_labels(label_count)
-  as_staff(site.staff_port(), staff => check_listing(edit staff, "BEHIND", label_count))
+  site.as_staff(staff => check_listing(edit staff, "BEHIND", label_count))
 
-  promotion_count = fill_memory(site.staff_port())
-  as_staff(site.staff_port(), staff => {
-    for request in ["BEHIND", "LABELS"] { _ = try_listing(edit staff, request, label_count) }
+  promotion_count = site.fill_memory()
+  site.as_staff(staff => {
+    for request in ["BEHIND", "LABELS"] { _ = survive_listing(edit staff, request, label_count) }
 
     check_listing(edit staff, "PROMOTIONS", promotion_count)
     check_listing(edit staff, "PROMOTION w0", 500)
@@ -46,35 +38,34 @@ fn list_with_memory_full() {
 fn list_as_memory_fills() {
   site = Site { name: "filling", memory_mb: 128 }
   server = site.open_with_labels(label_count)
-  make_edits(site.staff_port(), [Flyers { size: 10_000 }.request("long", 0)])
+  site.make_edits([Flyers { size: 10_000 }.request("long")])
 
   var loaded = 0, has_room = true
   while has_room {
-    as_staff(
-      site.staff_port(),
-      staff => for _ in 0..100 {
+    site.as_staff(staff => {
+      for _ in 0..100 {
         has_room = is_taken(ask(edit staff, Flyers {}.request("w{loaded}", loaded)))
         if not has_room { break }
         loaded += 1
-      },
-    )
+      }
+    })
 
     listings = [
       ("LABELS", label_count),
       ("BEHIND", label_count),
       ("PROMOTION long", 10_000),
       ("PROMOTIONS", 1 + loaded),
-      ("SCHEDULE {product_name(0)}", 1 + loaded.ceil_div(20)),
+      ("SCHEDULE {Flyers {}.product(0)}", 1 + loaded.ceil_div(20)),
     ]
 
-    _ = tasks.map_index(20, index => as_staff(site.staff_port(), staff => {
+    _ = tasks.map_index(20, index => site.as_staff(staff => {
       (request, count) = listings[index % listings.size]
-      _ = try_listing(edit staff, request, count)
+      _ = survive_listing(edit staff, request, count)
     }))
 
     // A development build needs the most memory, and begins to refuse them at about 780.
     if loaded <= 700 {
-      as_staff(site.staff_port(), staff => {
+      site.as_staff(staff => {
         for (request, count) in listings { check_listing(edit staff, request, count) }
       })
     }
@@ -87,9 +78,9 @@ fn list_as_memory_fills() {
 fn list_with_a_tiny_limit() {
   site = Site { name: "tiny", memory_mb: 16 }
   server = site.open_with_labels(label_count)
-  _ = fill_memory(site.staff_port())
-  as_staff(site.staff_port(), staff => {
-    for request in ["BEHIND", "LABELS"] { _ = try_listing(edit staff, request, label_count) }
+  _ = site.fill_memory()
+  site.as_staff(staff => {
+    for request in ["BEHIND", "LABELS"] { _ = survive_listing(edit staff, request, label_count) }
   })
 
   kill(server)

@@ -1,48 +1,47 @@
 // Runs the built server at the size of a large store, on real sockets and a real disk and clock.
 import exec
-import net
 import tasks
 import unix
-import server/listener
-import ./harness { Site, as_staff, check, label_token, make_edits, next_line, stamp }
+import ./harness {
+  Flyers, Site, acknowledge_until, ask, check, kill, longest_flyer, next_line, stamp,
+  wait_until_saved,
+}
 
 const product_count = 20_000
 const connected_count = 500  // This fits in the smallest usual limit on open files.
-const flyer_size = 10_000
-const flyer_start = "2090-06-02T00:00:00Z"
-const flyer_end = "2090-06-09T00:00:00Z"
 
-fn check_count(port: net.Port, query: Str, count: Int, unheard: Int = 0) {
-  as_staff(port, staff => {
-    staff.send("{query}\n")
-    check(next_line(edit staff), "OK {count}")
-    rows = List.filled_by(count, _ => next_line(edit staff))
-    check("{rows.count(row => row.contains(" unheard "))} unheard", "{unheard} unheard")
-  })
+const flyer: Flyers = Flyers {
+  ..longest_flyer,
+  from: "2090-06-02T00:00:00Z",
+  until: "2090-06-09T00:00:00Z",
 }
 
-// Connects a label that shows an expired price, and follows it until it's told `last`.
-fn play_label(port: net.Port, name: Str, last: Str) {
-  socket = net.connect("127.0.0.1", port)
-  var label = listener.wrap_outgoing(socket.id(), 1m)
-  label.send("HELLO {name} {label_token} 0.10 2020-01-01T00:00:00Z\n")
-  loop {
-    line = next_line(edit label)
-    number = line.words().get(1) else panic("that isn't a push")
-    label.send("ACK {number}\n")
-    if line == "SHOW {number} {last}" { break }
-  }
+// The window of one of p0's regular prices that are still to come.
+fn future_window(index: Int) -> Text { "{stamp(Moment.from_seconds(4_000_000_000 + index))} never" }
 
-  // The answer to this comes once the acknowledgment is saved.
-  label.send("PING\n")
-  check(next_line(edit label), "PONG")
+// Starts a server with a price and a label for each product. The labels that connect are all for
+// p0, whose schedule has room for just one more price.
+fn open_large_store(site: Site) -> exec.Child {
+  server = site.start()
+  site.make_edits(List.filled_by(product_count, i => "SET p{i} 1.99 now never"))
+  site.make_edits(List.filled_by(998, i => "SET p0 2.09 {future_window(i)}"))
+  site.make_edits(List.filled_by(product_count, i => {
+    "ASSIGN l{i} p{if i < connected_count { 0 } else { i }}"
+  }))
+
+  server
 }
 
-fn long_name(index: Int) -> Text { index.zero_pad(64) }
+// Fills p0's schedule with a sale, and returns what its labels then show.
+fn put_on_sale(site: Site, start: Moment) -> Text {
+  end = stamp(start + 24h)
+  site.check_reply("SET p0 1.49 {stamp(start)} {end}", "OK")
+  "1.49 {end}"
+}
 
-fn flyer_at(amount: Str) -> Text {
-  lines = List.filled_by(flyer_size, i => "{long_name(i)} {amount}\n")
-  "PROMOTE big {flyer_start} {flyer_end} {flyer_size}\n{lines.join("")}"
+fn check_count(site: Site, request: Str, count: Int, unheard: Int = 0) {
+  rows = site.listing(request, count)
+  check("{rows.count(row => row.contains(" unheard "))} unheard", "{unheard} unheard")
 }
 
 fn check_time(what: Str, began: MonotonicTime) {
@@ -50,31 +49,56 @@ fn check_time(what: Str, began: MonotonicTime) {
   if taken >= 2s { panic("{what} took {taken}") }
 }
 
-// Loads the longest flyer that there can be, at 1.00, and looks it over.
-fn load_flyer(port: net.Port) {
-  as_staff(port, staff => {
-    var began = Clock.monotonic()
-    staff.send(flyer_at("1.00"))
-    check(next_line(edit staff), "OK")
-    check_time("the load", began)
+// ## A sale
 
-    began = Clock.monotonic()
-    staff.send("PROMOTION big\n")
-    check(next_line(edit staff), "OK {flyer_size}")
-    for i in 0..flyer_size { check(next_line(edit staff), "{long_name(i)} 1.00 ok") }
+fn push_a_sale_and_restart() {
+  site = Site { name: "sale" }
+  server = open_large_store(site)
+  check_count(site, "BEHIND", product_count)
 
-    check_time("the listing", began)
+  start = Clock.now().round_down(1s) + 3s
+  display = put_on_sale(site, start)
+  _ = tasks.map_index(connected_count, i => {
+    socket = site.dial("l{i}")
+    _ = acknowledge_until(socket, display)
+    wait_until_saved(socket)
   })
+
+  if Clock.now() < start { panic("the sale was pushed early") }
+  check_count(site, "BEHIND", product_count - connected_count)
+
+  kill(server)
+  restarted = site.start()
+  check_count(site, "SCHEDULE p0", 1000)
+  check_count(site, "LABELS", product_count, unheard: connected_count)
+  check_count(site, "BEHIND", product_count, unheard: connected_count)
+  kill(restarted)
+}
+
+// ## The longest flyer
+
+// Loads it at 1.00, and looks it over.
+fn load_flyer(site: Site) {
+  var began = Clock.monotonic()
+  site.check_reply(flyer.request("big"), "OK")
+  check_time("the load", began)
+
+  began = Clock.monotonic()
+  for i, row in site.listing("PROMOTION big", flyer.size) {
+    check(row, "{flyer.product(i)} 1.00 ok")
+  }
+
+  check_time("the listing", began)
 }
 
 // Kills the server this long after sending it the flyer at 2.00. Returns whether that got OK.
-fn kill_while_replacing(take server: exec.Child, port: net.Port, delay: Duration) -> Bool {
+fn kill_while_replacing(site: Site, server: exec.Child, delay: Duration) -> Bool {
   var reply: Text = ""
-  as_staff(port, staff => {
-    staff.send(flyer_at("2.00"))
+  site.as_staff(staff => {
+    staff.send("{Flyers { ..flyer, amount: "2.00" }.request("big")}\n")
     staff.flush()
     _ = tasks.sleep(delay)
-    _ = exec.stop(server, :kill, 10s)
+    kill(server)
     reply = next_line(edit staff) catch _ { "" }
   })
 
@@ -82,94 +106,85 @@ fn kill_while_replacing(take server: exec.Child, port: net.Port, delay: Duration
   reply == "OK"
 }
 
-fn check_flyer_is_whole(port: net.Port, was_replaced: Bool) {
+fn check_flyer_is_whole(site: Site, was_replaced: Bool) {
   var answers = Set<Text>()
-  as_staff(port, staff => {
-    for i in 0..flyer_size {
-      staff.send("PRICE {long_name(i)} {flyer_start}\n")
-      answers.add(next_line(edit staff))
+  site.as_staff(staff => {
+    for i in 0..flyer.size {
+      answers.add(ask(edit staff, "PRICE {flyer.product(i)} {flyer.from}"))
     }
   })
 
-  is_new = was_replaced or answers.has("OK 2.00 {flyer_end}")
-  check(answers.keys().join(", "), "OK {if is_new { "2.00" } else { "1.00" }} {flyer_end}")
+  is_new = was_replaced or answers.has("OK 2.00 {flyer.until}")
+  check(answers.keys().join(", "), "OK {if is_new { "2.00" } else { "1.00" }} {flyer.until}")
 }
 
-// Gives p0 every label, and a line in the flyer in place of one of its prices. Then renames it.
-fn rename_largest_product(port: net.Port, new_name: Str, spare_window: Str) {
-  make_edits(port, List.filled_by(product_count, i => "ASSIGN l{i} p0"))
-  make_edits(port, List.filled_by(flyer_size, i => "ASSIGN f{i} p0"))
-  make_edits(port, ["CANCEL p0 {spare_window}"])
-  make_edits(port, [flyer_at("1.00").replace(long_name(0), "p0").trim_end()])
-
-  began = Clock.monotonic()
-  make_edits(port, ["RENAME p0 {new_name}"])
-  check_time("the rename", began)
+// With these, the store has 30,000 labels.
+fn label_the_flyers_products(site: Site) {
+  site.make_edits(List.filled_by(flyer.size, i => "ASSIGN f{i} {flyer.product(i)}"))
 }
 
-fn check_all_labels_are_for(port: net.Port, product: Str) {
-  as_staff(port, staff => {
-    staff.send("LABELS\n")
-    check(next_line(edit staff), "OK {product_count + flyer_size}")
-    for _ in 0..product_count + flyer_size {
-      check(next_line(edit staff).words().get(1) else "nothing", product)
-    }
-  })
-}
-
-fn main() {
-  site = Site {}
-  staff_port = site.staff_port()
-  label_port = site.label_port()
-  server = site.start()
-
-  // The labels that connect are all for p0, whose schedule ends up as full as it can be.
-  next_year = Clock.now().round_down(1s) + 24h * 365
-  make_edits(staff_port, List.filled_by(product_count, i => "SET p{i} 1.99 now never"))
-  make_edits(staff_port, List.filled_by(998, i => "SET p0 2.09 {stamp(next_year + 1s * i)} never"))
-  make_edits(staff_port, List.filled_by(product_count, i => {
-    "ASSIGN l{i} p{if i < connected_count { 0 } else { i }}"
-  }))
-
-  check_count(staff_port, "BEHIND", product_count)
-
-  sale_start = Clock.now().round_down(1s) + 3s
-  sale_end = stamp(sale_start + 24h)
-  make_edits(staff_port, ["SET p0 1.49 {stamp(sale_start)} {sale_end}"])
-  _ = tasks.map_index(connected_count, i => play_label(label_port, "l{i}", "1.49 {sale_end}"))
-  if Clock.now() < sale_start { panic("the sale was pushed early") }
-  check_count(staff_port, "BEHIND", product_count - connected_count)
-
-  _ = exec.stop(server, :kill, 10s)
-  var restarted = site.start()
-  check_count(staff_port, "SCHEDULE p0", 1000)
-  check_count(staff_port, "LABELS", product_count, unheard: connected_count)
-  check_count(staff_port, "BEHIND", product_count, unheard: connected_count)
-
-  // With these, the store has 30,000 labels.
-  make_edits(staff_port, List.filled_by(flyer_size, i => "ASSIGN f{i} {long_name(i)}"))
+fn kill_around_replacing_a_flyer() {
+  site = Site { name: "flyer" }
+  var server = open_large_store(site)
+  label_the_flyers_products(site)
   for delay in [0ms, 5ms, 15ms, 200ms] {
-    load_flyer(staff_port)
-    was_replaced = kill_while_replacing(restarted, staff_port, delay)
-    restarted = site.start()
-    check_flyer_is_whole(staff_port, was_replaced)
+    load_flyer(site)
+    was_replaced = kill_while_replacing(site, server, delay)
+    server = site.start()
+    check_flyer_is_whole(site, was_replaced)
   }
 
-  new_name = long_name(flyer_size)
-  rename_largest_product(staff_port, new_name, "{stamp(next_year)} never")
-  _ = exec.stop(restarted, :kill, 10s)
+  kill(server)
+}
+
+// ## The largest rename
+
+// Gives p0 every label and a full schedule, in which one price is a line of the flyer.
+fn enlarge_p0(site: Site) {
+  _ = put_on_sale(site, Clock.now().round_down(1s))
+  label_the_flyers_products(site)
+  load_flyer(site)
+  site.make_edits(List.filled_by(product_count, i => "ASSIGN l{i} p0"))
+  site.make_edits(List.filled_by(flyer.size, i => "ASSIGN f{i} p0"))
+  site.check_reply("CANCEL p0 {future_window(0)}", "OK")
+  site.check_reply(flyer.request("big").replace(flyer.product(0), "p0"), "OK")
+}
+
+fn rename_the_largest_product() {
+  site = Site { name: "rename" }
+  server = open_large_store(site)
+  enlarge_p0(site)
+
+  new_name = flyer.product(flyer.size)
+  began = Clock.monotonic()
+  site.check_reply("RENAME p0 {new_name}", "OK")
+  check_time("the rename", began)
+
+  kill(server)
   restarted = site.start()
-  check_all_labels_are_for(staff_port, new_name)
-  check_count(staff_port, "SCHEDULE p0", 0)
-  check_count(staff_port, "SCHEDULE {new_name}", 1000)
+  for row in site.listing("LABELS", product_count + flyer.size) {
+    check(row.words().get(1) else "nothing", new_name)
+  }
 
-  make_edits(staff_port, ["WITHDRAW big"])
-  check_count(staff_port, "SCHEDULE {new_name}", 999)
-  check_count(staff_port, "SCHEDULE {long_name(flyer_size - 1)}", 0)
+  check_count(site, "SCHEDULE p0", 0)
+  check_count(site, "SCHEDULE {new_name}", 1000)
 
-  // On Windows, :term is a kill.
-  stopped = exec.stop(restarted, :term, 10s)
+  site.check_reply("WITHDRAW big", "OK")
+  check_count(site, "SCHEDULE {new_name}", 999)
+  check_count(site, "SCHEDULE {flyer.product(flyer.size - 1)}", 0)
+  stop_cleanly(restarted)
+}
+
+// On Windows, :term is a kill.
+fn stop_cleanly(server: exec.Child) {
+  stopped = exec.stop(server, :term, 10s)
   if stopped is not :exited(0) and Process.system() is not :windows {
     panic("the server didn't stop cleanly")
   }
+}
+
+fn main() {
+  push_a_sale_and_restart()
+  kill_around_replacing_a_flyer()
+  rename_the_largest_product()
 }
