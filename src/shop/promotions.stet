@@ -52,11 +52,12 @@ fn Shop.sweep_and_take_away(edit self, name: Str, now: Moment) {
     (old self).prices_without(name, product, now)
       == (old self).swept_prices(product, now).filter(price => price.promotion != name)
   } by {
-    two_filters((old self).prices_of(product), name, now)
+    filters_combine((old self).prices_of(product), name, now)
   }
 }
 
-proof fn two_filters(prices: [Price], name: Str, now: Moment) {
+// The prover doesn't see two filters in a row as one.
+proof fn filters_combine(prices: [Price], name: Str, now: Moment) {
   claim prices.filter(price => schedule.stays(price, name, now))
     == prices
       .filter(price => price.promotion is none or not is_over(price.window, now))
